@@ -1,0 +1,23 @@
+# Notes
+
+## Open questions
+SPEC.md is silent on these. Each has the answer that the package gives today.
+
+- **What is a sample?** A signed 16-bit number: a voltage, or a power that's been offset to fit.
+- **What is the clipping limit?** A share of *one frequency's* samples in a block, 10% unless the
+  caller sets it. A limit on the whole block would miss a narrow-band burst. The price is that one
+  bursting frequency puts its whole block at four bits.
+- **Should a very short burst get four bits?** Plain noise clips about 5% of its samples at two
+  bits, so a burst that lasts under about 5% of a block may stay within the default limit. It's then
+  stored clipped, and counted. Shorter blocks or a lower limit catch more.
+- **What is the clipping count for part of a block?** The whole block's count for that frequency,
+  since a block doesn't record which samples were clipped.
+
+## Rules that must always hold
+1. The packed codes and clipping counts are exactly a plain version's, however the samples arrive.
+2. A block that exceeds the clipping limit at two bits is stored at four, and no other block is.
+3. No frequency of a stored block has more clipped samples than the limit allows.
+4. Every block carries its own thresholds, and decodes without any other block.
+5. A reader gets the frequencies and instants that it asked for, and each sample that wasn't
+   clipped comes back within half a step.
+6. Bytes that are cut short or impossible are refused, and never crash a reader.
