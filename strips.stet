@@ -1,0 +1,31 @@
+// The vector code takes 32 neighboring frequencies at a time, one in each lane. That's a strip.
+//
+// Where the frequencies don't fill the last strip, its spare lanes read on into the next instant,
+// and what's computed in them is ignored. So any number of frequencies takes the same path.
+
+pub const lanes = 32
+
+// These limits are the sizes of the fields in a block's header.
+pub type ChannelCount = Int where 1 <= it <= 0xffff_ffff
+pub type InstantCount = Int where 1 <= it <= 0xffff
+
+// One instant of a strip.
+pub type Row = [i16; lanes]
+
+pub inline fn load_row(samples: [i16], at: Size) -> Row {
+  require at + lanes <= samples.size
+
+  var row = [i16(0); lanes]
+  for k in 0..lanes { row[k] = samples[at + k] }
+  row
+}
+
+// Loads a row whose spare lanes may lie past the end of the samples.
+pub inline fn load_padded_row(samples: [i16], at: Size) -> Row {
+  require at < samples.size
+
+  if at + lanes <= samples.size { return load_row(samples, at) }
+  var padded = [i16(0); lanes]
+  padded[..samples.size - at].copy_from(samples[at..])
+  padded
+}

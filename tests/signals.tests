@@ -1,0 +1,29 @@
+// Made-up receivers, for the other tests.
+
+import random
+
+// These straddle one and two strips of 32 frequencies.
+pub type Channels = Int where 1 <= it <= 70
+
+// Samples in which each frequency does something different: faint or loud noise, an offset, a burst
+// that comes and goes, a constant, or a swing between the ends of an i16's range.
+pub fn varied(seed: Int, channels: Int, instants: Int) -> List<i16> {
+  var rng = random.new(seed), samples = List.filled(channels * instants, i16(0))
+
+  // One burst puts a whole block at four bits, so half of the receivers have none.
+  has_bursts = rng.chance(0.5)
+  for channel in 0..channels {
+    offset = if rng.chance(0.3) { rng.between(-33_000, 33_000) } else { 0 }
+    noise = if rng.chance(0.1) { 0 } else { 1 << rng.below(18) }
+    gain = if has_bursts and rng.chance(0.2) { 1 << rng.below(10) } else { 1 }
+    burst_start = rng.below(instants + 1)
+    burst_end = burst_start + rng.below(instants + 1)
+    for instant in 0..instants {
+      reach = if burst_start <= instant < burst_end { noise * gain } else { noise }
+      sample = offset + rng.between(-reach, reach) + rng.between(-reach, reach) / 2
+      samples[instant * channels + channel] = i16(sample.clamp(-32_768, 32_767))
+    }
+  }
+
+  samples
+}
