@@ -1,0 +1,73 @@
+// Chooses each frequency's scale from its signal strength, and says when two bits aren't enough.
+//
+// A scale that followed a block's own strength would stretch to fit a burst, and flatten the rest
+// of the block while clipping almost nothing. So a two-bit scale is never wider than the
+// frequency's background, which is how strong it has lately been. A burst then shows up as
+// clipping.
+
+import ./scale { Scale }
+import ./strength { Strength }
+import ./strips { InstantCount }
+
+pub type Percent = Int where 0 <= it <= 100
+
+// A deviation, as in Strength.
+pub type Background = u16 where it >= 1
+
+pub fn exceeds_limit(clipped: u16, instants: InstantCount, limit: Percent) -> Bool {
+  claim result == (clipped > instants * limit / 100)
+
+  Int(clipped) * 100 > instants * limit
+}
+
+// The background falls at once, but at most doubles with each block. So a burst keeps its four bits
+// for a while, and a signal that stays strong returns to two.
+pub fn next_background(background: Background, strength: Strength) -> Background {
+  claim result <= 2 * background and result <= max(strength.deviation, 1)
+  claim if strength.deviation > background { result > background }
+
+  u16(Int(strength.deviation).clamp(1, 2 * Int(background)))
+}
+
+// Puts thresholds at the mean and one deviation to each side, which loses the least of Gaussian
+// noise.
+pub fn two_bit_scale(strength: Strength, background: Background) -> Scale {
+  claim result.depth == :two and result.step <= background and not result.clips(strength.mean)
+
+  step = strength.deviation.clamp(1, background)
+
+  // The mean was rounded down, so this is the first sample that's above it.
+  middle = i32(strength.mean) + 1
+  scale.fitted(:two, middle - 2 * i32(step), step)
+}
+
+// The four-bit scale for a frequency that exceeded the limit at two bits. It holds every sample.
+pub fn burst_scale(strength: Strength) -> Scale {
+  claim result.depth == :four
+  claim every sample: i16 {
+    if strength.least <= sample <= strength.most { not result.clips(sample) }
+  }
+
+  // Fifteen levels span the samples, and the spare one lets a level be centered on the mean.
+  // Otherwise the quiet before a burst would come back as a signal of up to half a step.
+  step = (Int(strength.most) - Int(strength.least) + 1).ceil_div(15)
+  mean_level = Int(strength.mean) - step / 2
+  slack = (Int(strength.least) - mean_level).floor_mod(step)
+  scale.fitted(:four, i32(Int(strength.least) - slack), u32(step))
+}
+
+// The four-bit scale for the other frequencies of that block. Steps of 3/8 of a deviation suit
+// Gaussian noise, and one stray spike can't stretch them.
+pub fn calm_scale(two_bit: Scale) -> Scale {
+  proved require two_bit.depth == :two
+  claim result.depth == :four and result.step <= two_bit.step
+
+  // The extra bits never cost a sample that two bits would have held.
+  claim every sample: i16 {
+    if result.clips(sample) { two_bit.clips(sample) }
+  }
+
+  middle = Int(two_bit.low) + 2 * Int(two_bit.step)
+  step = (3 * Int(two_bit.step)).ceil_div(8)
+  scale.fitted(:four, i32(middle - 8 * step), u32(step))
+}

@@ -1,0 +1,35 @@
+fn noise(mean: i16, deviation: u16) -> Strength {
+  Strength { mean, deviation, least: -32_768, most: 32_767 }
+}
+
+test exceeds_limit {
+  100, 1000, 10       => false
+  101, 1000, 10       => true
+  0, 1, 0             => false
+  1, 65_535, 0        => true
+  65_535, 65_535, 100 => false
+}
+
+test "two-bit thresholds are a deviation apart, unless the background is lower" {
+  expect two_bit_scale(noise(-1, 40), 50).thresholds() == [-40, 0, 40]
+  expect two_bit_scale(noise(999, 4000), 50).thresholds() == [950, 1000, 1050]
+  expect two_bit_scale(noise(7, 0), 50).thresholds() == [7, 8, 9]
+}
+
+test "the background doubles up to a stronger signal, and drops to a weaker one" {
+  expect next_background(50, noise(0, 4000)) == 100
+  expect next_background(50, noise(0, 60)) == 60
+  expect next_background(50, noise(0, 3)) == 3
+  expect next_background(50, noise(0, 0)) == 1
+}
+
+test "a burst's scale has a level on the mean" {
+  chosen = burst_scale(Strength { mean: 0, deviation: 200, least: -700, most: 799 })
+  expect chosen == Scale { depth: :four, low: -750, step: 100 }
+  expect chosen.value_of(chosen.code_of(0)) == 0
+}
+
+test "a calm frequency's four-bit scale reaches three deviations" {
+  two_bit = Scale { depth: :two, low: -160, step: 80 }
+  expect calm_scale(two_bit) == Scale { depth: :four, low: -240, step: 30 }
+}
