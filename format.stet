@@ -1,0 +1,113 @@
+// The layout of a block. Numbers are little-endian.
+//
+//   4 bytes  "SUN1"
+//   8 bytes  the number of the block's first instant
+//   4 bytes  how many frequencies it has
+//   2 bytes  how many instants it has
+//   1 byte   the bits in each code, 2 or 4
+//
+// Then comes each frequency's history, in order. They're all the same size, so a band is one run of
+// bytes that can be found from the header alone.
+//
+//   2 bytes  the scale's `low`, signed. Threshold n, counting from 1, is low + n * step
+//   2 bytes  the scale's `step`
+//   2 bytes  how many of these samples were clipped
+//   the rest one code for each instant, lowest bits first, padded with zeros to a whole byte
+
+must not panic
+
+import ./scale { Depth, Scale }
+import ./strips { ChannelCount, InstantCount }
+
+const magic = "SUN1"
+pub const header_size = 19
+pub const label_size = 6
+
+// Instants are numbered by the receiver's ticks. The limit leaves room to add a block's length.
+pub type Instant = Int where 0 <= it <= 1 << 62
+
+// Each case has the offset of the block in which the problem was found.
+pub type Damaged = truncated(Size) | bad_header(Size) | bad_scale(Size)
+
+Damaged is Shown {
+  fn text(self) -> Text {
+    match self {
+      :truncated(offset) => "the block at byte {offset} is incomplete"
+      :bad_header(offset) => "there's no valid block header at byte {offset}"
+      :bad_scale(offset) => "the block at byte {offset} has an impossible scale or clipping count"
+    }
+  }
+}
+
+pub data Header {
+  first_instant: Instant,
+  channels: ChannelCount,
+  instants: InstantCount,
+  depth: Depth,
+}
+
+// The size of one frequency's label and codes.
+pub fn Header.history_size(self) -> Size { label_size + (@instants * @depth.bits + 7) / 8 }
+
+// The size of the whole block, with its header.
+pub fn Header.block_size(self) -> Size { header_size + @channels * @history_size() }
+
+// The first instant after the block.
+pub fn Header.end_instant(self) -> Int { @first_instant + @instants }
+
+pub fn write_header(header: Header, edit bytes: [u8]) {
+  require bytes.size == header_size
+  claim read_header(bytes, 0) == header
+
+  bytes[..4].copy_from(magic)
+  bytes.store_le64(4, u64(header.first_instant))
+  bytes.store_le32(12, u32(header.channels))
+  bytes.store_le16(16, u16(header.instants))
+  bytes[18] = u8(header.depth.bits)
+}
+
+// Reads the header that starts at an offset. The rest of its block needn't be there.
+pub fn read_header(bytes: [u8], offset: Size) -> Header fails Damaged {
+  claim if offset + header_size > bytes.size { fails }
+
+  fields = bytes.slice(offset, offset + header_size) else fail :truncated(offset)
+  if fields[..4] != magic.bytes { fail :bad_header(offset) }
+  Header {
+    first_instant: Instant.of(fields.load_le64(4)) else fail :bad_header(offset),
+    channels: ChannelCount.of(fields.load_le32(12)) else fail :bad_header(offset),
+    instants: InstantCount.of(fields.load_le16(16)) else fail :bad_header(offset),
+    depth: match fields[18] {
+      2 => :two
+      4 => :four
+      else => fail :bad_header(offset)
+    },
+  }
+}
+
+// What a history says about its codes.
+pub data Label { scale: Scale, clipped: u16 }
+
+pub inline fn write_label(label: Label, edit bytes: [u8]) {
+  require bytes.size == label_size
+  claim every header: Header {
+    if header.depth == label.scale.depth and label.clipped <= header.instants {
+      read_label(bytes, header) == label
+    }
+  }
+
+  bytes.store_le16(0, u16.wrap(label.scale.low))
+  bytes.store_le16(2, label.scale.step)
+  bytes.store_le16(4, label.clipped)
+}
+
+// Returns none for a label that no packer could have written in that block.
+pub fn read_label(bytes: [u8], header: Header) -> Label? {
+  require bytes.size == label_size
+  claim if result is some(label) { label.scale.depth == header.depth }
+
+  low = i16.wrap(bytes.load_le16(0))
+  step = bytes.load_le16(2)
+  clipped = bytes.load_le16(4)
+  if not scale.is_possible(header.depth, low, step) or clipped > header.instants { return none }
+  Label { scale: Scale { depth: header.depth, low, step }, clipped }
+}

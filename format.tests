@@ -1,0 +1,38 @@
+const header = Header { first_instant: 0x0102, channels: 3, instants: 5, depth: :two }
+
+fn header_bytes() -> List<u8> {
+  var bytes = List.filled(header_size, u8(0))
+  write_header(header, edit bytes)
+  bytes
+}
+
+test "a header, worked by hand" {
+  expect header_bytes() == ['S', 'U', 'N', '1', 2, 1, 0, 0, 0, 0, 0, 0, 3, 0, 0, 0, 5, 0, 2]
+  expect read_header(concat(["..", header_bytes()]), 2) == header
+  expect header.history_size() == 8 and header.block_size() == 43
+}
+
+test "a header that's cut short is refused" {
+  expect read_header(header_bytes()[..each(0..header_size)], 0) fails :truncated(0)
+}
+
+test "a wrong mark, a huge instant, an empty block or another depth is refused" {
+  (at, byte) = each((3, '2'), (11, u8(0x40)), (12, u8(0)), (16, u8(0)), (18, u8(3)))
+  var bytes = header_bytes()
+  bytes[at] = byte
+  expect read_header(bytes, 0) fails :bad_header(0)
+}
+
+test "a label, worked by hand" {
+  label = Label { scale: Scale { depth: :two, low: -2, step: 256 }, clipped: 5 }
+  var bytes = [u8(0); label_size]
+  write_label(label, edit bytes)
+  expect bytes == [0xfe, 0xff, 0, 1, 5, 0]
+  expect read_label(bytes, header) == label
+}
+
+test "a label with no step, levels out of range or too many clipped samples is refused" {
+  expect read_label([0, 0, 0, 0, 0, 0], header) is none
+  expect read_label([0xfd, 0x7f, 1, 0, 0, 0], header) is none
+  expect read_label([0, 0, 1, 0, 6, 0], header) is none
+}
