@@ -32,3 +32,41 @@ pub fn signal_of(history: [Int]) -> Signal {
     most: history.max() else panic("a history isn't empty"),
   }
 }
+
+pub data Ladder { bits: Int, low: Int, step: Int }
+
+pub fn code_of(sample: Int, ladder: Ladder) -> Int {
+  var code = 0
+  for n in 1..1 << ladder.bits {
+    if sample >= ladder.low + n * ladder.step { code += 1 }
+  }
+
+  code
+}
+
+pub fn clipped_count(history: [Int], ladder: Ladder) -> Int {
+  end = ladder.low + (1 << ladder.bits) * ladder.step
+  history.count(sample => sample < ladder.low or sample >= end)
+}
+
+// The bytes of a block whose frequencies have these scales.
+pub fn block_bytes(first_instant: Int, samples: [i16], ladders: [Ladder]) -> List<u8> {
+  var bytes = copy "SUN1".bytes
+  bytes.put_le64(u64(first_instant))
+  bytes.put_le32(u32(ladders.size))
+  bytes.put_le16(u16(samples.size / ladders.size))
+  bytes.push(u8(ladders[0].bits))
+  for channel, ladder in ladders {
+    history = history_of(samples, ladders.size, channel)
+    bytes.put_le16(u16(ladder.low.floor_mod(65_536)))
+    bytes.put_le16(u16(ladder.step))
+    bytes.put_le16(u16(clipped_count(history, ladder)))
+    for instant, sample in history {
+      shift = instant * ladder.bits % 8
+      if shift == 0 { bytes.push(0) }
+      bytes[bytes.size - 1] += u8(code_of(sample, ladder) << shift)
+    }
+  }
+
+  bytes
+}

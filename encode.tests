@@ -1,0 +1,65 @@
+import random
+import ./scale { Depth }
+import ./tests/plain
+import ./tests/signals
+
+// The block starts out full of ones, so a byte that isn't written shows.
+fn expect_plain_block(scales: [Scale], samples: [i16]) {
+  depth = scales[0].depth
+  channels = scales.size
+  header = Header { first_instant: 7, channels, instants: samples.size / channels, depth }
+  var block = List.filled(header.block_size(), u8(0xff))
+  counts = write_block(header, scales, samples, edit block)
+
+  ladders = scales.map(each => plain.Ladder { bits: depth.bits, low: each.low, step: each.step })
+  expect block == plain.block_bytes(7, samples, ladders)
+  for channel, ladder in ladders {
+    history = plain.history_of(samples, channels, channel)
+    expect counts[channel] == plain.clipped_count(history, ladder)
+  }
+}
+
+fn any_scales(seed: Int, depth: Depth, channels: Int) -> List<Scale> {
+  var rng = random.new(seed)
+  List.filled_by(channels, _ => {
+    step = rng.between(1, 1 << rng.below(16))
+    scale.fitted(depth, i32(-rng.below(depth.levels * step)), u32(step))
+  })
+}
+
+test "two frequencies, worked by hand" {
+  scales = [Scale { depth: :two, low: 0, step: 1 }, Scale { depth: :two, low: -20, step: 10 }]
+  header = Header { first_instant: 0, channels: 2, instants: 5, depth: :two }
+  var block = List.filled(header.block_size(), u8(0))
+  expect write_block(header, scales, [0, 99, 1, 0, 2, -1, 3, -99, 2, 15], edit block) == [0, 2]
+  expect block[header_size..][..8] == [0, 0, 1, 0, 0, 0, 0b11_10_01_00, 0b10]
+  expect block[header_size..][8..] == [0xec, 0xff, 10, 0, 2, 0, 0b00_01_10_11, 0b11]
+}
+
+test "a block matches the plain version's" (
+  seed: Int,
+  depth: Depth,
+  channels: signals.Channels,
+  extra: u8,
+) {
+  samples = signals.varied(seed, channels, Int(extra) + 1)
+  expect_plain_block(any_scales(seed, depth, channels), samples)
+}
+
+test "blocks that end at the edges of a tile" {
+  channels = each(1, 31, 32, 33, 64)
+  instants = each(1, 31, 32, 33, 63, 64, 65, 128)
+  samples = signals.varied(instants, channels, instants)
+  expect_plain_block(any_scales(channels, each(Depth.all), channels), samples)
+}
+
+test "every sample, on the widest scale and on those at each end of the range" {
+  depth = each(Depth.all)
+  (low, step) = each((-32_768, 16_384), (-32_768, 3), (32_767, 1))
+  samples = List.filled_by(65_536, n => i16(n - 32_768))
+  expect_plain_block(List.filled(32, scale.fitted(depth, i32(low), u32(step))), samples)
+}
+
+test "the longest block can clip every sample" {
+  expect_plain_block([Scale { depth: :two, low: 0, step: 1 }], List.filled(65_535, i16(-1)))
+}
