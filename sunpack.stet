@@ -2,7 +2,23 @@
 
 pub module
 
+import ./format
+import ./gain
+import ./packer
 import ./scale
+import ./strips
 
+// Writing
+pub type Packer = packer.Packer
+pub type Options = packer.Options
+pub type Refused = packer.Refused
+
+// Scales
 pub type Depth = scale.Depth
 pub type Scale = scale.Scale
+
+// The ranges of numbers
+pub type ChannelCount = strips.ChannelCount
+pub type InstantCount = strips.InstantCount
+pub type Instant = format.Instant
+pub type Percent = gain.Percent

@@ -70,3 +70,57 @@ pub fn block_bytes(first_instant: Int, samples: [i16], ladders: [Ladder]) -> Lis
 
   bytes
 }
+
+// Narrows and moves a scale until its levels are all within an i16's range.
+fn fit(bits: Int, low: Int, step: Int) -> Ladder {
+  span = min(step << bits, 65_536)
+  Ladder { bits, low: max(-32_768, min(low, 32_768 - span)), step: span >> bits }
+}
+
+fn burst_ladder(signal: Signal) -> Ladder {
+  step = (signal.most - signal.least + 15) / 15
+  var low = signal.mean - step / 2
+  while low > signal.least { low -= step }
+  fit(4, low, step)
+}
+
+fn calm_ladder(two_bit: Ladder) -> Ladder {
+  step = (3 * two_bit.step + 7) / 8
+  fit(4, two_bit.low + 2 * two_bit.step - 8 * step, step)
+}
+
+fn first_background(history: [Int]) -> Int {
+  run = max(history.size / 8, 1)
+  deviations =
+    List.filled_by(history.size / run, n => signal_of(history[n * run..][..run]).deviation)
+  max(1, 2 * (deviations.min() else panic("a block has an instant")))
+}
+
+// A whole recording, whose instants count from 0.
+pub fn pack(samples: [i16], channels: Int, block_instants: Int, limit_percent: Int) -> List<u8> {
+  var bytes = List<u8>(), backgrounds = List<Int>()
+  for start in 0..samples.size / channels by block_instants {
+    block = samples[start * channels..].first_items(block_instants * channels)
+    var two_bit = List<Ladder>(), four_bit = List<Ladder>(), is_over_limit = false
+    for channel in 0..channels {
+      history = history_of(block, channels, channel)
+      signal = signal_of(history)
+      if start == 0 { backgrounds.push(first_background(history)) }
+      step = max(1, min(signal.deviation, backgrounds[channel]))
+      backgrounds[channel] = max(1, min(signal.deviation, 2 * backgrounds[channel]))
+
+      ladder = fit(2, signal.mean + 1 - 2 * step, step)
+      two_bit.push(ladder)
+      if 100 * clipped_count(history, ladder) > limit_percent * history.size {
+        is_over_limit = true
+        four_bit.push(burst_ladder(signal))
+      } else {
+        four_bit.push(calm_ladder(ladder))
+      }
+    }
+
+    bytes.append(block_bytes(start, block, if is_over_limit { four_bit } else { two_bit }))
+  }
+
+  bytes
+}

@@ -27,3 +27,12 @@ pub fn varied(seed: Int, channels: Int, instants: Int) -> List<i16> {
 
   samples
 }
+
+// Gaussian noise, with a deviation for each instant and frequency.
+pub fn gaussian(channels: Int, instants: Int, deviation: fn(Int, Int) -> F64) -> List<i16> {
+  var rng = random.new(1)
+  List.filled_by(channels * instants, at => {
+    sample = rng.normal() * deviation(at / channels, at % channels)
+    i16(sample.round().to_int_clamped(-32_768, 32_767))
+  })
+}

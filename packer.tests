@@ -1,0 +1,93 @@
+import ./tests/plain
+import ./tests/signals
+
+type BlockInstants = Int where 1 <= it <= 150
+
+fn packed(samples: [i16], channels: Int, options: Options = Options {}) -> List<u8> {
+  var packer = Packer.new(channels, options), output = List<u8>()
+  packer.push(samples, edit output)
+  packer.flush(edit output)
+  output
+}
+
+fn bits_of_blocks(bytes: [u8]) -> List<Int> {
+  var bits = List<Int>(), offset = 0
+  while offset < bytes.size {
+    header = format.read_header(bytes, offset)
+    bits.push(header.depth.bits)
+    offset += header.block_size()
+  }
+
+  bits
+}
+
+test "a recording matches the plain version's, however its samples arrive" (
+  seed: Int,
+  channels: signals.Channels,
+  block_instants: BlockInstants,
+  limit: Percent,
+  pushes: [u8; 4],
+) {
+  samples = signals.varied(seed, channels, pushes.sum(size => Int(size)))
+  var packer = Packer.new(channels, Options { block_instants, clip_limit_percent: limit })
+  var output = List<u8>(), rest = samples[..]
+  for instants in pushes {
+    packer.push(rest[..channels * instants], edit output)
+    rest = rest[channels * instants..]
+  }
+
+  packer.flush(edit output)
+  expect output == plain.pack(samples, channels, block_instants, limit)
+}
+
+test "steady noise stays at two bits, from faint to loud" {
+  samples = signals.gaussian(14, 8 * 1024, (_, channel) => 0.7 * F64(1 << channel))
+  expect bits_of_blocks(packed(samples, 14)) == [2, 2, 2, 2, 2, 2, 2, 2]
+}
+
+test "a burst at one frequency gets four bits, in whichever block it falls" {
+  block = each(0..3)
+  samples = signals.gaussian(5, 3 * 1024, (instant, channel) => {
+    if channel == 3 and 500 <= instant - 1024 * block < 650 { 2000.0 } else { 50.0 }
+  })
+
+  expect bits_of_blocks(packed(samples, 5))
+    == List.filled_by(3, n => if n == block { 4 } else { 2 })
+}
+
+test "a signal that stays strong returns to two bits, and one that fades never leaves them" {
+  samples = signals.gaussian(2, 7 * 1024, (instant, _) => {
+    if 1024 <= instant < 6 * 1024 { 700.0 } else { 100.0 }
+  })
+
+  expect bits_of_blocks(packed(samples, 2)) == [2, 4, 4, 4, 2, 2, 2]
+}
+
+test "a block at the clipping limit keeps two bits, and one more clipped sample takes four" {
+  for (spikes, bits) in [(10, 2), (11, 4)] {
+    samples = List.filled_by(100, at => if at >= spikes { i16(0) } else { i16(at % 2 * 60 - 30) })
+    expect bits_of_blocks(packed(samples, 1)) == [bits]
+  }
+}
+
+test "flushing ends a block early, and the next one goes on from there" {
+  var packer = Packer.new(2, Options { block_instants: 3, first_instant: 50 }), output = List<u8>()
+  packer.flush(edit output)
+  packer.push([1, 2, 1, 2], edit output)
+  expect output.is_empty()
+
+  packer.flush(edit output)
+  second_block = output.size
+  packer.push([1, 2, 1, 2, 1, 2], edit output)
+  expect format.read_header(output, 0) is Header { first_instant: 50, instants: 2, .. }
+  expect format.read_header(output, second_block) is Header { first_instant: 52, instants: 3, .. }
+}
+
+test "part of an instant, or an instant with no number, is refused" {
+  var packer = Packer.new(2, Options { first_instant: (1 << 62) - 1 }), output = List<u8>()
+  expect packer.push([1, 2, 3], edit output) fails :partial_instant
+  packer.push([1, 2], edit output)
+  expect packer.push([3, 4], edit output) fails :out_of_instants
+  packer.flush(edit output)
+  expect format.read_header(output, 0).end_instant() == 1 << 62
+}
