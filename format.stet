@@ -27,7 +27,7 @@ pub const label_size = 6
 pub type Instant = Int where 0 <= it <= 1 << 62
 
 // Each case has the offset of the block in which the problem was found.
-pub type Damaged = truncated(Size) | bad_header(Size) | bad_scale(Size)
+pub type Damaged = truncated(Size) | bad_header(Size) | bad_scale(Size) | out_of_place(Size)
 
 Damaged is Shown {
   fn text(self) -> Text {
@@ -35,6 +35,7 @@ Damaged is Shown {
       :truncated(offset) => "the block at byte {offset} is incomplete"
       :bad_header(offset) => "there's no valid block header at byte {offset}"
       :bad_scale(offset) => "the block at byte {offset} has an impossible scale or clipping count"
+      :out_of_place(offset) => "the block at byte {offset} can't follow the one before it"
     }
   }
 }
@@ -103,7 +104,9 @@ pub inline fn write_label(label: Label, edit bytes: [u8]) {
 // Returns none for a label that no packer could have written in that block.
 pub fn read_label(bytes: [u8], header: Header) -> Label? {
   require bytes.size == label_size
-  claim if result is some(label) { label.scale.depth == header.depth }
+  claim if result is some(label) {
+    label.scale.depth == header.depth and label.clipped <= header.instants
+  }
 
   low = i16.wrap(bytes.load_le16(0))
   step = bytes.load_le16(2)

@@ -5,6 +5,7 @@ pub module
 import ./format
 import ./gain
 import ./packer
+import ./recording
 import ./scale
 import ./strips
 
@@ -12,6 +13,15 @@ import ./strips
 pub type Packer = packer.Packer
 pub type Options = packer.Options
 pub type Refused = packer.Refused
+
+// Reading
+pub type Recording = recording.Recording
+pub type Span = recording.Span
+pub type History = recording.History
+pub type Stretch = recording.Stretch
+pub type Unavailable = recording.Unavailable
+pub type Header = format.Header
+pub type Damaged = format.Damaged
 
 // Scales
 pub type Depth = scale.Depth
