@@ -7,8 +7,7 @@ import ./strips { ChannelCount, InstantCount, lanes }
 // rounded up.
 pub data Strength { mean: i16, deviation: u16, least: i16, most: i16 } where least <= mean <= most
 
-// How many instants of a strip are added up in registers before the next strip's turn. More would
-// read from more places at once than a processor prefetches.
+// How many instants of a strip are added up in registers before the next strip's turn.
 const instants_per_pass = 16
 
 // A sum of squares takes 46 bits. Two 32-bit sums are quicker than a 64-bit one, so `squares`
@@ -31,9 +30,14 @@ pub fn measure(samples: [i16], channels: ChannelCount, instants: InstantCount) -
 simd fn add_up(samples: [i16], channels: ChannelCount, instants: InstantCount) -> List<StripSums> {
   var all_sums = List.filled(channels.ceil_div(lanes), StripSums {})
   for start in 0..instants by instants_per_pass {
+    // The next pass's samples are fetched in address order, which memory serves much faster.
+    var ahead = (start + instants_per_pass) * channels
     for strip in 0..all_sums.size {
-      var sums = all_sums[strip]
+      // The copy stays in registers. Without it, each instant would store all of the sums.
+      var sums = copy all_sums[strip]
       for instant in start..min(start + instants_per_pass, instants) {
+        samples.prefetch(ahead)
+        ahead += lanes
         sums.add(strips.load_padded_row(samples, instant * channels + strip * lanes))
       }
 
