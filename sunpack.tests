@@ -48,7 +48,7 @@ test "any band and period comes back, with its scales and clipping counts" (
       expect stretch.clipped == plain.clipped_count(original[start..end], ladder)
       clipped += stretch.clipped
       for sample in original[max(start, period.start)..min(end, period.end)] {
-        expected.push(ladder.low + plain.code_of(sample, ladder) * ladder.step + ladder.step / 2)
+        expected.push(plain.value_of(plain.code_of(sample, ladder), ladder))
       }
     }
 

@@ -44,6 +44,10 @@ pub fn code_of(sample: Int, ladder: Ladder) -> Int {
   code
 }
 
+pub fn value_of(code: Int, ladder: Ladder) -> Int {
+  ladder.low + code * ladder.step + ladder.step / 2
+}
+
 pub fn clipped_count(history: [Int], ladder: Ladder) -> Int {
   end = ladder.low + (1 << ladder.bits) * ladder.step
   history.count(sample => sample < ladder.low or sample >= end)

@@ -1,0 +1,59 @@
+// Compares the built package with the plain version at real sizes. The other tests run vector code
+// a lane at a time, and this one runs the processor's own instructions.
+
+import sunpack { Options, Packer, Recording }
+import ./plain
+import ./signals
+
+// Returns how many blocks were stored at four bits.
+fn check(samples: [i16], channels: sunpack.ChannelCount, options: Options) -> Int {
+  var packer = Packer.new(channels, options), bytes = List<u8>()
+  packer.push(samples, edit bytes)
+  packer.flush(edit bytes)
+  if bytes != plain.pack(samples, channels, options.block_instants, options.clip_limit_percent) {
+    panic("{channels} frequencies weren't packed as the plain version packs them")
+  }
+
+  // The period starts partway through a byte.
+  recording = Recording.open(bytes)
+  period = sunpack.Span { start: 1, end: samples.size / channels }
+  for history in recording.unpack(recording.band(), period) {
+    for stretch in history.stretches {
+      chosen = stretch.scale
+      ladder = plain.Ladder { bits: chosen.depth.bits, low: chosen.low, step: chosen.step }
+      for instant in max(stretch.period.start, period.start)..stretch.period.end {
+        code = plain.code_of(samples[instant * channels + history.channel], ladder)
+        if history.samples[instant - period.start] != plain.value_of(code, ladder) {
+          panic("frequency {history.channel} of {channels} came back wrong at instant {instant}")
+        }
+      }
+    }
+  }
+
+  recording.headers().count(header => header.depth is :four)
+}
+
+fn main() {
+  // Many frequencies, with a burst in just one of them.
+  wide = signals.gaussian(4096, 3 * 1024, (instant, channel) => {
+    if channel == 4095 and 1500 <= instant < 1700 { 9000.0 } else { F64(20 + channel % 300) }
+  })
+
+  if check(wide, 4096, Options {}) != 1 { panic("only the burst's block should have four bits") }
+
+  // The longest block at each depth, and more frequencies than 16 bits can count.
+  long = signals.varied(1, 100, 65_535 + 70)
+  for limit in [0, 100] {
+    _ = check(long, 100, Options { block_instants: 65_535, clip_limit_percent: limit })
+  }
+
+  _ = check(signals.varied(2, 70_001, 70), 70_001, Options {})
+
+  // Every way to end a strip and a tile.
+  for channels in 1..=65 {
+    for limit in [10, 100] {
+      options = Options { block_instants: 64 + channels, clip_limit_percent: limit }
+      _ = check(signals.varied(channels, channels, 300), channels, options)
+    }
+  }
+}
