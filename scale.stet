@@ -57,7 +57,7 @@ pub fn Scale.code_of(self, sample: i16) -> u8 {
 
 // The sample that a code stands for: the middle of its level, rounded up.
 pub fn Scale.value_of(self, code: u8) -> i16 {
-  proved require code < @depth.levels
+  require code < @depth.levels
 
   i16(Int(@low) + Int(code) * Int(@step) + Int(@step) / 2)
 }

@@ -32,3 +32,9 @@ pub type ChannelCount = strips.ChannelCount
 pub type InstantCount = strips.InstantCount
 pub type Instant = format.Instant
 pub type Percent = gain.Percent
+
+pub const header_size = format.header_size
+
+// Reads a block's header from its first `header_size` bytes. With the header's `block_size()`, a
+// reader can step through a file that's too large for memory, and load only the blocks it needs.
+pub fn read_header(bytes: [u8]) -> Header fails Damaged { format.read_header(bytes, 0) }

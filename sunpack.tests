@@ -153,3 +153,15 @@ test "a damaged scale is refused, and the other frequencies can still be read" {
   expect opened.unpack(span(0, 1), span(100, 124)) fails Damaged.bad_scale(35)
   expect opened.unpack(span(1, 2), span(100, 124))[0].samples.size == 24
 }
+
+test "headers alone lead to the block that holds an instant" {
+  bytes = small_recording()
+  var offset = 0, header = read_header(bytes[..header_size])
+  while header.end_instant() <= 117 {
+    offset += header.block_size()
+    header = read_header(bytes[offset..offset + header_size])
+  }
+
+  found = Recording.open(bytes[offset..offset + header.block_size()])
+  expect found.unpack(span(1, 2), span(117, 118))[0].samples == [1001]
+}
