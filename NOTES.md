@@ -8,8 +8,8 @@ SPEC.md is silent on these. Each has the answer that the package gives today.
   caller sets it. A limit on the whole block would miss a narrow-band burst. The price is that one
   bursting frequency puts its whole block at four bits.
 - **Should a very short burst get four bits?** Plain noise clips about 5% of its samples at two
-  bits, so a burst that lasts under about 5% of a block may stay within the default limit. It's then
-  stored clipped, and counted. Shorter blocks or a lower limit catch more.
+  bits, so a burst that lasts under about 7% of a block may stay within the default limit. It's then
+  stored clipped, and counted. A lower limit catches more, but also puts more noise at four bits.
 - **What is the clipping count for part of a block?** The whole block's count for that frequency,
   since a block doesn't record which samples were clipped.
 
@@ -21,3 +21,16 @@ SPEC.md is silent on these. Each has the answer that the package gives today.
 5. A reader gets the frequencies and instants that it asked for, and each sample that wasn't
    clipped comes back within half a step.
 6. Bytes that are cut short or impossible are refused, and never crash a reader.
+
+## Other rules
+- A code comes back as the middle of its level, rounded up, so an even step reads half a unit high.
+- A step is at least 1, and a scale is moved or narrowed to stay within a 16-bit sample's range.
+- The first block has no past, so its two-bit steps are at most twice the deviation of its quietest
+  eighth. A signal that's strong throughout that block isn't a burst.
+- Scales narrow at once when a signal fades. After a silent block, or a flushed one of very few
+  instants, blocks may take four bits until the scales have doubled their way back.
+- A bursting frequency's four-bit scale has a level on its mean, unless it had to be moved to fit.
+- Instants are numbered from 0 to 2^62, and a `push` that would end past that is refused.
+- Blocks that overlap, go backward or differ in their number of frequencies can't be opened together.
+- A damaged scale fails only the reads that need it.
+- An empty period gives empty histories, wherever it lies.

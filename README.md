@@ -1,2 +1,74 @@
 # sunpack
-Reduces a solar radio receiver's samples to two or four bits, and regroups them by frequency.
+A Stet package that reduces a solar radio receiver's 16-bit samples to two or four bits, and regroups them from one spectrum for each instant into one history for each frequency. Blocks with a sudden burst get four bits and wider scales. Readers can unpack any band and period, with its scales and clipping counts.
+
+Add it to your project with `stet add PATH/TO/THIS/FOLDER solar/sunpack`.
+
+```stet
+import solar/sunpack { Packer, Recording, Span }
+
+fn main() {
+  // 4,096 instants of 64 frequencies. All of an instant's samples are together.
+  samples = List.filled_by(4096 * 64, at => i16(at * at % 199 - 99))
+
+  var packer = Packer.new(64), bytes = List<u8>()
+  packer.push(samples, edit bytes)  // Call this as samples arrive. Write `bytes` out and clear it.
+  packer.flush(edit bytes)  // Without this, an unfinished last block is never stored.
+
+  // Frequencies 10 and 11, for the instants from 1,000 up to 3,000.
+  recording = Recording.open(bytes)
+  for history in recording.unpack(Span { start: 10, end: 12 }, Span { start: 1000, end: 3000 }) {
+    Console.print("{history.channel}: {history.samples.size} samples, {history.clipped} clipped")
+    for stretch in history.stretches { Console.print("  {stretch.scale.thresholds()}") }
+  }
+}
+```
+
+For a demo that packs a burst and draws it again: `stet build demo/main.stet -o tmp/demo && tmp/demo`.
+
+## Writing
+`push` takes any number of whole instants. `Packer.new(channels, Options { … })` has these options:
+
+| Option | Default | Meaning |
+|-|-|-|
+| `block_instants` | 1,024 | The instants in a block, up to 65,535. With 512 or fewer, noise alone begins to exceed the default limit by chance |
+| `clip_limit_percent` | 10 | A block is stored at four bits if two would clip more than this share of any one frequency's samples. Gaussian noise clips about 5% |
+| `first_instant` | 0 | The first instant's number, for a recording that goes on from another |
+
+A scale is 4 or 16 levels of equal width, and a sample outside them is *clipped* to the nearest one. Each frequency gets a new scale in each block:
+- **At two bits,** the thresholds are at its mean and one standard deviation to each side. The deviation that's used can at most double from one block to the next, so a burst clips.
+- **At four bits,** a frequency that exceeded the limit gets a scale that holds all of its samples. The others get finer steps that reach three deviations.
+
+A block takes 19 bytes, and 6 more for each frequency, besides its codes. Its layout is at the top of format.stet. There's no checksum, so a flipped bit can give wrong samples.
+
+## Reading
+`Recording.open` takes any whole blocks in order, even a single one. `unpack(band, period)` returns a `History` for each frequency:
+- `samples` has one for each instant, in the receiver's units.
+- `stretches` has the `period`, `scale` and `clipped` count of each block that the period touches. `scale.code_of(sample)` gives back the stored code.
+- `clipped` is their total. **It counts whole blocks,** even where the period covers only part of one.
+
+A period that no block holds fails with `:missing(instant)`. A file that was cut short fails with `:truncated(offset)`, and `bytes[..offset]` can still be opened. For a file that's too large for memory, step through it with `read_header` and `block_size()`, and load just the blocks that you need.
+
+## Speed
+These are billions of samples a second, on one core of a Zen 5 EPYC, for 512 MB of samples. A block that ends up at four bits is packed at two first. To measure yours: `stet build bench/main.stet -o tmp/bench && tmp/bench`.
+
+| Frequencies | Two bits | Four bits | Two bits, with only AVX2 | Unpacking whole blocks |
+|-:|-:|-:|-:|-:|
+| 8 | 2.1 | 1.2 | 1.1 | 15 |
+| 1,024 | 6.4 | 3.7 | 4.0 | 16 |
+| 4,096 | 4.6 | 2.8 | 2.7 | 16 |
+| 16,384 | 3.4 | 2.0 | 1.4 | 2 |
+
+## What's proved
+- No bytes, band or period can make `Recording.open` or `unpack` panic, short of running out of memory.
+- An `unpack` that succeeds has each frequency of the band, in order, with one sample for each instant. An instant is reported missing only if none of the opened blocks holds it.
+- A header, a scale and a clipping count read back as they were written.
+- By a scale's `code_of` and `value_of`, a sample that isn't clipped comes back within half a step.
+- A bursting frequency's four-bit scale clips nothing between its measured least and greatest samples. The other frequencies' clip nothing that their two-bit scales held.
+- A `push` that's refused changes nothing.
+
+## What's only tested
+The vector code that measures, packs and unpacks isn't proved, and nor is the choice of two bits or four. The packer's indexes and conversions are checked as it runs.
+- Whole recordings match a plain version's (tests/plain.stet) byte for byte, with their codes, clipping counts and depths, however the samples are split among calls. test/full_size.sh repeats that on optimized builds, with and without AVX-512, up to the longest block and 70,001 frequencies.
+- No frequency of a block clips more than the limit allows.
+- Each block decodes on its own, and unpacked samples, scales and counts are the right ones.
+- Cut, repeated and impossible blocks are refused.
