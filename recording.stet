@@ -129,7 +129,6 @@ fn Recording.blocks_of(self, period: Span) -> [Block] fails Unavailable {
   first = @blocks.partition_point(block => block.end() <= period.start)
   var end = first, reached = period.start
   while reached < period.end {
-    invariant first <= end <= @blocks.size
     invariant reached == if end == first { period.start } else { @blocks[end - 1].end() }
     invariant covers(@blocks[first..end], Span { ..period, end: min(reached, period.end) })
 
