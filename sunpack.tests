@@ -165,3 +165,12 @@ test "headers alone lead to the block that holds an instant" {
   found = Recording.open(bytes[offset..offset + header.block_size()])
   expect found.unpack(span(1, 2), span(117, 118))[0].samples == [1001]
 }
+
+test "a failure's message says where the problem is" {
+  for problem in [Damaged.truncated(35), :bad_header(35), :bad_scale(35), :out_of_place(35)] {
+    expect "{problem}".contains("at byte 35")
+  }
+
+  expect "{Unavailable.missing(108)}" == "the recording doesn't have instant 108"
+  expect "{Refused.partial_instant}" == "the samples end partway through an instant"
+}
