@@ -4,9 +4,10 @@
 // each history. Codes are packed into 16-bit words while each frequency is still in its own lane,
 // so the transposition only has a quarter or an eighth as much to move.
 
+import ./divider
 import ./format { Header, Label, header_size, label_size }
 import ./scale { Scale }
-import ./strips { lanes }
+import ./strips { Row, lanes }
 
 const words_per_tile = 8
 const tile_bytes = 2 * words_per_tile
@@ -19,9 +20,13 @@ type Tile = [Words; words_per_tile]
 
 // A strip's scales, and how many samples each has clipped so far.
 type Strip {
-  low: [i16; lanes] = [0; lanes],
-  high: [i16; lanes] = [0; lanes],
+  low: Row = [0; lanes],
+  high: Row = [0; lanes],
   step: Words = [0; lanes],
+  // These three are a Divider's fields, and are only set at four bits.
+  lift: Words = [0; lanes],
+  nudge: Words = [0; lanes],
+  reciprocal: Words = [0; lanes],
   clipped: Words = [0; lanes],
 }
 
@@ -36,6 +41,12 @@ pub fn write_block(header: Header, scales: [Scale], samples: [i16], edit block: 
     strip.low[channel % lanes] = chosen.low
     strip.high[channel % lanes] = chosen.high()
     strip.step[channel % lanes] = chosen.step
+    if chosen.depth is :four {
+      by_step = divider.for_step(chosen.step)
+      strip.lift[channel % lanes] = by_step.lift
+      strip.nudge[channel % lanes] = by_step.nudge
+      strip.reciprocal[channel % lanes] = by_step.reciprocal
+    }
   }
 
   match header.depth {
@@ -87,7 +98,7 @@ simd fn write_codes<bits>(
 }
 
 // Pads each lane with its scale's `low`, which has code 0 and isn't clipped.
-fn pad_tile(samples: [i16], stride: Size, low: strips.Row, edit padded: [i16]) {
+fn pad_tile(samples: [i16], stride: Size, low: Row, edit padded: [i16]) {
   for row in 0..tallest_tile {
     edit target = padded[row * lanes..(row + 1) * lanes]
     target.copy_from(low)
@@ -106,11 +117,14 @@ inline fn reduce_tile<bits>(
   codes_per_word = 16 / bits
   var tile = [[u16(0); lanes]; words_per_tile], registers = copy strip
   for index in 0..words_per_tile {
-    // The last instant goes in first, so that it's shifted up to the highest bits.
     var words = [u16(0); lanes]
-    for instant in reverse 0..codes_per_word {
+    for instant in 0..codes_per_word {
       row = strips.load_row(samples, (index * codes_per_word + instant) * stride)
-      registers.shift_in<bits>(row, edit words)
+      if bits == 2 {
+        registers.add_two_bits(row, u16(1) <<% (2 * instant), edit words)
+      } else {
+        registers.shift_in_four_bits(row, edit words)
+      }
     }
 
     tile[index] = words
@@ -120,24 +134,30 @@ inline fn reduce_tile<bits>(
   tile
 }
 
-// Shifts each lane's code into the low end of its word. A code is the sample's height above `low`
-// divided by the step, and long division finds it a bit at a time.
-inline fn Strip.shift_in<bits>(edit self, row: strips.Row, edit words: Words) {
-  var rest = [u16(0); lanes]
+// Adds each lane's code, times `place`, to its word. The middle threshold decides the code's high
+// bit, and which of the other two decides its low bit.
+inline fn Strip.add_two_bits(edit self, row: Row, place: u16, edit words: Words) {
+  for k in 0..lanes {
+    step = i16.wrap(@step[k])
+    middle = @low[k] +% step +% step
+    is_upper = row[k] >= middle
+    threshold = if is_upper { middle +% step } else { @low[k] +% step }
+    words[k] = if is_upper { words[k] +% 2 *% place } else { words[k] }
+    words[k] = if row[k] >= threshold { words[k] +% place } else { words[k] }
+
+    // A sample that's below `low` wraps to a height above the scale's.
+    is_clipped = u16.wrap(row[k] -% @low[k]) > u16.wrap(@high[k] -% @low[k])
+    @clipped[k] = if is_clipped { @clipped[k] +% 1 } else { @clipped[k] }
+  }
+}
+
+// Shifts each lane's code into the high end of its word.
+inline fn Strip.shift_in_four_bits(edit self, row: Row, edit words: Words) {
   for k in 0..lanes {
     held = min(max(row[k], @low[k]), @high[k])
-    @clipped[k] = @clipped[k] +% if held != row[k] { 1 } else { 0 }
-    rest[k] = u16.wrap(held -% @low[k])
-  }
-
-  for bit in reverse 0..bits {
-    for k in 0..lanes {
-      part = @step[k] <<% bit
-      words[k] = words[k] +% words[k] +% if rest[k] >= part { 1 } else { 0 }
-
-      // If the part doesn't fit, the difference wraps to a larger number, and `rest` stays.
-      rest[k] = min(rest[k], rest[k] -% part)
-    }
+    @clipped[k] = if held != row[k] { @clipped[k] +% 1 } else { @clipped[k] }
+    by_step = divider.Divider { lift: @lift[k], nudge: @nudge[k], reciprocal: @reciprocal[k] }
+    words[k] = (words[k] >> 4) | by_step.top_code(u16.wrap(held -% @low[k]))
   }
 }
 

@@ -1,0 +1,10 @@
+// A quotient never falls as the height rises, so the heights in between are right too.
+test "every step divides the first and last height of every level" {
+  for step in 1..=4096 {
+    by_step = for_step(u16(step))
+    for code in 0..16 {
+      expect by_step.top_code(u16(code * step)) == code << 12
+      expect by_step.top_code(u16(code * step + step - 1)) == code << 12
+    }
+  }
+}
