@@ -1,22 +1,20 @@
-// Reduces, transposes and packs a block's samples in one pass.
+// Reduces, transposes and packs a strip's samples in one pass.
 //
 // The work is done in tiles: a strip's 32 frequencies, for as many instants as fill 16 bytes of
 // each history. Codes are packed into 16-bit words while each frequency is still in its own lane,
 // so the transposition only has a quarter or an eighth as much to move.
 
 import ./divider
-import ./format { Header, Label, header_size, label_size }
+import ./format { Header, Label, label_size }
 import ./scale { Scale }
-import ./strips { Row, lanes }
+import ./strips { Row, Rows, lanes, tallest_tile }
 
 const words_per_tile = 8
 const tile_bytes = 2 * words_per_tile
 
-// A two-bit tile has this many instants, and a four-bit one has half as many.
-const tallest_tile = 4 * tile_bytes
-
 type Words = [u16; lanes]
 type Tile = [Words; words_per_tile]
+type HistorySize = Int where label_size < it < 1 << 16
 
 // A strip's scales, and how many samples each has clipped so far.
 type Strip {
@@ -30,107 +28,114 @@ type Strip {
   clipped: Words = [0; lanes],
 }
 
-// Writes every byte of a block, and returns how many samples each frequency clipped.
-pub fn write_block(header: Header, scales: [Scale], samples: [i16], edit block: [u8]) -> List<u16> {
-  require scales.size == header.channels, scales.all(each => each.depth == header.depth)
-  require samples.size == header.channels * header.instants, block.size == header.block_size()
+// How many samples each of these scales would clip.
+pub simd fn count_clipped(scales: [Scale], rows: Rows) -> Words {
+  var low: Row = [0; lanes], reach: Words = [0; lanes], clipped: Words = [0; lanes]
+  for lane, chosen in scales {
+    low[lane] = chosen.low
+    reach[lane] = u16.wrap(chosen.high() -% chosen.low)
+  }
 
-  var all_strips = List.filled(scales.size.ceil_div(lanes), Strip {})
-  for channel, chosen in scales {
-    edit strip = all_strips[channel / lanes]
-    strip.low[channel % lanes] = chosen.low
-    strip.high[channel % lanes] = chosen.high()
-    strip.step[channel % lanes] = chosen.step
-    if chosen.depth is :four {
-      by_step = divider.for_step(chosen.step)
-      strip.lift[channel % lanes] = by_step.lift
-      strip.nudge[channel % lanes] = by_step.nudge
-      strip.reciprocal[channel % lanes] = by_step.reciprocal
+  for part in [rows.earlier, rows.latest] {
+    for row in part {
+      for k in 0..lanes {
+        clipped[k] = if u16.wrap(row[k] -% low[k]) > reach[k] {
+          clipped[k] +% 1
+        } else {
+          clipped[k]
+        }
+      }
     }
   }
 
-  match header.depth {
-    :two => write_codes<2>(header, samples, edit all_strips, edit block[header_size..])
-    :four => write_codes<4>(header, samples, edit all_strips, edit block[header_size..])
-  }
-
-  format.write_header(header, edit block[..header_size])
-  counts = List.filled_by(scales.size, at => all_strips[at / lanes].clipped[at % lanes])
-  for channel, chosen in scales {
-    at = header_size + channel * header.history_size()
-    label = Label { scale: chosen, clipped: counts[channel] }
-    format.write_label(label, edit block[at..at + label_size])
-  }
-
-  counts
+  clipped
 }
 
+// Writes every byte of a strip's histories, and returns how many samples each lane clipped.
+pub fn write_strip(header: Header, scales: [Scale], rows: Rows, edit histories: [u8]) -> Words {
+  require scales.size <= lanes, scales.all(each => each.depth == header.depth)
+  require rows.earlier.size + rows.latest.size == header.instants
+  require histories.size == scales.size * header.history_size()
+
+  var strip = Strip {}
+  for lane, chosen in scales {
+    strip.low[lane] = chosen.low
+    strip.high[lane] = chosen.high()
+    strip.step[lane] = chosen.step
+    if chosen.depth is :four {
+      by_step = divider.for_step(chosen.step)
+      strip.lift[lane] = by_step.lift
+      strip.nudge[lane] = by_step.nudge
+      strip.reciprocal[lane] = by_step.reciprocal
+    }
+  }
+
+  size = header.history_size()
+  var offset = label_size
+  for part in [rows.earlier, rows.latest] {
+    match header.depth {
+      :two => write_codes<2>(part, edit strip, size, edit histories[offset..])
+      :four => write_codes<4>(part, edit strip, size, edit histories[offset..])
+    }
+
+    offset += part.size * header.depth.bits / 8
+  }
+
+  for lane, chosen in scales {
+    label = Label { scale: chosen, clipped: strip.clipped[lane] }
+    format.write_label(label, edit histories[lane * size..][..label_size])
+  }
+
+  strip.clipped
+}
+
+// `histories` starts where the first lane's codes go.
 simd fn write_codes<bits>(
-  header: Header,
-  samples: [i16],
-  edit all_strips: [Strip],
+  rows: [Row],
+  edit strip: Strip,
+  history_size: HistorySize,
   edit histories: [u8],
 ) {
   height = tile_bytes * 8 / bits
-  channels = header.channels
-  history_size = header.history_size()
-  var padded = [i16(0); tallest_tile * lanes]
-  for start in 0..header.instants by height {
-    offset = label_size + start * bits / 8
-    size = min(tile_bytes, history_size - offset)
-    for index in 0..all_strips.size {
-      edit strip = all_strips[index]
-      corner = start * channels + index * lanes
-
-      // The tiles at the end of a block would read past it, so they're reduced from a padded copy.
-      is_inside = corner + (height - 1) * channels + lanes <= samples.size
-      if not is_inside {
-        pad_tile(samples[corner..], channels, strip.low, edit padded)
-      }
-
-      source = if is_inside { samples[corner..] } else { padded[..] }
-      tile = reduce_tile<bits>(source, if is_inside { channels } else { lanes }, edit strip)
-
-      first = index * lanes * history_size + offset
-      store_tile(transposed(tile), size, history_size, edit histories[first..])
-    }
+  tiles = rows.size / height
+  var registers = copy strip
+  for index in 0..tiles {
+    tile = registers.reduce_tile<bits>(rows[index * height..][..height])
+    store_tile(transposed(tile), history_size, edit histories[index * tile_bytes..])
   }
+
+  rest = rows[tiles * height..]
+  if not rest.is_empty() {
+    // Each lane is padded with its scale's `low`, which has code 0 and isn't clipped.
+    var padded = [strip.low; tallest_tile]
+    padded[..rest.size].copy_from(rest)
+    tile = transposed(registers.reduce_tile<bits>(padded[..height]))
+    size = (rest.size * bits).ceil_div(8)
+    store_short_tile(tile, size, history_size, edit histories[tiles * tile_bytes..])
+  }
+
+  strip.clipped = registers.clipped
 }
 
-// Pads each lane with its scale's `low`, which has code 0 and isn't clipped.
-fn pad_tile(samples: [i16], stride: Size, low: Row, edit padded: [i16]) {
-  for row in 0..tallest_tile {
-    edit target = padded[row * lanes..(row + 1) * lanes]
-    target.copy_from(low)
-    if row * stride < samples.size {
-      rest = samples[row * stride..].first_items(lanes)
-      target[..rest.size].copy_from(rest)
-    }
-  }
-}
+inline fn Strip.reduce_tile<bits>(edit self, rows: [Row]) -> Tile {
+  require rows.size == tile_bytes * 8 / bits
 
-inline fn reduce_tile<bits>(
-  samples: [i16],
-  stride: strips.ChannelCount,
-  edit strip: Strip,
-) -> Tile {
   codes_per_word = 16 / bits
-  var tile = [[u16(0); lanes]; words_per_tile], registers = copy strip
+  var tile = [[u16(0); lanes]; words_per_tile]
   for index in 0..words_per_tile {
     var words = [u16(0); lanes]
     for instant in 0..codes_per_word {
-      row = strips.load_row(samples, (index * codes_per_word + instant) * stride)
+      row = rows[index * codes_per_word + instant]
       if bits == 2 {
-        registers.add_two_bits(row, u16(1) <<% (2 * instant), edit words)
+        @add_two_bits(row, u16(1) <<% (2 * instant), edit words)
       } else {
-        registers.shift_in_four_bits(row, edit words)
+        @shift_in_four_bits(row, edit words)
       }
     }
 
     tile[index] = words
   }
 
-  strip.clipped = registers.clipped
   tile
 }
 
@@ -177,22 +182,25 @@ inline fn interleaved(tile: Tile) -> Tile {
   result
 }
 
-// Adds `size` bytes to the history of each lane that has one.
-inline fn store_tile(tile: Tile, size: Size, history_size: Size, edit histories: [u8]) {
-  require size <= tile_bytes
-
+// Adds 16 bytes to the history of each lane that has one.
+inline fn store_tile(tile: Tile, history_size: HistorySize, edit histories: [u8]) {
   for group in 0..lanes / 8 {
     for row in 0..words_per_tile {
       at = (8 * group + row) * history_size
-      if at < histories.size {
+      if at + tile_bytes <= histories.size {
         var bytes = [u8(0); tile_bytes]
         for k in 0..words_per_tile { bytes.store_le16(2 * k, tile[row][8 * group + k]) }
-        if size == tile_bytes {
-          histories[at..at + tile_bytes].copy_from(bytes)
-        } else {
-          histories[at..at + size].copy_from(bytes[..size])
-        }
+        histories[at..at + tile_bytes].copy_from(bytes)
       }
     }
+  }
+}
+
+// Adds `size` bytes to the history of each lane that has one.
+fn store_short_tile(tile: Tile, size: Size, history_size: HistorySize, edit histories: [u8]) {
+  for lane in 0..histories.size.ceil_div(history_size) {
+    var bytes = [u8(0); tile_bytes]
+    for k in 0..words_per_tile { bytes.store_le16(2 * k, tile[lane % 8][lane / 8 * 8 + k]) }
+    histories[lane * history_size..][..size].copy_from(bytes[..size])
   }
 }

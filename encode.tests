@@ -3,18 +3,41 @@ import ./scale { Depth }
 import ./tests/plain
 import ./tests/signals
 
-// The block starts out full of ones, so a byte that isn't written shows.
-fn expect_plain_block(scales: [Scale], samples: [i16]) {
-  depth = scales[0].depth
+// The histories start out full of ones, so a byte that isn't written shows. The first half of each
+// strip's tiles are its earlier rows.
+fn written(scales: [Scale], samples: [i16]) -> (List<u8>, List<u16>) {
   channels = scales.size
-  header = Header { first_instant: 7, channels, instants: samples.size / channels, depth }
-  var block = List.filled(header.block_size(), u8(0xff))
-  counts = write_block(header, scales, samples, edit block)
+  instants = samples.size / channels
+  header = Header { first_instant: 7, channels, instants, depth: scales[0].depth }
+  var histories = List.filled(channels * header.history_size(), u8(0xff)), counts = List<u16>()
+  for index in 0..channels.ceil_div(lanes) {
+    all = List.filled_by(
+      instants,
+      at => strips.load_padded_row(samples, at * channels + index * lanes),
+    )
+    split = (instants / 2).round_down(tallest_tile)
+    rows = Rows { earlier: all[..split], latest: all[split..] }
+    own = scales.chunk_up_to(index, lanes)
+    clipped = write_strip(
+      header,
+      own,
+      rows,
+      edit histories.chunk_up_to(index, lanes * header.history_size()),
+    )
+    counts.extend(clipped[..own.size])
+    expect count_clipped(own, rows)[..own.size] == clipped[..own.size]
+  }
 
-  ladders = scales.map(each => plain.Ladder { bits: depth.bits, low: each.low, step: each.step })
-  expect block == plain.block_bytes(7, samples, ladders)
+  (histories, counts)
+}
+
+fn expect_plain_block(scales: [Scale], samples: [i16]) {
+  (histories, counts) = written(scales, samples)
+  ladders =
+    scales.map(each => plain.Ladder { bits: each.depth.bits, low: each.low, step: each.step })
+  expect histories == plain.block_bytes(7, samples, ladders)[format.header_size..]
   for channel, ladder in ladders {
-    history = plain.history_of(samples, channels, channel)
+    history = plain.history_of(samples, scales.size, channel)
     expect counts[channel] == plain.clipped_count(history, ladder)
   }
 }
@@ -29,11 +52,10 @@ fn any_scales(seed: Int, depth: Depth, channels: Int) -> List<Scale> {
 
 test "two frequencies, worked by hand" {
   scales = [Scale { depth: :two, low: 0, step: 1 }, Scale { depth: :two, low: -20, step: 10 }]
-  header = Header { first_instant: 0, channels: 2, instants: 5, depth: :two }
-  var block = List.filled(header.block_size(), u8(0))
-  expect write_block(header, scales, [0, 99, 1, 0, 2, -1, 3, -99, 2, 15], edit block) == [0, 2]
-  expect block[header_size..][..8] == [0, 0, 1, 0, 0, 0, 0b11_10_01_00, 0b10]
-  expect block[header_size..][8..] == [0xec, 0xff, 10, 0, 2, 0, 0b00_01_10_11, 0b11]
+  (histories, counts) = written(scales, [0, 99, 1, 0, 2, -1, 3, -99, 2, 15])
+  expect counts == [0, 2]
+  expect histories[..8] == [0, 0, 1, 0, 0, 0, 0b11_10_01_00, 0b10]
+  expect histories[8..] == [0xec, 0xff, 10, 0, 2, 0, 0b00_01_10_11, 0b11]
 }
 
 test "a block matches the plain version's" (

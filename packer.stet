@@ -1,10 +1,10 @@
 // Cuts a stream of samples into blocks, and stores each at two bits or four.
 
-import ./encode
-import ./format { Header, Instant }
-import ./gain { Background, Percent }
-import ./strength
-import ./strips { ChannelCount, InstantCount }
+import ./format { Header, Instant, header_size }
+import ./gain { Percent }
+import ./gather { Run }
+import ./section { Section }
+import ./strips { ChannelCount, InstantCount, tallest_tile }
 
 pub data Options {
   // How many instants a block holds.
@@ -32,105 +32,95 @@ pub type Packer {
   options: Options,
   // The first instant that isn't in a block yet.
   next_instant: Instant,
-  // This is empty until the first block.
-  backgrounds: List<Background> = [],
-  // The samples that don't fill a block yet.
+  section: Section,
+  // How many instants of the next block the section has. It takes whole tiles until the block ends.
+  kept: Size = 0,
+  // The samples after those, which don't fill a tile yet.
   waiting: List<i16> = [],
 }
 
 pub fn Packer.new(channels: ChannelCount, options: Options = Options {}) -> Packer {
-  Packer { channels, options, next_instant: options.first_instant }
+  Packer { channels, options, next_instant: options.first_instant, section: Section.new(channels) }
 }
 
 // Takes any number of whole instants, each with one sample for every frequency, and adds the blocks
-// that they complete to `output`. Whole blocks are packed where they lie, without being copied.
+// that they complete to `output`.
 pub fn Packer.push(edit self, samples: [i16], edit output: List<u8>) fails Refused {
   claim if samples.size % old @channels != 0 { fails }
   claim if fails { identical(self, old self) and output == old output }
 
   if samples.size % @channels != 0 { fail :partial_instant }
-  if Instant.of(@next_instant + (@waiting.size + samples.size) / @channels) is none {
+  if Instant.of(@next_instant + @kept + (@waiting.size + samples.size) / @channels) is none {
     fail :out_of_instants
   }
 
-  block_samples = @channels * @options.block_instants
   var rest = samples
-  if not @waiting.is_empty() {
-    filling = rest.first_items(block_samples - @waiting.size)
-    @waiting.extend(filling)
-    rest = rest[filling.size..]
-    if @waiting.size == block_samples { @flush(edit output) }
+  while not rest.is_empty() {
+    room = (@options.block_instants - @kept) * @channels
+    tile = tallest_tile * @channels
+    if @waiting.is_empty() and rest.size >= min(tile, room) {
+      size = if rest.size >= room { room } else { rest.size.round_down(tile) }
+      @add_run(rest[..size], size == room, edit output)
+      rest = rest[size..]
+    } else {
+      filling = rest.first_items(min(tile, room) - @waiting.size)
+      @waiting.extend(filling)
+      rest = rest[filling.size..]
+      if @waiting.size == min(tile, room) { @add_waiting(@waiting.size == room, edit output) }
+    }
   }
-
-  while rest.size >= block_samples {
-    @add_block(rest[..block_samples], edit output)
-    rest = rest[block_samples..]
-  }
-
-  @waiting.extend(rest)
 }
 
 // Adds any samples that are still waiting to `output`, as a shorter block. Call it at the end of a
 // recording. More samples may follow.
 pub fn Packer.flush(edit self, edit output: List<u8>) {
-  claim @waiting.is_empty()
+  claim @kept == 0 and @waiting.is_empty()
 
-  if @waiting.is_empty() { return }
+  if @kept > 0 or not @waiting.is_empty() { @add_waiting(true, edit output) }
+}
 
-  // The list is put back afterward, so that its memory serves the next block too.
+fn Packer.add_waiting(edit self, ends_block: Bool, edit output: List<u8>) {
+  claim @waiting.is_empty() and if ends_block { @kept == 0 }
+
+  // The list is put back afterward, so that its memory serves the next samples too.
   var samples = @waiting.take()
-  @add_block(samples, edit output)
+  @add_run(samples, ends_block, edit output)
   samples.clear()
   @waiting = samples
 }
 
-fn Packer.add_block(edit self, samples: [i16], edit output: List<u8>) {
-  instants: InstantCount = samples.size / @channels
-  limit = @options.clip_limit_percent
-  strengths = strength.measure(samples, @channels, instants)
-  if @backgrounds.is_empty() {
-    @backgrounds = first_backgrounds(samples, @channels, instants)
+fn Packer.add_run(edit self, samples: [i16], ends_block: Bool, edit output: List<u8>) {
+  claim if ends_block { @kept == 0 }
+
+  run = Run.of(samples, @channels)
+  if @kept == 0 { @section.begin_block() }
+  if not ends_block {
+    @section.keep(run)
+    @kept += run.instants
+    return
   }
 
   start = output.size
-  header = Header { first_instant: @next_instant, channels: @channels, instants, depth: :two }
-  scales = List.filled_by(@channels, at => gain.two_bit_scale(strengths[at], @backgrounds[at]))
-  output.grow_by(header.block_size(), 0)
-  clipped = encode.write_block(header, scales, samples, edit output[start..])
-
-  if clipped.any(count => gain.exceeds_limit(count, instants, limit)) {
-    deeper = Header { ..header, depth: :four }
-    wider = List.filled_by(@channels, at => {
-      is_bursting = gain.exceeds_limit(clipped[at], instants, limit)
-      if is_bursting { gain.burst_scale(strengths[at]) } else { gain.calm_scale(scales[at]) }
-    })
-
-    output.grow_to(start + deeper.block_size(), 0)
-    _ = encode.write_block(deeper, wider, samples, edit output[start..])
-  }
-
-  for at, measured in strengths {
-    @backgrounds[at] = gain.next_background(@backgrounds[at], measured)
+  instants: InstantCount = @kept + run.instants
+  var header = Header { first_instant: @next_instant, channels: @channels, instants, depth: :two }
+  if not @write_block(header, run, start, edit output) {
+    header.depth = :four
+    _ = @write_block(header, run, start, edit output)
   }
 
   @next_instant += instants
+  @kept = 0
 }
 
-// The first block has no past, and may itself hold a burst. So each frequency's background starts
-// at twice the deviation of that block's quietest eighth.
-fn first_backgrounds(
-  samples: [i16],
-  channels: ChannelCount,
-  instants: InstantCount,
-) -> List<Background> {
-  run = max(instants / 8, 1)
-  var quietest = List.filled(channels, u16.max_value())
-  for start in 0..=instants - run by run {
-    part = samples[start * channels..(start + run) * channels]
-    for at, measured in strength.measure(part, channels, run) {
-      quietest[at] = min(quietest[at], measured.deviation)
-    }
-  }
-
-  quietest.map(deviation => max(deviation.saturating_mul(2), 1))
+// Returns false, with the block unfinished, if it's at two bits and exceeds the clipping limit.
+fn Packer.write_block(
+  edit self,
+  header: Header,
+  run: Run,
+  start: Size,
+  edit output: List<u8>,
+) -> Bool {
+  output.grow_to(start + header.block_size(), 0)
+  format.write_header(header, edit output[start..start + header_size])
+  @section.write(header, @options.clip_limit_percent, run, edit output[start + header_size..])
 }

@@ -1,5 +1,12 @@
+import ./gather
 import ./tests/plain
 import ./tests/signals
+
+fn measure(samples: [i16], channels: Int, instants: Int) -> List<Strength> {
+  var gathered = List.filled(channels.ceil_div(lanes), gather.Gathered {})
+  gather.add_run(gather.Run.of(samples, channels), edit gathered)
+  List.filled_by(channels, at => gathered[at / lanes].sums.strength(at % lanes, instants))
+}
 
 fn expect_plain_strengths(samples: [i16], channels: Int) {
   measured = measure(samples, channels, samples.size / channels)

@@ -5,12 +5,18 @@
 
 pub const lanes = 32
 
+// Codes are packed for this many instants at a time, or half as many at four bits.
+pub const tallest_tile = 64
+
 // These limits are the sizes of the fields in a block's header.
 pub type ChannelCount = Int where 1 <= it <= 0xffff_ffff
 pub type InstantCount = Int where 1 <= it <= 0xffff
 
 // One instant of a strip.
 pub type Row = [i16; lanes]
+
+// A strip's instants for a whole block: those that had to wait, and then those that completed it.
+pub data Rows { earlier: [Row], latest: [Row] } where earlier.size % tallest_tile == 0
 
 pub inline fn load_row(samples: [i16], at: Size) -> Row {
   require at + lanes <= samples.size

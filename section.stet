@@ -1,0 +1,117 @@
+// Packs a band of neighboring frequencies, a strip at a time, and remembers their backgrounds.
+
+import ./encode
+import ./format { Header }
+import ./gain { Background, Percent }
+import ./gather { Gathered, Run }
+import ./scale { Scale }
+import ./strength { Sums }
+import ./strips { ChannelCount, InstantCount, Rows, lanes }
+
+// A block's last run is gathered and packed this many strips at a time, so that it stays in a
+// core's own cache in between.
+const strips_per_group = 8
+
+type Backgrounds = [Background; lanes]
+
+pub type Section {
+  width: ChannelCount,
+  // Each strip's instants from before the run that ends the block.
+  earlier: List<Gathered> = [],
+  // One group's share of that run.
+  latest: List<Gathered> = [],
+  // Each strip's backgrounds for this block. The first block has none.
+  backgrounds: List<Backgrounds> = [],
+  next_backgrounds: List<Backgrounds> = [],
+}
+
+pub fn Section.new(width: ChannelCount) -> Section { Section { width } }
+
+pub fn Section.begin_block(edit self) {
+  count = @width.ceil_div(lanes)
+  @earlier.grow_to(count, Gathered {})
+  @latest.grow_to(min(count, strips_per_group), Gathered {})
+  for edit strip in @earlier { strip.clear() }
+  swap(edit @backgrounds, edit @next_backgrounds)
+}
+
+// Takes a run of whole tiles that doesn't end the block.
+pub fn Section.keep(edit self, run: Run) { gather.add_run(run, edit @earlier) }
+
+// Writes the histories of the block that `run` ends. At two bits, it gives up and returns false
+// once a frequency exceeds the limit, and can then be called again for four.
+pub fn Section.write(
+  edit self,
+  header: Header,
+  limit: Percent,
+  run: Run,
+  edit histories: [u8],
+) -> Bool {
+  @next_backgrounds.clear()
+  var scales = List<Scale>()
+  for index in 0..@earlier.size {
+    if index % strips_per_group == 0 {
+      edit group = @latest[..min(strips_per_group, @earlier.size - index)]
+      for edit strip in group { strip.clear() }
+      gather.add_run(run.skip(index * lanes), edit group)
+    }
+
+    earlier = @earlier[index]
+    latest = @latest[index % strips_per_group]
+    rows = Rows { earlier: earlier.rows, latest: latest.rows }
+    sums = earlier.sums.plus(latest.sums)
+    width = min(lanes, @width - index * lanes)
+    var backgrounds = if @backgrounds.is_empty() {
+      first_backgrounds(rows, header.instants, width)
+    } else {
+      @backgrounds[index]
+    }
+
+    scales.clear()
+    for lane in 0..width {
+      measured = sums.strength(lane, header.instants)
+      scales.push(gain.two_bit_scale(measured, backgrounds[lane]))
+      backgrounds[lane] = gain.next_background(backgrounds[lane], measured)
+    }
+
+    @next_backgrounds.push(backgrounds)
+    if header.depth is :four {
+      clipped = encode.count_clipped(scales, rows)
+      for lane, edit chosen in scales {
+        chosen = if gain.exceeds_limit(clipped[lane], header.instants, limit) {
+          gain.burst_scale(sums.strength(lane, header.instants))
+        } else {
+          gain.calm_scale(chosen)
+        }
+      }
+    }
+
+    edit own = histories.chunk_up_to(index, lanes * header.history_size())
+    clipped = encode.write_strip(header, scales, rows, edit own)
+    if header.depth is :two
+        and clipped[..width].any(count => gain.exceeds_limit(count, header.instants, limit)) {
+      return false
+    }
+  }
+
+  true
+}
+
+// The first block has no past, and may itself hold a burst. So each frequency's background starts
+// at twice the deviation of that block's quietest eighth.
+fn first_backgrounds(rows: Rows, instants: InstantCount, width: Size) -> Backgrounds {
+  length = max(instants / 8, 1)
+  split = rows.earlier.size
+  var backgrounds: Backgrounds = [u16.max_value(); lanes]
+  for start in 0..=instants - length by length {
+    var sums = Sums.new()
+    sums.add_all(rows.earlier[min(start, split)..min(start + length, split)])
+    sums.add_all(rows.latest[max(start - split, 0)..max(start + length - split, 0)])
+    for lane in 0..width {
+      doubled = max(sums.strength(lane, length).deviation.saturating_mul(2), 1)
+      backgrounds[lane] = min(backgrounds[lane], doubled)
+    }
+  }
+
+  backgrounds
+}
