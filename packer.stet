@@ -1,10 +1,17 @@
 // Cuts a stream of samples into blocks, and stores each at two bits or four.
 
+import parallel
 import ./format { Header, Instant, header_size }
 import ./gain { Percent }
 import ./gather { Run }
 import ./section { Section }
-import ./strips { ChannelCount, InstantCount, tallest_tile }
+import ./strips { ChannelCount, InstantCount, lanes, tallest_tile }
+
+// Handing a core fewer samples than this costs more time than it saves.
+const least_share = 8192
+
+// More cores than this would mostly wait for memory.
+const most_sections = 4
 
 pub data Options {
   // How many instants a block holds.
@@ -32,15 +39,21 @@ pub type Packer {
   options: Options,
   // The first instant that isn't in a block yet.
   next_instant: Instant,
-  section: Section,
-  // How many instants of the next block the section has. It takes whole tiles until the block ends.
+  // The frequencies are shared among cores in sections, all but the last of which are this wide.
+  section_width: Size,
+  // This is empty until the first samples.
+  sections: List<Section> = [],
+  // How many instants of the next block the sections have. They take whole tiles until the block
+  // ends.
   kept: Size = 0,
   // The samples after those, which don't fill a tile yet.
   waiting: List<i16> = [],
 }
 
 pub fn Packer.new(channels: ChannelCount, options: Options = Options {}) -> Packer {
-  Packer { channels, options, next_instant: options.first_instant, section: Section.new(channels) }
+  shares = (channels * options.block_instants / least_share).clamp(1, most_sections)
+  section_width = channels.ceil_div(shares).round_up(lanes)
+  Packer { channels, options, next_instant: options.first_instant, section_width }
 }
 
 // Takes any number of whole instants, each with one sample for every frequency, and adds the blocks
@@ -93,9 +106,15 @@ fn Packer.add_run(edit self, samples: [i16], ends_block: Bool, edit output: List
   claim if ends_block { @kept == 0 }
 
   run = Run.of(samples, @channels)
-  if @kept == 0 { @section.begin_block() }
+  if @sections.is_empty() {
+    for first in 0..@channels by @section_width {
+      @sections.push(Section.new(first, min(@section_width, @channels - first)))
+    }
+  }
+
   if not ends_block {
-    @section.keep(run)
+    kept = @kept
+    @sections.parallel_each((_, edit each) => each.keep(run, kept))
     @kept += run.instants
     return
   }
@@ -122,5 +141,13 @@ fn Packer.write_block(
 ) -> Bool {
   output.grow_to(start + header.block_size(), 0)
   format.write_header(header, edit output[start..start + header_size])
-  @section.write(header, @options.clip_limit_percent, run, edit output[start + header_size..])
+  limit = @options.clip_limit_percent
+  share = @section_width * header.history_size()
+  edit sections = @sections[..]
+  edit histories = output[start + header_size..]
+  parallel.each_index(sections.size, at => {
+    sections[at].write(header, limit, run, edit histories.chunk_up_to(at, share))
+  })
+
+  sections.all(each => not each.is_over_limit)
 }

@@ -40,6 +40,25 @@ test "a recording matches the plain version's, however its samples arrive" (
   expect output == plain.pack(samples, channels, block_instants, limit)
 }
 
+// Each of 1,100 frequencies' four sections has two groups of strips, apart from the last.
+test "a burst in any section or group puts all of them at four bits, however the samples arrive" {
+  set_time_limit(120s)
+  bursting = each(0, 287, 1099)
+  samples = signals.gaussian(1100, 200, (instant, channel) => {
+    if channel == bursting and 80 <= instant < 160 { 3000.0 } else { F64(20 + channel % 50) }
+  })
+
+  expected = plain.pack(samples, 1100, 80, 85)
+  expect bits_of_blocks(expected) == [2, 4, 2]
+  for instants in [1, 70, 200] {
+    var packer = Packer.new(1100, Options { block_instants: 80, clip_limit_percent: 85 })
+    var output = List<u8>()
+    for buffer in samples.chunks(1100 * instants) { packer.push(buffer, edit output) }
+    packer.flush(edit output)
+    expect packer.sections.size == 4 and output == expected
+  }
+}
+
 test "steady noise stays at two bits, from faint to loud" {
   samples = signals.gaussian(14, 8 * 1024, (_, channel) => 0.7 * F64(1 << channel))
   expect bits_of_blocks(packed(samples, 14)) == [2, 2, 2, 2, 2, 2, 2, 2]

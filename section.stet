@@ -15,7 +15,10 @@ const strips_per_group = 8
 type Backgrounds = [Background; lanes]
 
 pub type Section {
+  first_channel: Size,
   width: ChannelCount,
+  // Whether the last `write` gave up.
+  pub readonly is_over_limit: Bool = false,
   // Each strip's instants from before the run that ends the block.
   earlier: List<Gathered> = [],
   // One group's share of that run.
@@ -25,9 +28,11 @@ pub type Section {
   next_backgrounds: List<Backgrounds> = [],
 }
 
-pub fn Section.new(width: ChannelCount) -> Section { Section { width } }
+pub fn Section.new(first_channel: Size, width: ChannelCount) -> Section {
+  Section { first_channel, width }
+}
 
-pub fn Section.begin_block(edit self) {
+fn Section.begin_block(edit self) {
   count = @width.ceil_div(lanes)
   @earlier.grow_to(count, Gathered {})
   @latest.grow_to(min(count, strips_per_group), Gathered {})
@@ -35,25 +40,24 @@ pub fn Section.begin_block(edit self) {
   swap(edit @backgrounds, edit @next_backgrounds)
 }
 
-// Takes a run of whole tiles that doesn't end the block.
-pub fn Section.keep(edit self, run: Run) { gather.add_run(run, edit @earlier) }
+// Takes a run of whole tiles that doesn't end the block, and follows `kept` instants of it.
+pub fn Section.keep(edit self, run: Run, kept: Size) {
+  if kept == 0 { @begin_block() }
+  gather.add_run(run.skip(@first_channel), edit @earlier)
+}
 
-// Writes the histories of the block that `run` ends. At two bits, it gives up and returns false
+// Writes the histories of the block that `run` ends. At two bits, it gives up
 // once a frequency exceeds the limit, and can then be called again for four.
-pub fn Section.write(
-  edit self,
-  header: Header,
-  limit: Percent,
-  run: Run,
-  edit histories: [u8],
-) -> Bool {
+pub fn Section.write(edit self, header: Header, limit: Percent, run: Run, edit histories: [u8]) {
+  if header.depth is :two and header.instants == run.instants { @begin_block() }
+  @is_over_limit = false
   @next_backgrounds.clear()
   var scales = List<Scale>()
   for index in 0..@earlier.size {
     if index % strips_per_group == 0 {
       edit group = @latest[..min(strips_per_group, @earlier.size - index)]
       for edit strip in group { strip.clear() }
-      gather.add_run(run.skip(index * lanes), edit group)
+      gather.add_run(run.skip(@first_channel + index * lanes), edit group)
     }
 
     earlier = @earlier[index]
@@ -90,11 +94,10 @@ pub fn Section.write(
     clipped = encode.write_strip(header, scales, rows, edit own)
     if header.depth is :two
         and clipped[..width].any(count => gain.exceeds_limit(count, header.instants, limit)) {
-      return false
+      @is_over_limit = true
+      return
     }
   }
-
-  true
 }
 
 // The first block has no past, and may itself hold a burst. So each frequency's background starts

@@ -1,5 +1,5 @@
 // Compares the built package with the plain version at real sizes. The other tests run vector code
-// a lane at a time, and this one runs the processor's own instructions.
+// a lane at a time, and this one runs the processor's own instructions, on several cores.
 
 import sunpack { Options, Packer, Recording }
 import ./plain
@@ -7,11 +7,16 @@ import ./signals
 
 // Returns how many blocks were stored at four bits.
 fn check(samples: [i16], channels: sunpack.ChannelCount, options: Options) -> Int {
-  var packer = Packer.new(channels, options), bytes = List<u8>()
-  packer.push(samples, edit bytes)
-  packer.flush(edit bytes)
-  if bytes != plain.pack(samples, channels, options.block_instants, options.clip_limit_percent) {
-    panic("{channels} frequencies weren't packed as the plain version packs them")
+  bytes = plain.pack(samples, channels, options.block_instants, options.clip_limit_percent)
+  for instants in [1, 100, 256, 4096, samples.size] {
+    var packer = Packer.new(channels, options), output = List<u8>()
+    for buffer in samples.chunks(channels * instants) { packer.push(buffer, edit output) }
+    packer.flush(edit output)
+    if output != bytes {
+      panic(
+        "{channels} frequencies, {instants} instants at a time, differ from the plain version's"
+      )
+    }
   }
 
   // The period starts partway through a byte.
