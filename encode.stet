@@ -7,12 +7,11 @@
 import ./divider
 import ./format { Header, Label, label_size }
 import ./scale { Scale }
-import ./strips { Row, Rows, lanes, tallest_tile }
+import ./strips { Row, Rows, Words, lanes, tallest_tile }
 
 const words_per_tile = 8
 const tile_bytes = 2 * words_per_tile
 
-type Words = [u16; lanes]
 type Tile = [Words; words_per_tile]
 type HistorySize = Int where label_size < it < 1 << 16
 
@@ -28,27 +27,29 @@ type Strip {
   clipped: Words = [0; lanes],
 }
 
-// How many samples each of these scales would clip.
-pub simd fn count_clipped(scales: [Scale], rows: Rows) -> Words {
-  var low: Row = [0; lanes], reach: Words = [0; lanes], clipped: Words = [0; lanes]
+// How many samples each lane's scale would clip, and its least and greatest ones.
+pub data Survey { clipped: Words, least: Row, most: Row }
+
+pub simd fn survey(scales: [Scale], rows: Rows) -> Survey {
+  var low: Row = [0; lanes], reach: Words = [0; lanes]
   for lane, chosen in scales {
     low[lane] = chosen.low
     reach[lane] = u16.wrap(chosen.high() -% chosen.low)
   }
 
+  var clipped: Words = [0; lanes], least: Row = [32_767; lanes], most: Row = [-32_768; lanes]
   for part in [rows.earlier, rows.latest] {
     for row in part {
       for k in 0..lanes {
-        clipped[k] = if u16.wrap(row[k] -% low[k]) > reach[k] {
-          clipped[k] +% 1
-        } else {
-          clipped[k]
-        }
+        is_clipped = u16.wrap(row[k] -% low[k]) > reach[k]
+        clipped[k] = if is_clipped { clipped[k] +% 1 } else { clipped[k] }
+        least[k] = min(least[k], row[k])
+        most[k] = max(most[k], row[k])
       }
     }
   }
 
-  clipped
+  Survey { clipped, least, most }
 }
 
 // Writes every byte of a strip's histories, and returns how many samples each lane clipped.

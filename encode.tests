@@ -25,7 +25,12 @@ fn written(scales: [Scale], samples: [i16]) -> (List<u8>, List<u16>) {
       edit histories.chunk_up_to(index, lanes * header.history_size()),
     )
     counts.extend(clipped[..own.size])
-    expect count_clipped(own, rows)[..own.size] == clipped[..own.size]
+    found = survey(own, rows)
+    for lane in 0..own.size {
+      signal = plain.signal_of(plain.history_of(samples, channels, index * lanes + lane))
+      expect found.clipped[lane] == clipped[lane]
+      expect found.least[lane] == signal.least and found.most[lane] == signal.most
+    }
   }
 
   (histories, counts)

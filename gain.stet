@@ -42,18 +42,19 @@ pub fn two_bit_scale(strength: Strength, background: Background) -> Scale {
 }
 
 // The four-bit scale for a frequency that exceeded the limit at two bits. It holds every sample.
-pub fn burst_scale(strength: Strength) -> Scale {
+pub fn burst_scale(mean: i16, least: i16, most: i16) -> Scale {
+  require least <= mean <= most
   claim result.depth == :four
   claim every sample: i16 {
-    if strength.least <= sample <= strength.most { not result.clips(sample) }
+    if least <= sample <= most { not result.clips(sample) }
   }
 
   // Fifteen levels span the samples, and the spare one lets a level be centered on the mean.
   // Otherwise the quiet before a burst would come back as a signal of up to half a step.
-  step = (Int(strength.most) - Int(strength.least) + 1).ceil_div(15)
-  mean_level = Int(strength.mean) - step / 2
-  slack = (Int(strength.least) - mean_level).floor_mod(step)
-  scale.fitted(:four, i32(Int(strength.least) - slack), u32(step))
+  step = (Int(most) - Int(least) + 1).ceil_div(15)
+  mean_level = Int(mean) - step / 2
+  slack = (Int(least) - mean_level).floor_mod(step)
+  scale.fitted(:four, i32(Int(least) - slack), u32(step))
 }
 
 // The four-bit scale for the other frequencies of that block. Steps of 3/8 of a deviation suit

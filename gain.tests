@@ -1,6 +1,4 @@
-fn noise(mean: i16, deviation: u16) -> Strength {
-  Strength { mean, deviation, least: -32_768, most: 32_767 }
-}
+fn noise(mean: i16, deviation: u16) -> Strength { Strength { mean, deviation } }
 
 test exceeds_limit {
   100, 1000, 10       => false
@@ -24,7 +22,7 @@ test "the background doubles up to a stronger signal, and drops to a weaker one"
 }
 
 test "a burst's scale has a level on the mean" {
-  chosen = burst_scale(Strength { mean: 0, deviation: 200, least: -700, most: 799 })
+  chosen = burst_scale(0, -700, 799)
   expect chosen == Scale { depth: :four, low: -750, step: 100 }
   expect chosen.value_of(chosen.code_of(0)) == 0
 }

@@ -20,48 +20,53 @@ pub fn Run.skip(self, channels: Size) -> Run {
   if @instants == 0 { self } else { Run { ..self, samples: @samples[channels..] } }
 }
 
-pub data Gathered { sums: Sums = Sums.new(), rows: List<Row> = [] }
+// The first `count` rows of `room` are in use. The rest are left from earlier blocks.
+pub type Gathered { pub readonly sums: Sums = Sums.new(), room: List<Row> = [], count: Size = 0 }
+
+pub fn Gathered.new() -> Gathered { Gathered {} }
+
+pub fn Gathered.rows(self) -> [Row] { @room[..@count] }
 
 pub fn Gathered.clear(edit self) {
   @sums = Sums.new()
-  @rows.clear()
+  @count = 0
 }
 
 // Adds a run's first strips to these.
 pub simd fn add_run(run: Run, edit all_strips: [Gathered]) {
+  for edit strip in all_strips { strip.room.grow_to(strip.count + run.instants, [0; lanes]) }
   stride = run.channels
   for start in 0..run.instants by instants_per_pass {
     count = min(instants_per_pass, run.instants - start)
     for index in 0..all_strips.size {
       edit strip = all_strips[index]
       source = run.samples[start * stride + index * lanes..]
+      edit target = strip.room[strip.count..][..count]
       if count == instants_per_pass and (instants_per_pass - 1) * stride + lanes <= source.size {
-        strip.add_pass(source, stride)
+        copy_pass(source, stride, edit target, edit strip.sums)
       } else {
-        strip.add_last_pass(source, stride, count)
+        for at in 0..count { target[at] = strips.load_padded_row(source, at * stride) }
+        strip.sums.add_all(target)
       }
+
+      strip.count += count
     }
   }
 }
 
-inline fn Gathered.add_pass(edit self, source: [i16], stride: ChannelCount) {
-  require (instants_per_pass - 1) * stride + lanes <= source.size
+inline fn copy_pass(source: [i16], stride: ChannelCount, edit target: [Row], edit sums: Sums) {
+  require (instants_per_pass - 1) * stride + lanes <= source.size, target.size == instants_per_pass
 
-  var sums = copy @sums, pass = [[i16(0); lanes]; instants_per_pass]
-  for instant in 0..instants_per_pass {
-    source.prefetch((instant + instants_per_pass) * stride)
-    pass[instant] = strips.load_row(source, instant * stride)
-    sums.add(pass[instant])
+  var registers = copy sums
+  for pair in 0..instants_per_pass / 2 {
+    at = 2 * pair * stride
+    source.prefetch(at + instants_per_pass * stride)
+    source.prefetch(at + (instants_per_pass + 1) * stride)
+    (first, second) = (strips.load_row(source, at), strips.load_row(source, at + stride))
+    registers.add_pair(first, second)
+    target[2 * pair] = first
+    target[2 * pair + 1] = second
   }
 
-  @sums = sums
-  @rows.extend(pass)
-}
-
-inline fn Gathered.add_last_pass(edit self, source: [i16], stride: ChannelCount, count: Size) {
-  for instant in 0..count {
-    row = strips.load_padded_row(source, instant * stride)
-    @sums.add(row)
-    @rows.push(row)
-  }
+  sums = registers
 }

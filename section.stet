@@ -34,8 +34,8 @@ pub fn Section.new(first_channel: Size, width: ChannelCount) -> Section {
 
 fn Section.begin_block(edit self) {
   count = @width.ceil_div(lanes)
-  @earlier.grow_to(count, Gathered {})
-  @latest.grow_to(min(count, strips_per_group), Gathered {})
+  @earlier.grow_to(count, Gathered.new())
+  @latest.grow_to(min(count, strips_per_group), Gathered.new())
   for edit strip in @earlier { strip.clear() }
   swap(edit @backgrounds, edit @next_backgrounds)
 }
@@ -62,28 +62,28 @@ pub fn Section.write(edit self, header: Header, limit: Percent, run: Run, edit h
 
     earlier = @earlier[index]
     latest = @latest[index % strips_per_group]
-    rows = Rows { earlier: earlier.rows, latest: latest.rows }
-    sums = earlier.sums.plus(latest.sums)
+    rows = Rows { earlier: earlier.rows(), latest: latest.rows() }
+    strengths = strength.of_sums(earlier.sums, latest.sums, header.instants)
     width = min(lanes, @width - index * lanes)
     var backgrounds = if @backgrounds.is_empty() {
-      first_backgrounds(rows, header.instants, width)
+      first_backgrounds(rows, header.instants)
     } else {
       @backgrounds[index]
     }
 
     scales.clear()
     for lane in 0..width {
-      measured = sums.strength(lane, header.instants)
+      measured = strengths.of_lane(lane)
       scales.push(gain.two_bit_scale(measured, backgrounds[lane]))
       backgrounds[lane] = gain.next_background(backgrounds[lane], measured)
     }
 
     @next_backgrounds.push(backgrounds)
     if header.depth is :four {
-      clipped = encode.count_clipped(scales, rows)
+      found = encode.survey(scales, rows)
       for lane, edit chosen in scales {
-        chosen = if gain.exceeds_limit(clipped[lane], header.instants, limit) {
-          gain.burst_scale(sums.strength(lane, header.instants))
+        chosen = if gain.exceeds_limit(found.clipped[lane], header.instants, limit) {
+          gain.burst_scale(strengths.means[lane], found.least[lane], found.most[lane])
         } else {
           gain.calm_scale(chosen)
         }
@@ -102,16 +102,16 @@ pub fn Section.write(edit self, header: Header, limit: Percent, run: Run, edit h
 
 // The first block has no past, and may itself hold a burst. So each frequency's background starts
 // at twice the deviation of that block's quietest eighth.
-fn first_backgrounds(rows: Rows, instants: InstantCount, width: Size) -> Backgrounds {
+fn first_backgrounds(rows: Rows, instants: InstantCount) -> Backgrounds {
   length = max(instants / 8, 1)
   split = rows.earlier.size
   var backgrounds: Backgrounds = [u16.max_value(); lanes]
   for start in 0..=instants - length by length {
-    var sums = Sums.new()
-    sums.add_all(rows.earlier[min(start, split)..min(start + length, split)])
-    sums.add_all(rows.latest[max(start - split, 0)..max(start + length - split, 0)])
-    for lane in 0..width {
-      doubled = max(sums.strength(lane, length).deviation.saturating_mul(2), 1)
+    var earlier = Sums.new(), latest = Sums.new()
+    earlier.add_all(rows.earlier[min(start, split)..min(start + length, split)])
+    latest.add_all(rows.latest[max(start - split, 0)..max(start + length - split, 0)])
+    for lane, deviation in strength.of_sums(earlier, latest, length).deviations {
+      doubled = max(deviation.saturating_mul(2), 1)
       backgrounds[lane] = min(backgrounds[lane], doubled)
     }
   }

@@ -3,26 +3,24 @@ import ./tests/plain
 import ./tests/signals
 
 fn measure(samples: [i16], channels: Int, instants: Int) -> List<Strength> {
-  var gathered = List.filled(channels.ceil_div(lanes), gather.Gathered {})
+  var gathered = List.filled(channels.ceil_div(lanes), gather.Gathered.new())
   gather.add_run(gather.Run.of(samples, channels), edit gathered)
-  List.filled_by(channels, at => gathered[at / lanes].sums.strength(at % lanes, instants))
+  all = gathered.map(strip => of_sums(Sums.new(), strip.sums, instants))
+  List.filled_by(channels, at => all[at / lanes].of_lane(at % lanes))
 }
 
 fn expect_plain_strengths(samples: [i16], channels: Int) {
   measured = measure(samples, channels, samples.size / channels)
   expect measured.size == channels
   for channel, strength in measured {
-    Strength { mean, deviation, least, most } = strength
     expected = plain.signal_of(plain.history_of(samples, channels, channel))
-    expect plain.Signal { mean, deviation, least, most } == expected
+    expect strength.mean == expected.mean and strength.deviation == expected.deviation
   }
 }
 
 test "two frequencies, worked by hand" {
-  expect measure([-3, 100, 3, 101, -3, 101, 3, 100], 2, 4) == [
-    Strength { mean: 0, deviation: 3, least: -3, most: 3 },
-    Strength { mean: 100, deviation: 1, least: 100, most: 101 },
-  ]
+  expect measure([-3, 100, 3, 101, -3, 101, 3, 100], 2, 4)
+    == [Strength { mean: 0, deviation: 3 }, Strength { mean: 100, deviation: 1 }]
 }
 
 test "strengths match the plain version's" (seed: Int, channels: signals.Channels, extra: u8) {
@@ -36,4 +34,24 @@ test "the longest block of the largest samples overflows nothing" {
   }
 
   expect_plain_strengths(samples, 3)
+}
+
+// A float that was rounded the wrong way would show where an answer is whole, or only just isn't.
+test "means and deviations that are whole, or one sample away from it" {
+  instants = each(2, 3, 254, 1023, 1024)
+  var samples = List<i16>()
+  for instant in 0..instants {
+    for level in [1, 3, 1000, 32_767] {
+      for nudge in [-1, 0] {
+        moved = level + if instant == 0 { nudge } else { 0 }
+        samples.extend([
+          i16(moved),
+          i16(-moved),
+          i16(if instant % 2 == 0 { moved } else { -moved }),
+        ])
+      }
+    }
+  }
+
+  expect_plain_strengths(samples, 24)
 }

@@ -15,6 +15,9 @@ pub type InstantCount = Int where 1 <= it <= 0xffff
 // One instant of a strip.
 pub type Row = [i16; lanes]
 
+// A count, a step or some packed codes for each lane.
+pub type Words = [u16; lanes]
+
 // A strip's instants for a whole block: those that had to wait, and then those that completed it.
 pub data Rows { earlier: [Row], latest: [Row] } where earlier.size % tallest_tile == 0
 
