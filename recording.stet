@@ -44,6 +44,13 @@ fn Block.history_bytes(self, channel: Size) -> [u8] {
   @bytes[header_size + channel * size..][..size]
 }
 
+// Asks for a history's first kilobyte. The processor fetches the rest by itself as that's read.
+fn Block.prefetch_history(self, channel: Int) {
+  if not (0 <= channel < @header.channels) { return }
+  size = @header.history_size()
+  for offset in 0..min(size, 1024) by 64 { @bytes.prefetch(header_size + channel * size + offset) }
+}
+
 // An index of blocks, which borrows their bytes. An instant or a frequency's number never means two
 // different things in it.
 pub type Recording { channels: Size, blocks: List<Block> }
@@ -148,12 +155,15 @@ fn read_history(blocks: [Block], channel: Size, period: Span) -> History fails D
 
   var history = History { channel, samples: [], stretches: [], clipped: 0 }
   history.samples.reserve_exact(period.end - period.start)
+  history.stretches.reserve_exact(blocks.size)
   for at, block in blocks {
     invariant history.channel == channel
     invariant 0 <= history.clipped <= if at == 0 { 0 } else { blocks[at - 1].end() }
     invariant history.samples.size
       == if at == 0 { 0 } else { min(blocks[at - 1].end(), period.end) - period.start }
 
+    // A history lies in many places, which are fetched ahead in the order that they'll be read.
+    blocks[(at + 2) % blocks.size].prefetch_history(channel + (at + 2) / blocks.size)
     bytes = block.history_bytes(channel)
     label = format.read_label(bytes[..label_size], block.header) else fail :bad_scale(block.offset)
     whole = Span { start: block.start(), end: block.end() }
@@ -161,10 +171,9 @@ fn read_history(blocks: [Block], channel: Size, period: Span) -> History fails D
     history.clipped += label.clipped
 
     start = max(period.start, whole.start)
-    done = history.samples.size
-    history.samples.grow_by(min(period.end, whole.end) - start, 0)
+    count = min(period.end, whole.end) - start
     codes = bytes[label_size..]
-    decode.read_values(codes, start - whole.start, label.scale, edit history.samples[done..])
+    decode.read_values(codes, start - whole.start, count, label.scale, edit history.samples)
   }
 
   history
