@@ -9,7 +9,7 @@ import ./strips { Row, lanes }
 const rows_per_batch = 4
 
 // Memory is asked for this many samples before they're written to it.
-const lead = 8 * lanes
+pub const lead = 8 * lanes
 
 // Adds the values of `count` codes, from number `first` on, to `samples`.
 pub fn read_values(codes: [u8], first: Size, count: Size, chosen: Scale, edit samples: List<i16>) {

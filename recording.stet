@@ -105,7 +105,29 @@ pub fn Recording.unpack(self, band: Span, period: Span) -> List<History>
   if not (0 <= band.start <= band.end <= @channels) { fail Unavailable.no_such_band }
   if period.end < period.start { fail Unavailable.backward_period }
   blocks = @blocks_of(period)
-  List.filled_by(band.end - band.start, at => read_history(blocks, band.start + at, period))
+  width = band.end - band.start
+  length = period.end - period.start
+
+  // The caller's thread will free the histories, so it allocates them too. Memory is reused in the
+  // reverse of the order that it was freed in, so going backward gives each core the memory that it
+  // wrote in the last call, which is still in its cache.
+  var histories =
+    List.filled_by(width, at => History.reserved(band.end - 1 - at, length, blocks.size))
+  histories.reverse()
+  histories.parallel_chunks(histories_per_core(width, length), (_, edit share) => {
+    for edit history in share { history.read(blocks, period) }
+  })
+
+  histories
+}
+
+// Up to four cores share a read. Short histories take about as long to allocate as to fill, so they
+// only gain by it once they overflow one core's cache.
+fn histories_per_core(width: Size, length: Int) -> Size {
+  claim result >= 1
+
+  least_samples = if length >= 8192 { 1 << 17 } else { 1 << 20 }
+  max(1, if i128(width) * i128(length) < least_samples { width } else { width.ceil_div(4) })
 }
 
 // Whether these blocks hold all of a period, with no gap or overlap, and each holds some of it.
@@ -147,34 +169,39 @@ fn Recording.blocks_of(self, period: Span) -> [Block] fails Unavailable {
   @blocks[first..end]
 }
 
-fn read_history(blocks: [Block], channel: Size, period: Span) -> History fails Damaged {
-  proved require covers(blocks, period), every block in blocks { channel < block.header.channels }
-  claim if succeeds {
-    result.channel == channel and result.samples.size == period.end - period.start
-  }
+fn History.reserved(channel: Size, length: Int, blocks: Size) -> History {
+  claim result.channel == channel and result.samples.is_empty() and result.clipped == 0
 
   var history = History { channel, samples: [], stretches: [], clipped: 0 }
-  history.samples.reserve_exact(period.end - period.start)
-  history.stretches.reserve_exact(blocks.size)
+  history.samples.reserve_exact(length)
+  history.stretches.reserve_exact(blocks)
+  history
+}
+
+fn History.read(edit self, blocks: [Block], period: Span) fails Damaged {
+  proved require covers(blocks, period), @samples.is_empty(), @clipped == 0
+  proved require every block in blocks { 0 <= @channel < block.header.channels }
+  claim @channel == old @channel
+  claim if succeeds { @samples.size == period.end - period.start }
+
+  for offset in 0..decode.lead by 32 { @samples.prefetch(offset) }
   for at, block in blocks {
-    invariant history.channel == channel
-    invariant 0 <= history.clipped <= if at == 0 { 0 } else { blocks[at - 1].end() }
-    invariant history.samples.size
+    invariant @channel == old @channel
+    invariant 0 <= @clipped <= if at == 0 { 0 } else { blocks[at - 1].end() }
+    invariant @samples.size
       == if at == 0 { 0 } else { min(blocks[at - 1].end(), period.end) - period.start }
 
     // A history lies in many places, which are fetched ahead in the order that they'll be read.
-    blocks[(at + 2) % blocks.size].prefetch_history(channel + (at + 2) / blocks.size)
-    bytes = block.history_bytes(channel)
+    blocks[(at + 2) % blocks.size].prefetch_history(@channel + (at + 2) / blocks.size)
+    bytes = block.history_bytes(@channel)
     label = format.read_label(bytes[..label_size], block.header) else fail :bad_scale(block.offset)
     whole = Span { start: block.start(), end: block.end() }
-    history.stretches.push(Stretch { period: whole, scale: label.scale, clipped: label.clipped })
-    history.clipped += label.clipped
+    @stretches.push(Stretch { period: whole, scale: label.scale, clipped: label.clipped })
+    @clipped += label.clipped
 
     start = max(period.start, whole.start)
     count = min(period.end, whole.end) - start
     codes = bytes[label_size..]
-    decode.read_values(codes, start - whole.start, count, label.scale, edit history.samples)
+    decode.read_values(codes, start - whole.start, count, label.scale, edit @samples)
   }
-
-  history
 }

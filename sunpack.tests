@@ -95,6 +95,16 @@ test "every block decodes on its own" (seed: Int, block_instants: BlockInstants)
   expect rest.is_empty()
 }
 
+test "a read that's shared among cores matches one frequency at a time" {
+  bytes = packed(signals.varied(3, 19, 8300), 19, Options {})
+  opened = Recording.open(bytes)
+  histories = opened.unpack(span(1, 19), span(3, 8299))
+  expect histories.size == 18
+  for at, history in histories {
+    expect opened.unpack(span(at + 1, at + 2), span(3, 8299)) == [history]
+  }
+}
+
 test "a band or a period that isn't there is refused" {
   bytes = small_recording()
   whole = Recording.open(bytes)

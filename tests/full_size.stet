@@ -38,6 +38,23 @@ fn check(samples: [i16], channels: sunpack.ChannelCount, options: Options) -> In
   recording.headers().count(header => header.depth is :four)
 }
 
+// Several cores read this at once, and the failure is still the lowest frequency's.
+fn check_damage(samples: [i16], channels: sunpack.ChannelCount) {
+  var packer = Packer.new(channels), bytes = List<u8>()
+  packer.push(samples, edit bytes)
+  header = sunpack.read_header(bytes)
+  second_block = header.block_size()
+  bytes.store_le16(second_block + sunpack.header_size + 2, 0)
+  bytes.store_le16(second_block - header.history_size() + 2, 0)
+  recording = Recording.open(bytes)
+  _ = recording.unpack(recording.band(), recording.period()) catch sunpack.Damaged(problem) {
+    if problem != :bad_scale(second_block) { panic("the wrong scale was reported: {problem}") }
+    return
+  }
+
+  panic("a damaged scale was accepted")
+}
+
 fn main() {
   // Many frequencies, with a burst in just one of them.
   wide = signals.gaussian(4096, 3 * 1024, (instant, channel) => {
@@ -45,6 +62,7 @@ fn main() {
   })
 
   if check(wide, 4096, Options {}) != 1 { panic("only the burst's block should have four bits") }
+  check_damage(wide, 4096)
 
   // The longest block at each depth, and more frequencies than 16 bits can count.
   long = signals.varied(1, 100, 65_535 + 70)
