@@ -12,6 +12,9 @@ import ./strips { Row, Rows, Words, lanes, tallest_tile }
 const words_per_tile = 8
 const tile_bytes = 2 * words_per_tile
 
+// Rows that have waited may have left the core's cache, so they're fetched this far ahead.
+const lead = 32
+
 type Tile = [Words; words_per_tile]
 type HistorySize = Int where label_size < it < 1 << 16
 
@@ -58,6 +61,9 @@ pub fn write_strip(header: Header, scales: [Scale], rows: Rows, edit histories: 
   require rows.earlier.size + rows.latest.size == header.instants
   require histories.size == scales.size * header.history_size()
 
+  // The histories were cleared by another core, and are fetched from it while the scales are set
+  // up.
+  for at in 0..min(histories.size, 32 * 1024) by 64 { histories.prefetch(at) }
   var strip = Strip {}
   for lane, chosen in scales {
     strip.low[lane] = chosen.low
@@ -126,6 +132,7 @@ inline fn Strip.reduce_tile<bits>(edit self, rows: [Row]) -> Tile {
   for index in 0..words_per_tile {
     var words = [u16(0); lanes]
     for instant in 0..codes_per_word {
+      rows.prefetch(index * codes_per_word + instant + lead)
       row = rows[index * codes_per_word + instant]
       if bits == 2 {
         @add_two_bits(row, u16(1) <<% (2 * instant), edit words)

@@ -40,8 +40,7 @@ test "a recording matches the plain version's, however its samples arrive" (
   expect output == plain.pack(samples, channels, block_instants, limit)
 }
 
-// Each of 1,100 frequencies' four sections has two groups of strips, apart from the last.
-test "a burst in any section or group puts all of them at four bits, however the samples arrive" {
+test "a burst in any section puts all of them at four bits, however the samples arrive" {
   set_time_limit(120s)
   bursting = each(0, 287, 1099)
   samples = signals.gaussian(1100, 200, (instant, channel) => {
@@ -57,6 +56,18 @@ test "a burst in any section or group puts all of them at four bits, however the
     packer.flush(edit output)
     expect packer.sections.size == 4 and output == expected
   }
+}
+
+// Blocks this long have two strips to a group, and the first section has three strips.
+test "a burst in any group of strips matches the plain version's" {
+  set_time_limit(120s)
+  bursting = each(0, 95)
+  samples = signals.gaussian(260, 2800, (instant, channel) => {
+    if channel == bursting and instant >= 2000 { 3000.0 } else { F64(20 + channel % 50) }
+  })
+
+  bytes = packed(samples, 260, Options { block_instants: 2800 })
+  expect bits_of_blocks(bytes) == [4] and bytes == plain.pack(samples, 260, 2800, 10)
 }
 
 test "steady noise stays at two bits, from faint to loud" {

@@ -4,13 +4,12 @@ import ./encode
 import ./format { Header }
 import ./gain { Background, Percent }
 import ./gather { Gathered, Run }
-import ./scale { Scale }
 import ./strength { Sums }
 import ./strips { ChannelCount, InstantCount, Rows, lanes }
 
-// A block's last run is gathered and packed this many strips at a time, so that it stays in a
-// core's own cache in between.
-const strips_per_group = 8
+// A block's last run is gathered and packed a group of strips at a time, so that it stays in a
+// core's own cache in between. This many rows take 512 KB.
+const rows_per_group = 8192
 
 type Backgrounds = [Background; lanes]
 
@@ -33,9 +32,7 @@ pub fn Section.new(first_channel: Size, width: ChannelCount) -> Section {
 }
 
 fn Section.begin_block(edit self) {
-  count = @width.ceil_div(lanes)
-  @earlier.grow_to(count, Gathered.new())
-  @latest.grow_to(min(count, strips_per_group), Gathered.new())
+  @earlier.grow_to(@width.ceil_div(lanes), Gathered.new())
   for edit strip in @earlier { strip.clear() }
   swap(edit @backgrounds, edit @next_backgrounds)
 }
@@ -46,58 +43,73 @@ pub fn Section.keep(edit self, run: Run, kept: Size) {
   gather.add_run(run.skip(@first_channel), edit @earlier)
 }
 
-// Writes the histories of the block that `run` ends. At two bits, it gives up
-// once a frequency exceeds the limit, and can then be called again for four.
+// Writes the histories of the block that `run` ends. Call it for two bits first. It then gives up
+// once a frequency exceeds the limit, and if any section does, call it again for four.
 pub fn Section.write(edit self, header: Header, limit: Percent, run: Run, edit histories: [u8]) {
   if header.depth is :two and header.instants == run.instants { @begin_block() }
   @is_over_limit = false
   @next_backgrounds.clear()
-  var scales = List<Scale>()
+
+  // Strips go at least in pairs, since memory is fetched two rows' width at a time.
+  group_size = min(max(rows_per_group / max(run.instants, 1), 2), @earlier.size)
+  @latest.grow_to(group_size, Gathered.new())
+  is_gathered = header.depth is :four and group_size == @earlier.size
   for index in 0..@earlier.size {
-    if index % strips_per_group == 0 {
-      edit group = @latest[..min(strips_per_group, @earlier.size - index)]
+    if index % group_size == 0 and not is_gathered {
+      edit group = @latest[..min(group_size, @earlier.size - index)]
       for edit strip in group { strip.clear() }
       gather.add_run(run.skip(@first_channel + index * lanes), edit group)
     }
 
-    earlier = @earlier[index]
-    latest = @latest[index % strips_per_group]
-    rows = Rows { earlier: earlier.rows(), latest: latest.rows() }
-    strengths = strength.of_sums(earlier.sums, latest.sums, header.instants)
-    width = min(lanes, @width - index * lanes)
-    var backgrounds = if @backgrounds.is_empty() {
-      first_backgrounds(rows, header.instants)
-    } else {
-      @backgrounds[index]
-    }
-
-    scales.clear()
-    for lane in 0..width {
-      measured = strengths.of_lane(lane)
-      scales.push(gain.two_bit_scale(measured, backgrounds[lane]))
-      backgrounds[lane] = gain.next_background(backgrounds[lane], measured)
-    }
-
-    @next_backgrounds.push(backgrounds)
-    if header.depth is :four {
-      found = encode.survey(scales, rows)
-      for lane, edit chosen in scales {
-        chosen = if gain.exceeds_limit(found.clipped[lane], header.instants, limit) {
-          gain.burst_scale(strengths.means[lane], found.least[lane], found.most[lane])
-        } else {
-          gain.calm_scale(chosen)
-        }
-      }
-    }
-
     edit own = histories.chunk_up_to(index, lanes * header.history_size())
-    clipped = encode.write_strip(header, scales, rows, edit own)
-    if header.depth is :two
-        and clipped[..width].any(count => gain.exceeds_limit(count, header.instants, limit)) {
+    clipped = @write_strip(header, limit, index, index % group_size, edit own)
+    if header.depth is :two and gain.exceeds_limit(clipped, header.instants, limit) {
       @is_over_limit = true
       return
     }
   }
+}
+
+// Returns the most samples that any of the strip's frequencies clipped.
+fn Section.write_strip(
+  edit self,
+  header: Header,
+  limit: Percent,
+  index: Size,
+  place_in_group: Size,
+  edit histories: [u8],
+) -> u16 {
+  earlier = @earlier[index]
+  latest = @latest[place_in_group]
+  rows = Rows { earlier: earlier.rows(), latest: latest.rows() }
+  strengths = strength.of_sums(earlier.sums, latest.sums, header.instants)
+  var backgrounds = if @backgrounds.is_empty() {
+    first_backgrounds(rows, header.instants)
+  } else {
+    @backgrounds[index]
+  }
+
+  width = min(lanes, @width - index * lanes)
+  var scales =
+    List.filled_by(width, lane => gain.two_bit_scale(strengths.of_lane(lane), backgrounds[lane]))
+  if header.depth is :four {
+    found = encode.survey(scales, rows)
+    for lane, edit chosen in scales {
+      chosen = if gain.exceeds_limit(found.clipped[lane], header.instants, limit) {
+        gain.burst_scale(strengths.means[lane], found.least[lane], found.most[lane])
+      } else {
+        gain.calm_scale(chosen)
+      }
+    }
+  }
+
+  for lane in 0..width {
+    backgrounds[lane] = gain.next_background(backgrounds[lane], strengths.of_lane(lane))
+  }
+
+  @next_backgrounds.push(backgrounds)
+  clipped = encode.write_strip(header, scales, rows, edit histories)
+  clipped[..width].max() else panic("a strip has a frequency")
 }
 
 // The first block has no past, and may itself hold a burst. So each frequency's background starts
