@@ -25,6 +25,8 @@ pub type Gathered { pub readonly sums: Sums = Sums.new(), room: List<Row> = [], 
 
 pub fn Gathered.new() -> Gathered { Gathered {} }
 
+pub fn Gathered.reserve(edit self, instants: Size) { @room.reserve_exact(instants - @room.size) }
+
 pub fn Gathered.rows(self) -> [Row] { @room[..@count] }
 
 pub fn Gathered.clear(edit self) {

@@ -113,8 +113,8 @@ fn Packer.add_run(edit self, samples: [i16], ends_block: Bool, edit output: List
   }
 
   if not ends_block {
-    kept = @kept
-    @sections.parallel_each((_, edit each) => each.keep(run, kept))
+    (kept, block_instants) = (@kept, @options.block_instants)
+    @sections.parallel_each((_, edit each) => each.keep(run, kept, block_instants))
     @kept += run.instants
     return
   }

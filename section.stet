@@ -38,8 +38,16 @@ fn Section.begin_block(edit self) {
 }
 
 // Takes a run of whole tiles that doesn't end the block, and follows `kept` instants of it.
-pub fn Section.keep(edit self, run: Run, kept: Size) {
-  if kept == 0 { @begin_block() }
+pub fn Section.keep(edit self, run: Run, kept: Size, block_instants: InstantCount) {
+  if kept == 0 {
+    @begin_block()
+
+    // Lists that grew together would leave behind memory that none of them fits in. So they start
+    // with room for the runs of this size that a block has, or for 16 of them.
+    expected = min((block_instants - 1).round_down(run.instants), 16 * run.instants)
+    for edit strip in @earlier { strip.reserve(expected) }
+  }
+
   gather.add_run(run.skip(@first_channel), edit @earlier)
 }
 
