@@ -3,6 +3,7 @@
 // No bytes, band or period can crash a reader.
 must not panic
 
+import parallel
 import ./decode
 import ./format { Damaged, Header, header_size, label_size }
 import ./scale { Scale }
@@ -111,23 +112,35 @@ pub fn Recording.unpack(self, band: Span, period: Span) -> List<History>
   // The caller's thread will free the histories, so it allocates them too. Memory is reused in the
   // reverse of the order that it was freed in, so going backward gives each core the memory that it
   // wrote in the last call, which is still in its cache.
-  var histories =
-    List.filled_by(width, at => History.reserved(band.end - 1 - at, length, blocks.size))
+  var histories = List.filled_by(width, _ => History.reserved(length, blocks.size))
   histories.reverse()
-  histories.parallel_chunks(histories_per_core(width, length), (_, edit share) => {
-    for edit history in share { history.read(blocks, period) }
-  })
+  if is_worth_sharing(width, length) {
+    // The prover can't follow a parallel loop that fails, so failures are raised after it.
+    var problems = List<Damaged?>.filled(width, none)
+    parallel.each_index(width, at => {
+      invariant every done in 0..at {
+        problems[done] is not none
+          or (histories[done].channel == band.start + done
+            and histories[done].samples.size == length)
+      }
+
+      histories[at].read(blocks, band.start + at, period) catch problem { problems[at] = problem }
+    })
+
+    for problem in problems {
+      if problem is some(found) { fail found }
+    }
+  } else {
+    for at, edit history in histories { history.read(blocks, band.start + at, period) }
+  }
 
   histories
 }
 
-// Up to four cores share a read. Short histories take about as long to allocate as to fill, so they
-// only gain by it once they overflow one core's cache.
-fn histories_per_core(width: Size, length: Int) -> Size {
-  claim result >= 1
-
-  least_samples = if length >= 8192 { 1 << 17 } else { 1 << 20 }
-  max(1, if i128(width) * i128(length) < least_samples { width } else { width.ceil_div(4) })
+// Whether several cores would read faster than one. Short histories take about as long to allocate
+// as to fill, so they only gain once they overflow one core's cache.
+fn is_worth_sharing(width: Size, length: Int) -> Bool {
+  i128(width) * i128(length) >= if length >= 8192 { 1 << 17 } else { 1 << 20 }
 }
 
 // Whether these blocks hold all of a period, with no gap or overlap, and each holds some of it.
@@ -169,31 +182,34 @@ fn Recording.blocks_of(self, period: Span) -> [Block] fails Unavailable {
   @blocks[first..end]
 }
 
-fn History.reserved(channel: Size, length: Int, blocks: Size) -> History {
-  claim result.channel == channel and result.samples.is_empty() and result.clipped == 0
-
-  var history = History { channel, samples: [], stretches: [], clipped: 0 }
+fn History.reserved(length: Int, blocks: Size) -> History {
+  var history = History { channel: 0, samples: [], stretches: [], clipped: 0 }
   history.samples.reserve_exact(length)
   history.stretches.reserve_exact(blocks)
   history
 }
 
-fn History.read(edit self, blocks: [Block], period: Span) fails Damaged {
-  proved require covers(blocks, period), @samples.is_empty(), @clipped == 0
-  proved require every block in blocks { 0 <= @channel < block.header.channels }
-  claim @channel == old @channel
-  claim if succeeds { @samples.size == period.end - period.start }
+// Replaces all that the history holds, and keeps its memory.
+fn History.read(edit self, blocks: [Block], channel: Size, period: Span) fails Damaged {
+  proved require covers(blocks, period), every block in blocks { channel < block.header.channels }
+  claim if succeeds {
+    @channel == channel and @samples.size == period.end - period.start
+  }
 
+  @channel = channel
+  @samples.clear()
+  @stretches.clear()
+  @clipped = 0
   for offset in 0..decode.lead by 32 { @samples.prefetch(offset) }
   for at, block in blocks {
-    invariant @channel == old @channel
+    invariant @channel == channel
     invariant 0 <= @clipped <= if at == 0 { 0 } else { blocks[at - 1].end() }
     invariant @samples.size
       == if at == 0 { 0 } else { min(blocks[at - 1].end(), period.end) - period.start }
 
     // A history lies in many places, which are fetched ahead in the order that they'll be read.
-    blocks[(at + 2) % blocks.size].prefetch_history(@channel + (at + 2) / blocks.size)
-    bytes = block.history_bytes(@channel)
+    blocks[(at + 2) % blocks.size].prefetch_history(channel + (at + 2) / blocks.size)
+    bytes = block.history_bytes(channel)
     label = format.read_label(bytes[..label_size], block.header) else fail :bad_scale(block.offset)
     whole = Span { start: block.start(), end: block.end() }
     @stretches.push(Stretch { period: whole, scale: label.scale, clipped: label.clipped })
