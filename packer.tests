@@ -40,6 +40,22 @@ test "a recording matches the plain version's, however its samples arrive" (
   expect output == plain.pack(samples, channels, block_instants, limit)
 }
 
+test "flushing at even intervals matches the plain version's shorter blocks" (
+  seed: Int,
+  channels: signals.Channels,
+  limit: Percent,
+) {
+  interval = each(1, 63, 64, 65, 128)
+  samples = signals.varied(seed, channels, 3 * interval)
+  var packer = Packer.new(channels, Options { clip_limit_percent: limit }), output = List<u8>()
+  for buffer in samples.chunks(channels * interval) {
+    packer.push(buffer, edit output)
+    packer.flush(edit output)
+  }
+
+  expect output == plain.pack(samples, channels, interval, limit)
+}
+
 test "a burst in any section puts all of them at four bits, however the samples arrive" {
   set_time_limit(120s)
   bursting = each(0, 287, 1099)

@@ -105,6 +105,21 @@ test "a read that's shared among cores matches one frequency at a time" {
   }
 }
 
+test "a shared read reports the lowest frequency's damage" {
+  var bytes = packed(signals.varied(3, 16, 8192), 16, Options { block_instants: 4096 })
+  header = read_header(bytes)
+  second_block = header.block_size()
+  bytes.store_le16(second_block + header_size + 2, 0)
+  bytes.store_le16(second_block - header.history_size() + 2, 0)
+  opened = Recording.open(bytes)
+  _ = opened.unpack(opened.band(), opened.period()) catch Damaged(problem) {
+    expect problem == :bad_scale(second_block)
+    return
+  }
+
+  panic("a damaged scale was accepted")
+}
+
 test "a band or a period that isn't there is refused" {
   bytes = small_recording()
   whole = Recording.open(bytes)

@@ -1,4 +1,4 @@
-// Times packing and unpacking on one core, on 512 MB of samples, which no cache holds.
+// Times packing and unpacking on 512 MB of samples. For one core's speed, set STET_CORES=1.
 
 import random
 import sunpack { Options, Packer, Recording }
