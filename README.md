@@ -49,26 +49,33 @@ A block takes 19 bytes, and 6 more for each frequency, besides its codes. Its la
 A period that no block holds fails with `:missing(instant)`. A file that was cut short fails with `:truncated(offset)`, and `bytes[..offset]` can still be opened. For a file that's too large for memory, step through it with `read_header` and `block_size()`, and load just the blocks that you need.
 
 ## Speed
-These are billions of samples a second, on one core of a Zen 5 EPYC, for 512 MB of samples. A block that ends up at four bits is packed at two first. To measure yours: `stet build bench/main.stet -o tmp/bench && tmp/bench`.
+`push` shares a block's frequencies among up to four cores, and a large `unpack` uses several too. The results are the same on any number. Set `STET_CORES=1` to keep a program on one.
 
-| Frequencies | Two bits | Four bits | Two bits, with only AVX2 | Unpacking whole blocks |
+These are billions of samples a second, for 512 MB of samples, on a virtual Xeon with four CPUs and AVX-512, whose timings vary by about a fifth. With only AVX2, packing takes about half as long again. A block that ends up at four bits is begun at two first. To measure yours: `stet build bench/main.stet -o tmp/bench && tmp/bench`.
+
+| Frequencies | Two bits | Four bits | Two bits, on one core | Unpacking whole blocks |
 |-:|-:|-:|-:|-:|
-| 8 | 2.1 | 1.2 | 1.1 | 15 |
-| 1,024 | 6.4 | 3.7 | 4.0 | 16 |
-| 4,096 | 4.6 | 2.8 | 2.7 | 16 |
-| 16,384 | 3.4 | 2.0 | 1.4 | 2 |
+| 8 | 2.2 | 1.1 | 2.0 | 15 |
+| 1,000 | 6.2 | 4.0 | 2.8 | 11 |
+| 4,096 | 8.4 | 5.2 | 3.1 | 12 |
+| 16,384 | 9.3 | 5.9 | 3.1 | 13 |
+
+A band of 64 frequencies over 20,000 instants unpacks at about 27, since it has far fewer lists to allocate. bench/day.stet times a day's work at an observatory, with bursts, two sizes of buffer and both kinds of read.
+
+A packer holds the samples of an unfinished block, with the frequencies rounded up to a multiple of 32, and about 2 MB more at the default block size.
 
 ## What's proved
 - No bytes, band or period can make `Recording.open` or `unpack` panic, short of running out of memory.
 - An `unpack` that succeeds has each frequency of the band, in order, with one sample for each instant. An instant is reported missing only if none of the opened blocks holds it.
 - A header, a scale and a clipping count read back as they were written.
 - By a scale's `code_of` and `value_of`, a sample that isn't clipped comes back within half a step.
-- A bursting frequency's four-bit scale clips nothing between its measured least and greatest samples. The other frequencies' clip nothing that their two-bit scales held.
+- A bursting frequency's four-bit scale clips nothing between its measured least and greatest samples. Measuring them is only tested. The other frequencies' clip nothing that their two-bit scales held.
 - A `push` that's refused changes nothing.
 
 ## What's only tested
-The vector code that measures, packs and unpacks isn't proved, and nor is the choice of two bits or four. The packer's indexes and conversions are checked as it runs.
-- Whole recordings match a plain version's (tests/plain.stet) byte for byte, with their codes, clipping counts and depths, however the samples are split among calls. test/full_size.sh repeats that on optimized builds, with and without AVX-512, up to the longest block and 70,001 frequencies.
+The vector code that measures, packs and unpacks isn't proved, and nor is the choice of two bits or four. The packer's indexes and conversions are checked as it runs. The reader's proofs assume that a parallel loop gives a plain loop's result.
+- Whole recordings match a plain version's (tests/plain.stet) byte for byte, with their codes, clipping counts and depths, however the samples are split among calls. test/full_size.sh repeats that on optimized builds, on several cores, with and without AVX-512, up to the longest block and 70,001 frequencies.
+- The multiplications that find four-bit codes are exact at both ends of every level, for every step.
 - No frequency of a block clips more than the limit allows.
 - Each block decodes on its own, and unpacked samples, scales and counts are the right ones.
 - Cut, repeated and impossible blocks are refused.
