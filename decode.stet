@@ -2,7 +2,10 @@
 
 must not panic
 
-import ./scale { Scale }
+part proofs/decode
+
+import ./format
+import ./scale { Depth, Scale }
 import ./strips { Row, lanes }
 
 // A list's room is checked once for this many rows.
@@ -11,14 +14,16 @@ const rows_per_batch = 4
 // Memory is asked for this many samples before they're written to it.
 pub const lead = 8 * lanes
 
+// The samples that the codes from number `start` up to `end` stand for.
+pub spec fn values(codes: [u8], chosen: Scale, start: Int, end: Int) -> [i16] {
+  range_list(start, end).map(at => chosen.value_of(format.stored_code(codes, at, chosen.depth)))
+}
+
 // Adds the values of `count` codes, from number `first` on, to `samples`.
 pub fn read_values(codes: [u8], first: Size, count: Size, chosen: Scale, edit samples: List<i16>) {
   require (first + count) * chosen.depth.bits <= 8 * codes.size
   claim samples.size == old samples.size + count
-  tested claim samples[..old samples.size] == old samples
-  tested claim every at, sample in samples[old samples.size..] {
-    sample == chosen.value_of(code_at(codes, first + at, chosen.depth.bits))
-  }
+  claim samples == old samples + values(codes, chosen, first, first + count)
 
   match chosen.depth {
     :two => read_rows<2>(codes, first, count, chosen, edit samples)
@@ -28,6 +33,7 @@ pub fn read_values(codes: [u8], first: Size, count: Size, chosen: Scale, edit sa
 
 inline fn code_at(codes: [u8], index: Size, bits: Int) -> u8 {
   require bits == 2 or bits == 4, index * bits < 8 * codes.size
+  claim result == format.stored_code(codes, index, format.depth_of(bits))
 
   (codes[index * bits / 8] >> (index * bits % 8)) & if bits == 2 { 3 } else { 15 }
 }
@@ -41,51 +47,89 @@ simd fn read_rows<bits>(
 ) {
   require bits == chosen.depth.bits, (first + count) * bits <= 8 * codes.size
   claim samples.size == old samples.size + count
+  claim samples == old samples + values(codes, chosen, first, first + count)
 
   // Whole rows start on a byte. The few codes before and after them are read singly.
   rows_start = min((4 - first % 4) % 4, count)
   rows = (count - rows_start) / lanes
   for at in 0..rows_start {
+    invariant samples == old samples + values(codes, chosen, first, first + at)
+
     samples.push(chosen.value_of(code_at(codes, first + at, bits)))
   }
 
   lowest = u16.wrap(chosen.value_of(0))
   row_size = lanes * bits / 8
   packed = codes[(first + rows_start) * bits / 8..][..rows * row_size]
+  spec start = first + rows_start
   batches = rows / rows_per_batch
   for index in 0..batches {
+    invariant samples
+      == old samples + values(codes, chosen, first, start + index * rows_per_batch * lanes)
+
+    spec batch_start = start + index * rows_per_batch * lanes
     var batch = [i16(0); rows_per_batch * lanes]
     for n in 0..rows_per_batch {
+      invariant every k in 0..n * lanes {
+        batch[k] == chosen.value_of(format.stored_code(codes, batch_start + k, chosen.depth))
+      }
+
       samples.prefetch(samples.size + lead + n * lanes)
       from = (index * rows_per_batch + n) * row_size
       row = read_row<bits>(packed[from..from + row_size], lowest, chosen.step)
+      prove row[..]
+          == values(codes, chosen, batch_start + n * lanes, batch_start + (n + 1) * lanes) by {
+        row_values(codes, chosen, batch_start + n * lanes, packed[from..from + row_size], row)
+      }
+
       for k in 0..lanes { batch[n * lanes + k] = row[k] }
     }
 
+    prove batch[..] == values(codes, chosen, batch_start, batch_start + rows_per_batch * lanes)
     samples.extend(batch)
   }
 
   for index in batches * rows_per_batch..rows {
-    samples.extend(read_row<bits>(packed[index * row_size..][..row_size], lowest, chosen.step))
+    invariant samples == old samples + values(codes, chosen, first, start + index * lanes)
+
+    own = packed[index * row_size..][..row_size]
+    row = read_row<bits>(own, lowest, chosen.step)
+    proof row_values(codes, chosen, start + index * lanes, own, row)
+    samples.extend(row)
   }
 
   for at in rows_start + rows * lanes..count {
+    invariant samples == old samples + values(codes, chosen, first, first + at)
+
     samples.push(chosen.value_of(code_at(codes, first + at, bits)))
   }
 }
 
 inline fn read_row<bits>(codes: [u8], lowest: u16, step: u16) -> Row {
   require codes.size == lanes * bits / 8
+  claim is_row_of(result, codes, format.depth_of(bits), lowest, step)
 
   codes_per_word = 16 / bits
   var words = [u16(0); 8], row = [i16(0); lanes]
   for k in 0..lanes / codes_per_word { words[k] = codes.load_le16(2 * k) }
   for k in 0..lanes {
+    invariant every done in 0..k {
+      row[done]
+        == i16.wrap(lowest +% u16(format.stored_code(codes, done, format.depth_of(bits))) *% step)
+    }
+
     // A multiplication lifts the code to the top, as AVX2 can't shift 16-bit lanes separately.
     lift = u16(1) << (16 - bits - k % codes_per_word * bits)
     code = (words[k / codes_per_word] *% lift) >> (16 - bits)
+    prove code == format.stored_code(codes, k, format.depth_of(bits)) by { cases k }
     row[k] = i16.wrap(lowest +% code *% step)
   }
 
   row
+}
+
+spec fn is_row_of(row: Row, codes: [u8], depth: Depth, lowest: u16, step: u16) -> Bool {
+  every k in 0..lanes {
+    row[k] == i16.wrap(lowest +% u16(format.stored_code(codes, k, depth)) *% step)
+  }
 }

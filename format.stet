@@ -114,3 +114,19 @@ pub fn read_label(bytes: [u8], header: Header) -> Label? {
   if not scale.is_possible(header.depth, low, step) or clipped > header.instants { return none }
   Label { scale: Scale { depth: header.depth, low, step }, clipped }
 }
+
+// Code number `at` of a history's codes, or 0 if that's outside them.
+pub spec fn stored_code(codes: [u8], at: Int, depth: Depth) -> u8 {
+  opaque
+
+  claim result < depth.levels
+
+  match depth {
+    :two => ((codes.get(at / 4) else 0) >> (2 * at.floor_mod(4))) & 3
+    :four => ((codes.get(at / 2) else 0) >> (4 * at.floor_mod(2))) & 15
+  }
+}
+
+pub spec fn depth_of(bits: Int) -> Depth {
+  if bits == 2 { :two } else { :four }
+}
