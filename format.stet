@@ -70,6 +70,9 @@ pub fn write_header(header: Header, edit bytes: [u8]) {
 // Reads the header that starts at an offset. The rest of its block needn't be there.
 pub fn read_header(bytes: [u8], offset: Size) -> Header fails Damaged {
   claim if offset + header_size > bytes.size { fails }
+  claim if offset <= bytes.size {
+    if succeeds { header_of(bytes[offset..]) == result } else { header_of(bytes[offset..]) is none }
+  }
 
   fields = bytes.slice(offset, offset + header_size) else fail :truncated(offset)
   if fields[..4] != magic.bytes { fail :bad_header(offset) }
@@ -129,4 +132,51 @@ pub spec fn stored_code(codes: [u8], at: Int, depth: Depth) -> u8 {
 
 pub spec fn depth_of(bits: Int) -> Depth {
   if bits == 2 { :two } else { :four }
+}
+
+// The header that these bytes begin with, if it's a possible one.
+pub spec fn header_of(bytes: [u8]) -> Header? {
+  opaque
+
+  if bytes.size < header_size { return none }
+  fields = bytes[..header_size]
+  if fields[..4] != magic.bytes or fields[18] is not 2 | 4 { return none }
+  Header {
+    first_instant: try Instant.of(fields.load_le64(4)),
+    channels: try ChannelCount.of(fields.load_le32(12)),
+    instants: try InstantCount.of(fields.load_le16(16)),
+    depth: depth_of(fields[18]),
+  }
+}
+
+// Whether these are whole blocks with the same frequencies, in order and with no overlap.
+pub spec fn is_recording(bytes: [u8]) -> Bool {
+  decreases bytes.size
+
+  header = header_of(bytes) else return bytes.size == 0
+  if bytes.size < header.block_size() { return false }
+  rest = bytes[header.block_size()..]
+  is_recording(rest)
+    and if header_of(rest) is some(next) {
+      next.channels == header.channels and next.first_instant >= header.end_instant()
+    }
+}
+
+// One frequency's label and codes, or nothing if the block doesn't have them.
+pub spec fn history_in(block: [u8], header: Header, channel: Int) -> [u8] {
+  opaque
+
+  start = header_size + channel * header.history_size()
+  end = start + header.history_size()
+  if 0 <= start and end <= block.size { block[start..end] } else { [] }
+}
+
+pub spec fn label_in(history: [u8], header: Header) -> Label? {
+  opaque
+
+  claim if result is some(label) {
+    history.size >= label_size and label.scale.depth == header.depth
+  }
+
+  if history.size < label_size { none } else { read_label(history[..label_size], header) }
 }

@@ -3,9 +3,11 @@
 // No bytes, band or period can crash a reader.
 must not panic
 
+part proofs/recording
+
 import parallel
 import ./decode
-import ./format { Damaged, Header, header_size, label_size }
+import ./format { Damaged, Header, Label, header_size, label_size }
 import ./scale { Scale }
 
 // The frequencies or instants from `start` up to, but not including, `end`.
@@ -37,9 +39,20 @@ type Block { header: Header, offset: Size, bytes: [u8] } where bytes.size == hea
 fn Block.start(self) -> Int { @header.first_instant }
 fn Block.end(self) -> Int { @header.end_instant() }
 
+spec fn Block.holds(self, instant: Int) -> Bool { @start() <= instant < @end() }
+
+spec fn Block.touches(self, period: Span) -> Bool {
+  max(@start(), period.start) < min(@end(), period.end)
+}
+
+spec fn Block.history(self, channel: Int) -> [u8] { format.history_in(@bytes, @header, channel) }
+
+spec fn Block.label(self, channel: Int) -> Label? { format.label_in(@history(channel), @header) }
+
 fn Block.history_bytes(self, channel: Size) -> [u8] {
   proved require channel < @header.channels
   claim result.size == @header.history_size()
+  claim result == @history(channel)
 
   size = @header.history_size()
   @bytes[header_size + channel * size..][..size]
@@ -60,13 +73,41 @@ pub type Recording { channels: Size, blocks: List<Block> }
     every earlier in 0..later { @blocks[earlier].end() <= @blocks[later].start() }
   }
 
+// Whether these blocks are the bytes' own, end to end, with none left out.
+spec fn tiles(blocks: [Block], bytes: [u8], end: Int) -> Bool {
+  end == offset_after(blocks, blocks.size) and every at, block in blocks {
+    block.offset == offset_after(blocks, at) and block.is_in(bytes)
+  }
+}
+
+spec fn offset_after(blocks: [Block], count: Int) -> Int {
+  if blocks.get(count - 1) is some(last) { last.offset + last.bytes.size } else { 0 }
+}
+
+spec fn Block.is_in(self, bytes: [u8]) -> Bool {
+  opaque
+
+  @offset + @bytes.size <= bytes.size
+    and @bytes == bytes[@offset..@offset + @bytes.size]
+    and format.header_of(bytes[@offset..]) == @header
+}
+
 // Takes any whole blocks from one packer, in order. There may be gaps, so one block is enough. Only
 // their headers are read here.
 pub fn Recording.open(bytes: [u8]) -> Recording fails Damaged {
   claim terminates
+  claim succeeds == format.is_recording(bytes)
+  claim if succeeds { tiles(result.blocks, bytes, bytes.size) }
 
   var blocks = List<Block>(), channels: Size = 0, offset: Size = 0
   while offset < bytes.size {
+    invariant offset <= bytes.size and tiles(blocks, bytes, offset)
+    invariant format.is_recording(bytes)
+      == (format.is_recording(bytes[offset..])
+        and if blocks.last() is some(last) and format.header_of(bytes[offset..]) is some(next) {
+          next.channels == channels and next.first_instant >= last.end()
+        })
+
     header = format.read_header(bytes, offset)
     if blocks.last() is some(last)
         and (header.channels != channels or header.first_instant < last.end()) {
@@ -93,6 +134,67 @@ pub fn Recording.period(self) -> Span {
   Span { start: first.start(), end: @blocks[@blocks.size - 1].end() }
 }
 
+spec fn Recording.touching(self, period: Span) -> [Block] {
+  opaque
+
+  @blocks.filter(block => block.touches(period))
+}
+
+spec fn Recording.holds(self, period: Span) -> Bool {
+  opaque
+
+  every instant in period.start..period.end { is_held(@blocks, instant) }
+}
+
+spec fn is_held(blocks: [Block], instant: Int) -> Bool {
+  any block in blocks { block.holds(instant) }
+}
+
+// Whether each of these blocks has a possible label for a frequency.
+spec fn is_sound(blocks: [Block], channel: Int) -> Bool {
+  opaque
+
+  every block in blocks { block.label(channel) is not none }
+}
+
+spec fn History.is_read_from(self, blocks: [Block], channel: Int, period: Span) -> Bool {
+  opaque
+
+  claim if result {
+    @channel == channel and @samples.size == period.end - period.start
+  }
+
+  @channel == channel
+    and @samples.size == period.end - period.start
+    and @clipped == @stretches.sum(stretch => stretch.clipped)
+    and @stretches.size == blocks.size
+    and every at, block in blocks {
+      block.stretch(channel) == @stretches[at] and block.is_read_into(@samples, channel, period)
+    }
+}
+
+spec fn Block.stretch(self, channel: Int) -> Stretch? {
+  label = try @label(channel)
+  Stretch {
+    period: Span { start: @start(), end: @end() },
+    scale: label.scale,
+    clipped: label.clipped,
+  }
+}
+
+// Whether the block's part of a period's samples is what its codes stand for.
+spec fn Block.is_read_into(self, samples: [i16], channel: Int, period: Span) -> Bool {
+  opaque
+
+  label = @label(channel) else return false
+  codes = @history(channel)[label_size..]
+  start = max(@start(), period.start)
+  end = min(@end(), period.end)
+  start <= end <= period.start + samples.size
+    and samples[start - period.start..end - period.start]
+      == decode.values(codes, label.scale, start - @start(), end - @start())
+}
+
 // Returns a history for each frequency of the band. It reads no other frequency's bytes.
 pub fn Recording.unpack(self, band: Span, period: Span) -> List<History>
     fails Damaged | Unavailable {
@@ -101,6 +203,23 @@ pub fn Recording.unpack(self, band: Span, period: Span) -> List<History>
     every at, history in result {
       history.channel == band.start + at and history.samples.size == period.end - period.start
     }
+  }
+
+  // It has the samples, scales and clipping counts that the blocks do.
+  claim if succeeds {
+    every at, history in result {
+      history.is_read_from(@touching(period), band.start + at, period)
+    }
+  }
+
+  // It only fails if something that was asked for is absent or damaged.
+  claim succeeds
+    == (0 <= band.start <= band.end <= @channels
+      and period.start <= period.end
+      and @holds(period)
+      and every channel in band.start..band.end { is_sound(@touching(period), channel) })
+  claim if fails Unavailable.missing(instant) {
+    period.start <= instant < period.end and not is_held(@blocks, instant)
   }
 
   if not (0 <= band.start <= band.end <= @channels) { fail Unavailable.no_such_band }
@@ -119,9 +238,10 @@ pub fn Recording.unpack(self, band: Span, period: Span) -> List<History>
     var problems = List<Damaged?>.filled(width, none)
     parallel.each_index(width, at => {
       invariant every done in 0..at {
-        problems[done] is not none
-          or (histories[done].channel == band.start + done
-            and histories[done].samples.size == length)
+        (problems[done] is none) == is_sound(blocks, band.start + done)
+          and if problems[done] is none {
+            histories[done].is_read_from(blocks, band.start + done, period)
+          }
       }
 
       histories[at].read(blocks, band.start + at, period) catch problem { problems[at] = problem }
@@ -131,7 +251,23 @@ pub fn Recording.unpack(self, band: Span, period: Span) -> List<History>
       if problem is some(found) { fail found }
     }
   } else {
-    for at, edit history in histories { history.read(blocks, band.start + at, period) }
+    for at, edit history in histories {
+      invariant every done in 0..at {
+        is_sound(blocks, band.start + done)
+          and histories[done].is_read_from(blocks, band.start + done, period)
+      }
+
+      history.read(blocks, band.start + at, period)
+    }
+  }
+
+  prove every at in 0..width {
+    is_sound(blocks, band.start + at)
+      and histories[at].is_read_from(blocks, band.start + at, period)
+  }
+
+  prove every channel in band.start..band.end { is_sound(blocks, channel) } by {
+    prove histories[channel - band.start].channel == channel
   }
 
   histories
@@ -156,7 +292,8 @@ spec fn covers(blocks: [Block], period: Span) -> Bool {
 
 fn Recording.blocks_of(self, period: Span) -> [Block] fails Unavailable {
   proved require period.start <= period.end
-  claim if succeeds { covers(result, period) }
+  claim succeeds == @holds(period)
+  claim if succeeds { result == @touching(period) and covers(result, period) }
   claim if succeeds {
     every block in result { block.header.channels == @channels }
   }
@@ -173,12 +310,18 @@ fn Recording.blocks_of(self, period: Span) -> [Block] fails Unavailable {
   while reached < period.end {
     invariant reached == if end == first { period.start } else { @blocks[end - 1].end() }
     invariant covers(@blocks[first..end], Span { ..period, end: min(reached, period.end) })
+    invariant every instant in period.start..reached { is_held(@blocks, instant) }
 
-    if end == @blocks.size or @blocks[end].start() > reached { fail :missing(reached) }
+    if end == @blocks.size or @blocks[end].start() > reached {
+      prove not is_held(@blocks, reached)
+      fail :missing(reached)
+    }
+
     reached = @blocks[end].end()
     end += 1
   }
 
+  proof touching_run(@blocks, period, first, end)
   @blocks[first..end]
 }
 
@@ -192,9 +335,8 @@ fn History.reserved(length: Int, blocks: Size) -> History {
 // Replaces all that the history holds, and keeps its memory.
 fn History.read(edit self, blocks: [Block], channel: Size, period: Span) fails Damaged {
   proved require covers(blocks, period), every block in blocks { channel < block.header.channels }
-  claim if succeeds {
-    @channel == channel and @samples.size == period.end - period.start
-  }
+  claim succeeds == is_sound(blocks, channel)
+  claim if succeeds { @is_read_from(blocks, channel, period) }
 
   @channel = channel
   @samples.clear()
@@ -206,6 +348,9 @@ fn History.read(edit self, blocks: [Block], channel: Size, period: Span) fails D
     invariant 0 <= @clipped <= if at == 0 { 0 } else { blocks[at - 1].end() }
     invariant @samples.size
       == if at == 0 { 0 } else { min(blocks[at - 1].end(), period.end) - period.start }
+    invariant @stretches.size == at and @clipped == @stretches.sum(stretch => stretch.clipped)
+    invariant every done in 0..at { blocks[done].stretch(channel) == @stretches[done] }
+    invariant every done in 0..at { blocks[done].is_read_into(@samples, channel, period) }
 
     // A history lies in many places, which are fetched ahead in the order that they'll be read.
     blocks[(at + 2) % blocks.size].prefetch_history(channel + (at + 2) / blocks.size)
@@ -218,6 +363,12 @@ fn History.read(edit self, blocks: [Block], channel: Size, period: Span) fails D
     start = max(period.start, whole.start)
     count = min(period.end, whole.end) - start
     codes = bytes[label_size..]
+    spec before = @samples
     decode.read_values(codes, start - whole.start, count, label.scale, edit @samples)
+    prove block.label(channel) == label
+    prove block.is_read_into(@samples, channel, period)
+    prove every done in 0..at { blocks[done].is_read_into(@samples, channel, period) } by {
+      stays_read(blocks[done], before, @samples, channel, period)
+    }
   }
 }
