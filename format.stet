@@ -16,6 +16,7 @@
 
 must not panic
 
+import ./model
 import ./scale { Depth, Scale }
 import ./strips { ChannelCount, InstantCount }
 
@@ -93,6 +94,8 @@ pub data Label { scale: Scale, clipped: u16 }
 
 pub inline fn write_label(label: Label, edit bytes: [u8]) {
   require bytes.size == label_size
+  claim bytes
+    == model.le16(label.scale.low) + model.le16(label.scale.step) + model.le16(label.clipped)
   claim every header: Header {
     if header.depth == label.scale.depth and label.clipped <= header.instants {
       read_label(bytes, header) == label

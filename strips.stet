@@ -21,6 +21,15 @@ pub type Words = [u16; lanes]
 // A strip's instants for a whole block: those that had to wait, and then those that completed it.
 pub data Rows { earlier: [Row], latest: [Row] } where earlier.size % tallest_tile == 0
 
+pub spec fn Rows.all(self) -> [Row] { @earlier + @latest }
+
+// One lane's samples.
+pub spec fn column(rows: [Row], lane: Int) -> [i16] {
+  claim result.size == rows.size
+
+  rows.map(row => row.get(lane) else 0)
+}
+
 pub inline fn load_row(samples: [i16], at: Size) -> Row {
   require at + lanes <= samples.size
 
