@@ -2,6 +2,7 @@
 // its arithmetic is exact. None of it is built: the packer is proved to give these bytes.
 
 import ./scale { Scale }
+import ./strength { Strength }
 
 // One frequency's label and codes.
 pub spec fn history(chosen: Scale, samples: [i16]) -> [u8] {
@@ -49,6 +50,38 @@ pub spec fn code_at(chosen: Scale, samples: [i16], at: Int) -> Int {
   claim 0 <= result < chosen.depth.levels
 
   if samples.get(at) is some(sample) { chosen.code_of(sample) } else { 0 }
+}
+
+pub spec fn strength_of(samples: [i16]) -> Strength {
+  opaque
+
+  Strength { mean: i16(mean(samples)), deviation: u16(deviation(spread(samples), samples.size)) }
+}
+
+pub spec fn mean(samples: [i16]) -> Int {
+  claim -32_768 <= result <= 32_767
+
+  samples.sum().floor_div(max(samples.size, 1))
+}
+
+pub spec fn squares(samples: [i16]) -> Int {
+  claim 0 <= result <= (1 << 30) * samples.size
+
+  samples.sum(sample => sample * sample)
+}
+
+// The variance, times the square of the number of samples.
+pub spec fn spread(samples: [i16]) -> Int {
+  samples.size * squares(samples) - samples.sum() * samples.sum()
+}
+
+// The least whole number whose square reaches the variance.
+pub spec fn deviation(wanted: Int, count: Int) -> Int {
+  opaque
+
+  claim 0 <= result <= 32_768
+
+  range_list(0, 32_768).find_where(root => (root * count) * (root * count) >= wanted) else 32_768
 }
 
 pub spec fn least(samples: [i16]) -> i16 {

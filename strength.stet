@@ -1,7 +1,12 @@
 // Measures each frequency's signal over a block. The sums are exact, so every processor gets the
 // same answers.
 
-import ./strips { InstantCount, Row, Words, lanes }
+must not panic
+
+part proofs/strength
+
+import ./model
+import ./strips { InstantCount, Row, Words, column, lanes }
 
 // The mean is rounded down. The deviation is the root mean square distance from the exact mean,
 // rounded up.
@@ -29,16 +34,37 @@ type HalfSums {
 }
 
 // `front` has the first four lanes of every eight, and `back` has the others.
-pub type Sums { front: HalfSums = HalfSums {}, back: HalfSums = HalfSums {} }
+pub type Sums {
+  front: HalfSums = HalfSums {},
+  back: HalfSums = HalfSums {},
+  pub readonly added: ProofOnly<List<Row>> = proof_only([]),
+}
+  claim add_up(@front, @back, @added)
 
 pub inline fn Sums.new() -> Sums { Sums {} }
 
 pub inline fn Sums.add_pair(edit self, first: Row, second: Row) {
+  claim @added == old @added + [first, second]
+
   @front.add(zipped<0>(first, second))
   @back.add(zipped<4>(first, second))
+  proof adds_rows(@front, @back, old @front, old @back, @added, [first, second], second)
+  @added = proof_only(@added + [first, second])
+}
+
+inline fn Sums.add_one(edit self, row: Row) {
+  claim @added == old @added + [row]
+
+  @front.add(zipped<0>(row, [0; lanes]))
+  @back.add(zipped<4>(row, [0; lanes]))
+  proof adds_rows(@front, @back, old @front, old @back, @added, [row], [0; lanes])
+  @added = proof_only(@added + [row])
 }
 
 inline fn zipped<offset>(first: Row, second: Row) -> Row {
+  require offset == 0 or offset == 4
+  claim is_zipped(result, first, second, offset)
+
   var pairs = [i16(0); lanes]
   for k in 0..lanes {
     from = k / 8 * 8 + offset + k % 8 / 2
@@ -50,7 +76,20 @@ inline fn zipped<offset>(first: Row, second: Row) -> Row {
 
 // Only `squares` ever wraps: 65,535 samples add up to less than 2^31, as do their upper halves.
 inline fn HalfSums.add(edit self, pairs: Row) {
+  claim every k in 0..half {
+    @lane(k) == (old self).lane(k).plus(pairs[2 * k], pairs[2 * k + 1])
+  }
+
   for k in 0..half {
+    invariant every at in 0..half {
+      @lane(at)
+        == if at < k {
+          (old self).lane(at).plus(pairs[2 * at], pairs[2 * at + 1])
+        } else {
+          (old self).lane(at)
+        }
+    }
+
     (a, b) = (i32(pairs[2 * k]), i32(pairs[2 * k + 1]))
     squares = u32.wrap(a * a +% b * b)
     @total[k] = @total[k] +% (a + b)
@@ -60,49 +99,118 @@ inline fn HalfSums.add(edit self, pairs: Row) {
 }
 
 pub simd fn Sums.add_all(edit self, rows: [Row]) {
-  for pair in 0..rows.size / 2 { @add_pair(rows[2 * pair], rows[2 * pair + 1]) }
-  if rows.size % 2 == 1 { @add_pair(rows[rows.size - 1], [0; lanes]) }
+  claim @added == old @added + rows
+
+  for pair in 0..rows.size / 2 {
+    invariant @added == old @added + rows[..2 * pair]
+
+    @add_pair(rows[2 * pair], rows[2 * pair + 1])
+  }
+
+  if rows.size % 2 == 1 { @add_one(rows[rows.size - 1]) }
 }
 
 // The strengths of a block that was added up in two parts.
 pub simd fn of_sums(earlier: Sums, latest: Sums, instants: InstantCount) -> Strengths {
+  spec rows = earlier.added + latest.added
+
+  proved require rows.size == instants
+  claim every lane in 0..lanes {
+    result.of_lane(lane) == model.strength_of(column(rows, lane))
+  }
+
+  proof joined_sums(earlier, latest)
   (front_means, front_deviations) = of_half(earlier.front, latest.front, instants)
   (back_means, back_deviations) = of_half(earlier.back, latest.back, instants)
   var means: Row = [0; lanes], deviations: Words = [0; lanes]
   for k in 0..lanes {
+    invariant every lane in 0..k {
+      Strength { mean: means[lane], deviation: deviations[lane] }
+        == model.strength_of(column(rows, lane))
+    }
+
     from = k / 8 * 4 + k % 4
     means[k] = if k % 8 < 4 { front_means[from] } else { back_means[from] }
     deviations[k] = if k % 8 < 4 { front_deviations[from] } else { back_deviations[from] }
+    proof joined_lane(earlier, latest, k)
   }
 
   Strengths { means, deviations }
 }
 
-// Vectors can't divide integers or take their roots. Floats come within far less than a half of
-// each answer, so the nearest whole number is one of its two neighbors, and integers then say
-// which.
 inline fn of_half(
   earlier: HalfSums,
   latest: HalfSums,
   instants: InstantCount,
 ) -> ([i16; half], [u16; half]) {
+  proved require every k in 0..half { can_join(earlier.lane(k), latest.lane(k), instants) }
+  claim every k in 0..half {
+    is_strength(result.0[k], result.1[k], earlier.lane(k), latest.lane(k), instants)
+  }
+
   var means = [i16(0); half], deviations = [u16(0); half]
-  share = 1.0 / F64(instants)
   for k in 0..half {
+    invariant every at in 0..k {
+      is_strength(means[at], deviations[at], earlier.lane(at), latest.lane(at), instants)
+    }
+
+    prove can_join(earlier.lane(k), latest.lane(k), instants)
     total = Int(earlier.total[k] + latest.total[k])
     high_squares = earlier.high_squares[k] + latest.high_squares[k]
     low_squares = earlier.squares[k] +% latest.squares[k] -% (high_squares <<% 16)
     squares = (u64(high_squares) << 16) + u64(low_squares)
+    prove squares == joined_squares(earlier.lane(k), latest.lane(k))
 
     // This is the variance, times the square of the number of instants.
     spread = Int(u64(instants) * squares) - total * total
-
-    // These ranges are the widest that a mean and a deviation have, so nothing is clamped.
-    mean = (F64(total) * share + 32_768.5).to_int_clamped(0, 65_535) - 32_768
-    deviation = (F64(spread).sqrt() * share + 0.5).to_int_clamped(0, 32_768)
-    means[k] = i16(mean - Int(mean * instants > total))
-    deviations[k] = u16(deviation + Int((deviation * instants) * (deviation * instants) < spread))
+    means[k] = mean_of(total, instants)
+    deviations[k] = deviation_of(spread, instants)
   }
 
   (means, deviations)
+}
+
+// Vectors can't divide integers or take their roots. Floats come within far less than a half of
+// each answer, so the nearest whole number is one of its two neighbors, and integers then say
+// which.
+inline fn mean_of(total: Int, instants: InstantCount) -> i16 {
+  proved require -32_768 * instants <= total <= 32_767 * instants
+  claim result == total.floor_div(instants)
+
+  estimate = F64(total) * (1.0 / F64(instants)) + 32_768.5
+  mean = estimate.to_int_clamped(0, 65_535) - 32_768
+  prove ((estimate - 32_768.5) * F64(instants) - F64(total)).abs() <= 0.01
+  prove 0.0 <= estimate < 65_536.0  // So nothing is clamped.
+  prove F64(mean + 32_768) <= estimate < F64(mean + 32_769)
+  prove (mean - 1) * instants <= total < (mean + 1) * instants
+  i16(mean - Int(mean * instants > total))
+}
+
+inline fn deviation_of(spread: Int, instants: InstantCount) -> u16 {
+  proved require 0 <= spread <= (1 << 30) * instants * instants, spread < 1 << 62
+  claim result == model.deviation(spread, instants)
+
+  nearest = nearest_deviation(spread, instants)
+  proof rounds_up(spread, instants, nearest)
+  u16(nearest + Int((nearest * instants) * (nearest * instants) < spread))
+}
+
+inline fn nearest_deviation(spread: Int, instants: InstantCount) -> Int {
+  proved require 0 <= spread <= (1 << 30) * instants * instants, spread < 1 << 62
+  claim is_near_deviation(result, spread, instants)
+
+  root = F64(spread).sqrt()
+  estimate = root * (1.0 / F64(instants)) + 0.5
+  nearest = estimate.to_int_clamped(0, 32_768)
+  prove 0.0 <= root <= 3e9
+  prove ((estimate - 0.5) * F64(instants) - root).abs() <= 0.01
+  prove 0.0 <= estimate < 32_769.0  // So nothing is clamped.
+  prove F64(nearest) <= estimate < F64(nearest + 1)
+  spec below = (nearest - 1) * instants
+  spec above = (nearest + 1) * instants
+  prove F64(below) + 0.25 <= root
+  prove F64(above) - 0.25 >= root
+  prove above * above >= spread by { above_root(above, spread) }
+  prove if nearest > 0 { below * below < spread } by { below_root(below, spread) }
+  nearest
 }
