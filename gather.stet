@@ -3,8 +3,12 @@
 // In the caller's buffer, a strip's rows are a whole instant apart, and caches hold few rows that
 // are spaced like that. With this copy, main memory is read just once.
 
+must not panic
+
+part proofs/gather
+
 import ./strength { Sums }
-import ./strips { ChannelCount, Row, lanes }
+import ./strips { ChannelCount, Row, lanes, row_at }
 
 // How many instants of a strip are added up in registers before the next strip's turn.
 const instants_per_pass = 16
@@ -13,54 +17,141 @@ const instants_per_pass = 16
 pub data Run { samples: [i16], channels: ChannelCount, instants: Size } where instants <= 0xffff
 
 pub fn Run.of(samples: [i16], channels: ChannelCount) -> Run {
+  proved require samples.size / channels <= 0xffff
+
   Run { samples, channels, instants: samples.size / channels }
 }
 
+// Whether every instant has a sample for this frequency.
+pub spec fn Run.reaches(self, channel: Int) -> Bool {
+  @instants == 0 or (@instants - 1) * @channels + channel < @samples.size
+}
+
+// The rows of the strip that starts at a frequency.
+pub spec fn Run.rows(self, first: Int) -> [Row] {
+  opaque
+
+  claim result.size == @instants
+
+  range_list(0, @instants).map(instant => row_at(@samples, instant * @channels + first))
+}
+
 pub fn Run.skip(self, channels: Size) -> Run {
+  proved require @reaches(channels)
+  claim result.instants == @instants
+  claim every first: Size { result.reaches(first) == @reaches(channels + first) }
+  claim every first: Size { result.rows(first) == @rows(channels + first) } by {
+    prove every instant in 0..@instants {
+      result.rows(first)[instant] == @rows(channels + first)[instant]
+    } by {
+      later_row(@samples, channels, instant * @channels + first)
+    }
+  }
+
   if @instants == 0 { self } else { Run { ..self, samples: @samples[channels..] } }
 }
 
 // The first `count` rows of `room` are in use. The rest are left from earlier blocks.
 pub type Gathered { pub readonly sums: Sums = Sums.new(), room: List<Row> = [], count: Size = 0 }
+  claim @count <= @room.size and @room[..@count] == @sums.added
 
 pub fn Gathered.new() -> Gathered { Gathered {} }
 
 pub fn Gathered.reserve(edit self, instants: Size) { @room.reserve_exact(instants - @room.size) }
 
-pub fn Gathered.rows(self) -> [Row] { @room[..@count] }
+pub fn Gathered.rows(self) -> [Row] {
+  claim result == @sums.added
+
+  @room[..@count]
+}
 
 pub fn Gathered.clear(edit self) {
+  claim @sums.added.is_empty()
+
   @sums = Sums.new()
   @count = 0
 }
 
 // Adds a run's first strips to these.
 pub simd fn add_run(run: Run, edit all_strips: [Gathered]) {
-  for edit strip in all_strips { strip.room.grow_to(strip.count + run.instants, [0; lanes]) }
+  proved require run.reaches((all_strips.size - 1) * lanes)
+  claim all_strips.size == old all_strips.size
+  claim every index, strip in all_strips {
+    strip.sums.added == (old all_strips)[index].sums.added + run.rows(index * lanes)
+  }
+
+  for index, edit strip in all_strips {
+    invariant every at in 0..all_strips.size {
+      if at < index {
+        all_strips[at].has_taken((old all_strips)[at], run, at, 0)
+      } else {
+        identical(all_strips[at], (old all_strips)[at])
+      }
+    }
+
+    strip.room.grow_to(strip.count + run.instants, [0; lanes])
+  }
+
   stride = run.channels
-  for start in 0..run.instants by instants_per_pass {
+  for pass in 0..run.instants.ceil_div(instants_per_pass) {
+    invariant every at, strip in all_strips {
+      strip.has_taken((old all_strips)[at], run, at, min(pass * instants_per_pass, run.instants))
+    }
+
+    start = pass * instants_per_pass
     count = min(instants_per_pass, run.instants - start)
     for index in 0..all_strips.size {
-      edit strip = all_strips[index]
-      source = run.samples[start * stride + index * lanes..]
-      edit target = strip.room[strip.count..][..count]
-      if count == instants_per_pass and (instants_per_pass - 1) * stride + lanes <= source.size {
-        copy_pass(source, stride, edit target, edit strip.sums)
-      } else {
-        for at in 0..count { target[at] = strips.load_padded_row(source, at * stride) }
-        strip.sums.add_all(target)
+      invariant every at, strip in all_strips {
+        strip.has_taken(
+          (old all_strips)[at],
+          run,
+          at,
+          if at < index { start + count } else { start },
+        )
       }
 
-      strip.count += count
+      from = start * stride + index * lanes
+      prove from + (count - 1) * stride < run.samples.size
+      spec before = all_strips[index]
+      all_strips[index].add_pass(run.samples[from..], stride, count)
+      proof takes_pass(all_strips[index], before, (old all_strips)[index], run, index, start, count)
     }
   }
 }
 
+inline fn Gathered.add_pass(edit self, source: [i16], stride: ChannelCount, count: Size) {
+  proved require (count - 1) * stride < source.size, @count + count <= @room.size
+  claim @room.size == old @room.size
+    and @sums.added == old @sums.added + spaced_rows(source, stride, count)
+
+  edit target = @room[@count..][..count]
+  if count == instants_per_pass and (instants_per_pass - 1) * stride + lanes <= source.size {
+    copy_pass(source, stride, edit target, edit @sums)
+  } else {
+    for at in 0..count {
+      invariant every done in 0..at { target[done] == row_at(source, done * stride) }
+
+      target[at] = strips.load_padded_row(source, at * stride)
+    }
+
+    @sums.add_all(target)
+  }
+
+  prove target == spaced_rows(source, stride, count)
+  @count += count
+}
+
 inline fn copy_pass(source: [i16], stride: ChannelCount, edit target: [Row], edit sums: Sums) {
   require (instants_per_pass - 1) * stride + lanes <= source.size, target.size == instants_per_pass
+  claim target.size == old target.size
+    and every at, row in target { row == row_at(source, at * stride) }
+  claim sums.added == old sums.added + target
 
   var registers = copy sums
   for pair in 0..instants_per_pass / 2 {
+    invariant every done in 0..2 * pair { target[done] == row_at(source, done * stride) }
+    invariant registers.added == sums.added + target[..2 * pair]
+
     at = 2 * pair * stride
     source.prefetch(at + instants_per_pass * stride)
     source.prefetch(at + (instants_per_pass + 1) * stride)

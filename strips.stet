@@ -3,6 +3,8 @@
 // Where the frequencies don't fill the last strip, its spare lanes read on into the next instant,
 // and what's computed in them is ignored. So any number of frequencies takes the same path.
 
+must not panic
+
 pub const lanes = 32
 
 // Codes are packed for this many instants at a time, or half as many at four bits.
@@ -30,8 +32,20 @@ pub spec fn column(rows: [Row], lane: Int) -> [i16] {
   rows.map(row => row.get(lane) else 0)
 }
 
+// The samples from `at` on, with zeros for any that are past the end.
+pub spec fn row_at(samples: [i16], at: Int) -> Row {
+  opaque
+
+  claim every k in 0..lanes { result[k] == (samples.get(at + k) else 0) }
+
+  var row = [i16(0); lanes]
+  for k in 0..lanes { row[k] = samples.get(at + k) else 0 }
+  row
+}
+
 pub inline fn load_row(samples: [i16], at: Size) -> Row {
   require at + lanes <= samples.size
+  claim result == row_at(samples, at)
 
   var row = [i16(0); lanes]
   for k in 0..lanes { row[k] = samples[at + k] }
@@ -41,6 +55,7 @@ pub inline fn load_row(samples: [i16], at: Size) -> Row {
 // Loads a row whose spare lanes may lie past the end of the samples.
 pub inline fn load_padded_row(samples: [i16], at: Size) -> Row {
   require at < samples.size
+  claim result == row_at(samples, at)
 
   if at + lanes <= samples.size { return load_row(samples, at) }
   var padded = [i16(0); lanes]

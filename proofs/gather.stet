@@ -1,0 +1,51 @@
+part of gather
+
+proof fn later_row(samples: [i16], skipped: Int, at: Int) {
+  require 0 <= skipped <= samples.size, at >= 0
+  claim row_at(samples[skipped..], at) == row_at(samples, skipped + at)
+
+  prove every k in 0..lanes {
+    row_at(samples[skipped..], at)[k] == row_at(samples, skipped + at)[k]
+  }
+}
+
+spec fn spaced_rows(source: [i16], stride: Int, count: Int) -> [Row] {
+  range_list(0, count).map(at => row_at(source, at * stride))
+}
+
+// Whether strip number `index` has the first `instants` of a run, and room for the rest.
+spec fn Gathered.has_taken(self, before: Gathered, run: Run, index: Int, instants: Int) -> Bool {
+  opaque
+
+  claim if result { @count + run.instants - instants <= @room.size }
+
+  0 <= instants <= run.instants
+    and @sums.added == before.sums.added + run.rows(index * lanes)[..instants]
+    and @count + run.instants - instants <= @room.size
+}
+
+proof fn takes_pass(
+  after: Gathered,
+  middle: Gathered,
+  before: Gathered,
+  run: Run,
+  index: Int,
+  start: Int,
+  count: Int,
+) {
+  spec from = start * run.channels + index * lanes
+
+  require middle.has_taken(before, run, index, start), 0 <= count <= run.instants - start
+  require 0 <= from <= run.samples.size, after.room.size == middle.room.size
+  require after.sums.added
+    == middle.sums.added + spaced_rows(run.samples[from..], run.channels, count)
+
+  claim after.has_taken(before, run, index, start + count)
+
+  pass = spaced_rows(run.samples[from..], run.channels, count)
+  prove every at in 0..count { pass[at] == run.rows(index * lanes)[start + at] } by {
+    later_row(run.samples, from, at * run.channels)
+  }
+
+  prove pass == run.rows(index * lanes)[start..start + count]
+}
