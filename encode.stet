@@ -103,9 +103,10 @@ pub simd fn survey(scales: [Scale], rows: Rows) -> Survey {
 
 // Writes every byte of a strip's histories, and returns how many samples each lane clipped.
 pub fn write_strip(header: Header, scales: [Scale], rows: Rows, edit histories: [u8]) -> Words {
-  require 1 <= scales.size <= lanes, scales.all(each => each.depth == header.depth)
+  require 1 <= scales.size <= lanes
   require rows.earlier.size + rows.latest.size == header.instants
   require histories.size == scales.size * header.history_size()
+  proved require every chosen in scales { chosen.depth == header.depth }
   claim histories.size == old histories.size
   claim every lane, chosen in scales {
     result[lane] == model.clipped(chosen, column(rows.all(), lane))

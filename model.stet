@@ -1,8 +1,112 @@
 // What the packer has to write, a sample at a time. It has no strips, tiles, cores or floats, and
 // its arithmetic is exact. None of it is built: the packer is proved to give these bytes.
 
-import ./scale { Scale }
+part proofs/model
+
+import ./gain { Background, Percent }
+import ./scale { Depth, Scale }
 import ./strength { Strength }
+import ./strips { ChannelCount }
+
+// All that a block's histories depend on. The first block has no backgrounds.
+pub spec data Block {
+  channels: ChannelCount,
+  limit: Percent,
+  backgrounds: List<Background>,
+  samples: List<i16>,
+}
+
+pub spec fn Block.instants(self) -> Int { @samples.size / @channels }
+
+pub spec fn Block.with_samples(self, more: [i16]) -> Block {
+  Block { ..self, samples: @samples + more }
+}
+
+// The block after this one, before it has any samples.
+pub spec fn Block.next(self) -> Block {
+  Block { ..self, backgrounds: @next_backgrounds(), samples: [] }
+}
+
+// One frequency's samples.
+pub spec fn Block.samples_of(self, channel: Int) -> [i16] {
+  opaque
+
+  claim result.size == @instants()
+
+  range_list(0, @instants()).map(instant => @samples.get(instant * @channels + channel) else 0)
+}
+
+pub spec fn Block.background(self, channel: Int) -> Background {
+  opaque
+
+  @backgrounds.get(channel) else first_background(@samples_of(channel))
+}
+
+pub spec fn Block.next_background(self, channel: Int) -> Background {
+  opaque
+
+  gain.next_background(@background(channel), strength_of(@samples_of(channel)))
+}
+
+pub spec fn Block.next_backgrounds(self) -> [Background] {
+  claim result.size == @channels
+
+  range_list(0, @channels).map(channel => @next_background(channel))
+}
+
+pub spec fn Block.two_bit_scale(self, channel: Int) -> Scale {
+  opaque
+
+  claim result.depth == :two
+
+  gain.two_bit_scale(strength_of(@samples_of(channel)), @background(channel))
+}
+
+// Whether two bits would clip more of a frequency's samples than the limit allows.
+pub spec fn Block.is_bursting(self, channel: Int) -> Bool {
+  opaque
+
+  100 * clipped(@two_bit_scale(channel), @samples_of(channel)) > @limit * @instants()
+}
+
+pub spec fn Block.has_burst(self, start: Int, end: Int) -> Bool {
+  opaque
+
+  any channel in start..end { @is_bursting(channel) }
+}
+
+pub spec fn Block.scale_at(self, depth: Depth, channel: Int) -> Scale {
+  opaque
+
+  claim result.depth == depth
+
+  if depth is :two { return @two_bit_scale(channel) }
+  if not @is_bursting(channel) { return gain.calm_scale(@two_bit_scale(channel)) }
+  own = @samples_of(channel)
+  proof mean_is_between(own)
+  gain.burst_scale(strength_of(own).mean, least(own), most(own))
+}
+
+// The histories of the frequencies from `start` up to `end`.
+pub spec fn Block.histories(self, depth: Depth, start: Int, end: Int) -> [u8] {
+  opaque
+
+  range_list(start, end)
+    .flat_map(channel => history(@scale_at(depth, channel), @samples_of(channel)))
+}
+
+// Twice the deviation of the quietest eighth.
+pub spec fn first_background(samples: [i16]) -> Background {
+  length = max(samples.size / 8, 1)
+  quietest(samples, length, samples.size / length)
+}
+
+pub spec fn quietest(samples: [i16], length: Int, parts: Int) -> Background {
+  start = (parts - 1) * length
+  if parts <= 0 or not (0 <= start <= start + length <= samples.size) { return 65_535 }
+  doubled = max(2 * Int(strength_of(samples[start..start + length]).deviation), 1)
+  u16(min(Int(quietest(samples, length, parts - 1)), doubled))
+}
 
 // One frequency's label and codes.
 pub spec fn history(chosen: Scale, samples: [i16]) -> [u8] {

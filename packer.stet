@@ -4,6 +4,7 @@ import parallel
 import ./format { Header, Instant, header_size }
 import ./gain { Percent }
 import ./gather { Run }
+import ./model { Block }
 import ./section { Section }
 import ./strips { ChannelCount, InstantCount, lanes, tallest_tile }
 
@@ -48,12 +49,21 @@ pub type Packer {
   kept: Size = 0,
   // The samples after those, which don't fill a tile yet.
   waiting: List<i16> = [],
+  // The samples and backgrounds that the sections have between them.
+  past: ProofOnly<Block>,
 }
 
 pub fn Packer.new(channels: ChannelCount, options: Options = Options {}) -> Packer {
   shares = (channels * options.block_instants / least_share).clamp(1, most_sections)
   section_width = channels.ceil_div(shares).round_up(lanes)
-  Packer { channels, options, next_instant: options.first_instant, section_width }
+  spec past = Block { channels, limit: options.clip_limit_percent, backgrounds: [], samples: [] }
+  Packer {
+    channels,
+    options,
+    next_instant: options.first_instant,
+    section_width,
+    past: proof_only(past),
+  }
 }
 
 // Takes any number of whole instants, each with one sample for every frequency, and adds the blocks
@@ -113,9 +123,10 @@ fn Packer.add_run(edit self, samples: [i16], ends_block: Bool, edit output: List
   }
 
   if not ends_block {
-    (kept, block_instants) = (@kept, @options.block_instants)
-    @sections.parallel_each((_, edit each) => each.keep(run, kept, block_instants))
+    (kept, block_instants, past) = (@kept, @options.block_instants, @past)
+    @sections.parallel_each((_, edit each) => each.keep(run, kept, block_instants, past))
     @kept += run.instants
+    @past = proof_only(@past.with_samples(samples))
     return
   }
 
@@ -129,6 +140,7 @@ fn Packer.add_run(edit self, samples: [i16], ends_block: Bool, edit output: List
 
   @next_instant += instants
   @kept = 0
+  @past = proof_only(@past.with_samples(samples).next())
 }
 
 // Returns false, with the block unfinished, if it's at two bits and exceeds the clipping limit.
@@ -141,12 +153,12 @@ fn Packer.write_block(
 ) -> Bool {
   output.grow_to(start + header.block_size(), 0)
   format.write_header(header, edit output[start..start + header_size])
-  limit = @options.clip_limit_percent
+  (limit, past) = (@options.clip_limit_percent, @past)
   share = @section_width * header.history_size()
   edit sections = @sections[..]
   edit histories = output[start + header_size..]
   parallel.each_index(sections.size, at => {
-    sections[at].write(header, limit, run, edit histories.chunk_up_to(at, share))
+    sections[at].write(header, limit, run, edit histories.chunk_up_to(at, share), past)
   })
 
   sections.all(each => not each.is_over_limit)

@@ -1,11 +1,17 @@
 // Packs a band of neighboring frequencies, a strip at a time, and remembers their backgrounds.
 
+must not panic
+
+part proofs/section
+
 import ./encode
 import ./format { Header }
 import ./gain { Background, Percent }
 import ./gather { Gathered, Run }
-import ./strength { Sums }
-import ./strips { ChannelCount, InstantCount, Rows, lanes }
+import ./model { Block }
+import ./scale { Scale }
+import ./strength { Strengths, Sums }
+import ./strips { ChannelCount, InstantCount, Row, Rows, column, lanes, tallest_tile }
 
 // A block's last run is gathered and packed a group of strips at a time, so that it stays in a
 // core's own cache in between. This many rows take 512 KB.
@@ -14,8 +20,8 @@ const rows_per_group = 8192
 type Backgrounds = [Background; lanes]
 
 pub type Section {
-  first_channel: Size,
-  width: ChannelCount,
+  pub readonly first_channel: Size,
+  pub readonly width: ChannelCount,
   // Whether the last `write` gave up.
   pub readonly is_over_limit: Bool = false,
   // Each strip's instants from before the run that ends the block.
@@ -26,59 +32,194 @@ pub type Section {
   backgrounds: List<Backgrounds> = [],
   next_backgrounds: List<Backgrounds> = [],
 }
+  claim @first_channel + @width <= 0xffff_ffff and @earlier.size <= @width.ceil_div(lanes)
+
+pub spec fn Section.end(self) -> Int { @first_channel + @width }
+
+pub spec fn Section.has_band_of(self, other: Section) -> Bool {
+  @first_channel == other.first_channel and @width == other.width
+}
+
+// Whether it has its share of these samples and backgrounds, which are a block's so far.
+pub spec fn Section.is_at(self, past: Block) -> Bool {
+  opaque
+
+  if past.samples.is_empty() {
+    @are_backgrounds(@next_backgrounds, past.backgrounds)
+  } else {
+    @has_begun(past)
+  }
+}
+
+// Whether it has tried the block that `run` ends, and can write it again.
+pub spec fn Section.has_tried(self, past: Block, run: Run) -> Bool {
+  opaque
+
+  @has_begun(past) and if @group_size(run) == @earlier.size { @has_group(run, 0, @earlier.size) }
+}
+
+// Whether a run is whole instants, which can follow the `kept` ones that a block has so far.
+pub spec fn follows(run: Run, past: Block, kept: Int) -> Bool {
+  run.channels == past.channels
+    and run.samples.size == run.instants * past.channels
+    and past.samples.size == kept * past.channels
+    and kept >= 0
+    and kept % tallest_tile == 0
+}
 
 pub fn Section.new(first_channel: Size, width: ChannelCount) -> Section {
+  proved require first_channel + width <= 0xffff_ffff
+  claim result.first_channel == first_channel and result.width == width
+  claim every past: Block {
+    if past.samples.is_empty() and past.backgrounds.is_empty() { result.is_at(past) }
+  }
+
   Section { first_channel, width }
 }
 
-fn Section.begin_block(edit self) {
+fn Section.begin_block(edit self, past: ProofOnly<Block>) {
+  proved require @is_at(past) and past.samples.is_empty()
+  claim @has_band_of(old self) and @has_begun(past)
+
   @earlier.grow_to(@width.ceil_div(lanes), Gathered.new())
   for edit strip in @earlier { strip.clear() }
   swap(edit @backgrounds, edit @next_backgrounds)
 }
 
 // Takes a run of whole tiles that doesn't end the block, and follows `kept` instants of it.
-pub fn Section.keep(edit self, run: Run, kept: Size, block_instants: InstantCount) {
+pub fn Section.keep(
+  edit self,
+  run: Run,
+  kept: Size,
+  block_instants: InstantCount,
+  past: ProofOnly<Block>,
+) {
+  proved require @is_at(past) and @end() <= past.channels
+  proved require follows(run, past, kept) and run.instants > 0
+  claim @has_band_of(old self) and @is_at(past.with_samples(run.samples))
+
   if kept == 0 {
-    @begin_block()
+    @begin_block(past)
 
     // Lists that grew together would leave behind memory that none of them fits in. So they start
     // with room for the runs of this size that a block has, or for 16 of them.
     expected = min((block_instants - 1).round_down(run.instants), 16 * run.instants)
-    for edit strip in @earlier { strip.reserve(expected) }
+    spec cleared = @earlier
+    for edit strip in @earlier {
+      invariant @earlier.size == cleared.size
+        and every at in 0..cleared.size { @earlier[at].sums.added == cleared[at].sums.added }
+
+      strip.reserve(expected)
+    }
   }
 
+  prove @has_begun(past)
+  spec before = @earlier
   gather.add_run(run.skip(@first_channel), edit @earlier)
+  prove every index, strip in @earlier {
+    is_strip(strip.sums.added, past.with_samples(run.samples), @first_channel + index * lanes)
+  } by {
+    strip_grows(before[index].sums.added, past, kept, run, @first_channel + index * lanes)
+  }
 }
 
 // Writes the histories of the block that `run` ends. Call it for two bits first. It then gives up
 // once a frequency exceeds the limit, and if any section does, call it again for four.
-pub fn Section.write(edit self, header: Header, limit: Percent, run: Run, edit histories: [u8]) {
-  if header.depth is :two and header.instants == run.instants { @begin_block() }
+pub fn Section.write(
+  edit self,
+  header: Header,
+  limit: Percent,
+  run: Run,
+  edit histories: [u8],
+  past: ProofOnly<Block>,
+) {
+  spec block = past.with_samples(run.samples)
+
+  proved require if header.depth is :two { @is_at(past) } else { @has_tried(past, run) }
+  proved require follows(run, past, header.instants - run.instants) and limit == past.limit
+  proved require @end() <= past.channels and histories.size == @width * header.history_size()
+  claim @has_band_of(old self) and @has_tried(past, run)
+  claim @is_over_limit == (header.depth is :two and block.has_burst(@first_channel, @end()))
+  claim if not @is_over_limit {
+    histories == block.histories(header.depth, @first_channel, @end()) and @is_at(block.next())
+  }
+
+  if header.depth is :two and header.instants == run.instants { @begin_block(past) }
+  prove @has_begun(past)
   @is_over_limit = false
   @next_backgrounds.clear()
 
-  // Strips go at least in pairs, since memory is fetched two rows' width at a time.
-  group_size = min(max(rows_per_group / max(run.instants, 1), 2), @earlier.size)
+  group_size = @group_size(run)
   @latest.grow_to(group_size, Gathered.new())
   is_gathered = header.depth is :four and group_size == @earlier.size
+  var group_start: Size = 0, group_end: Size = if is_gathered { group_size } else { 0 }
+  spec begun = self
+  spec size = header.history_size()
   for index in 0..@earlier.size {
-    if index % group_size == 0 and not is_gathered {
-      edit group = @latest[..min(group_size, @earlier.size - index)]
-      for edit strip in group { strip.clear() }
-      gather.add_run(run.skip(@first_channel + index * lanes), edit group)
+    spec done = min(index * lanes, @width)
+
+    invariant identical(self, Section {
+      ..begun,
+      latest: @latest,
+      next_backgrounds: @next_backgrounds,
+    })
+
+    invariant group_start <= index <= group_end and @latest.size >= group_size
+    invariant @has_group(run, group_start, group_end)
+    invariant if group_size == @earlier.size {
+      group_start == 0 and (group_end == 0 or group_end == group_size)
     }
 
-    edit own = histories.chunk_up_to(index, lanes * header.history_size())
-    clipped = @write_strip(header, limit, index, index % group_size, edit own)
-    if header.depth is :two and gain.exceeds_limit(clipped, header.instants, limit) {
+    invariant @next_backgrounds.size == index
+      and are_shares(@next_backgrounds, block.next_backgrounds(), @first_channel, @end())
+    invariant header.depth is :four or not block.has_burst(@first_channel, @first_channel + done)
+    invariant histories[..done * size]
+      == block.histories(header.depth, @first_channel, @first_channel + done)
+
+    if index == group_end {
+      (group_start, group_end) = (index, min(index + group_size, @earlier.size))
+      @gather_group(run, group_start, group_end)
+    }
+
+    spec first = @first_channel + index * lanes
+    proof strip_grows(@earlier[index].sums.added, past, header.instants - run.instants, run, first)
+    prove @latest[index - group_start].sums.added == run.rows(first)
+    width = min(lanes, @width - index * lanes)
+    proof model.bands_join(block, header.depth, @first_channel, first, first + width)
+    prove done == index * lanes and (done + width) * size <= histories.size
+    spec before = histories
+    edit own = histories[index * lanes * header.history_size()..][..width * header.history_size()]
+    if not @write_strip(header, limit, index, index - group_start, edit own, proof_only(block)) {
       @is_over_limit = true
+      proof model.bands_join(block, header.depth, @first_channel, first + width, @end())
       return
     }
+
+    prove histories[..(done + width) * size]
+      == before[..done * size] + block.histories(header.depth, first, first + width)
+    prove min((index + 1) * lanes, @width) == done + width
   }
 }
 
-// Returns the most samples that any of the strip's frequencies clipped.
+// Strips go at least in pairs, since memory is fetched two rows' width at a time.
+fn Section.group_size(self, run: Run) -> Size {
+  min(max(rows_per_group / max(run.instants, 1), 2), @earlier.size)
+}
+
+fn Section.gather_group(edit self, run: Run, start: Size, end: Size) {
+  proved require start < end <= @earlier.size
+    and end - start <= @latest.size
+    and run.reaches(@end() - 1)
+  claim identical(self, Section { ..old self, latest: @latest })
+    and @latest.size == old @latest.size
+  claim @has_group(run, start, end)
+
+  edit group = @latest[..end - start]
+  for edit strip in group { strip.clear() }
+  gather.add_run(run.skip(@first_channel + start * lanes), edit group)
+}
+
+// Returns false if it's at two bits, and one of the strip's frequencies exceeds the limit.
 fn Section.write_strip(
   edit self,
   header: Header,
@@ -86,7 +227,30 @@ fn Section.write_strip(
   index: Size,
   place_in_group: Size,
   edit histories: [u8],
-) -> u16 {
+  block: ProofOnly<Block>,
+) -> Bool {
+  spec first = old @first_channel + index * lanes
+  spec end = min(first + lanes, (old self).end())
+
+  proved require index < @earlier.size
+    and place_in_group < @latest.size
+    and @end() <= block.channels
+  proved require @earlier[index].sums.added.size % tallest_tile == 0
+  proved require is_strip(
+    @earlier[index].sums.added + @latest[place_in_group].sums.added,
+    block,
+    first,
+  )
+  proved require @are_backgrounds(@backgrounds, block.backgrounds)
+  proved require header.instants == block.instants() and limit == block.limit
+  proved require histories.size == (end - first) * header.history_size()
+  claim identical(self, Section { ..old self, next_backgrounds: @next_backgrounds })
+  claim @next_backgrounds.last() is some(last)
+    and @next_backgrounds == old @next_backgrounds + [last]
+    and is_share(last, block.next_backgrounds(), first, @end())
+  claim histories == block.histories(header.depth, first, end)
+  claim result == (header.depth is :four or not block.has_burst(first, end))
+
   earlier = @earlier[index]
   latest = @latest[place_in_group]
   rows = Rows { earlier: earlier.rows(), latest: latest.rows() }
@@ -98,43 +262,149 @@ fn Section.write_strip(
   }
 
   width = min(lanes, @width - index * lanes)
-  var scales =
-    List.filled_by(width, lane => gain.two_bit_scale(strengths.of_lane(lane), backgrounds[lane]))
-  if header.depth is :four {
-    found = encode.survey(scales, rows)
-    for lane, edit chosen in scales {
-      chosen = if gain.exceeds_limit(found.clipped[lane], header.instants, limit) {
-        gain.burst_scale(strengths.means[lane], found.least[lane], found.most[lane])
-      } else {
-        gain.calm_scale(chosen)
-      }
-    }
+  prove every lane in 0..width { column(rows.all(), lane) == block.samples_of(first + lane) }
+  prove every lane in 0..width {
+    strengths.of_lane(lane) == model.strength_of(block.samples_of(first + lane))
   }
 
+  prove every lane in 0..width { backgrounds[lane] == block.background(first + lane) }
+  var scales = two_bit_scales(strengths, width, edit backgrounds)
+  prove every lane in 0..width { scales[lane] == block.two_bit_scale(first + lane) }
+  prove every lane in 0..width { backgrounds[lane] == block.next_background(first + lane) }
+  prove is_share(backgrounds, block.next_backgrounds(), first, @end())
+  if header.depth is :four {
+    deepen(edit scales, rows, strengths, header.instants, limit, block, proof_only(first))
+  }
+
+  prove every lane in 0..width { scales[lane] == block.scale_at(header.depth, first + lane) }
+
+  @next_backgrounds.push(backgrounds)
+  clipped = encode.write_strip(header, scales, rows, edit histories)
+  proof model.pieces_make_histories(
+    histories,
+    block,
+    header.depth,
+    first,
+    width,
+    header.history_size(),
+  )
+  if header.depth is :four { return true }
+  most_clipped = clipped[..width].max() else never
+  proof most_clipped_decides(block, first, clipped[..width], most_clipped)
+  not gain.exceeds_limit(most_clipped, header.instants, limit)
+}
+
+// It also moves the backgrounds on to the next block's.
+inline fn two_bit_scales(
+  strengths: Strengths,
+  width: Size,
+  edit backgrounds: Backgrounds,
+) -> List<Scale> {
+  require width <= lanes
+  claim result.size == width and every lane in 0..width {
+    result[lane] == gain.two_bit_scale(strengths.of_lane(lane), (old backgrounds)[lane])
+      and backgrounds[lane]
+        == gain.next_background((old backgrounds)[lane], strengths.of_lane(lane))
+  }
+
+  scales =
+    List.filled_by(width, lane => gain.two_bit_scale(strengths.of_lane(lane), backgrounds[lane]))
   for lane in 0..width {
     backgrounds[lane] = gain.next_background(backgrounds[lane], strengths.of_lane(lane))
   }
 
-  @next_backgrounds.push(backgrounds)
-  clipped = encode.write_strip(header, scales, rows, edit histories)
-  clipped[..width].max() else panic("a strip has a frequency")
+  scales
+}
+
+// Replaces a strip's two-bit scales with four-bit ones.
+inline fn deepen(
+  edit scales: [Scale],
+  rows: Rows,
+  strengths: Strengths,
+  instants: InstantCount,
+  limit: Percent,
+  block: ProofOnly<Block>,
+  first: ProofOnly<Int>,
+) {
+  proved require scales.size <= lanes
+    and rows.all().size == instants
+    and instants == block.instants()
+    and limit == block.limit
+  proved require every lane, chosen in scales {
+    chosen == block.two_bit_scale(first + lane)
+      and column(rows.all(), lane) == block.samples_of(first + lane)
+      and strengths.of_lane(lane) == model.strength_of(block.samples_of(first + lane))
+  }
+
+  claim every lane, chosen in scales { chosen == block.scale_at(:four, first + lane) }
+
+  found = encode.survey(scales, rows)
+  for lane, edit chosen in scales {
+    invariant every at in 0..scales.size {
+      scales[at] == if at < lane { block.scale_at(:four, first + at) } else { (old scales)[at] }
+    }
+
+    prove chosen == block.two_bit_scale(first + lane)
+      and found.describes(lane, chosen, block.samples_of(first + lane))
+    proof model.mean_is_between(block.samples_of(first + lane))
+    is_bursting = gain.exceeds_limit(found.clipped[lane], instants, limit)
+    prove is_bursting == block.is_bursting(first + lane)
+    chosen = if is_bursting {
+      gain.burst_scale(strengths.means[lane], found.least[lane], found.most[lane])
+    } else {
+      gain.calm_scale(chosen)
+    }
+
+    prove chosen == block.scale_at(:four, first + lane)
+  }
 }
 
 // The first block has no past, and may itself hold a burst. So each frequency's background starts
 // at twice the deviation of that block's quietest eighth.
 fn first_backgrounds(rows: Rows, instants: InstantCount) -> Backgrounds {
+  proved require rows.all().size == instants
+  claim every lane in 0..lanes {
+    result[lane] == model.first_background(column(rows.all(), lane))
+  }
+
   length = max(instants / 8, 1)
-  split = rows.earlier.size
   var backgrounds: Backgrounds = [u16.max_value(); lanes]
-  for start in 0..=instants - length by length {
-    var earlier = Sums.new(), latest = Sums.new()
-    earlier.add_all(rows.earlier[min(start, split)..min(start + length, split)])
-    latest.add_all(rows.latest[max(start - split, 0)..max(start + length - split, 0)])
-    for lane, deviation in strength.of_sums(earlier, latest, length).deviations {
-      doubled = max(deviation.saturating_mul(2), 1)
+  for part in 0..instants / length {
+    invariant every lane in 0..lanes {
+      backgrounds[lane] == model.quietest(column(rows.all(), lane), length, part)
+    }
+
+    prove part * length + length <= instants
+    strengths = strengths_of_part(rows, part * length, length)
+    for lane in 0..lanes {
+      invariant every at in 0..lanes {
+        backgrounds[at]
+          == model.quietest(column(rows.all(), at), length, if at < lane { part + 1 } else { part })
+      }
+
+      doubled = max(strengths.deviations[lane].saturating_mul(2), 1)
       backgrounds[lane] = min(backgrounds[lane], doubled)
+      prove backgrounds[lane] == model.quietest(column(rows.all(), lane), length, part + 1)
     }
   }
 
   backgrounds
+}
+
+fn strengths_of_part(rows: Rows, start: Size, length: InstantCount) -> Strengths {
+  proved require start + length <= rows.all().size
+  claim every lane in 0..lanes {
+    result.of_lane(lane) == model.strength_of(column(rows.all(), lane)[start..start + length])
+  }
+
+  split = rows.earlier.size
+  var earlier = Sums.new(), latest = Sums.new()
+  earlier.add_all(rows.earlier[min(start, split)..min(start + length, split)])
+  latest.add_all(rows.latest[max(start - split, 0)..max(start + length - split, 0)])
+  prove earlier.added + latest.added == rows.all()[start..start + length]
+  prove every lane in 0..lanes {
+    column(earlier.added + latest.added, lane) == column(rows.all(), lane)[start..start + length]
+  }
+
+  strength.of_sums(earlier, latest, length)
 }

@@ -1,0 +1,91 @@
+part of section
+
+// Whether these are a block's rows for the strip that starts at a frequency, spare lanes aside.
+spec fn is_strip(rows: [Row], block: Block, first: Int) -> Bool {
+  opaque
+
+  claim if result { rows.size == block.instants() }
+
+  rows.size == block.instants() and every lane in 0..min(lanes, block.channels - first) {
+    column(rows, lane) == block.samples_of(first + lane)
+  }
+}
+
+spec fn is_share(own: Backgrounds, all: [Background], first: Int, end: Int) -> Bool {
+  opaque
+
+  every lane in 0..min(lanes, end - first) { all.get(first + lane) == own[lane] }
+}
+
+spec fn are_shares(shares: [Backgrounds], all: [Background], first: Int, end: Int) -> Bool {
+  every index, own in shares { is_share(own, all, first + index * lanes, end) }
+}
+
+spec fn Section.are_backgrounds(self, shares: [Backgrounds], all: [Background]) -> Bool {
+  if all.is_empty() { return shares.is_empty() }
+  shares.size == @width.ceil_div(lanes) and are_shares(shares, all, @first_channel, @end())
+}
+
+spec fn Section.has_begun(self, past: Block) -> Bool {
+  @are_backgrounds(@backgrounds, past.backgrounds)
+    and @earlier.size == @width.ceil_div(lanes)
+    and every index, strip in @earlier {
+      is_strip(strip.sums.added, past, @first_channel + index * lanes)
+    }
+}
+
+// Whether `latest` has a run's rows for the strips from `start` up to `end`.
+spec fn Section.has_group(self, run: Run, start: Int, end: Int) -> Bool {
+  end - start <= @latest.size and every place in 0..end - start {
+    @latest[place].sums.added == run.rows(@first_channel + (start + place) * lanes)
+  }
+}
+
+proof fn strip_grows(rows: [Row], past: Block, kept: Int, run: Run, first: Int) {
+  spec block = past.with_samples(run.samples)
+
+  require is_strip(rows, past, first), follows(run, past, kept), first >= 0
+
+  claim past.instants() == kept and block.instants() == kept + run.instants
+  claim is_strip(rows + run.rows(first), block, first)
+
+  prove block.samples.size == (kept + run.instants) * past.channels
+  prove past.instants() == kept and block.instants() == kept + run.instants
+  all = rows + run.rows(first)
+  prove every lane in 0..min(lanes, block.channels - first) {
+    column(all, lane) == block.samples_of(first + lane)
+  } by {
+    prove column(rows, lane) == past.samples_of(first + lane)
+    prove every instant in 0..all.size {
+      column(all, lane)[instant] == block.samples_of(first + lane)[instant]
+    } by {
+      at = instant * past.channels + first + lane
+      prove block.samples_of(first + lane)[instant] == (block.samples.get(at) else 0)
+      if instant < kept {
+        prove 0 <= at < past.samples.size
+        prove column(rows, lane)[instant] == past.samples[at]
+      } else {
+        prove at >= past.samples.size
+        prove run.rows(first)[instant - kept][lane]
+          == (run.samples.get(at - past.samples.size) else 0)
+      }
+    }
+  }
+}
+
+proof fn most_clipped_decides(block: Block, first: Int, counts: [u16], most: u16) {
+  require every lane, count in counts {
+    count == model.clipped(block.scale_at(:two, first + lane), block.samples_of(first + lane))
+  }
+
+  require counts.has(most), every count in counts { count <= most }
+  claim block.has_burst(first, first + counts.size) == (100 * most > block.limit * block.instants())
+
+  prove every lane, count in counts {
+    block.is_bursting(first + lane) == (100 * count > block.limit * block.instants())
+  }
+
+  prove every channel in first..first + counts.size {
+    block.is_bursting(channel) == (100 * counts[channel - first] > block.limit * block.instants())
+  }
+}
