@@ -60,6 +60,7 @@ pub fn Header.end_instant(self) -> Int { @first_instant + @instants }
 pub fn write_header(header: Header, edit bytes: [u8]) {
   require bytes.size == header_size
   claim read_header(bytes, 0) == header
+  claim bytes == model.header(header.first_instant, header.channels, header.instants, header.depth)
 
   bytes[..4].copy_from(magic)
   bytes.store_le64(4, u64(header.first_instant))

@@ -6,7 +6,52 @@ part proofs/model
 import ./gain { Background, Percent }
 import ./scale { Depth, Scale }
 import ./strength { Strength }
-import ./strips { ChannelCount }
+import ./strips { ChannelCount, InstantCount }
+
+// A packer, and all that it has written. `block` has the samples that aren't stored yet.
+pub spec data Stream {
+  block_instants: InstantCount,
+  next_instant: Int,
+  block: Block,
+  output: List<u8>,
+}
+
+pub spec fn Stream.pushed(self, samples: [i16]) -> Stream {
+  opaque
+
+  @with_samples(samples).drained()
+}
+
+pub spec fn Stream.flushed(self) -> Stream {
+  if @block.samples.is_empty() { self } else { @stored(@block.samples.size) }
+}
+
+pub spec fn Stream.with_samples(self, more: [i16]) -> Stream {
+  Stream { ..self, block: @block.with_samples(more) }
+}
+
+pub spec fn Stream.end_instant(self) -> Int { @next_instant + @block.instants() }
+
+// Stores every whole block.
+pub spec fn Stream.drained(self) -> Stream {
+  decreases @block.samples.size
+
+  size = @block_instants * @block.channels
+  if @block.samples.size < size { self } else { @stored(size).drained() }
+}
+
+// Stores the first `size` samples as a block.
+pub spec fn Stream.stored(self, size: Int) -> Stream {
+  require 0 <= size <= @block.samples.size
+
+  first = Block { ..@block, samples: @block.samples[..size] }
+  Stream {
+    block_instants: @block_instants,
+    next_instant: @next_instant + first.instants(),
+    block: first.next().with_samples(@block.samples[size..]),
+    output: @output + first.bytes(@next_instant),
+  }
+}
 
 // All that a block's histories depend on. The first block has no backgrounds.
 pub spec data Block {
@@ -25,6 +70,16 @@ pub spec fn Block.with_samples(self, more: [i16]) -> Block {
 // The block after this one, before it has any samples.
 pub spec fn Block.next(self) -> Block {
   Block { ..self, backgrounds: @next_backgrounds(), samples: [] }
+}
+
+pub spec fn Block.bytes(self, first_instant: Int) -> [u8] {
+  opaque
+
+  header(first_instant, @channels, @instants(), @depth()) + @histories(@depth(), 0, @channels)
+}
+
+pub spec fn Block.depth(self) -> Depth {
+  if @has_burst(0, @channels) { :four } else { :two }
 }
 
 // One frequency's samples.
@@ -108,6 +163,19 @@ pub spec fn quietest(samples: [i16], length: Int, parts: Int) -> Background {
   u16(min(Int(quietest(samples, length, parts - 1)), doubled))
 }
 
+pub spec fn header(first_instant: Int, channels: Int, instants: Int, depth: Depth) -> [u8] {
+  opaque
+
+  claim result.size == 19
+
+  "SUN1".bytes
+    + le32(first_instant)
+    + le32(first_instant >> 32)
+    + le32(channels)
+    + le16(instants)
+    + [u8(depth.bits)]
+}
+
 // One frequency's label and codes.
 pub spec fn history(chosen: Scale, samples: [i16]) -> [u8] {
   opaque
@@ -120,6 +188,8 @@ pub spec fn history(chosen: Scale, samples: [i16]) -> [u8] {
 pub spec fn le16(number: Int) -> [u8] {
   [u8(number.floor_mod(256)), u8(number.floor_mod(65_536) / 256)]
 }
+
+pub spec fn le32(number: Int) -> [u8] { le16(number) + le16(number >> 16) }
 
 pub spec fn clipped(chosen: Scale, samples: [i16]) -> Int {
   claim 0 <= result <= samples.size

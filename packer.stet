@@ -1,18 +1,12 @@
-// Cuts a stream of samples into blocks, and stores each at two bits or four.
+// Cuts a stream of samples into the tiles and blocks that a Writer takes.
 
-import parallel
-import ./format { Header, Instant, header_size }
+must not panic
+
+import ./format { Instant }
 import ./gain { Percent }
-import ./gather { Run }
-import ./model { Block }
-import ./section { Section }
-import ./strips { ChannelCount, InstantCount, lanes, tallest_tile }
-
-// Handing a core fewer samples than this costs more time than it saves.
-const least_share = 8192
-
-// More cores than this would mostly wait for memory.
-const most_sections = 4
+import ./model { Block, Stream }
+import ./strips { ChannelCount, InstantCount }
+import ./writer { Writer }
 
 pub data Options {
   // How many instants a block holds.
@@ -36,130 +30,117 @@ Refused is Shown {
 }
 
 pub type Packer {
-  channels: ChannelCount,
-  options: Options,
-  // The first instant that isn't in a block yet.
-  next_instant: Instant,
-  // The frequencies are shared among cores in sections, all but the last of which are this wide.
-  section_width: Size,
-  // This is empty until the first samples.
-  sections: List<Section> = [],
-  // How many instants of the next block the sections have. They take whole tiles until the block
-  // ends.
-  kept: Size = 0,
-  // The samples after those, which don't fill a tile yet.
+  writer: Writer,
+  // The samples after the writer's, which don't fill a tile or end a block yet.
   waiting: List<i16> = [],
-  // The samples and backgrounds that the sections have between them.
-  past: ProofOnly<Block>,
 }
+  claim @waiting.size % @writer.channels == 0 and @waiting.size < @writer.least_run()
+  claim @writer.has_instants_for(@waiting.size)
 
 pub fn Packer.new(channels: ChannelCount, options: Options = Options {}) -> Packer {
-  shares = (channels * options.block_instants / least_share).clamp(1, most_sections)
-  section_width = channels.ceil_div(shares).round_up(lanes)
-  spec past = Block { channels, limit: options.clip_limit_percent, backgrounds: [], samples: [] }
-  Packer {
-    channels,
-    options,
+  claim result.stream([]) == Stream {
+    block_instants: options.block_instants,
     next_instant: options.first_instant,
-    section_width,
-    past: proof_only(past),
+    block: Block { channels, limit: options.clip_limit_percent, backgrounds: [], samples: [] },
+    output: [],
   }
+
+  Options { block_instants, clip_limit_percent, first_instant } = options
+  Packer { writer: Writer.new(channels, block_instants, clip_limit_percent, first_instant) }
+}
+
+// The packer and its output, as the model sees them.
+internal spec fn Packer.stream(self, output: [u8]) -> Stream {
+  @writer.stream(output).with_samples(@waiting)
 }
 
 // Takes any number of whole instants, each with one sample for every frequency, and adds the blocks
 // that they complete to `output`.
 pub fn Packer.push(edit self, samples: [i16], edit output: List<u8>) fails Refused {
-  claim if samples.size % old @channels != 0 { fails }
-  claim if fails { identical(self, old self) and output == old output }
+  spec before = (old self).stream(old output)
 
-  if samples.size % @channels != 0 { fail :partial_instant }
-  if Instant.of(@next_instant + @kept + (@waiting.size + samples.size) / @channels) is none {
+  claim if samples.size % before.block.channels != 0 {
+    fails :partial_instant
+  } else if before.with_samples(samples).end_instant() > 1 << 62 {
+    fails :out_of_instants
+  } else {
+    succeeds and @stream(output) == before.pushed(samples)
+  }
+
+  claim if fails { identical(self, old self) and output == old output }
+  claim terminates
+
+  channels = @writer.channels
+  if samples.size % channels != 0 { fail :partial_instant }
+  proof writer.end_of_stream(@writer, output, @waiting + samples)
+  if Instant.of(@writer.end_instant() + (@waiting.size + samples.size) / channels) is none {
     fail :out_of_instants
   }
 
-  var rest = samples
-  while not rest.is_empty() {
-    room = (@options.block_instants - @kept) * @channels
-    tile = tallest_tile * @channels
-    if @waiting.is_empty() and rest.size >= min(tile, room) {
-      size = if rest.size >= room { room } else { rest.size.round_down(tile) }
-      @add_run(rest[..size], size == room, edit output)
-      rest = rest[size..]
-    } else {
-      filling = rest.first_items(min(tile, room) - @waiting.size)
-      @waiting.extend(filling)
-      rest = rest[filling.size..]
-      if @waiting.size == min(tile, room) { @add_waiting(@waiting.size == room, edit output) }
-    }
-  }
+  feed(edit @writer, edit @waiting, samples, edit output)
 }
 
 // Adds any samples that are still waiting to `output`, as a shorter block. Call it at the end of a
 // recording. More samples may follow.
 pub fn Packer.flush(edit self, edit output: List<u8>) {
-  claim @kept == 0 and @waiting.is_empty()
+  claim @stream(output) == (old self).stream(old output).flushed()
+  claim terminates
 
-  if @kept > 0 or not @waiting.is_empty() { @add_waiting(true, edit output) }
+  if @writer.kept > 0 or not @waiting.is_empty() {
+    @writer.end_block(@waiting, edit output)
+    @waiting.clear()
+  }
 }
 
-fn Packer.add_waiting(edit self, ends_block: Bool, edit output: List<u8>) {
-  claim @waiting.is_empty() and if ends_block { @kept == 0 }
+// Hands the writer all that it can take, and leaves the rest waiting.
+fn feed(edit into: Writer, edit waiting: List<i16>, samples: [i16], edit output: List<u8>) {
+  proved require waiting.size < into.least_run()
+    and into.has_instants_for(waiting.size + samples.size)
+  proved require waiting.size % into.channels == 0 and samples.size % into.channels == 0
+  claim waiting.size % into.channels == 0
+    and waiting.size < into.least_run()
+    and into.has_instants_for(waiting.size)
+  claim into.stream(output).with_samples(waiting)
+    == (old into).stream(old output).with_samples(old waiting + samples).drained()
+  claim terminates
 
-  // The list is put back afterward, so that its memory serves the next samples too.
-  var samples = @waiting.take()
-  @add_run(samples, ends_block, edit output)
-  samples.clear()
-  @waiting = samples
+  spec channels = into.channels
+  spec expected = into.stream(output).with_samples(waiting + samples).drained()
+  var rest = samples
+  if not waiting.is_empty() {
+    filling = rest.first_items(into.least_run() - waiting.size)
+    proof whole_instants(waiting.size, into.least_run(), channels)
+    proof whole_instants(waiting.size, filling.size, channels)
+    proof whole_instants(filling.size, rest.size, channels)
+    waiting.extend(filling)
+    rest = rest[filling.size..]
+    prove waiting + rest == old waiting + samples
+    if waiting.size < into.least_run() { return }
+    into.add_run(waiting, edit output, proof_only(rest))
+    waiting.clear()
+  }
+
+  while rest.size >= into.least_run() {
+    invariant into.channels == channels
+      and rest.size % channels == 0
+      and into.has_instants_for(rest.size)
+    invariant into.stream(output).with_samples(rest).drained() == expected
+    decreases rest.size
+
+    size = into.longest_run(rest.size)
+    proof whole_instants(size, rest.size, channels)
+    prove rest[..size] + rest[size..] == rest
+    into.add_run(rest[..size], edit output, proof_only(rest[size..]))
+    rest = rest[size..]
+  }
+
+  waiting.extend(rest)
 }
 
-fn Packer.add_run(edit self, samples: [i16], ends_block: Bool, edit output: List<u8>) {
-  claim if ends_block { @kept == 0 }
+proof fn whole_instants(a: Int, b: Int, channels: Int) {
+  require channels >= 1, a >= 0, b >= 0, a % channels == 0, b % channels == 0
+  claim (a + b) % channels == 0 and if a <= b { (b - a) % channels == 0 }
 
-  run = Run.of(samples, @channels)
-  if @sections.is_empty() {
-    for first in 0..@channels by @section_width {
-      @sections.push(Section.new(first, min(@section_width, @channels - first)))
-    }
-  }
-
-  if not ends_block {
-    (kept, block_instants, past) = (@kept, @options.block_instants, @past)
-    @sections.parallel_each((_, edit each) => each.keep(run, kept, block_instants, past))
-    @kept += run.instants
-    @past = proof_only(@past.with_samples(samples))
-    return
-  }
-
-  start = output.size
-  instants: InstantCount = @kept + run.instants
-  var header = Header { first_instant: @next_instant, channels: @channels, instants, depth: :two }
-  if not @write_block(header, run, start, edit output) {
-    header.depth = :four
-    _ = @write_block(header, run, start, edit output)
-  }
-
-  @next_instant += instants
-  @kept = 0
-  @past = proof_only(@past.with_samples(samples).next())
-}
-
-// Returns false, with the block unfinished, if it's at two bits and exceeds the clipping limit.
-fn Packer.write_block(
-  edit self,
-  header: Header,
-  run: Run,
-  start: Size,
-  edit output: List<u8>,
-) -> Bool {
-  output.grow_to(start + header.block_size(), 0)
-  format.write_header(header, edit output[start..start + header_size])
-  (limit, past) = (@options.clip_limit_percent, @past)
-  share = @section_width * header.history_size()
-  edit sections = @sections[..]
-  edit histories = output[start + header_size..]
-  parallel.each_index(sections.size, at => {
-    sections[at].write(header, limit, run, edit histories.chunk_up_to(at, share), past)
-  })
-
-  sections.all(each => not each.is_over_limit)
+  prove a + b == (a / channels + b / channels) * channels
+  prove b - a == (b / channels - a / channels) * channels
 }

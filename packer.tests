@@ -1,3 +1,4 @@
+import ./format { Header }
 import ./tests/plain
 import ./tests/signals
 
@@ -70,7 +71,7 @@ test "a burst in any section puts all of them at four bits, however the samples 
     var output = List<u8>()
     for buffer in samples.chunks(1100 * instants) { packer.push(buffer, edit output) }
     packer.flush(edit output)
-    expect packer.sections.size == 4 and output == expected
+    expect packer.writer.sections.size == 4 and output == expected
   }
 }
 

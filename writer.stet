@@ -1,0 +1,290 @@
+// Shares a block's frequencies among cores, and stores it at two bits or four.
+
+must not panic
+
+import parallel
+import ./format { Header, Instant, header_size }
+import ./gain { Percent }
+import ./gather { Run }
+import ./model { Block, Stream }
+import ./section { Section }
+import ./strips { ChannelCount, InstantCount, lanes, tallest_tile }
+
+// Handing a core fewer samples than this costs more time than it saves.
+const least_share = 8192
+
+// More cores than this would mostly wait for memory.
+const most_sections = 4
+
+type SectionWidth = Int where 1 <= it <= 1 << 32
+
+pub type Writer {
+  pub readonly channels: ChannelCount,
+  block_instants: InstantCount,
+  limit: Percent,
+  // The first instant that isn't in a block yet.
+  next_instant: Instant,
+  // The frequencies are shared among cores in sections, all but the last of which are this wide.
+  section_width: SectionWidth,
+  pub readonly sections: List<Section>,
+  // How many instants of the next block the sections have. They take whole tiles until the block
+  // ends.
+  pub readonly kept: Size = 0,
+  // The samples and backgrounds that the sections have between them.
+  past: ProofOnly<Block>,
+}
+  claim @kept < @block_instants and @kept % tallest_tile == 0 and @next_instant + @kept <= 1 << 62
+  claim @past.channels == @channels
+    and @past.limit == @limit
+    and @past.samples.size == @kept * @channels
+  claim divide(@sections, @channels, @section_width)
+    and every each in @sections { each.is_at(@past) }
+
+// Whether each frequency is in exactly one of the sections.
+spec fn divide(sections: [Section], channels: Int, width: Int) -> Bool {
+  sections.size * width >= channels and every at, each in sections {
+    each.first_channel == at * width and each.end() == min((at + 1) * width, channels)
+  }
+}
+
+pub fn Writer.new(
+  channels: ChannelCount,
+  block_instants: InstantCount,
+  limit: Percent,
+  next_instant: Instant,
+) -> Writer {
+  spec block = Block { channels, limit, backgrounds: [], samples: [] }
+
+  claim result.stream([]) == Stream { block_instants, next_instant, block, output: [] }
+
+  shares = (channels * block_instants / least_share).clamp(1, most_sections)
+  section_width: SectionWidth = channels.ceil_div(shares).round_up(lanes)
+  var sections = List<Section>()
+  for at in 0..channels.ceil_div(section_width) {
+    invariant sections.size == at and every done, each in sections {
+      each.first_channel == done * section_width
+        and each.end() == min((done + 1) * section_width, channels)
+        and each.is_at(block)
+    }
+
+    first = at * section_width
+    sections.push(Section.new(first, min(section_width, channels - first)))
+  }
+
+  Writer {
+    channels,
+    block_instants,
+    limit,
+    next_instant,
+    section_width,
+    sections,
+    past: proof_only(block),
+  }
+}
+
+pub spec fn Writer.stream(self, output: [u8]) -> Stream {
+  Stream { block_instants: @block_instants, next_instant: @next_instant, block: @past, output }
+}
+
+// The first instant that it hasn't been given.
+pub fn Writer.end_instant(self) -> Int { @next_instant + @kept }
+
+// Whether this many more samples would all have an instant's number.
+pub spec fn Writer.has_instants_for(self, size: Int) -> Bool {
+  size <= ((1 << 62) - @end_instant()) * @channels
+}
+
+// How many more samples the block holds.
+fn Writer.room(self) -> Size { (@block_instants - @kept) * @channels }
+
+// Whether this many samples end the block, or are whole tiles that don't.
+spec fn Writer.is_run(self, size: Int) -> Bool {
+  size == @room() or (0 < size < @room() and size % (tallest_tile * @channels) == 0)
+}
+
+pub fn Writer.least_run(self) -> Size {
+  claim 1 <= result <= @room() and @is_run(result) and result % @channels == 0
+
+  min(tallest_tile * @channels, @room())
+}
+
+pub fn Writer.longest_run(self, available: Size) -> Size {
+  proved require available >= @least_run()
+  claim 1 <= result <= available and @is_run(result) and result % @channels == 0
+
+  if available >= @room() { @room() } else { available.round_down(tallest_tile * @channels) }
+}
+
+// `later` is the samples that will follow these.
+pub fn Writer.add_run(
+  edit self,
+  samples: [i16],
+  edit output: List<u8>,
+  later: ProofOnly<List<i16>>,
+) {
+  proved require @is_run(samples.size) and @has_instants_for(samples.size + later.size)
+  claim @channels == old @channels and @has_instants_for(later.size)
+  claim @stream(output).with_samples(later).drained()
+    == (old self).stream(old output).with_samples(samples + later).drained()
+
+  spec all = @stream(output).with_samples(samples + later)
+  if samples.size == @room() {
+    spec size = @past.samples.size + samples.size
+    prove size == @block_instants * @channels
+    prove all.block.samples[..size] == @past.samples + samples
+      and all.block.samples[size..] == later
+    @end_block(samples, edit output)
+    prove @stream(output).with_samples(later) == all.stored(size)
+  } else {
+    @keep(samples)
+    prove @stream(output).with_samples(later) == all
+  }
+}
+
+fn Writer.keep(edit self, samples: [i16]) {
+  proved require @is_run(samples.size)
+    and samples.size < @room()
+    and @has_instants_for(samples.size)
+  claim @stream([]) == (old self).stream([]).with_samples(samples)
+  claim (@end_instant() - (old self).end_instant()) * @channels == samples.size
+
+  spec tiles = samples.size / (tallest_tile * @channels)
+  prove samples.size == tallest_tile * tiles * @channels
+  prove samples.size / @channels == tallest_tile * tiles
+  prove 0 < tallest_tile * tiles < @block_instants - @kept
+  run = Run.of(samples, @channels)
+  (kept, block_instants, past) = (@kept, @block_instants, @past)
+  spec before = @sections
+  edit sections = @sections[..]
+  parallel.each_index(sections.size, at => {
+    invariant every other in 0..sections.size {
+      sections[other].has_band_of(before[other])
+        and sections[other].is_at(if other < at { past.with_samples(samples) } else { past })
+    }
+
+    sections[at].keep(run, kept, block_instants, past)
+  })
+
+  @kept += run.instants
+  @past = proof_only(@past.with_samples(samples))
+}
+
+// Stores what it has and these samples as a block.
+pub fn Writer.end_block(edit self, samples: [i16], edit output: List<u8>) {
+  spec all = (old self).stream(old output).with_samples(samples)
+
+  proved require samples.size % @channels == 0 and samples.size <= @room()
+  proved require @kept + samples.size > 0 and @has_instants_for(samples.size)
+  claim @stream(output) == all.stored(all.block.samples.size)
+  claim (@end_instant() - (old self).end_instant()) * @channels == samples.size
+
+  run = Run.of(samples, @channels)
+  prove samples.size == run.instants * @channels
+  start = output.size
+  instants: InstantCount = @kept + run.instants
+  prove all.block.samples.size == instants * @channels
+  prove all.block.instants() == instants and @next_instant + instants <= 1 << 62
+  var header = Header { first_instant: @next_instant, channels: @channels, instants, depth: :two }
+  output.grow_to(start + header.block_size(), 0)
+  if not write_block(
+    edit @sections,
+    @section_width,
+    header,
+    @limit,
+    run,
+    edit output[start..],
+    @past,
+  ) {
+    header.depth = :four
+    output.grow_to(start + header.block_size(), 0)
+    _ = write_block(
+      edit @sections,
+      @section_width,
+      header,
+      @limit,
+      run,
+      edit output[start..],
+      @past,
+    )
+  }
+
+  prove header.depth == all.block.depth()
+  prove output[start..] == all.block.bytes(@next_instant)
+  prove output == old output + all.block.bytes(@next_instant)
+  @next_instant += instants
+  @kept = 0
+  @past = proof_only(all.block.next())
+}
+
+// Returns false, with the block unfinished, if it's at two bits and exceeds the clipping limit.
+fn write_block(
+  edit sections: [Section],
+  section_width: SectionWidth,
+  header: Header,
+  limit: Percent,
+  run: Run,
+  edit bytes: [u8],
+  past: ProofOnly<Block>,
+) -> Bool {
+  spec block = past.with_samples(run.samples)
+
+  proved require divide(sections, header.channels, section_width)
+    and bytes.size == header.block_size()
+  proved require header.channels == past.channels and limit == past.limit
+  proved require section.follows(run, past, header.instants - run.instants)
+  proved require every each in sections {
+    if header.depth is :two { each.is_at(past) } else { each.has_tried(past, run) }
+  }
+
+  claim divide(sections, header.channels, section_width)
+    and every each in sections { each.has_tried(past, run) }
+  claim result == (header.depth is :four or block.depth() is :two)
+  claim if result {
+    every each in sections { each.is_at(block.next()) }
+  }
+
+  claim if result {
+    bytes
+      == model.header(header.first_instant, header.channels, header.instants, header.depth)
+        + block.histories(header.depth, 0, header.channels)
+  }
+
+  format.write_header(header, edit bytes[..header_size])
+  size = header.history_size()
+  share = section_width * size
+  edit histories = bytes[header_size..]
+  parallel.each_index(sections.size, at => {
+    spec done = min(at * section_width, header.channels)
+
+    invariant every other in 0..sections.size {
+      sections[other].has_band_of((old sections)[other])
+        and if other < at {
+          sections[other].has_tried(past, run)
+            and (sections[other].is_over_limit or sections[other].is_at(block.next()))
+        } else {
+          identical(sections[other], (old sections)[other])
+        }
+    }
+
+    invariant (any other in 0..at { sections[other].is_over_limit })
+      == (header.depth is :two and block.has_burst(0, done))
+    invariant if header.depth is :four or not block.has_burst(0, done) {
+      histories[..done * size] == block.histories(header.depth, 0, done)
+    }
+
+    spec end = min((at + 1) * section_width, header.channels)
+    prove sections[at].first_channel == done
+      and sections[at].end() == end
+      and done == at * section_width
+    prove at * share == done * size and min(at * share + share, histories.size) == end * size
+    proof model.bands_join(block, header.depth, 0, done, end)
+    sections[at].write(header, limit, run, edit histories.chunk_up_to(at, share), past)
+  })
+
+  sections.all(each => not each.is_over_limit)
+}
+
+pub proof fn end_of_stream(given: Writer, output: [u8], samples: [i16]) {
+  claim given.stream(output).with_samples(samples).end_instant()
+    == given.end_instant() + samples.size / given.channels
+}
