@@ -34,6 +34,7 @@ pub spec fn Stream.end_instant(self) -> Int { @next_instant + @block.instants() 
 
 // Stores every whole block.
 pub spec fn Stream.drained(self) -> Stream {
+  claim @output.is_prefix_of(result.output)
   decreases @block.samples.size
 
   size = @block_instants * @block.channels
@@ -51,6 +52,14 @@ pub spec fn Stream.stored(self, size: Int) -> Stream {
     block: first.next().with_samples(@block.samples[size..]),
     output: @output + first.bytes(@next_instant),
   }
+}
+
+// It makes no difference how the samples are split among calls.
+pub proof fn pushes_join(stream: Stream, first: [i16], second: [i16]) {
+  claim stream.pushed(first).pushed(second) == stream.pushed(first + second)
+
+  drains_later(stream.with_samples(first), second)
+  prove stream.with_samples(first).with_samples(second) == stream.with_samples(first + second)
 }
 
 // All that a block's histories depend on. The first block has no backgrounds.
@@ -148,6 +157,32 @@ pub spec fn Block.histories(self, depth: Depth, start: Int, end: Int) -> [u8] {
 
   range_list(start, end)
     .flat_map(channel => history(@scale_at(depth, channel), @samples_of(channel)))
+}
+
+// No frequency of a stored block clips more than the limit allows, at either depth.
+pub proof fn stays_within_limit(block: Block, channel: Int) {
+  spec own = block.samples_of(channel)
+
+  require 0 <= channel < block.channels
+
+  claim 100 * clipped(block.scale_at(block.depth(), channel), own) <= block.limit * block.instants()
+
+  if block.is_bursting(channel) {
+    burst_is_held(block, channel)
+  } else {
+    clips_fewer(block.scale_at(:four, channel), block.two_bit_scale(channel), own)
+  }
+}
+
+// A frequency that exceeded the limit at two bits has no clipped sample at four.
+pub proof fn burst_is_held(block: Block, channel: Int) {
+  require block.is_bursting(channel)
+  claim clipped(block.scale_at(:four, channel), block.samples_of(channel)) == 0
+
+  mean_is_between(block.samples_of(channel))
+  prove every sample in block.samples_of(channel) {
+    not block.scale_at(:four, channel).clips(sample)
+  }
 }
 
 // Twice the deviation of the quietest eighth.

@@ -51,6 +51,8 @@ pub fn Packer.new(channels: ChannelCount, options: Options = Options {}) -> Pack
 
 // The packer and its output, as the model sees them.
 internal spec fn Packer.stream(self, output: [u8]) -> Stream {
+  claim result.block.instants() < result.block_instants
+
   @writer.stream(output).with_samples(@waiting)
 }
 
@@ -67,6 +69,7 @@ pub fn Packer.push(edit self, samples: [i16], edit output: List<u8>) fails Refus
     succeeds and @stream(output) == before.pushed(samples)
   }
 
+  claim (old output).is_prefix_of(output)
   claim if fails { identical(self, old self) and output == old output }
   claim terminates
 
@@ -84,6 +87,7 @@ pub fn Packer.push(edit self, samples: [i16], edit output: List<u8>) fails Refus
 // recording. More samples may follow.
 pub fn Packer.flush(edit self, edit output: List<u8>) {
   claim @stream(output) == (old self).stream(old output).flushed()
+  claim (old output).is_prefix_of(output)
   claim terminates
 
   if @writer.kept > 0 or not @waiting.is_empty() {

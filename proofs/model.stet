@@ -46,3 +46,25 @@ pub proof fn pieces_make_histories(
     prove bytes[..width * size] == bytes[..(width - 1) * size] + piece(bytes, width - 1, size)
   }
 }
+
+proof fn clips_fewer(wide: Scale, narrow: Scale, samples: [i16]) {
+  require every sample in samples {
+    if wide.clips(sample) { narrow.clips(sample) }
+  }
+
+  claim clipped(wide, samples) <= clipped(narrow, samples)
+}
+
+proof fn drains_later(stream: Stream, more: [i16]) {
+  claim stream.drained().with_samples(more).drained() == stream.with_samples(more).drained()
+  decreases stream.block.samples.size
+
+  size = stream.block_instants * stream.block.channels
+  samples = stream.block.samples
+  if size <= samples.size {
+    prove (samples + more)[..size] == samples[..size]
+      and (samples + more)[size..] == samples[size..] + more
+    prove stream.with_samples(more).stored(size) == stream.stored(size).with_samples(more)
+    drains_later(stream.stored(size), more)
+  }
+}

@@ -1,0 +1,216 @@
+part of source
+
+// One block
+
+proof fn header_reads_back(header: Header, rest: [u8]) {
+  spec bytes = model.header(header.first_instant, header.channels, header.instants, header.depth)
+
+  claim header_of(bytes + rest) == header
+
+  prove (bytes + rest)[..header_size] == bytes
+  prove bytes.load_le64(4) == header.first_instant
+  prove bytes.load_le32(12) == header.channels
+  prove bytes.load_le16(16) == header.instants
+}
+
+proof fn code_reads_back(chosen: Scale, samples: [i16], at: Int) {
+  require 0 <= at < samples.size
+  claim format.stored_code(model.codes(chosen, samples), at, chosen.depth)
+    == chosen.code_of(samples[at])
+
+  codes = model.codes(chosen, samples)
+  prove model.code_at(chosen, samples, at) == chosen.code_of(samples[at])
+  if chosen.depth is :two {
+    prove codes[at / 4] == model.byte_at(chosen, samples, at / 4)
+    prove format.stored_code(codes, at, :two) == model.code_at(chosen, samples, at) by {
+      cases at % 4
+    }
+  } else {
+    prove codes[at / 2] == model.byte_at(chosen, samples, at / 2)
+    prove format.stored_code(codes, at, :four) == model.code_at(chosen, samples, at) by {
+      cases at % 2
+    }
+  }
+}
+
+proof fn history_reads_back(given: Source, header: Header, channel: Int, chosen: Scale) {
+  spec own = given.between(channel, header.first_instant, header.end_instant())
+
+  require chosen.depth == header.depth,
+    100 * model.clipped(chosen, own) <= given.limit * header.instants
+
+  claim given.is_in_history(model.history(chosen, own), header, channel)
+
+  history = model.history(chosen, own)
+  label = history[..label_size]
+  prove history[label_size..] == model.codes(chosen, own)
+  prove i16.wrap(label.load_le16(0)) == chosen.low and label.load_le16(2) == chosen.step
+  prove label.load_le16(4) == model.clipped(chosen, own)
+  prove format.label_in(history, header) is some(found)
+    and found.scale == chosen
+    and found.clipped == model.clipped(chosen, own)
+  prove every at, sample in own {
+    format.stored_code(history[label_size..], at, header.depth) == chosen.code_of(sample)
+  } by {
+    code_reads_back(chosen, own, at)
+  }
+}
+
+proof fn histories_are_pieces(block: Block, depth: Depth, count: Int, size: Int) {
+  require count >= 0, size == label_size + (block.instants() * depth.bits + 7) / 8
+  claim block.histories(depth, 0, count).size == count * size
+  claim every channel in 0..count {
+    model.piece(block.histories(depth, 0, count), channel, size)
+      == model.history(block.scale_at(depth, channel), block.samples_of(channel))
+  }
+
+  if count > 0 {
+    histories_are_pieces(block, depth, count - 1, size)
+    model.one_more_history(block, depth, 0, count - 1)
+    prove every channel in 0..count - 1 {
+      model.piece(block.histories(depth, 0, count), channel, size)
+        == model.piece(block.histories(depth, 0, count - 1), channel, size)
+    }
+  }
+}
+
+proof fn block_reads_back(given: Source, block: Block, start: Int) {
+  spec end = start + block.instants()
+
+  require 0 <= start <= 1 << 62, 1 <= block.instants() <= 0xffff
+  require block.channels == given.channels, block.limit == given.limit
+  require every channel in 0..block.channels {
+    block.samples_of(channel) == given.between(channel, start, end)
+  }
+
+  claim given.is_stored(block.bytes(start), start, end)
+
+  depth = block.depth()
+  header = Header {
+    first_instant: start,
+    channels: block.channels,
+    instants: block.instants(),
+    depth,
+  }
+
+  bytes = block.bytes(start)
+  histories = block.histories(depth, 0, block.channels)
+  header_reads_back(header, histories)
+  histories_are_pieces(block, depth, block.channels, header.history_size())
+  prove header_of(bytes) == header
+    and bytes.size == header.block_size()
+    and bytes[header_size..] == histories
+  prove every channel in 0..header.channels {
+    given.is_in_history(format.history_in(bytes, header, channel), header, channel)
+  } by {
+    prove format.history_in(bytes, header, channel)
+      == model.piece(histories, channel, header.history_size())
+    model.stays_within_limit(block, channel)
+    history_reads_back(given, header, channel, block.scale_at(depth, channel))
+  }
+
+  prove given.is_in_block(bytes, header) and bytes[..bytes.size] == bytes
+  prove given.is_stored(bytes[bytes.size..], end, end)
+}
+
+// A series of blocks
+
+proof fn stored_join(given: Source, a: [u8], b: [u8], start: Int, middle: Int, end: Int) {
+  require given.is_stored(a, start, middle), given.is_stored(b, middle, end)
+  claim given.is_stored(a + b, start, end)
+  decreases a.size
+
+  if header_of(a) is some(header) {
+    size = header.block_size()
+    prove (a + b)[..header_size] == a[..header_size]
+    prove header_of(a + b) == header
+      and (a + b)[..size] == a[..size]
+      and (a + b)[size..] == a[size..] + b
+    stored_join(given, a[size..], b, header.end_instant(), middle, end)
+  }
+}
+
+pub proof fn stored_is_recording(given: Source, bytes: [u8], start: Int, end: Int) {
+  require given.is_stored(bytes, start, end)
+  claim format.is_recording(bytes)
+  decreases bytes.size
+
+  if header_of(bytes) is some(header) {
+    stored_is_recording(given, bytes[header.block_size()..], header.end_instant(), end)
+  }
+}
+
+// A packer's calls
+
+proof fn storing_loses_nothing(given: Source, stream: Stream, end: Int, instants: Int) {
+  spec size = instants * given.channels
+
+  require given.is_fed(stream, end), 1 <= instants <= 0xffff, size <= stream.block.samples.size
+
+  claim given.is_fed(stream.stored(size), end)
+
+  start = stream.next_instant
+  block = Block { ..stream.block, samples: stream.block.samples[..size] }
+  prove block.instants() == instants and start + instants <= end
+  prove every channel in 0..block.channels {
+    block.samples_of(channel) == given.between(channel, start, start + instants)
+  } by {
+    prove every at in 0..instants {
+      block.samples_of(channel)[at] == given.sample(channel, start + at)
+    } by {
+      prove 0 <= at * given.channels + channel < size
+    }
+  }
+
+  block_reads_back(given, block, start)
+  stored_join(
+    given,
+    stream.output,
+    block.bytes(start),
+    given.first_instant,
+    start,
+    start + instants,
+  )
+}
+
+proof fn draining_loses_nothing(given: Source, stream: Stream, end: Int) {
+  require given.is_fed(stream, end)
+  claim given.is_fed(stream.drained(), end)
+  decreases stream.block.samples.size
+
+  size = stream.block_instants * stream.block.channels
+  if size <= stream.block.samples.size {
+    storing_loses_nothing(given, stream, end, stream.block_instants)
+    draining_loses_nothing(given, stream.stored(size), end)
+  }
+}
+
+pub proof fn pushing_loses_nothing(given: Source, stream: Stream, start: Int, end: Int) {
+  spec from = (start - given.first_instant) * given.channels
+  spec to = (end - given.first_instant) * given.channels
+
+  require given.is_fed(stream, start),
+    start <= end <= 1 << 62,
+    0 <= from <= to <= given.samples.size
+
+  claim stream.block.channels == given.channels and (to - from) % given.channels == 0
+  claim stream.with_samples(given.samples[from..to]).end_instant() == end
+  claim given.is_fed(stream.pushed(given.samples[from..to]), end)
+
+  longer = stream.with_samples(given.samples[from..to])
+  prove to - from == (end - start) * given.channels
+  prove longer.block.samples.size == (end - stream.next_instant) * given.channels
+  draining_loses_nothing(given, longer, end)
+}
+
+pub proof fn flushing_loses_nothing(given: Source, stream: Stream, end: Int) {
+  require given.is_fed(stream, end), stream.block.instants() <= 0xffff
+  claim given.is_fed(stream.flushed(), end)
+  claim given.is_stored(stream.flushed().output, given.first_instant, end)
+
+  instants = end - stream.next_instant
+  prove stream.block.samples.size == instants * given.channels
+    and stream.block.instants() == instants
+  if instants > 0 { storing_loses_nothing(given, stream, end, instants) }
+  prove stream.flushed().next_instant == end
+}

@@ -1,0 +1,78 @@
+// What it means for bytes to hold a receiver's samples. It says nothing of how scales are chosen or
+// blocks are cut, only what a reader would find.
+
+part proofs/source
+
+import ./format { Header, header_of, header_size, label_size }
+import ./gain { Percent }
+import ./model { Block, Stream }
+import ./scale { Depth, Scale }
+import ./strips { ChannelCount }
+
+// All of an observation's samples.
+pub spec data Source {
+  channels: ChannelCount,
+  limit: Percent,
+  first_instant: Int,
+  samples: List<i16>,
+}
+
+pub spec fn Source.sample(self, channel: Int, instant: Int) -> i16 {
+  opaque
+
+  @samples.get((instant - @first_instant) * @channels + channel) else 0
+}
+
+// One frequency's samples, from one instant up to another.
+pub spec fn Source.between(self, channel: Int, start: Int, end: Int) -> [i16] {
+  range_list(start, end).map(instant => @sample(channel, instant))
+}
+
+// Whether these bytes are blocks that have each instant from `start` up to `end`, once and in
+// order.
+pub spec fn Source.is_stored(self, bytes: [u8], start: Int, end: Int) -> Bool {
+  decreases bytes.size
+
+  header = header_of(bytes) else return bytes.size == 0 and start == end
+  size = header.block_size()
+  header.first_instant == start
+    and header.channels == @channels
+    and size <= bytes.size
+    and @is_in_block(bytes[..size], header)
+    and @is_stored(bytes[size..], header.end_instant(), end)
+}
+
+// This looks at one block's bytes alone.
+pub spec fn Source.is_in_block(self, block: [u8], header: Header) -> Bool {
+  opaque
+
+  every channel in 0..header.channels {
+    @is_in_history(format.history_in(block, header, channel), header, channel)
+  }
+}
+
+pub spec fn Source.is_in_history(self, history: [u8], header: Header, channel: Int) -> Bool {
+  opaque
+
+  label = format.label_in(history, header) else return false
+  own = @between(channel, header.first_instant, header.end_instant())
+  label.clipped == model.clipped(label.scale, own)
+    and 100 * label.clipped <= @limit * header.instants
+    and every at, sample in own {
+      format.stored_code(history[label_size..], at, header.depth) == label.scale.code_of(sample)
+    }
+}
+
+// Whether a packer has stored or still holds each instant before `end`, and no other.
+pub spec fn Source.is_fed(self, stream: Stream, end: Int) -> Bool {
+  opaque
+
+  from = (stream.next_instant - @first_instant) * @channels
+  to = (end - @first_instant) * @channels
+  0 <= @first_instant <= stream.next_instant <= end <= 1 << 62
+    and 0 <= from <= to <= @samples.size
+    and stream.block.channels == @channels
+    and stream.block.limit == @limit
+    and stream.block.samples == @samples[from..to]
+    and @is_stored(stream.output, @first_instant, stream.next_instant)
+}
