@@ -8,7 +8,9 @@ part proofs/recording
 import parallel
 import ./decode
 import ./format { Damaged, Header, Label, header_size, label_size }
+import ./model
 import ./scale { Scale }
+import ./source { Source }
 
 // The frequencies or instants from `start` up to, but not including, `end`.
 pub data Span { start: Int, end: Int }
@@ -20,6 +22,34 @@ pub data Stretch { period: Span, scale: Scale, clipped: u16 }
 // One frequency over a period: a sample for each instant, and a stretch for each block that the
 // period touches. `clipped` is the total of the stretches' counts.
 pub data History { channel: Int, samples: List<i16>, stretches: List<Stretch>, clipped: Int }
+
+// Whether this is all that a reader was promised of one of a receiver's frequencies.
+internal spec fn History.is_true_to(self, given: Source, channel: Int, period: Span) -> Bool {
+  opaque
+
+  @channel == channel
+    and @samples.size == period.end - period.start
+    and @clipped == @stretches.sum(stretch => stretch.clipped)
+    and (every stretch in @stretches { stretch.counts_truly(given, channel) })
+    and every at, sample in @samples {
+      any stretch in @stretches {
+        stretch.explains(sample, given.sample(channel, period.start + at), period.start + at)
+      }
+    }
+}
+
+spec fn Stretch.counts_truly(self, given: Source, channel: Int) -> Bool {
+  @clipped == model.clipped(@scale, given.between(channel, @period.start, @period.end))
+    and 100 * @clipped <= given.limit * (@period.end - @period.start)
+}
+
+spec fn Stretch.explains(self, sample: i16, original: i16, instant: Int) -> Bool {
+  opaque
+
+  @period.start <= instant < @period.end
+    and sample == @scale.value_of(@scale.code_of(original))
+    and (@scale.clips(original) or (sample - original).abs() <= @scale.step / 2)
+}
 
 // `missing` has the first instant of the period that no block holds.
 pub type Unavailable = no_such_band | backward_period | missing(Int)
@@ -90,6 +120,15 @@ spec fn Block.is_in(self, bytes: [u8]) -> Bool {
   @offset + @bytes.size <= bytes.size
     and @bytes == bytes[@offset..@offset + @bytes.size]
     and format.header_of(bytes[@offset..]) == @header
+}
+
+// Whether its blocks have each of a receiver's instants from `start` up to `end`.
+internal spec fn Recording.stores(self, given: Source, start: Int, end: Int) -> Bool {
+  opaque
+
+  (every block in @blocks {
+    block.header.channels == given.channels and given.is_in_block(block.bytes, block.header)
+  }) and every instant in start..end { is_held(@blocks, instant) }
 }
 
 // Takes any whole blocks from one packer, in order. There may be gaps, so one block is enough. Only

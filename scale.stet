@@ -35,10 +35,20 @@ pub fn fitted(depth: Depth, low: i32, step: u32) -> Scale {
 // The highest sample that isn't clipped. The lowest is `low`.
 pub fn Scale.high(self) -> i16 { i16(Int(@low) + @depth.levels * Int(@step) - 1) }
 
-pub fn Scale.clips(self, sample: i16) -> Bool { sample < @low or sample > @high() }
+pub fn Scale.clips(self, sample: i16) -> Bool {
+  claim result == not (@low <= sample < @low + @depth.levels * @step)
+
+  sample < @low or sample > @high()
+}
 
 // The 3 or 15 thresholds, in rising order. A sample's code is how many of them it reaches.
 pub fn Scale.thresholds(self) -> List<i16> {
+  claim result.size == @depth.levels - 1
+  claim every at, threshold in result { threshold == @low + (at + 1) * @step }
+  claim every sample: i16 {
+    every at, threshold in result { (sample >= threshold) == (@code_of(sample) > at) }
+  }
+
   var thresholds = List<i16>()
   for code in 1..@depth.levels { thresholds.push(i16(Int(@low) + code * Int(@step))) }
   thresholds
@@ -60,4 +70,10 @@ pub fn Scale.value_of(self, code: u8) -> i16 {
   require code < @depth.levels
 
   i16(Int(@low) + Int(code) * Int(@step) + Int(@step) / 2)
+}
+
+// A reader can get the stored code back from an unpacked sample.
+pub proof fn value_keeps_code(chosen: Scale, code: u8) {
+  require code < chosen.depth.levels
+  claim chosen.code_of(chosen.value_of(code)) == code
 }

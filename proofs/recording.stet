@@ -15,3 +15,145 @@ proof fn stays_read(block: Block, before: [i16], after: [i16], channel: Int, per
   require block.is_read_into(before, channel, period), before.is_prefix_of(after)
   claim block.is_read_into(after, channel, period)
 }
+
+// Reading what a packer stored
+
+internal proof fn opens_stored(
+  opened: Recording,
+  bytes: [u8],
+  given: Source,
+  start: Int,
+  end: Int,
+) {
+  require tiles(opened.blocks, bytes, bytes.size), given.is_stored(bytes, start, end)
+  claim opened.stores(given, start, end)
+
+  stored_from(opened.blocks, 0, bytes, given, start, end)
+}
+
+proof fn stored_from(
+  blocks: [Block],
+  first: Int,
+  bytes: [u8],
+  given: Source,
+  start: Int,
+  end: Int,
+) {
+  spec offset = offset_after(blocks, first)
+
+  require tiles(blocks, bytes, bytes.size), 0 <= first <= blocks.size, 0 <= offset <= bytes.size
+  require given.is_stored(bytes[offset..], start, end)
+
+  claim every at in first..blocks.size {
+    blocks[at].header.channels == given.channels
+      and given.is_in_block(blocks[at].bytes, blocks[at].header)
+  }
+
+  claim every instant in start..end { is_held(blocks, instant) }
+
+  decreases blocks.size - first
+
+  if blocks.get(first) is some(block) {
+    size = block.header.block_size()
+    prove block.is_in(bytes) and format.header_of(bytes[offset..]) == block.header
+    prove bytes[offset..][..size] == block.bytes
+      and bytes[offset..][size..] == bytes[offset + size..]
+    stored_from(blocks, first + 1, bytes, given, block.end(), end)
+    prove every instant in start..block.end() { block.holds(instant) and is_held(blocks, instant) }
+  }
+}
+
+internal proof fn stored_is_readable(opened: Recording, given: Source, whole: Span, period: Span) {
+  require opened.stores(given, whole.start, whole.end), whole.start < whole.end
+  require whole.start <= period.start <= period.end <= whole.end
+  claim opened.channels == given.channels and opened.holds(period)
+  claim every channel in 0..given.channels { is_sound(opened.touching(period), channel) }
+
+  prove is_held(opened.blocks, whole.start)
+  prove every channel in 0..given.channels { is_sound(opened.touching(period), channel) } by {
+    prove every block in opened.blocks {
+      given.is_in_history(block.history(channel), block.header, channel)
+    }
+
+    prove every block in opened.blocks { block.label(channel) is not none }
+  }
+}
+
+internal proof fn read_is_true(
+  opened: Recording,
+  given: Source,
+  whole: Span,
+  history: History,
+  channel: Int,
+  period: Span,
+) {
+  spec blocks = opened.touching(period)
+
+  require opened.stores(given, whole.start, whole.end), 0 <= channel < given.channels
+  require whole.start <= period.start <= period.end <= whole.end
+  require history.is_read_from(blocks, channel, period)
+
+  claim history.is_true_to(given, channel, period)
+
+  prove every block in opened.blocks {
+    given.is_in_history(block.history(channel), block.header, channel)
+  }
+
+  prove every block in blocks {
+    given.is_in_history(block.history(channel), block.header, channel)
+  }
+
+  prove history.stretches.size == blocks.size
+  prove every at, stretch in history.stretches { stretch.counts_truly(given, channel) } by {
+    prove blocks[at].stretch(channel) == stretch
+  }
+
+  prove every at, sample in history.samples {
+    any stretch in history.stretches {
+      stretch.explains(sample, given.sample(channel, period.start + at), period.start + at)
+    }
+  } by {
+    instant = period.start + at
+    prove is_held(opened.blocks, instant)
+    prove is_held(blocks, instant)
+    if blocks.find_where(block => block.holds(instant)) is some(number) {
+      sample_is_true(
+        blocks[number],
+        history.stretches[number],
+        given,
+        history.samples,
+        channel,
+        period,
+        at,
+      )
+    }
+  }
+}
+
+proof fn sample_is_true(
+  block: Block,
+  stretch: Stretch,
+  given: Source,
+  samples: [i16],
+  channel: Int,
+  period: Span,
+  at: Int,
+) {
+  spec instant = period.start + at
+
+  require 0 <= at < samples.size, instant < period.end, block.holds(instant)
+  require block.stretch(channel) == stretch, block.is_read_into(samples, channel, period)
+  require given.is_in_history(block.history(channel), block.header, channel)
+
+  claim stretch.explains(samples[at], given.sample(channel, instant), instant)
+
+  code = format.stored_code(
+    block.history(channel)[label_size..],
+    instant - block.start(),
+    block.header.depth,
+  )
+  prove given.between(channel, block.start(), block.end())[instant - block.start()]
+    == given.sample(channel, instant)
+  prove code == stretch.scale.code_of(given.sample(channel, instant))
+  prove samples[at] == stretch.scale.value_of(code)
+}

@@ -1,0 +1,98 @@
+// The package's promise from end to end, proved on its real calls. No program needs to run this.
+
+must not panic
+
+import ./format { Damaged }
+import ./packer { Options, Packer, Refused }
+import ./recording { History, Recording, Span, Unavailable }
+import ./source { Source }
+import ./strips { ChannelCount }
+
+// A push takes this many instants, or as many as are left.
+pub type Call = push(Size) | flush
+
+// Some whole instants, which all have a number.
+pub data Observation {
+  channels: ChannelCount,
+  instants: Size,
+  options: Options,
+  samples: List<i16>,
+}
+  where instants >= 1
+    and samples.size / channels == instants
+    and samples.size % channels == 0
+    and options.first_instant + instants <= 1 << 62
+
+pub spec fn Observation.source(self) -> Source {
+  Source {
+    channels: @channels,
+    limit: @options.clip_limit_percent,
+    first_instant: @options.first_instant,
+    samples: @samples,
+  }
+}
+
+pub fn Observation.period(self) -> Span {
+  Span { start: @options.first_instant, end: @options.first_instant + @instants }
+}
+
+// However an observation is pushed and flushed, any band and period of it can be read back.
+pub fn round_trip(seen: Observation, calls: [Call], band: Span, period: Span) -> List<History>
+    fails Refused | Damaged | Unavailable {
+  require 0 <= band.start <= band.end <= seen.channels
+  require seen.period().start <= period.start <= period.end <= seen.period().end
+  claim succeeds and result.size == band.end - band.start
+  claim succeeds
+    and every at, history in result { history.is_true_to(seen.source(), band.start + at, period) }
+  claim terminates
+
+  spec given = seen.source()
+  spec whole = seen.period()
+  bytes = packed(seen, calls)
+  proof source.stored_is_recording(given, bytes, whole.start, whole.end)
+  opened = Recording.open(bytes)
+  proof recording.opens_stored(opened, bytes, given, whole.start, whole.end)
+  proof recording.stored_is_readable(opened, given, whole, period)
+  histories = opened.unpack(band, period)
+  prove every at, history in histories { history.is_true_to(given, band.start + at, period) } by {
+    recording.read_is_true(opened, given, whole, history, band.start + at, period)
+  }
+
+  histories
+}
+
+// Makes these calls, and then pushes what's left and flushes.
+pub fn packed(seen: Observation, calls: [Call]) -> List<u8> fails Refused {
+  claim succeeds and seen.source().is_stored(result, seen.period().start, seen.period().end)
+
+  spec given = seen.source()
+  spec first = seen.options.first_instant
+  var packer = Packer.new(seen.channels, seen.options), bytes = List<u8>(), done: Size = 0
+  for call in calls {
+    invariant done <= seen.instants and given.is_fed(packer.stream(bytes), first + done)
+
+    match call {
+      :push(instants) => {
+        end = min(done + instants, seen.instants)
+        proof source.pushing_loses_nothing(given, packer.stream(bytes), first + done, first + end)
+        packer.push(seen.samples[done * seen.channels..end * seen.channels], edit bytes)
+        done = end
+      }
+      :flush => {
+        proof source.flushing_loses_nothing(given, packer.stream(bytes), first + done)
+        packer.flush(edit bytes)
+      }
+    }
+  }
+
+  proof source.pushing_loses_nothing(
+    given,
+    packer.stream(bytes),
+    first + done,
+    first + seen.instants,
+  )
+  packer.push(seen.samples[done * seen.channels..], edit bytes)
+  proof source.flushing_loses_nothing(given, packer.stream(bytes), first + seen.instants)
+  packer.flush(edit bytes)
+  bytes
+}

@@ -1,0 +1,9 @@
+test "a round trip, worked by hand" {
+  samples: List<i16> = [0, 1000, 1, 1001, 0, 1000, 1, 1001, 7, -7]
+  options = Options { block_instants: 3, first_instant: 100 }
+  seen = Observation { channels: 2, instants: 5, options, samples }
+  calls: List<Call> = [:push(1), :flush, :flush, :push(0), :push(2)]
+  histories = round_trip(seen, calls, Span { start: 1, end: 2 }, Span { start: 102, end: 105 })
+  expect histories.map(history => history.samples) == [[1000, 1001, -7]]
+  expect histories[0].stretches.map(stretch => stretch.period.start) == [101, 104]
+}
