@@ -57,6 +57,56 @@ test "flushing at even intervals matches the plain version's shorter blocks" (
   expect output == plain.pack(samples, channels, interval, limit)
 }
 
+type Call = push(u8) | push_few(Few) | push_part | flush
+type Few = Int where 0 <= it <= 3
+
+// The output is taken away after each call, as a program that writes it to a disk would.
+test "any mix of pushes, refusals and flushes matches the plain version's" (
+  seed: Int,
+  channels: signals.Channels,
+  block_instants: BlockInstants,
+  limit: Percent,
+  calls: [Call; 8],
+) {
+  first_instant = (1 << 32) - 100
+  samples = signals.varied(seed, channels, calls.sum(call => instants_in(call)))
+  var packer =
+    Packer.new(channels, Options { block_instants, clip_limit_percent: limit, first_instant })
+  var disk = List<u8>(), lengths = List<Int>(), rest = samples[..], unstored = 0
+  for call in calls[..] + [Call.flush] {
+    var output = List<u8>()
+    size = instants_in(call) * channels
+    match call {
+      :push(_) | :push_few(_) => packer.push(rest[..size], edit output)
+      :push_part => if channels > 1 {
+        expect packer.push(List.filled(channels + 1, i16(99)), edit output) fails :partial_instant
+      }
+      :flush => packer.flush(edit output)
+    }
+
+    rest = rest[size..]
+    unstored += instants_in(call)
+    while unstored >= if call is :flush { 1 } else { block_instants } {
+      length = min(unstored, block_instants)
+      lengths.push(length)
+      unstored -= length
+    }
+
+    disk.extend(output)
+    expect bits_of_blocks(disk).size == lengths.size
+  }
+
+  expect disk == plain.pack_blocks(samples, channels, lengths, limit, first_instant)
+}
+
+fn instants_in(call: Call) -> Int {
+  match call {
+    :push(instants) => instants
+    :push_few(instants) => instants
+    :push_part | :flush => 0
+  }
+}
+
 test "a burst in any section puts all of them at four bits, however the samples arrive" {
   set_time_limit(120s)
   bursting = each(0, 287, 1099)

@@ -102,9 +102,21 @@ fn first_background(history: [Int]) -> Int {
 
 // A whole recording, whose instants count from 0.
 pub fn pack(samples: [i16], channels: Int, block_instants: Int, limit_percent: Int) -> List<u8> {
-  var bytes = List<u8>(), backgrounds = List<Int>()
-  for start in 0..samples.size / channels by block_instants {
-    block = samples[start * channels..].first_items(block_instants * channels)
+  lengths = samples.chunks(block_instants * channels).map(block => block.size / channels)
+  pack_blocks(samples, channels, lengths, limit_percent, 0)
+}
+
+// A recording whose blocks have these numbers of instants.
+pub fn pack_blocks(
+  samples: [i16],
+  channels: Int,
+  lengths: [Int],
+  limit_percent: Int,
+  first_instant: Int,
+) -> List<u8> {
+  var bytes = List<u8>(), backgrounds = List<Int>(), start = 0
+  for length in lengths {
+    block = samples[start * channels..][..length * channels]
     var two_bit = List<Ladder>(), four_bit = List<Ladder>(), is_over_limit = false
     for channel in 0..channels {
       history = history_of(block, channels, channel)
@@ -123,7 +135,10 @@ pub fn pack(samples: [i16], channels: Int, block_instants: Int, limit_percent: I
       }
     }
 
-    bytes.append(block_bytes(start, block, if is_over_limit { four_bit } else { two_bit }))
+    bytes.append(
+      block_bytes(first_instant + start, block, if is_over_limit { four_bit } else { two_bit })
+    )
+    start += length
   }
 
   bytes
