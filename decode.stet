@@ -85,7 +85,6 @@ simd fn read_rows<bits>(
       for k in 0..lanes { batch[n * lanes + k] = row[k] }
     }
 
-    prove batch[..] == values(codes, chosen, batch_start, batch_start + rows_per_batch * lanes)
     samples.extend(batch)
   }
 
@@ -113,15 +112,10 @@ inline fn read_row<bits>(codes: [u8], lowest: u16, step: u16) -> Row {
   var words = [u16(0); 8], row = [i16(0); lanes]
   for k in 0..lanes / codes_per_word { words[k] = codes.load_le16(2 * k) }
   for k in 0..lanes {
-    invariant every done in 0..k {
-      row[done]
-        == i16.wrap(lowest +% u16(format.stored_code(codes, done, format.depth_of(bits))) *% step)
-    }
-
     // A multiplication lifts the code to the top, as AVX2 can't shift 16-bit lanes separately.
     lift = u16(1) << (16 - bits - k % codes_per_word * bits)
     code = (words[k / codes_per_word] *% lift) >> (16 - bits)
-    prove code == format.stored_code(codes, k, format.depth_of(bits)) by { cases k }
+    prove code == format.stored_code(codes, k, format.depth_of(bits))
     row[k] = i16.wrap(lowest +% code *% step)
   }
 

@@ -21,7 +21,6 @@ pub inline fn for_step(step: Step) -> Divider {
 
   lift = u32(4096) >> (step - 1).bit_width()
   lifted = lift * step
-  prove 2048 < lifted <= 4096 by { cases (step - 1).bit_width() }
   reciprocal = ((1 << 27) + lifted / 2) / lifted
   nudge: u16 = if reciprocal * lifted < 1 << 27 { 1 } else { 0 }
   by_step = Divider { lift: u16(lift), nudge, reciprocal: u16(reciprocal) }
@@ -52,8 +51,7 @@ proof fn is_exact(by_step: Divider, step: Int, lifted: Int, height: u16, code: I
   prove code * lifted <= height * lift < (code + 1) * lifted
   prove reciprocal >= 32_768
   prove raised < 65_536
-  prove height *% lift +% nudge == raised
   mul_monotonic(code * lifted + nudge, raised, reciprocal)
   mul_monotonic(raised, (code + 1) * lifted - 1 + nudge, reciprocal)
-  prove code << 27 <= raised * reciprocal < (code + 1) << 27 by { cases code }
+  prove code << 27 <= raised * reciprocal < (code + 1) << 27
 }

@@ -54,10 +54,6 @@ pub simd fn survey(scales: [Scale], rows: Rows) -> Survey {
 
   var low: Row = [0; lanes], reach: Words = [0; lanes]
   for lane, chosen in scales {
-    invariant every done in 0..lane {
-      low[done] == scales[done].low and reach[done] == scales[done].high() - scales[done].low
-    }
-
     low[lane] = chosen.low
     reach[lane] = u16.wrap(chosen.high() -% chosen.low)
   }
@@ -66,27 +62,10 @@ pub simd fn survey(scales: [Scale], rows: Rows) -> Survey {
   spec var seen = List<Row>()
   for number, part in [rows.earlier, rows.latest] {
     invariant seen == first_parts(rows, number)
-    invariant is_survey(Survey { clipped, least, most }, scales, seen)
 
-    for at, row in part {
-      invariant seen == first_parts(rows, number) + part[..at]
-      invariant is_survey(Survey { clipped, least, most }, scales, seen)
-
+    for row in part {
       spec before = Survey { clipped, least, most }
       for k in 0..lanes {
-        invariant every lane in 0..lanes {
-          if lane < k {
-            clipped[lane]
-                == before.clipped[lane] +% u16(Int(u16.wrap(row[lane] -% low[lane]) > reach[lane]))
-              and least[lane] == min(before.least[lane], row[lane])
-              and most[lane] == max(before.most[lane], row[lane])
-          } else {
-            clipped[lane] == before.clipped[lane]
-              and least[lane] == before.least[lane]
-              and most[lane] == before.most[lane]
-          }
-        }
-
         is_clipped = u16.wrap(row[k] -% low[k]) > reach[k]
         clipped[k] = if is_clipped { clipped[k] +% 1 } else { clipped[k] }
         least[k] = min(least[k], row[k])
@@ -139,13 +118,6 @@ pub fn write_strip(header: Header, scales: [Scale], rows: Rows, edit histories: 
   for number, part in [rows.earlier, rows.latest] {
     invariant offset == label_size + first_parts(rows, number).size * header.depth.bits / 8
     invariant strip.has_counted(blank, first_parts(rows, number))
-    invariant has_codes(
-      histories[label_size..],
-      (old histories)[label_size..],
-      size,
-      scales,
-      first_parts(rows, number),
-    )
 
     spec before = histories
     spec counted = strip
@@ -155,8 +127,6 @@ pub fn write_strip(header: Header, scales: [Scale], rows: Rows, edit histories: 
     }
 
     proof counts_more(strip, counted, blank, first_parts(rows, number), part)
-    prove histories[label_size..][offset - label_size..] == histories[offset..]
-    prove before[label_size..][offset - label_size..] == before[offset..]
     proof more_codes(
       histories[label_size..],
       before[label_size..],
@@ -167,7 +137,6 @@ pub fn write_strip(header: Header, scales: [Scale], rows: Rows, edit histories: 
       part,
       header.depth.bits,
     )
-    prove first_parts(rows, number) + part == first_parts(rows, number + 1)
     offset += part.size * header.depth.bits / 8
   }
 
@@ -226,10 +195,10 @@ simd fn write_codes<bits>(
   tiles = rows.size / height
   var registers = copy strip
   spec scales = strip.scales
-  proof no_codes(histories, history_size, strip)
   for index in 0..tiles {
-    invariant registers.has_counted(strip, rows[..index * height])
+    // The tiles so far are stored and counted.
     invariant has_codes(histories, old histories, history_size, scales, rows[..index * height])
+    invariant registers.has_counted(strip, rows[..index * height])
 
     spec before = histories
     spec counted = registers
@@ -250,7 +219,6 @@ simd fn write_codes<bits>(
     )
     proof more_codes(histories, before, old histories, history_size, scales, done, own, bits)
     proof counts_more(registers, counted, strip, done, own)
-    prove done + own == rows[..(index + 1) * height]
   }
 
   rest = rows[tiles * height..]
@@ -263,7 +231,6 @@ simd fn write_codes<bits>(
     spec done = rows[..tiles * height]
     tile = registers.reduce_tile<bits>(padded[..height])
     size = (rest.size * bits).ceil_div(8)
-    proof room_in_last(histories.size - tiles * tile_bytes, history_size, scales.size, size)
     store_short_tile(transposed(tile), size, history_size, edit histories[tiles * tile_bytes..])
     proof padding_is_blank(registers, counted, tile, rest, padded[..height], bits)
     proof tile_codes(
@@ -278,13 +245,9 @@ simd fn write_codes<bits>(
       scales.size,
     )
     proof more_codes(histories, before, old histories, history_size, scales, done, rest, bits)
-    proof counts_more(registers, counted, strip, done, rest)
-    prove done + rest == rows
   }
 
-  prove registers.has_counted(strip, rows)
   strip.clipped = registers.clipped
-  prove identical(strip, registers)
 }
 
 inline fn Strip.reduce_tile<bits>(edit self, rows: [Row]) -> Tile {
@@ -295,14 +258,9 @@ inline fn Strip.reduce_tile<bits>(edit self, rows: [Row]) -> Tile {
   codes_per_word = 16 / bits
   var tile = [[u16(0); lanes]; words_per_tile]
   for index in 0..words_per_tile {
-    invariant @has_counted(old self, rows[..index * codes_per_word])
-    invariant every done in 0..index {
-      are_words(tile[done], old @scales, rows, done * codes_per_word, codes_per_word)
-    }
-
     var words = [u16(0); lanes]
     for instant in 0..codes_per_word {
-      invariant @has_counted(old self, rows[..index * codes_per_word + instant])
+      // Each lane's word has its codes for the instants so far.
       invariant are_words(words, old @scales, rows, index * codes_per_word, instant)
 
       spec counted = self
@@ -317,8 +275,6 @@ inline fn Strip.reduce_tile<bits>(edit self, rows: [Row]) -> Tile {
 
       proof next_words(words, before, old @scales, rows, index * codes_per_word, instant, bits)
       proof counts_more(self, counted, old self, rows[..index * codes_per_word + instant], [row])
-      prove rows[..index * codes_per_word + instant] + [row]
-        == rows[..index * codes_per_word + instant + 1]
     }
 
     tile[index] = words
@@ -338,7 +294,6 @@ inline fn Strip.add_two_bits(edit self, row: Row, place: u16, edit words: Words)
   }
 
   for k in 0..lanes {
-    invariant @has_counted_lanes(old self, row, k)
     invariant every lane, chosen in old @scales {
       words[lane]
         == if lane < k {
@@ -366,8 +321,6 @@ inline fn Strip.add_two_bits(edit self, row: Row, place: u16, edit words: Words)
 
     @clipped[k] = if is_clipped { @clipped[k] +% 1 } else { @clipped[k] }
   }
-
-  proof counts_row(self, old self, row)
 }
 
 // Shifts each lane's code into the high end of its word.
@@ -379,16 +332,6 @@ inline fn Strip.shift_in_four_bits(edit self, row: Row, edit words: Words) {
   }
 
   for k in 0..lanes {
-    invariant @has_counted_lanes(old self, row, k)
-    invariant every lane, chosen in old @scales {
-      words[lane]
-        == if lane < k {
-          shifted_in((old words)[lane], chosen.code_of(row[lane]))
-        } else {
-          (old words)[lane]
-        }
-    }
-
     held = min(max(row[k], @low[k]), @high[k])
     @clipped[k] = if held != row[k] { @clipped[k] +% 1 } else { @clipped[k] }
     by_step = divider.Divider { lift: @lift[k], nudge: @nudge[k], reciprocal: @reciprocal[k] }
@@ -399,8 +342,6 @@ inline fn Strip.shift_in_four_bits(edit self, row: Row, edit words: Words) {
       four_bit_code((old @scales)[k], row[k], held, by_step, (old words)[k])
     }
   }
-
-  proof counts_row(self, old self, row)
 }
 
 // Transposes each group of eight lanes as an 8 by 8 square. So lane 8 * group + n's words end up in
@@ -422,12 +363,7 @@ inline fn interleaved(tile: Tile) -> Tile {
 
   var mixed = [[u16(0); lanes]; words_per_tile]
   for row in 0..words_per_tile {
-    invariant every done in 0..row { is_interleaved_row(mixed[done], tile, done, lanes) }
-
     for k in 0..lanes {
-      invariant every done in 0..row { is_interleaved_row(mixed[done], tile, done, lanes) }
-      invariant is_interleaved_row(mixed[row], tile, row, k)
-
       from = k / 8 * 8 + row % 2 * 4 + k % 8 / 2
       mixed[row][k] = if k % 2 == 0 { tile[row / 2][from] } else { tile[row / 2 + 4][from] }
     }
@@ -441,11 +377,7 @@ inline fn store_tile(tile: Tile, history_size: HistorySize, edit histories: [u8]
   claim has_tile(histories, old histories, history_size, tile, tile_bytes, lanes)
 
   for group in 0..lanes / 8 {
-    invariant has_tile(histories, old histories, history_size, tile, tile_bytes, 8 * group)
-
     for row in 0..words_per_tile {
-      invariant has_tile(histories, old histories, history_size, tile, tile_bytes, 8 * group + row)
-
       spec before = histories
       at = (8 * group + row) * history_size
       if at + tile_bytes <= histories.size {
@@ -479,8 +411,6 @@ fn store_short_tile(tile: Tile, size: Size, history_size: HistorySize, edit hist
   )
 
   for lane in 0..histories.size.ceil_div(history_size) {
-    invariant has_tile(histories, old histories, history_size, tile, size, lane)
-
     spec before = histories
     histories[lane * history_size..][..size].copy_from(lane_bytes(tile, lane / 8, lane % 8)[..size])
     proof stores_lane(histories, before, old histories, history_size, tile, size, lane)
@@ -492,11 +422,7 @@ inline fn lane_bytes(tile: Tile, group: Size, row: Size) -> [u8; tile_bytes] {
   claim every at in 0..tile_bytes { result[at] == tile_byte(tile, 8 * group + row, at) }
 
   var bytes = [u8(0); tile_bytes]
-  for k in 0..words_per_tile {
-    invariant every at in 0..2 * k { bytes[at] == tile_byte(tile, 8 * group + row, at) }
-
-    bytes.store_le16(2 * k, tile[row][8 * group + k])
-  }
+  for k in 0..words_per_tile { bytes.store_le16(2 * k, tile[row][8 * group + k]) }
 
   bytes
 }

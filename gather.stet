@@ -40,13 +40,7 @@ pub fn Run.skip(self, channels: Size) -> Run {
   proved require @reaches(channels)
   claim result.instants == @instants
   claim every first: Size { result.reaches(first) == @reaches(channels + first) }
-  claim every first: Size { result.rows(first) == @rows(channels + first) } by {
-    prove every instant in 0..@instants {
-      result.rows(first)[instant] == @rows(channels + first)[instant]
-    } by {
-      later_row(@samples, channels, instant * @channels + first)
-    }
-  }
+  claim every first: Size { result.rows(first) == @rows(channels + first) }
 
   if @instants == 0 { self } else { Run { ..self, samples: @samples[channels..] } }
 }
@@ -111,7 +105,6 @@ pub simd fn add_run(run: Run, edit all_strips: [Gathered]) {
       }
 
       from = start * stride + index * lanes
-      prove from + (count - 1) * stride < run.samples.size
       spec before = all_strips[index]
       all_strips[index].add_pass(run.samples[from..], stride, count)
       proof takes_pass(all_strips[index], before, (old all_strips)[index], run, index, start, count)
@@ -149,7 +142,6 @@ inline fn copy_pass(source: [i16], stride: ChannelCount, edit target: [Row], edi
 
   var registers = copy sums
   for pair in 0..instants_per_pass / 2 {
-    invariant every done in 0..2 * pair { target[done] == row_at(source, done * stride) }
     invariant registers.added == sums.added + target[..2 * pair]
 
     at = 2 * pair * stride

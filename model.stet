@@ -59,7 +59,6 @@ pub proof fn pushes_join(stream: Stream, first: [i16], second: [i16]) {
   claim stream.pushed(first).pushed(second) == stream.pushed(first + second)
 
   drains_later(stream.with_samples(first), second)
-  prove stream.with_samples(first).with_samples(second) == stream.with_samples(first + second)
 }
 
 // All that a block's histories depend on. The first block has no backgrounds.
@@ -180,9 +179,6 @@ pub proof fn burst_is_held(block: Block, channel: Int) {
   claim clipped(block.scale_at(:four, channel), block.samples_of(channel)) == 0
 
   mean_is_between(block.samples_of(channel))
-  prove every sample in block.samples_of(channel) {
-    not block.scale_at(:four, channel).clips(sample)
-  }
 }
 
 // Twice the deviation of the quietest eighth.

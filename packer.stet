@@ -108,43 +108,25 @@ fn feed(edit into: Writer, edit waiting: List<i16>, samples: [i16], edit output:
     == (old into).stream(old output).with_samples(old waiting + samples).drained()
   claim terminates
 
-  spec channels = into.channels
   spec expected = into.stream(output).with_samples(waiting + samples).drained()
   var rest = samples
   if not waiting.is_empty() {
     filling = rest.first_items(into.least_run() - waiting.size)
-    proof whole_instants(waiting.size, into.least_run(), channels)
-    proof whole_instants(waiting.size, filling.size, channels)
-    proof whole_instants(filling.size, rest.size, channels)
     waiting.extend(filling)
     rest = rest[filling.size..]
-    prove waiting + rest == old waiting + samples
     if waiting.size < into.least_run() { return }
     into.add_run(waiting, edit output, proof_only(rest))
     waiting.clear()
   }
 
   while rest.size >= into.least_run() {
-    invariant into.channels == channels
-      and rest.size % channels == 0
-      and into.has_instants_for(rest.size)
     invariant into.stream(output).with_samples(rest).drained() == expected
     decreases rest.size
 
     size = into.longest_run(rest.size)
-    proof whole_instants(size, rest.size, channels)
-    prove rest[..size] + rest[size..] == rest
     into.add_run(rest[..size], edit output, proof_only(rest[size..]))
     rest = rest[size..]
   }
 
   waiting.extend(rest)
-}
-
-proof fn whole_instants(a: Int, b: Int, channels: Int) {
-  require channels >= 1, a >= 0, b >= 0, a % channels == 0, b % channels == 0
-  claim (a + b) % channels == 0 and if a <= b { (b - a) % channels == 0 }
-
-  prove a + b == (a / channels + b / channels) * channels
-  prove b - a == (b / channels - a / channels) * channels
 }

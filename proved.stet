@@ -69,6 +69,7 @@ pub fn packed(seen: Observation, calls: [Call]) -> List<u8> fails Refused {
   spec first = seen.options.first_instant
   var packer = Packer.new(seen.channels, seen.options), bytes = List<u8>(), done: Size = 0
   for call in calls {
+    // Each instant that was pushed is in the bytes or in the packer.
     invariant done <= seen.instants and given.is_fed(packer.stream(bytes), first + done)
 
     match call {

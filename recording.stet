@@ -290,23 +290,7 @@ pub fn Recording.unpack(self, band: Span, period: Span) -> List<History>
       if problem is some(found) { fail found }
     }
   } else {
-    for at, edit history in histories {
-      invariant every done in 0..at {
-        is_sound(blocks, band.start + done)
-          and histories[done].is_read_from(blocks, band.start + done, period)
-      }
-
-      history.read(blocks, band.start + at, period)
-    }
-  }
-
-  prove every at in 0..width {
-    is_sound(blocks, band.start + at)
-      and histories[at].is_read_from(blocks, band.start + at, period)
-  }
-
-  prove every channel in band.start..band.end { is_sound(blocks, channel) } by {
-    prove histories[channel - band.start].channel == channel
+    for at, edit history in histories { history.read(blocks, band.start + at, period) }
   }
 
   histories

@@ -104,16 +104,9 @@ pub fn Section.keep(
     // Lists that grew together would leave behind memory that none of them fits in. So they start
     // with room for the runs of this size that a block has, or for 16 of them.
     expected = min((block_instants - 1).round_down(run.instants), 16 * run.instants)
-    spec cleared = @earlier
-    for edit strip in @earlier {
-      invariant @earlier.size == cleared.size
-        and every at in 0..cleared.size { @earlier[at].sums.added == cleared[at].sums.added }
-
-      strip.reserve(expected)
-    }
+    for edit strip in @earlier { strip.reserve(expected) }
   }
 
-  prove @has_begun(past)
   spec before = @earlier
   gather.add_run(run.skip(@first_channel), edit @earlier)
   prove every index, strip in @earlier {
@@ -153,16 +146,9 @@ pub fn Section.write(
   @latest.grow_to(group_size, Gathered.new())
   is_gathered = header.depth is :four and group_size == @earlier.size
   var group_start: Size = 0, group_end: Size = if is_gathered { group_size } else { 0 }
-  spec begun = self
   spec size = header.history_size()
   for index in 0..@earlier.size {
     spec done = min(index * lanes, @width)
-
-    invariant identical(self, Section {
-      ..begun,
-      latest: @latest,
-      next_backgrounds: @next_backgrounds,
-    })
 
     invariant group_start <= index <= group_end and @latest.size >= group_size
     invariant @has_group(run, group_start, group_end)
@@ -186,18 +172,11 @@ pub fn Section.write(
     prove @latest[index - group_start].sums.added == run.rows(first)
     width = min(lanes, @width - index * lanes)
     proof model.bands_join(block, header.depth, @first_channel, first, first + width)
-    prove done == index * lanes and (done + width) * size <= histories.size
-    spec before = histories
     edit own = histories[index * lanes * header.history_size()..][..width * header.history_size()]
     if not @write_strip(header, limit, index, index - group_start, edit own, proof_only(block)) {
       @is_over_limit = true
-      proof model.bands_join(block, header.depth, @first_channel, first + width, @end())
       return
     }
-
-    prove histories[..(done + width) * size]
-      == before[..done * size] + block.histories(header.depth, first, first + width)
-    prove min((index + 1) * lanes, @width) == done + width
   }
 }
 
@@ -270,8 +249,6 @@ fn Section.write_strip(
   prove every lane in 0..width { backgrounds[lane] == block.background(first + lane) }
   var scales = two_bit_scales(strengths, width, edit backgrounds)
   prove every lane in 0..width { scales[lane] == block.two_bit_scale(first + lane) }
-  prove every lane in 0..width { backgrounds[lane] == block.next_background(first + lane) }
-  prove is_share(backgrounds, block.next_backgrounds(), first, @end())
   if header.depth is :four {
     deepen(edit scales, rows, strengths, header.instants, limit, block, proof_only(first))
   }
@@ -340,15 +317,9 @@ inline fn deepen(
 
   found = encode.survey(scales, rows)
   for lane, edit chosen in scales {
-    invariant every at in 0..scales.size {
-      scales[at] == if at < lane { block.scale_at(:four, first + at) } else { (old scales)[at] }
-    }
-
     prove chosen == block.two_bit_scale(first + lane)
       and found.describes(lane, chosen, block.samples_of(first + lane))
-    proof model.mean_is_between(block.samples_of(first + lane))
     is_bursting = gain.exceeds_limit(found.clipped[lane], instants, limit)
-    prove is_bursting == block.is_bursting(first + lane)
     chosen = if is_bursting {
       gain.burst_scale(strengths.means[lane], found.least[lane], found.most[lane])
     } else {
@@ -374,17 +345,10 @@ fn first_backgrounds(rows: Rows, instants: InstantCount) -> Backgrounds {
       backgrounds[lane] == model.quietest(column(rows.all(), lane), length, part)
     }
 
-    prove part * length + length <= instants
     strengths = strengths_of_part(rows, part * length, length)
     for lane in 0..lanes {
-      invariant every at in 0..lanes {
-        backgrounds[at]
-          == model.quietest(column(rows.all(), at), length, if at < lane { part + 1 } else { part })
-      }
-
       doubled = max(strengths.deviations[lane].saturating_mul(2), 1)
       backgrounds[lane] = min(backgrounds[lane], doubled)
-      prove backgrounds[lane] == model.quietest(column(rows.all(), lane), length, part + 1)
     }
   }
 
@@ -401,10 +365,6 @@ fn strengths_of_part(rows: Rows, start: Size, length: InstantCount) -> Strengths
   var earlier = Sums.new(), latest = Sums.new()
   earlier.add_all(rows.earlier[min(start, split)..min(start + length, split)])
   latest.add_all(rows.latest[max(start - split, 0)..max(start + length - split, 0)])
-  prove earlier.added + latest.added == rows.all()[start..start + length]
-  prove every lane in 0..lanes {
-    column(earlier.added + latest.added, lane) == column(rows.all(), lane)[start..start + length]
-  }
 
   strength.of_sums(earlier, latest, length)
 }

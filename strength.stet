@@ -81,15 +81,6 @@ inline fn HalfSums.add(edit self, pairs: Row) {
   }
 
   for k in 0..half {
-    invariant every at in 0..half {
-      @lane(at)
-        == if at < k {
-          (old self).lane(at).plus(pairs[2 * at], pairs[2 * at + 1])
-        } else {
-          (old self).lane(at)
-        }
-    }
-
     (a, b) = (i32(pairs[2 * k]), i32(pairs[2 * k + 1]))
     squares = u32.wrap(a * a +% b * b)
     @total[k] = @total[k] +% (a + b)
@@ -101,11 +92,7 @@ inline fn HalfSums.add(edit self, pairs: Row) {
 pub simd fn Sums.add_all(edit self, rows: [Row]) {
   claim @added == old @added + rows
 
-  for pair in 0..rows.size / 2 {
-    invariant @added == old @added + rows[..2 * pair]
-
-    @add_pair(rows[2 * pair], rows[2 * pair + 1])
-  }
+  for pair in 0..rows.size / 2 { @add_pair(rows[2 * pair], rows[2 * pair + 1]) }
 
   if rows.size % 2 == 1 { @add_one(rows[rows.size - 1]) }
 }
@@ -202,14 +189,10 @@ inline fn nearest_deviation(spread: Int, instants: InstantCount) -> Int {
   root = F64(spread).sqrt()
   estimate = root * (1.0 / F64(instants)) + 0.5
   nearest = estimate.to_int_clamped(0, 32_768)
-  prove 0.0 <= root <= 3e9
   prove ((estimate - 0.5) * F64(instants) - root).abs() <= 0.01
   prove 0.0 <= estimate < 32_769.0  // So nothing is clamped.
-  prove F64(nearest) <= estimate < F64(nearest + 1)
   spec below = (nearest - 1) * instants
   spec above = (nearest + 1) * instants
-  prove F64(below) + 0.25 <= root
-  prove F64(above) - 0.25 >= root
   prove above * above >= spread by { above_root(above, spread) }
   prove if nearest > 0 { below * below < spread } by { below_root(below, spread) }
   nearest

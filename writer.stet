@@ -61,12 +61,6 @@ pub fn Writer.new(
   section_width: SectionWidth = channels.ceil_div(shares).round_up(lanes)
   var sections = List<Section>()
   for at in 0..channels.ceil_div(section_width) {
-    invariant sections.size == at and every done, each in sections {
-      each.first_channel == done * section_width
-        and each.end() == min((done + 1) * section_width, channels)
-        and each.is_at(block)
-    }
-
     first = at * section_width
     sections.push(Section.new(first, min(section_width, channels - first)))
   }
@@ -130,14 +124,11 @@ pub fn Writer.add_run(
   spec all = @stream(output).with_samples(samples + later)
   if samples.size == @room() {
     spec size = @past.samples.size + samples.size
-    prove size == @block_instants * @channels
     prove all.block.samples[..size] == @past.samples + samples
       and all.block.samples[size..] == later
     @end_block(samples, edit output)
-    prove @stream(output).with_samples(later) == all.stored(size)
   } else {
     @keep(samples)
-    prove @stream(output).with_samples(later) == all
   }
 }
 
@@ -148,10 +139,6 @@ fn Writer.keep(edit self, samples: [i16]) {
   claim @stream([]) == (old self).stream([]).with_samples(samples)
   claim (@end_instant() - (old self).end_instant()) * @channels == samples.size
 
-  spec tiles = samples.size / (tallest_tile * @channels)
-  prove samples.size == tallest_tile * tiles * @channels
-  prove samples.size / @channels == tallest_tile * tiles
-  prove 0 < tallest_tile * tiles < @block_instants - @kept
   run = Run.of(samples, @channels)
   (kept, block_instants, past) = (@kept, @block_instants, @past)
   spec before = @sections
@@ -179,10 +166,8 @@ pub fn Writer.end_block(edit self, samples: [i16], edit output: List<u8>) {
   claim (@end_instant() - (old self).end_instant()) * @channels == samples.size
 
   run = Run.of(samples, @channels)
-  prove samples.size == run.instants * @channels
   start = output.size
   instants: InstantCount = @kept + run.instants
-  prove all.block.samples.size == instants * @channels
   prove all.block.instants() == instants and @next_instant + instants <= 1 << 62
   var header = Header { first_instant: @next_instant, channels: @channels, instants, depth: :two }
   output.grow_to(start + header.block_size(), 0)
@@ -208,9 +193,7 @@ pub fn Writer.end_block(edit self, samples: [i16], edit output: List<u8>) {
     )
   }
 
-  prove header.depth == all.block.depth()
   prove output[start..] == all.block.bytes(@next_instant)
-  prove output == old output + all.block.bytes(@next_instant)
   @next_instant += instants
   @kept = 0
   @past = proof_only(all.block.next())

@@ -26,13 +26,6 @@ proof fn survey_row(before: Survey, after: Survey, scales: [Scale], seen: [Row],
   }
 
   claim is_survey(after, scales, seen + [row])
-
-  prove every lane, chosen in scales {
-    after.describes(lane, chosen, column(seen + [row], lane))
-  } by {
-    prove column(seen + [row], lane) == column(seen, lane) + [row[lane]]
-    prove before.describes(lane, chosen, column(seen, lane))
-  }
 }
 
 // Counting clipped samples
@@ -75,38 +68,9 @@ spec fn are_counts(after: Words, before: Words, scales: [Scale], rows: [Row]) ->
   }
 }
 
-spec fn Strip.has_counted_lanes(self, before: Strip, row: Row, count: Int) -> Bool {
-  identical(self, Strip { ..before, clipped: @clipped })
-    and before.scales.size <= lanes
-    and every lane, chosen in before.scales {
-      @clipped[lane]
-        == if lane < count and chosen.clips(row[lane]) {
-          before.clipped[lane] +% 1
-        } else {
-          before.clipped[lane]
-        }
-    }
-}
-
-proof fn counts_row(after: Strip, before: Strip, row: Row) {
-  require after.has_counted_lanes(before, row, lanes)
-  claim after.has_counted(before, [row])
-
-  prove every lane in 0..lanes { column([row], lane) == [row[lane]] }
-}
-
 proof fn counts_more(after: Strip, middle: Strip, before: Strip, done: [Row], more: [Row]) {
   require middle.has_counted(before, done), after.has_counted(middle, more)
   claim after.has_counted(before, done + more)
-
-  prove every lane, chosen in before.scales {
-    after.clipped[lane]
-      == (before.clipped[lane] + model.clipped(chosen, column(done + more, lane))) % 65_536
-  } by {
-    columns_join(done, more, lane)
-    prove model.clipped(chosen, column(done + more, lane))
-      == model.clipped(chosen, column(done, lane)) + model.clipped(chosen, column(more, lane))
-  }
 }
 
 // Finding one code
@@ -129,12 +93,6 @@ proof fn two_bit_code(chosen: Scale, sample: i16, step: i16, middle: i16, thresh
   claim chosen.code_of(sample) == 2 * Int(sample >= middle) + Int(sample >= threshold)
   claim chosen.clips(sample)
     == (u16.wrap(sample -% chosen.low) > u16.wrap(chosen.high() -% chosen.low))
-
-  prove step == chosen.step and middle == chosen.low + 2 * chosen.step
-  prove threshold == chosen.low + if sample >= middle { 3 * chosen.step } else { chosen.step }
-  prove chosen.code_of(sample) == 2 * Int(sample >= middle) + Int(sample >= threshold) by {
-    cases chosen.code_of(sample)
-  }
 }
 
 proof fn four_bit_code(chosen: Scale, sample: i16, held: i16, by_step: divider.Divider, word: u16) {
@@ -143,7 +101,6 @@ proof fn four_bit_code(chosen: Scale, sample: i16, held: i16, by_step: divider.D
   claim (word >> 4) | by_step.top_code(u16.wrap(held -% chosen.low))
     == shifted_in(word, chosen.code_of(sample))
 
-  prove u16.wrap(held -% chosen.low) == held - chosen.low
   prove by_step.top_code(u16.wrap(held -% chosen.low)) == 4096 * chosen.code_of(sample)
 }
 
@@ -191,14 +148,6 @@ proof fn next_words(
   }
 
   claim are_words(after, scales, rows, start, count + 1)
-
-  prove u16(1) <<% (2 * count) == 1 << (2 * count) by { cases count }
-  prove every lane, chosen in scales {
-    after[lane] == word_of(chosen, column(rows, lane), start, count + 1)
-  } by {
-    prove model.code_at(chosen, column(rows, lane), start + count)
-      == chosen.code_of(rows[start + count][lane])
-  }
 }
 
 proof fn word_has_bytes(chosen: Scale, samples: [i16], index: Int) {
@@ -269,7 +218,6 @@ proof fn words_make_tile(tile: Tile, scales: [Scale], rows: [Row], bits: Int) {
       half_of(tile[at / 2][lane], at) == model.byte_at(chosen, column(rows, lane), at)
     }
   } by {
-    prove are_words(tile[at / 2], scales, rows, at / 2 * (16 / bits), 16 / bits)
     word_has_bytes(chosen, column(rows, lane), at / 2)
   }
 }
@@ -280,13 +228,6 @@ proof fn low_is_blank(chosen: Scale, samples: [i16], padded: [i16]) {
   claim model.clipped(chosen, padded) == model.clipped(chosen, samples)
   claim every at in 0..tile_bytes {
     model.byte_at(chosen, padded, at) == model.byte_at(chosen, samples, at)
-  }
-
-  prove not chosen.clips(chosen.low) and chosen.code_of(chosen.low) == 0
-  prove padded == samples + padded[samples.size..]
-  prove model.clipped(chosen, padded[samples.size..]) == 0
-  prove every at in 0..4 * tile_bytes {
-    model.code_at(chosen, padded, at) == model.code_at(chosen, samples, at)
   }
 }
 
@@ -355,9 +296,6 @@ proof fn interleaved_word(mixed: Tile, tile: Tile, group: Int, row: Int, k: Int)
   require is_interleaved(mixed, tile), 0 <= group < 4, 0 <= row < 8, 0 <= k < 8
   claim word_at(mixed, row, 8 * group + k)
     == word_at(tile, row / 2 + k % 2 * 4, 8 * group + k / 2 + row % 2 * 4)
-
-  prove is_interleaved_row(mixed[row], tile, row, lanes)
-  prove word_at(mixed, row, 8 * group + k) == mixed[row][8 * group + k]
 }
 
 // An interleaving rotates the six bits of a word's row and place by one, so three swap them.
@@ -374,7 +312,6 @@ proof fn three_interleavings(tile: Tile, once: Tile, twice: Tile, turned: Tile) 
     interleaved_word(turned, twice, lane / 8, row, k)
     interleaved_word(twice, once, lane / 8, row / 2 + k % 2 * 4, k / 2 + row % 2 * 4)
     interleaved_word(once, tile, lane / 8, row / 4 + k % 4 * 2, k / 4 + row % 4 * 2)
-    prove word_at(turned, row, lane / 8 * 8 + k) == word_at(tile, k, lane) by { cases k }
   }
 }
 
@@ -383,11 +320,6 @@ proof fn three_interleavings(tile: Tile, once: Tile, twice: Tile, turned: Tile) 
 // Whether there's room for `count` bytes in each of `width` histories, and no further history.
 spec fn has_room(size: Int, stride: Int, width: Int, count: Int) -> Bool {
   1 <= width <= lanes and (width - 1) * stride + count <= size <= width * stride
-}
-
-proof fn room_in_last(size: Int, stride: Int, width: Int, count: Int) {
-  require has_room(size, stride, width, count), count >= 1
-  claim stride >= 1 and size >= 1 and size.ceil_div(stride) == width
 }
 
 spec fn lane_byte(bytes: [u8], stride: Int, lane: Int, at: Int) -> Int {
@@ -449,22 +381,6 @@ proof fn stores_lane(
   }
 
   claim has_tile(after, before, stride, turned, size, next + 1)
-
-  if size <= stride {
-    prove every lane in 0..lanes {
-      every at in 0..stride {
-        lane_byte(after, stride, lane, at)
-          == if lane == next and at < size and start + size <= after.size {
-            tile_byte(turned, lane, at)
-          } else {
-            lane_byte(middle, stride, lane, at)
-          }
-      }
-    } by {
-      prove if lane < next { lane * stride + stride <= start }
-      prove if lane > next { lane * stride >= start + stride }
-    }
-  }
 }
 
 // Whether each history now starts with these rows' codes, and is otherwise as it was.
@@ -512,29 +428,12 @@ proof fn tile_codes(
   require count >= scales.size, has_tile(after, before, stride, turned, size, count)
 
   claim has_codes(after, before, stride, scales, rows)
-
-  prove size <= stride
-  prove every lane, chosen in scales {
-    starts_with(after, before, stride, lane, model.codes(chosen, column(rows, lane)))
-  } by {
-    codes = model.codes(chosen, column(rows, lane))
-    prove codes.size == size and lane * stride + size <= after.size
-    prove every at in 0..size { codes[at] == tile_byte(turned, lane, at) } by {
-      prove codes[at] == model.byte_at(chosen, column(rows, lane), at)
-    }
-
-    prove every at in 0..stride {
-      lane_byte(after, stride, lane, at)
-        == if at < size { tile_byte(turned, lane, at) } else { lane_byte(before, stride, lane, at) }
-    }
-  }
 }
 
 proof fn codes_join(chosen: Scale, a: [i16], b: [i16]) {
   require a.size % 4 == 0
   claim model.codes(chosen, a + b) == model.codes(chosen, a) + model.codes(chosen, b)
 
-  split = model.codes(chosen, a).size
   prove every at in 0..a.size + b.size + 4 {
     model.code_at(chosen, a + b, at)
       == if at < a.size {
@@ -543,29 +442,6 @@ proof fn codes_join(chosen: Scale, a: [i16], b: [i16]) {
         model.code_at(chosen, b, at - a.size)
       }
   }
-
-  prove every at in 0..model.codes(chosen, a + b).size {
-    model.byte_at(chosen, a + b, at)
-      == if at < split {
-        model.byte_at(chosen, a, at)
-      } else {
-        model.byte_at(chosen, b, at - split)
-      }
-  } by {
-    cases chosen.depth
-  }
-}
-
-proof fn shifted_byte(bytes: [u8], offset: Int, stride: Int, lane: Int, at: Int) {
-  require 0 <= offset <= bytes.size, offset <= stride, 0 <= lane, 0 <= at
-  claim lane_byte(bytes, stride, lane, at)
-    == if at >= offset {
-      lane_byte(bytes[offset..], stride, lane, at - offset)
-    } else if lane > 0 {
-      lane_byte(bytes[offset..], stride, lane - 1, stride + at - offset)
-    } else {
-      bytes[..offset][at]
-    }
 }
 
 proof fn more_codes(
@@ -628,18 +504,6 @@ proof fn more_in_lane(
   require starts_with(after[offset..], middle[offset..], stride, max(lane - 1, 0), neighbor)
 
   claim starts_with(after, before, stride, lane, first + second)
-
-  prove every at in 0..stride {
-    lane_byte(after, stride, lane, at)
-      == if offset <= at < offset + second.size {
-        second[at - offset]
-      } else {
-        lane_byte(middle, stride, lane, at)
-      }
-  } by {
-    shifted_byte(after, offset, stride, lane, at)
-    shifted_byte(middle, offset, stride, lane, at)
-  }
 }
 
 // Labeling
@@ -665,13 +529,6 @@ proof fn lane_codes(after: [u8], before: [u8], size: Int, scales: [Scale], rows:
   require size == label_size + (rows.size * scales[lane].depth.bits + 7) / 8
   require has_codes(after[label_size..], before[label_size..], size, scales, rows)
   claim has_lane(after, lane, size, scales[lane], rows, false)
-
-  codes = model.codes(scales[lane], column(rows, lane))
-  prove 0 <= lane * size and lane * size + size <= after.size
-  prove starts_with(after[label_size..], before[label_size..], size, lane, codes)
-  prove every at in 0..codes.size { codes[at] == after[lane * size + label_size + at] } by {
-    prove lane_byte(after[label_size..], size, lane, at) == codes[at]
-  }
 }
 
 proof fn labels_lane(after: [u8], before: [u8], lane: Int, size: Int, chosen: Scale, rows: [Row]) {
@@ -688,9 +545,6 @@ proof fn labels_lane(after: [u8], before: [u8], lane: Int, size: Int, chosen: Sc
       + model.le16(model.clipped(chosen, column(rows, lane)))
 
   claim has_lane(after, lane, size, chosen, rows, true)
-
-  prove model.piece(after, lane, size)
-    == after[start..start + label_size] + model.piece(before, lane, size)[label_size..]
 }
 
 proof fn keeps_piece(after: [u8], before: [u8], lane: Int, other: Int, size: Int) {
@@ -700,6 +554,4 @@ proof fn keeps_piece(after: [u8], before: [u8], lane: Int, other: Int, size: Int
   require every at in 0..after.size { start <= at < start + label_size or after[at] == before[at] }
 
   claim model.piece(after, other, size) == model.piece(before, other, size)
-
-  prove if other < lane { other * size + size <= start } else { other * size >= start + size }
 }

@@ -1,14 +1,5 @@
 part of gather
 
-proof fn later_row(samples: [i16], skipped: Int, at: Int) {
-  require 0 <= skipped <= samples.size, at >= 0
-  claim row_at(samples[skipped..], at) == row_at(samples, skipped + at)
-
-  prove every k in 0..lanes {
-    row_at(samples[skipped..], at)[k] == row_at(samples, skipped + at)[k]
-  }
-}
-
 spec fn spaced_rows(source: [i16], stride: Int, count: Int) -> [Row] {
   range_list(0, count).map(at => row_at(source, at * stride))
 }
@@ -41,11 +32,4 @@ proof fn takes_pass(
     == middle.sums.added + spaced_rows(run.samples[from..], run.channels, count)
 
   claim after.has_taken(before, run, index, start + count)
-
-  pass = spaced_rows(run.samples[from..], run.channels, count)
-  prove every at in 0..count { pass[at] == run.rows(index * lanes)[start + at] } by {
-    later_row(run.samples, from, at * run.channels)
-  }
-
-  prove pass == run.rows(index * lanes)[start..start + count]
 }

@@ -43,7 +43,6 @@ pub proof fn pieces_make_histories(
   if width > 0 {
     pieces_make_histories(bytes, block, depth, first, width - 1, size)
     one_more_history(block, depth, first, first + width - 1)
-    prove bytes[..width * size] == bytes[..(width - 1) * size] + piece(bytes, width - 1, size)
   }
 }
 
@@ -62,8 +61,6 @@ proof fn drains_later(stream: Stream, more: [i16]) {
   size = stream.block_instants * stream.block.channels
   samples = stream.block.samples
   if size <= samples.size {
-    prove (samples + more)[..size] == samples[..size]
-      and (samples + more)[size..] == samples[size..] + more
     prove stream.with_samples(more).stored(size) == stream.stored(size).with_samples(more)
     drains_later(stream.stored(size), more)
   }

@@ -4,11 +4,6 @@ proof fn touching_run(blocks: [Block], period: Span, first: Int, end: Int) {
   require 0 <= first <= end <= blocks.size
   require every at, block in blocks { block.touches(period) == (first <= at < end) }
   claim blocks.filter(block => block.touches(period)) == blocks[first..end]
-
-  prove every count in 0..=blocks.size {
-    blocks[..count].filter(block => block.touches(period))
-      == blocks[min(first, count)..min(end, count)]
-  }
 }
 
 proof fn stays_read(block: Block, before: [i16], after: [i16], channel: Int, period: Span) {
@@ -54,12 +49,8 @@ proof fn stored_from(
   decreases blocks.size - first
 
   if blocks.get(first) is some(block) {
-    size = block.header.block_size()
     prove block.is_in(bytes) and format.header_of(bytes[offset..]) == block.header
-    prove bytes[offset..][..size] == block.bytes
-      and bytes[offset..][size..] == bytes[offset + size..]
     stored_from(blocks, first + 1, bytes, given, block.end(), end)
-    prove every instant in start..block.end() { block.holds(instant) and is_held(blocks, instant) }
   }
 }
 
@@ -69,12 +60,7 @@ internal proof fn stored_is_readable(opened: Recording, given: Source, whole: Sp
   claim opened.channels == given.channels and opened.holds(period)
   claim every channel in 0..given.channels { is_sound(opened.touching(period), channel) }
 
-  prove is_held(opened.blocks, whole.start)
   prove every channel in 0..given.channels { is_sound(opened.touching(period), channel) } by {
-    prove every block in opened.blocks {
-      given.is_in_history(block.history(channel), block.header, channel)
-    }
-
     prove every block in opened.blocks { block.label(channel) is not none }
   }
 }
@@ -95,15 +81,10 @@ internal proof fn read_is_true(
 
   claim history.is_true_to(given, channel, period)
 
-  prove every block in opened.blocks {
-    given.is_in_history(block.history(channel), block.header, channel)
-  }
-
   prove every block in blocks {
     given.is_in_history(block.history(channel), block.header, channel)
   }
 
-  prove history.stretches.size == blocks.size
   prove every at, stretch in history.stretches { stretch.counts_truly(given, channel) } by {
     prove blocks[at].stretch(channel) == stretch
   }
@@ -115,7 +96,6 @@ internal proof fn read_is_true(
   } by {
     instant = period.start + at
     prove is_held(opened.blocks, instant)
-    prove is_held(blocks, instant)
     if blocks.find_where(block => block.holds(instant)) is some(number) {
       sample_is_true(
         blocks[number],
@@ -146,14 +126,4 @@ proof fn sample_is_true(
   require given.is_in_history(block.history(channel), block.header, channel)
 
   claim stretch.explains(samples[at], given.sample(channel, instant), instant)
-
-  code = format.stored_code(
-    block.history(channel)[label_size..],
-    instant - block.start(),
-    block.header.depth,
-  )
-  prove given.between(channel, block.start(), block.end())[instant - block.start()]
-    == given.sample(channel, instant)
-  prove code == stretch.scale.code_of(given.sample(channel, instant))
-  prove samples[at] == stretch.scale.value_of(code)
 }

@@ -61,11 +61,7 @@ proof fn strip_grows(rows: [Row], past: Block, kept: Int, run: Run, first: Int) 
     } by {
       at = instant * past.channels + first + lane
       prove block.samples_of(first + lane)[instant] == (block.samples.get(at) else 0)
-      if instant < kept {
-        prove 0 <= at < past.samples.size
-        prove column(rows, lane)[instant] == past.samples[at]
-      } else {
-        prove at >= past.samples.size
+      if instant < kept {} else {
         prove run.rows(first)[instant - kept][lane]
           == (run.samples.get(at - past.samples.size) else 0)
       }
@@ -80,12 +76,4 @@ proof fn most_clipped_decides(block: Block, first: Int, counts: [u16], most: u16
 
   require counts.has(most), every count in counts { count <= most }
   claim block.has_burst(first, first + counts.size) == (100 * most > block.limit * block.instants())
-
-  prove every lane, count in counts {
-    block.is_bursting(first + lane) == (100 * count > block.limit * block.instants())
-  }
-
-  prove every channel in first..first + counts.size {
-    block.is_bursting(channel) == (100 * counts[channel - first] > block.limit * block.instants())
-  }
 }

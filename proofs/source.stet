@@ -6,11 +6,6 @@ proof fn header_reads_back(header: Header, rest: [u8]) {
   spec bytes = model.header(header.first_instant, header.channels, header.instants, header.depth)
 
   claim header_of(bytes + rest) == header
-
-  prove (bytes + rest)[..header_size] == bytes
-  prove bytes.load_le64(4) == header.first_instant
-  prove bytes.load_le32(12) == header.channels
-  prove bytes.load_le16(16) == header.instants
 }
 
 proof fn code_reads_back(chosen: Scale, samples: [i16], at: Int) {
@@ -18,19 +13,7 @@ proof fn code_reads_back(chosen: Scale, samples: [i16], at: Int) {
   claim format.stored_code(model.codes(chosen, samples), at, chosen.depth)
     == chosen.code_of(samples[at])
 
-  codes = model.codes(chosen, samples)
   prove model.code_at(chosen, samples, at) == chosen.code_of(samples[at])
-  if chosen.depth is :two {
-    prove codes[at / 4] == model.byte_at(chosen, samples, at / 4)
-    prove format.stored_code(codes, at, :two) == model.code_at(chosen, samples, at) by {
-      cases at % 4
-    }
-  } else {
-    prove codes[at / 2] == model.byte_at(chosen, samples, at / 2)
-    prove format.stored_code(codes, at, :four) == model.code_at(chosen, samples, at) by {
-      cases at % 2
-    }
-  }
 }
 
 proof fn history_reads_back(given: Source, header: Header, channel: Int, chosen: Scale) {
@@ -42,13 +25,6 @@ proof fn history_reads_back(given: Source, header: Header, channel: Int, chosen:
   claim given.is_in_history(model.history(chosen, own), header, channel)
 
   history = model.history(chosen, own)
-  label = history[..label_size]
-  prove history[label_size..] == model.codes(chosen, own)
-  prove i16.wrap(label.load_le16(0)) == chosen.low and label.load_le16(2) == chosen.step
-  prove label.load_le16(4) == model.clipped(chosen, own)
-  prove format.label_in(history, header) is some(found)
-    and found.scale == chosen
-    and found.clipped == model.clipped(chosen, own)
   prove every at, sample in own {
     format.stored_code(history[label_size..], at, header.depth) == chosen.code_of(sample)
   } by {
@@ -67,10 +43,6 @@ proof fn histories_are_pieces(block: Block, depth: Depth, count: Int, size: Int)
   if count > 0 {
     histories_are_pieces(block, depth, count - 1, size)
     model.one_more_history(block, depth, 0, count - 1)
-    prove every channel in 0..count - 1 {
-      model.piece(block.histories(depth, 0, count), channel, size)
-        == model.piece(block.histories(depth, 0, count - 1), channel, size)
-    }
   }
 }
 
@@ -97,9 +69,6 @@ proof fn block_reads_back(given: Source, block: Block, start: Int) {
   histories = block.histories(depth, 0, block.channels)
   header_reads_back(header, histories)
   histories_are_pieces(block, depth, block.channels, header.history_size())
-  prove header_of(bytes) == header
-    and bytes.size == header.block_size()
-    and bytes[header_size..] == histories
   prove every channel in 0..header.channels {
     given.is_in_history(format.history_in(bytes, header, channel), header, channel)
   } by {
@@ -109,7 +78,6 @@ proof fn block_reads_back(given: Source, block: Block, start: Int) {
     history_reads_back(given, header, channel, block.scale_at(depth, channel))
   }
 
-  prove given.is_in_block(bytes, header) and bytes[..bytes.size] == bytes
   prove given.is_stored(bytes[bytes.size..], end, end)
 }
 
@@ -122,7 +90,6 @@ proof fn stored_join(given: Source, a: [u8], b: [u8], start: Int, middle: Int, e
 
   if header_of(a) is some(header) {
     size = header.block_size()
-    prove (a + b)[..header_size] == a[..header_size]
     prove header_of(a + b) == header
       and (a + b)[..size] == a[..size]
       and (a + b)[size..] == a[size..] + b
@@ -157,8 +124,6 @@ proof fn storing_loses_nothing(given: Source, stream: Stream, end: Int, instants
   } by {
     prove every at in 0..instants {
       block.samples_of(channel)[at] == given.sample(channel, start + at)
-    } by {
-      prove 0 <= at * given.channels + channel < size
     }
   }
 
@@ -198,8 +163,6 @@ pub proof fn pushing_loses_nothing(given: Source, stream: Stream, start: Int, en
   claim given.is_fed(stream.pushed(given.samples[from..to]), end)
 
   longer = stream.with_samples(given.samples[from..to])
-  prove to - from == (end - start) * given.channels
-  prove longer.block.samples.size == (end - stream.next_instant) * given.channels
   draining_loses_nothing(given, longer, end)
 }
 
@@ -209,8 +172,5 @@ pub proof fn flushing_loses_nothing(given: Source, stream: Stream, end: Int) {
   claim given.is_stored(stream.flushed().output, given.first_instant, end)
 
   instants = end - stream.next_instant
-  prove stream.block.samples.size == instants * given.channels
-    and stream.block.instants() == instants
   if instants > 0 { storing_loses_nothing(given, stream, end, instants) }
-  prove stream.flushed().next_instant == end
 }

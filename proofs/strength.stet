@@ -65,11 +65,6 @@ proof fn adds_samples(sums: LaneSums, samples: [i16], a: i16, b: i16) {
   require sums.adds_up(samples)
   claim if samples.size + 2 <= 0xffff { sums.plus(a, b).adds_up(samples + [a, b]) }
   claim if samples.size + 1 <= 0xffff and b == 0 { sums.plus(a, b).adds_up(samples + [a]) }
-
-  prove 0 <= a * a <= 1 << 30 and 0 <= b * b <= 1 << 30
-  prove -32_768 * samples.size <= samples.sum() <= 32_767 * samples.size
-  prove model.squares(samples + [a]) == model.squares(samples) + a * a
-  prove model.squares(samples + [a, b]) == model.squares(samples) + a * a + b * b
 }
 
 // `more` is a pair of rows, or one that was paired with zeros.
@@ -95,8 +90,6 @@ proof fn adds_rows(
       (a, b) = (more[0][lane], second[lane])
       prove lane_of(front, back, lane) == lane_of(old_front, old_back, lane).plus(a, b)
       adds_samples(lane_of(old_front, old_back, lane), column(rows, lane), a, b)
-      prove column(rows + more, lane)
-        == if more.size == 1 { column(rows, lane) + [a] } else { column(rows, lane) + [a, b] }
     }
   }
 }
@@ -140,9 +133,6 @@ proof fn joined_samples(a: LaneSums, b: LaneSums, earlier: [i16], latest: [i16])
 
   prove model.squares(all) == model.squares(earlier) + model.squares(latest)
   prove joined_squares(a, b) == model.squares(all)
-  prove a.total + b.total == all.sum()
-  prove -32_768 * all.size <= all.sum() <= 32_767 * all.size
-  prove all.size * model.squares(all) <= (1 << 30) * all.size * all.size < 1 << 62
   square_distances(all, all.size, all.sum())
   prove model.spread(all) >= 0
 }
@@ -157,8 +147,6 @@ proof fn square_distances(samples: [i16], times: Int, from: Int) {
   if samples.last() is some(last) {
     rest = samples[..samples.size - 1]
     square_distances(rest, times, from)
-    prove model.squares(samples) == model.squares(rest) + last * last
-    prove samples.sum() == rest.sum() + last
     prove (times * last - from) * (times * last - from) >= 0
   }
 }
@@ -173,7 +161,6 @@ proof fn joined_lane(earlier: Sums, latest: Sums, lane: Int) {
   claim a.total + b.total == all.sum() and joined_spread(a, b, all.size) == model.spread(all)
   claim can_join(a, b, all.size)
 
-  prove all == column(earlier.added, lane) + column(latest.added, lane)
   joined_samples(a, b, column(earlier.added, lane), column(latest.added, lane))
 }
 
@@ -222,7 +209,6 @@ proof fn rounds_up(spread: Int, instants: Int, nearest: Int) {
   below = (rounded - 1) * instants
   prove rounded == 0 or below * below < spread
   prove every root in 0..rounded { (root * instants) * (root * instants) < spread } by {
-    prove 0 <= root * instants <= below
     product_grows(root * instants, root * instants, below, below)
   }
 
