@@ -261,6 +261,8 @@ pub fn Recording.unpack(self, band: Span, period: Span) -> List<History>
     period.start <= instant < period.end and not is_held(@blocks, instant)
   }
 
+  claim terminates
+
   if not (0 <= band.start <= band.end <= @channels) { fail Unavailable.no_such_band }
   if period.end < period.start { fail Unavailable.backward_period }
   blocks = @blocks_of(period)

@@ -2,6 +2,8 @@
 
 pub module
 
+must not panic
+
 import ./format
 import ./gain
 import ./packer

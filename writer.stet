@@ -17,6 +17,7 @@ const least_share = 8192
 const most_sections = 4
 
 type SectionWidth = Int where 1 <= it <= 1 << 32
+pub type RunSize = Size where it >= 1
 
 pub type Writer {
   pub readonly channels: ChannelCount,
@@ -102,9 +103,9 @@ pub fn Writer.least_run(self) -> Size {
   min(tallest_tile * @channels, @room())
 }
 
-pub fn Writer.longest_run(self, available: Size) -> Size {
+pub fn Writer.longest_run(self, available: Size) -> RunSize {
   proved require available >= @least_run()
-  claim 1 <= result <= available and @is_run(result) and result % @channels == 0
+  claim result <= available and @is_run(result) and result % @channels == 0
 
   if available >= @room() { @room() } else { available.round_down(tallest_tile * @channels) }
 }
