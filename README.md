@@ -65,17 +65,30 @@ A band of 64 frequencies over 20,000 instants unpacks at about 27, since it has 
 A packer holds the samples of an unfinished block, with the frequencies rounded up to a multiple of 32, and about 2 MB more at the default block size.
 
 ## What's proved
-- No bytes, band or period can make `Recording.open` or `unpack` panic, short of running out of memory.
-- An `unpack` that succeeds has each frequency of the band, in order, with one sample for each instant. An instant is reported missing only if none of the opened blocks holds it.
-- A header, a scale and a clipping count read back as they were written.
-- By a scale's `code_of` and `value_of`, a sample that isn't clipped comes back within half a step.
-- A bursting frequency's four-bit scale clips nothing between its measured least and greatest samples. Measuring them is only tested. The other frequencies' clip nothing that their two-bit scales held.
-- A `push` that's refused changes nothing.
+**From end to end** (`round_trip` in proved.stet). Whatever one packer's options are, and however its samples are pushed and flushed, its output opens, and any band and period of it unpacks. Then:
+- Each sample is the value of its original's code, so one that wasn't clipped is within half a step.
+- Each clipping count is the true one for that frequency and block, and is within the limit.
+
+**Writing.** model.stet is a plain version for proofs, which takes one sample at a time in exact arithmetic.
+- `push` and `flush` add exactly the model's bytes, with its scales, codes and clipping counts. That covers the vector code, the sums that wrap, the floats and the sharing among cores. Splitting the samples differently among calls of `push` changes nothing.
+- A block is at four bits if two would exceed the limit at some frequency, and otherwise at two. Such a frequency then clips nothing.
+- Each instant is stored once and in order, and earlier output is never changed.
+- `push` only refuses part of an instant, or samples that go past instant 2^62. It then changes nothing.
+
+**Reading,** for any bytes at all.
+- `Recording.open` accepts just those that are whole blocks, with possible headers and the same number of frequencies, in order and with no overlap.
+- `unpack` fails just when the band or period is backward or not all there, or a scale or count that it needs is impossible. An instant that it reports missing is in none of the blocks.
+- Otherwise it returns the samples, scales and counts that the blocks hold. Each block's share depends on that block's bytes alone.
+- A code is how many of its scale's `thresholds()` the sample reaches.
+
+**No call can panic,** unless memory runs out or an argument breaks its type or a `require`, as 0 frequencies or a two-bit `value_of(4)` would. `push`, `flush`, `open` and `unpack` always end.
+
+The proofs assume that a parallel loop gives a plain loop's result, and that the compiler keeps the code's meaning. The lemmas are in proofs/, and `stet doc FILE --code` prints a file without its proofs.
 
 ## What's only tested
-The vector code that measures, packs and unpacks isn't proved, and nor is the choice of two bits or four. The packer's indexes and conversions are checked as it runs. The reader's proofs assume that a parallel loop gives a plain loop's result.
-- Whole recordings match a plain version's (tests/plain.stet) byte for byte, with their codes, clipping counts and depths, however the samples are split among calls. test/full_size.sh repeats that on optimized builds, on several cores, with and without AVX-512, up to the longest block and 70,001 frequencies.
-- The multiplications that find four-bit codes are exact at both ends of every level, for every step.
-- No frequency of a block clips more than the limit allows.
-- Each block decodes on its own, and unpacked samples, scales and counts are the right ones.
-- Cut, repeated and impossible blocks are refused.
+- **The exact formulas for scales and backgrounds.** The model calls the packer's own, in gain.stet, so a slip there could choose a coarser scale, or four bits more often, and leave all of the above true. Whole recordings are compared byte for byte with tests/plain.stet, which shares no code with the package or the model.
+- **That those formulas suit real signals:** steady noise stays at two bits, a burst gets four, and a signal that stays strong returns to two.
+- **The built code.** test/full_size.sh compares optimized builds with tests/plain.stet, on several cores, with and without AVX-512, up to the longest block and 70,001 frequencies.
+- **Which failure a reader reports,** and at which offset, and that a cut file opens up to there.
+- That a block which is cut out of a packer's output opens by itself, and gives the same histories.
+- What a recording's `band()`, `period()` and `headers()` return.
