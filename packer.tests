@@ -142,6 +142,17 @@ test "steady noise stays at two bits, from faint to loud" {
   expect bits_of_blocks(packed(samples, 14)) == [2, 2, 2, 2, 2, 2, 2, 2]
 }
 
+test "steady noise stays at two bits in the blocks after a flush" {
+  samples = signals.gaussian(4, 3 * 2049, (_, _) => 500.0)
+  var packer = Packer.new(4), output = List<u8>()
+  for buffer in samples.chunks(4 * 2049) {
+    packer.push(buffer, edit output)
+    packer.flush(edit output)
+  }
+
+  expect bits_of_blocks(output) == [2, 2, 2, 2, 2, 2, 2, 2, 2]
+}
+
 test "a burst at one frequency gets four bits, in whichever block it falls" {
   block = each(0..3)
   samples = signals.gaussian(5, 3 * 1024, (instant, channel) => {
