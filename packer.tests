@@ -11,6 +11,18 @@ fn packed(samples: [i16], channels: Int, options: Options = Options {}) -> List<
   output
 }
 
+// Flushes after each of these numbers of instants.
+fn flushed_after(lengths: [Int], samples: [i16], channels: Int) -> List<u8> {
+  var packer = Packer.new(channels), output = List<u8>(), rest = samples
+  for length in lengths {
+    packer.push(rest[..channels * length], edit output)
+    packer.flush(edit output)
+    rest = rest[channels * length..]
+  }
+
+  output
+}
+
 fn bits_of_blocks(bytes: [u8]) -> List<Int> {
   var bits = List<Int>(), offset = 0
   while offset < bytes.size {
@@ -144,13 +156,35 @@ test "steady noise stays at two bits, from faint to loud" {
 
 test "steady noise stays at two bits in the blocks after a flush" {
   samples = signals.gaussian(4, 3 * 2049, (_, _) => 500.0)
-  var packer = Packer.new(4), output = List<u8>()
-  for buffer in samples.chunks(4 * 2049) {
-    packer.push(buffer, edit output)
-    packer.flush(edit output)
-  }
+  expect bits_of_blocks(flushed_after([2049, 2049, 2049], samples, 4))
+    == [2, 2, 2, 2, 2, 2, 2, 2, 2]
+}
 
-  expect bits_of_blocks(output) == [2, 2, 2, 2, 2, 2, 2, 2, 2]
+// Half of these are only a few instants long.
+type ShortBlock = few(FewInstants) | many(ManyInstants)
+type FewInstants = Int where 1 <= it <= 40
+type ManyInstants = Int where 40 < it < 1024
+
+// This doesn't look at how backgrounds are kept. The short blocks may have either depth, since a
+// few samples can exceed the limit by chance.
+test "however it's been flushed, a whole block has four bits just if it has a burst" (
+  short_blocks: [ShortBlock; 3],
+  has_burst: Bool,
+) {
+  lengths = [1024] + short_blocks.map(short => instants_of(short)) + [1024]
+  onset = lengths.sum() - 1024
+  samples = signals.gaussian(4, lengths.sum(), (instant, channel) => {
+    if has_burst and channel == 3 and instant >= onset { 2000.0 } else { 500.0 }
+  })
+
+  expect bits_of_blocks(flushed_after(lengths, samples, 4)).last() == if has_burst { 4 } else { 2 }
+}
+
+fn instants_of(short: ShortBlock) -> Int {
+  match short {
+    :few(instants) => instants
+    :many(instants) => instants
+  }
 }
 
 test "a burst at one frequency gets four bits, in whichever block it falls" {
