@@ -160,6 +160,13 @@ test "steady noise stays at two bits in the blocks after a flush" {
     == [2, 2, 2, 2, 2, 2, 2, 2, 2]
 }
 
+// The first block has no past to go by, and the second has only the first.
+test "steady noise settles at two bits in short blocks too" {
+  block_instants = each(128, 256)
+  samples = signals.gaussian(64, 12 * block_instants, (_, _) => 500.0)
+  expect bits_of_blocks(packed(samples, 64, Options { block_instants }))[2..] == [2; 10]
+}
+
 // Half of these are only a few instants long.
 type ShortBlock = few(FewInstants) | many(ManyInstants)
 type FewInstants = Int where 1 <= it <= 40
