@@ -27,8 +27,12 @@ SPEC.md is silent on these. Each has the answer that the package gives today.
 - A step is at least 1, and a scale is moved or narrowed to stay within a 16-bit sample's range.
 - The first block has no past, so its two-bit steps are at most twice the deviation of its quietest
   eighth. A signal that's strong throughout that block isn't a burst.
-- Scales narrow at once when a signal fades. After a silent block, or a flushed one of very few
-  instants, blocks may take four bits until the scales have doubled their way back.
+- Scales narrow at once when a signal fades. After a silent block, or a first one of very few
+  instants, blocks take four bits until the backgrounds have doubled their way back.
+- A block of under 1,024 instants only lowers a background to its deviation plus a margin, which
+  grows from 3% to double at 64 instants. So a weak burst just after a fade may keep two bits.
+- A block that's flushed at 32 instants or fewer leaves the backgrounds as they were. A packer that's
+  always flushed that soon never adapts, and will mostly use four bits.
 - A bursting frequency's four-bit scale has a level on its mean, unless it had to be moved to fit.
 - Instants are numbered from 0 to 2^62, and a `push` that would end past that is refused.
 - Blocks that overlap, go backward or differ in their number of frequencies can't be opened together.

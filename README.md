@@ -30,12 +30,12 @@ For a demo that packs a burst and draws it again: `stet build demo/main.stet -o 
 
 | Option | Default | Meaning |
 |-|-|-|
-| `block_instants` | 1,024 | The instants in a block, up to 65,535. With 512 or fewer, noise alone begins to exceed the default limit by chance |
+| `block_instants` | 1,024 | The instants in a block, up to 65,535. With 256 or fewer, noise alone begins to exceed the default limit by chance |
 | `clip_limit_percent` | 10 | A block is stored at four bits if two would clip more than this share of any one frequency's samples. Gaussian noise clips about 5% |
 | `first_instant` | 0 | The first instant's number, for a recording that goes on from another |
 
 A scale is 4 or 16 levels of equal width, and a sample outside them is *clipped* to the nearest one. Each frequency gets a new scale in each block:
-- **At two bits,** the thresholds are at its mean and one standard deviation to each side. The deviation that's used can at most double from one block to the next, so a burst clips.
+- **At two bits,** the thresholds are at its mean and one standard deviation to each side. The deviation that's used is never above the frequency's *background*, which follows its signal but at most doubles with each block. So a burst clips.
 - **At four bits,** a frequency that exceeded the limit gets a scale that holds all of its samples. The others get finer steps that reach three deviations.
 
 A block takes 19 bytes, and 6 more for each frequency, besides its codes. Its layout is at the top of format.stet. There's no checksum, so a flipped bit can give wrong samples.
@@ -87,7 +87,7 @@ The proofs assume that a parallel loop gives a plain loop's result, and that the
 
 ## What's only tested
 - **The exact formulas for scales and backgrounds.** The model calls the packer's own, in gain.stet, so a slip there could choose a coarser scale, or four bits more often, and leave all of the above true. Whole recordings are compared byte for byte with tests/plain.stet, which shares no code with the package or the model.
-- **That those formulas suit real signals:** steady noise stays at two bits, a burst gets four, and a signal that stays strong returns to two.
+- **That those formulas suit real signals:** steady noise stays at two bits, even after a flush, a burst gets four, and a signal that stays strong returns to two.
 - **The built code.** test/full_size.sh compares optimized builds with tests/plain.stet, on several cores, with and without AVX-512, up to the longest block and 70,001 frequencies.
 - **Which failure a reader reports,** and at which offset, and that a cut file opens up to there.
 - That a block which is cut out of a packer's output opens by itself, and gives the same histories.

@@ -22,11 +22,33 @@ pub fn exceeds_limit(clipped: u16, instants: InstantCount, limit: Percent) -> Bo
 
 // The background falls at once, but at most doubles with each block. So a burst keeps its four bits
 // for a while, and a signal that stays strong returns to two.
-pub fn next_background(background: Background, strength: Strength) -> Background {
-  claim result <= 2 * background and result <= max(strength.deviation, 1)
-  claim if strength.deviation > background { result > background }
+pub fn next_background(
+  background: Background,
+  strength: Strength,
+  instants: InstantCount,
+  is_flushed: Bool,
+) -> Background {
+  claim min(background, strength.deviation) <= result <= 2 * background
+  claim if instants >= 1024 { result <= max(strength.deviation, 1) }
+  claim if is_flushed and instants <= 32 {
+    result == background
+  } else {
+    result <= max(2 * strength.deviation, 1)
+      and if strength.deviation > background { result > background }
+  }
 
-  u16(Int(strength.deviation).clamp(1, 2 * Int(background)))
+  // The few instants that a flush cuts off could have any deviation, even none.
+  if is_flushed and instants <= 32 { return background }
+  least = with_margin(strength.deviation, instants).clamp(1, background)
+  u16(Int(strength.deviation).clamp(least, 2 * Int(background)))
+}
+
+// A short block's deviation may be low by chance, and a background that fell to it would make the
+// next block's noise look like a burst. So it's allowed a margin, from 3% up to double.
+fn with_margin(deviation: u16, instants: InstantCount) -> Int {
+  if instants >= 1024 { return deviation }
+  counted = max(instants, 64)
+  Int(deviation) * counted / (counted - 32)
 }
 
 // Puts thresholds at the mean and one deviation to each side, which loses the least of Gaussian

@@ -15,10 +15,25 @@ test "two-bit thresholds are a deviation apart, unless the background is lower" 
 }
 
 test "the background doubles up to a stronger signal, and drops to a weaker one" {
-  expect next_background(50, noise(0, 4000)) == 100
-  expect next_background(50, noise(0, 60)) == 60
-  expect next_background(50, noise(0, 3)) == 3
-  expect next_background(50, noise(0, 0)) == 1
+  expect next_background(50, noise(0, 4000), 1024, false) == 100
+  expect next_background(50, noise(0, 60), 1024, false) == 60
+  expect next_background(50, noise(0, 3), 1024, false) == 3
+  expect next_background(50, noise(0, 0), 1024, false) == 1
+}
+
+test "a short block lowers the background less, the fewer instants it has" {
+  is_flushed = each(false, true)
+  expect next_background(500, noise(0, 100), 1023, is_flushed) == 103
+  expect next_background(500, noise(0, 100), 128, is_flushed) == 133
+  expect next_background(500, noise(0, 100), 33, is_flushed) == 200
+  expect next_background(500, noise(0, 400), 33, is_flushed) == 500
+  expect next_background(500, noise(0, 4000), 33, is_flushed) == 1000
+}
+
+test "32 instants leave the background alone, unless they're all that a block holds" {
+  expect next_background(500, noise(0, each(0, 4000)), 32, true) == 500
+  expect next_background(500, noise(0, 100), 32, false) == 200
+  expect next_background(500, noise(0, 4000), 32, false) == 1000
 }
 
 test "a burst's scale has a level on the mean" {

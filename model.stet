@@ -9,12 +9,7 @@ import ./strength { Strength }
 import ./strips { ChannelCount, InstantCount }
 
 // A packer, and all that it has written. `block` has the samples that aren't stored yet.
-pub spec data Stream {
-  block_instants: InstantCount,
-  next_instant: Int,
-  block: Block,
-  output: List<u8>,
-}
+pub spec data Stream { next_instant: Int, block: Block, output: List<u8> }
 
 pub spec fn Stream.pushed(self, samples: [i16]) -> Stream {
   opaque
@@ -37,7 +32,7 @@ pub spec fn Stream.drained(self) -> Stream {
   claim @output.is_prefix_of(result.output)
   decreases @block.samples.size
 
-  size = @block_instants * @block.channels
+  size = @block.capacity * @block.channels
   if @block.samples.size < size { self } else { @stored(size).drained() }
 }
 
@@ -47,7 +42,6 @@ pub spec fn Stream.stored(self, size: Int) -> Stream {
 
   first = Block { ..@block, samples: @block.samples[..size] }
   Stream {
-    block_instants: @block_instants,
     next_instant: @next_instant + first.instants(),
     block: first.next().with_samples(@block.samples[size..]),
     output: @output + first.bytes(@next_instant),
@@ -64,6 +58,8 @@ pub proof fn pushes_join(stream: Stream, first: [i16], second: [i16]) {
 // All that a block's histories depend on. The first block has no backgrounds.
 pub spec data Block {
   channels: ChannelCount,
+  // How many instants it will have, unless it's flushed.
+  capacity: InstantCount,
   limit: Percent,
   backgrounds: List<Background>,
   samples: List<i16>,
@@ -108,7 +104,10 @@ pub spec fn Block.background(self, channel: Int) -> Background {
 pub spec fn Block.next_background(self, channel: Int) -> Background {
   opaque
 
-  gain.next_background(@background(channel), strength_of(@samples_of(channel)))
+  instants = @instants()
+  if not (1 <= instants <= 0xffff) { return @background(channel) }
+  found = strength_of(@samples_of(channel))
+  gain.next_background(@background(channel), found, instants, instants < @capacity)
 }
 
 pub spec fn Block.next_backgrounds(self) -> [Background] {

@@ -39,9 +39,14 @@ pub type Packer {
 
 pub fn Packer.new(channels: ChannelCount, options: Options = Options {}) -> Packer {
   claim result.stream([]) == Stream {
-    block_instants: options.block_instants,
     next_instant: options.first_instant,
-    block: Block { channels, limit: options.clip_limit_percent, backgrounds: [], samples: [] },
+    block: Block {
+      channels,
+      capacity: options.block_instants,
+      limit: options.clip_limit_percent,
+      backgrounds: [],
+      samples: [],
+    },
     output: [],
   }
 
@@ -51,7 +56,7 @@ pub fn Packer.new(channels: ChannelCount, options: Options = Options {}) -> Pack
 
 // The packer and its output, as the model sees them.
 internal spec fn Packer.stream(self, output: [u8]) -> Stream {
-  claim result.block.instants() < result.block_instants
+  claim result.block.instants() < result.block.capacity
 
   @writer.stream(output).with_samples(@waiting)
 }

@@ -58,7 +58,7 @@ test "flushing at even intervals matches the plain version's shorter blocks" (
   channels: signals.Channels,
   limit: Percent,
 ) {
-  interval = each(1, 63, 64, 65, 128)
+  interval = each(1, 32, 33, 63, 64, 65, 128)
   samples = signals.varied(seed, channels, 3 * interval)
   var packer = Packer.new(channels, Options { clip_limit_percent: limit }), output = List<u8>()
   for buffer in samples.chunks(channels * interval) {
@@ -66,7 +66,7 @@ test "flushing at even intervals matches the plain version's shorter blocks" (
     packer.flush(edit output)
   }
 
-  expect output == plain.pack(samples, channels, interval, limit)
+  expect output == plain.pack_blocks(samples, channels, [interval; 3], 1024, limit, 0)
 }
 
 type Call = push(u8) | push_few(Few) | push_part | flush
@@ -108,7 +108,7 @@ test "any mix of pushes, refusals and flushes matches the plain version's" (
     expect bits_of_blocks(disk).size == lengths.size
   }
 
-  expect disk == plain.pack_blocks(samples, channels, lengths, limit, first_instant)
+  expect disk == plain.pack_blocks(samples, channels, lengths, block_instants, limit, first_instant)
 }
 
 fn instants_in(call: Call) -> Int {
@@ -210,6 +210,12 @@ test "a signal that stays strong returns to two bits, and one that fades never l
   })
 
   expect bits_of_blocks(packed(samples, 2)) == [2, 4, 4, 4, 2, 2, 2]
+}
+
+test "a recording that's always flushed early still follows a signal up and down" {
+  deviations = [100.0, 700.0, 700.0, 700.0, 700.0, 100.0, 300.0]
+  samples = signals.gaussian(2, 7 * 500, (instant, _) => deviations[instant / 500])
+  expect bits_of_blocks(flushed_after([500; 7], samples, 2)) == [2, 4, 4, 4, 2, 2, 4]
 }
 
 test "a block at the clipping limit keeps two bits, and one more clipped sample takes four" {

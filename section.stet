@@ -121,6 +121,7 @@ pub fn Section.keep(
 pub fn Section.write(
   edit self,
   header: Header,
+  is_flushed: Bool,
   limit: Percent,
   run: Run,
   edit histories: [u8],
@@ -130,6 +131,7 @@ pub fn Section.write(
 
   proved require if header.depth is :two { @is_at(past) } else { @has_tried(past, run) }
   proved require follows(run, past, header.instants - run.instants) and limit == past.limit
+  proved require is_flushed == (header.instants < past.capacity)
   proved require @end() <= past.channels and histories.size == @width * header.history_size()
   claim @has_band_of(old self) and @has_tried(past, run)
   claim @is_over_limit == (header.depth is :two and block.has_burst(@first_channel, @end()))
@@ -173,7 +175,15 @@ pub fn Section.write(
     width = min(lanes, @width - index * lanes)
     proof model.bands_join(block, header.depth, @first_channel, first, first + width)
     edit own = histories[index * lanes * header.history_size()..][..width * header.history_size()]
-    if not @write_strip(header, limit, index, index - group_start, edit own, proof_only(block)) {
+    if not @write_strip(
+      header,
+      is_flushed,
+      limit,
+      index,
+      index - group_start,
+      edit own,
+      proof_only(block),
+    ) {
       @is_over_limit = true
       return
     }
@@ -202,6 +212,7 @@ fn Section.gather_group(edit self, run: Run, start: Size, end: Size) {
 fn Section.write_strip(
   edit self,
   header: Header,
+  is_flushed: Bool,
   limit: Percent,
   index: Size,
   place_in_group: Size,
@@ -222,6 +233,7 @@ fn Section.write_strip(
   )
   proved require @are_backgrounds(@backgrounds, block.backgrounds)
   proved require header.instants == block.instants() and limit == block.limit
+  proved require is_flushed == (header.instants < block.capacity)
   proved require histories.size == (end - first) * header.history_size()
   claim identical(self, Section { ..old self, next_backgrounds: @next_backgrounds })
   claim @next_backgrounds.last() is some(last)
@@ -247,7 +259,7 @@ fn Section.write_strip(
   }
 
   prove every lane in 0..width { backgrounds[lane] == block.background(first + lane) }
-  var scales = two_bit_scales(strengths, width, edit backgrounds)
+  var scales = two_bit_scales(strengths, width, header.instants, is_flushed, edit backgrounds)
   prove every lane in 0..width { scales[lane] == block.two_bit_scale(first + lane) }
   if header.depth is :four {
     deepen(edit scales, rows, strengths, header.instants, limit, block, proof_only(first))
@@ -275,19 +287,26 @@ fn Section.write_strip(
 inline fn two_bit_scales(
   strengths: Strengths,
   width: Size,
+  instants: InstantCount,
+  is_flushed: Bool,
   edit backgrounds: Backgrounds,
 ) -> List<Scale> {
   require width <= lanes
   claim result.size == width and every lane in 0..width {
     result[lane] == gain.two_bit_scale(strengths.of_lane(lane), (old backgrounds)[lane])
-      and backgrounds[lane]
-        == gain.next_background((old backgrounds)[lane], strengths.of_lane(lane))
+      and backgrounds[lane] == gain.next_background(
+        (old backgrounds)[lane],
+        strengths.of_lane(lane),
+        instants,
+        is_flushed,
+      )
   }
 
   scales =
     List.filled_by(width, lane => gain.two_bit_scale(strengths.of_lane(lane), backgrounds[lane]))
   for lane in 0..width {
-    backgrounds[lane] = gain.next_background(backgrounds[lane], strengths.of_lane(lane))
+    backgrounds[lane] =
+      gain.next_background(backgrounds[lane], strengths.of_lane(lane), instants, is_flushed)
   }
 
   scales

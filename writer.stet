@@ -36,6 +36,7 @@ pub type Writer {
 }
   claim @kept < @block_instants and @kept % tallest_tile == 0 and @next_instant + @kept <= 1 << 62
   claim @past.channels == @channels
+    and @past.capacity == @block_instants
     and @past.limit == @limit
     and @past.samples.size == @kept * @channels
   claim divide(@sections, @channels, @section_width)
@@ -54,9 +55,9 @@ pub fn Writer.new(
   limit: Percent,
   next_instant: Instant,
 ) -> Writer {
-  spec block = Block { channels, limit, backgrounds: [], samples: [] }
+  spec block = Block { channels, capacity: block_instants, limit, backgrounds: [], samples: [] }
 
-  claim result.stream([]) == Stream { block_instants, next_instant, block, output: [] }
+  claim result.stream([]) == Stream { next_instant, block, output: [] }
 
   shares = (channels * block_instants / least_share).clamp(1, most_sections)
   section_width: SectionWidth = channels.ceil_div(shares).round_up(lanes)
@@ -78,7 +79,7 @@ pub fn Writer.new(
 }
 
 pub spec fn Writer.stream(self, output: [u8]) -> Stream {
-  Stream { block_instants: @block_instants, next_instant: @next_instant, block: @past, output }
+  Stream { next_instant: @next_instant, block: @past, output }
 }
 
 // The first instant that it hasn't been given.
@@ -171,11 +172,13 @@ pub fn Writer.end_block(edit self, samples: [i16], edit output: List<u8>) {
   instants: InstantCount = @kept + run.instants
   prove all.block.instants() == instants and @next_instant + instants <= 1 << 62
   var header = Header { first_instant: @next_instant, channels: @channels, instants, depth: :two }
+  is_flushed = instants < @block_instants
   output.grow_to(start + header.block_size(), 0)
   if not write_block(
     edit @sections,
     @section_width,
     header,
+    is_flushed,
     @limit,
     run,
     edit output[start..],
@@ -187,6 +190,7 @@ pub fn Writer.end_block(edit self, samples: [i16], edit output: List<u8>) {
       edit @sections,
       @section_width,
       header,
+      is_flushed,
       @limit,
       run,
       edit output[start..],
@@ -205,6 +209,7 @@ fn write_block(
   edit sections: [Section],
   section_width: SectionWidth,
   header: Header,
+  is_flushed: Bool,
   limit: Percent,
   run: Run,
   edit bytes: [u8],
@@ -215,6 +220,7 @@ fn write_block(
   proved require divide(sections, header.channels, section_width)
     and bytes.size == header.block_size()
   proved require header.channels == past.channels and limit == past.limit
+  proved require is_flushed == (header.instants < past.capacity)
   proved require section.follows(run, past, header.instants - run.instants)
   proved require every each in sections {
     if header.depth is :two { each.is_at(past) } else { each.has_tried(past, run) }
@@ -262,7 +268,7 @@ fn write_block(
       and done == at * section_width
     prove at * share == done * size and min(at * share + share, histories.size) == end * size
     proof model.bands_join(block, header.depth, 0, done, end)
-    sections[at].write(header, limit, run, edit histories.chunk_up_to(at, share), past)
+    sections[at].write(header, is_flushed, limit, run, edit histories.chunk_up_to(at, share), past)
   })
 
   sections.all(each => not each.is_over_limit)

@@ -58,7 +58,7 @@ proof fn drains_later(stream: Stream, more: [i16]) {
   claim stream.drained().with_samples(more).drained() == stream.with_samples(more).drained()
   decreases stream.block.samples.size
 
-  size = stream.block_instants * stream.block.channels
+  size = stream.block.capacity * stream.block.channels
   samples = stream.block.samples
   if size <= samples.size {
     prove stream.with_samples(more).stored(size) == stream.stored(size).with_samples(more)

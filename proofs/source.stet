@@ -143,9 +143,9 @@ proof fn draining_loses_nothing(given: Source, stream: Stream, end: Int) {
   claim given.is_fed(stream.drained(), end)
   decreases stream.block.samples.size
 
-  size = stream.block_instants * stream.block.channels
+  size = stream.block.capacity * stream.block.channels
   if size <= stream.block.samples.size {
-    storing_loses_nothing(given, stream, end, stream.block_instants)
+    storing_loses_nothing(given, stream, end, stream.block.capacity)
     draining_loses_nothing(given, stream.stored(size), end)
   }
 }

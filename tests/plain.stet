@@ -100,17 +100,32 @@ fn first_background(history: [Int]) -> Int {
   max(1, 2 * (deviations.min() else panic("a block has an instant")))
 }
 
+fn moved_background(background: Int, deviation: Int, length: Int) -> Int {
+  if deviation >= background { return min(deviation, 2 * background) }
+  margin = if length >= 1024 {
+    0
+  } else if length <= 64 {
+    deviation
+  } else {
+    32 * deviation / (length - 32)
+  }
+
+  max(1, min(deviation + margin, background))
+}
+
 // A whole recording, whose instants count from 0.
 pub fn pack(samples: [i16], channels: Int, block_instants: Int, limit_percent: Int) -> List<u8> {
   lengths = samples.chunks(block_instants * channels).map(block => block.size / channels)
-  pack_blocks(samples, channels, lengths, limit_percent, 0)
+  pack_blocks(samples, channels, lengths, block_instants, limit_percent, 0)
 }
 
-// A recording whose blocks have these numbers of instants.
+// A recording whose blocks have these numbers of instants. Those with fewer than
+// `block_instants` were flushed.
 pub fn pack_blocks(
   samples: [i16],
   channels: Int,
   lengths: [Int],
+  block_instants: Int,
   limit_percent: Int,
   first_instant: Int,
 ) -> List<u8> {
@@ -123,7 +138,9 @@ pub fn pack_blocks(
       signal = signal_of(history)
       if start == 0 { backgrounds.push(first_background(history)) }
       step = max(1, min(signal.deviation, backgrounds[channel]))
-      backgrounds[channel] = max(1, min(signal.deviation, 2 * backgrounds[channel]))
+      if length == block_instants or length > 32 {
+        backgrounds[channel] = moved_background(backgrounds[channel], signal.deviation, length)
+      }
 
       ladder = fit(2, signal.mean + 1 - 2 * step, step)
       two_bit.push(ladder)
