@@ -34,7 +34,7 @@ pub fn next_background(
     result == background
   } else {
     result <= max(2 * strength.deviation, 1)
-      and if strength.deviation > background { result > background }
+      and if strength.deviation > background { result == min(strength.deviation, 2 * background) }
   }
 
   // The few instants that a flush cuts off could have any deviation, even none.
@@ -56,6 +56,11 @@ fn with_margin(deviation: u16, instants: InstantCount) -> Int {
 pub fn two_bit_scale(strength: Strength, background: Background) -> Scale {
   claim result.depth == :two and result.step <= background and not result.clips(strength.mean)
 
+  // It's never coarser than the signal, and only finer if the background or an i16's range says so.
+  claim result.step <= max(strength.deviation, 1)
+  claim result.step >= min(min(strength.deviation, background), 16_384)
+  claim result.low + 2 * result.step == strength.mean + 1 or result.is_at_an_end()
+
   step = strength.deviation.clamp(1, background)
 
   // The mean was rounded down, so this is the first sample that's above it.
@@ -71,6 +76,10 @@ pub fn burst_scale(mean: i16, least: i16, most: i16) -> Scale {
     if least <= sample <= most { not result.clips(sample) }
   }
 
+  // With steps that were one smaller, fifteen levels would be too few.
+  claim 15 * (result.step - 1) <= most - least
+  claim result.value_of(result.code_of(mean)) == mean or result.is_at_an_end()
+
   // Fifteen levels span the samples, and the spare one lets a level be centered on the mean.
   // Otherwise the quiet before a burst would come back as a signal of up to half a step.
   step = (Int(most) - Int(least) + 1).ceil_div(15)
@@ -84,6 +93,11 @@ pub fn burst_scale(mean: i16, least: i16, most: i16) -> Scale {
 pub fn calm_scale(two_bit: Scale) -> Scale {
   proved require two_bit.depth == :two
   claim result.depth == :four and result.step <= two_bit.step
+
+  // It's the finest that reaches three of the two-bit steps to each side of the same middle.
+  claim 8 * (result.step - 1) < 3 * two_bit.step
+  claim 8 * result.step >= min(3 * two_bit.step, 32_768)
+  claim result.low + 8 * result.step == two_bit.low + 2 * two_bit.step or result.is_at_an_end()
 
   // The extra bits never cost a sample that two bits would have held.
   claim every sample: i16 {
