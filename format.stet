@@ -71,7 +71,12 @@ pub fn write_header(header: Header, edit bytes: [u8]) {
 
 // Reads the header that starts at an offset. The rest of its block needn't be there.
 pub fn read_header(bytes: [u8], offset: Size) -> Header fails Damaged {
-  claim if offset + header_size > bytes.size { fails }
+  claim if offset + header_size > bytes.size {
+    fails :truncated(at) and at == offset
+  } else {
+    succeeds or (fails :bad_header(at) and at == offset)
+  }
+
   claim if offset <= bytes.size {
     if succeeds { header_of(bytes[offset..]) == result } else { header_of(bytes[offset..]) is none }
   }
@@ -164,6 +169,15 @@ pub spec fn is_recording(bytes: [u8]) -> Bool {
     and if header_of(rest) is some(next) {
       next.channels == header.channels and next.first_instant >= header.end_instant()
     }
+}
+
+// Whether these bytes stop partway through a header, or through the block that a header describes.
+pub spec fn is_cut_short(bytes: [u8]) -> Bool {
+  if header_of(bytes) is some(header) {
+    bytes.size < header.block_size()
+  } else {
+    0 < bytes.size < header_size
+  }
 }
 
 // One frequency's label and codes, or nothing if the block doesn't have them.

@@ -138,6 +138,13 @@ pub fn Recording.open(bytes: [u8]) -> Recording fails Damaged {
   claim succeeds == format.is_recording(bytes)
   claim if succeeds { tiles(result.blocks, bytes, bytes.size) }
 
+  // A file that was cut short can be opened up to the offset, and that loses no whole block.
+  claim if fails :truncated(offset) {
+    offset < bytes.size
+      and format.is_recording(bytes[..offset])
+      and format.is_cut_short(bytes[offset..])
+  }
+
   var blocks = List<Block>(), channels: Size = 0, offset: Size = 0
   while offset < bytes.size {
     invariant offset <= bytes.size and tiles(blocks, bytes, offset)
@@ -147,6 +154,7 @@ pub fn Recording.open(bytes: [u8]) -> Recording fails Damaged {
           next.channels == channels and next.first_instant >= last.end()
         })
 
+    proof tiles_are_recording(blocks, 0, bytes, offset)
     header = format.read_header(bytes, offset)
     if blocks.last() is some(last)
         and (header.channels != channels or header.first_instant < last.end()) {
@@ -169,6 +177,13 @@ pub fn Recording.band(self) -> Span { Span { start: 0, end: @channels } }
 
 // From the first block's start to the last one's end, including any gaps.
 pub fn Recording.period(self) -> Span {
+  claim every block in @blocks { result.start <= block.start() and block.end() <= result.end }
+  claim if @blocks.is_empty() {
+    result.start == result.end
+  } else {
+    is_held(@blocks, result.start) and is_held(@blocks, result.end - 1)
+  }
+
   first = @blocks.first() else return Span { start: 0, end: 0 }
   Span { start: first.start(), end: @blocks[@blocks.size - 1].end() }
 }
@@ -253,12 +268,14 @@ pub fn Recording.unpack(self, band: Span, period: Span) -> List<History>
 
   // It only fails if something that was asked for is absent or damaged.
   claim succeeds
-    == (0 <= band.start <= band.end <= @channels
+    == (@band().start <= band.start <= band.end <= @band().end
       and period.start <= period.end
       and @holds(period)
       and every channel in band.start..band.end { is_sound(@touching(period), channel) })
   claim if fails Unavailable.missing(instant) {
-    period.start <= instant < period.end and not is_held(@blocks, instant)
+    period.start <= instant < period.end
+      and not is_held(@blocks, instant)
+      and every earlier in period.start..instant { is_held(@blocks, earlier) }
   }
 
   claim terminates
@@ -323,11 +340,12 @@ fn Recording.blocks_of(self, period: Span) -> [Block] fails Unavailable {
     every block in result { block.header.channels == @channels }
   }
 
-  // An instant is only reported missing if it is.
+  // The instant that it reports is the first that's missing.
   claim if fails {
     fails :missing(instant)
       and period.start <= instant < period.end
-      and every block in @blocks { not (block.start() <= instant < block.end()) }
+      and (every block in @blocks { not (block.start() <= instant < block.end()) })
+      and every earlier in period.start..instant { is_held(@blocks, earlier) }
   }
 
   first = @blocks.partition_point(block => block.end() <= period.start)

@@ -11,6 +11,29 @@ proof fn stays_read(block: Block, before: [i16], after: [i16], channel: Int, per
   claim block.is_read_into(after, channel, period)
 }
 
+proof fn tiles_are_recording(blocks: [Block], first: Int, bytes: [u8], end: Int) {
+  spec offset = offset_after(blocks, first)
+
+  require tiles(blocks, bytes, end), 0 <= first <= blocks.size, end <= bytes.size
+  require every at in 1..blocks.size {
+    blocks[at].header.channels == blocks[at - 1].header.channels
+      and blocks[at].start() >= blocks[at - 1].end()
+  }
+
+  claim 0 <= offset <= end and format.is_recording(bytes[offset..end])
+  claim format.header_of(bytes[offset..end]) == blocks.get(first)?.header
+
+  decreases blocks.size - first
+
+  if blocks.get(first) is some(block) {
+    tiles_are_recording(blocks, first + 1, bytes, end)
+    prove block.is_in(bytes)
+    prove bytes[offset..end][..header_size] == bytes[offset..][..header_size]
+    prove format.header_of(bytes[offset..end]) == block.header
+    prove bytes[offset..end][block.bytes.size..] == bytes[offset_after(blocks, first + 1)..end]
+  }
+}
+
 // Reading what a packer stored
 
 internal proof fn opens_stored(
