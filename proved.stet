@@ -46,9 +46,56 @@ pub fn round_trip(seen: Observation, calls: [Call], band: Span, period: Span) ->
     and every at, history in result { history.is_true_to(seen.source(), band.start + at, period) }
   claim terminates
 
+  read_back(packed(seen, calls), band, period, proof_only(seen.source()), proof_only(seen.period()))
+}
+
+// The block that holds an instant can be found by the headers, cut out and read with no other.
+pub fn read_alone(seen: Observation, calls: [Call], instant: Int) -> (Span, List<History>)
+    fails Refused | Damaged | Unavailable {
+  require seen.period().start <= instant < seen.period().end
+  claim succeeds and result.0.start <= instant < result.0.end and result.1.size == seen.channels
+  claim succeeds
+    and every channel, history in result.1 { history.is_true_to(seen.source(), channel, result.0) }
+  claim terminates
+
   spec given = seen.source()
-  spec whole = seen.period()
   bytes = packed(seen, calls)
+  var rest = bytes[..]
+  spec var start = seen.period().start
+  loop {
+    invariant start <= instant and given.is_stored(rest, start, seen.period().end)
+    decreases rest.size
+
+    header = format.read_header(rest, 0)
+    if instant < header.end_instant() {
+      period = Span { start: header.first_instant, end: header.end_instant() }
+      band = Span { start: 0, end: header.channels }
+      block = rest[..header.block_size()]
+      proof source.first_block_is_stored(given, rest, header, start, seen.period().end)
+      return (period, read_back(block, band, period, proof_only(given), proof_only(period)))
+    }
+
+    rest = rest[header.block_size()..]
+    spec start = header.end_instant()
+  }
+}
+
+// Opens and unpacks some bytes that store the `whole` period of a source.
+fn read_back(
+  bytes: [u8],
+  band: Span,
+  period: Span,
+  given: ProofOnly<Source>,
+  whole: ProofOnly<Span>,
+) -> List<History> fails Damaged | Unavailable {
+  proved require given.is_stored(bytes, whole.start, whole.end) and whole.start < whole.end
+  proved require 0 <= band.start <= band.end <= given.channels
+  proved require whole.start <= period.start <= period.end <= whole.end
+  claim succeeds and result.size == band.end - band.start
+  claim succeeds
+    and every at, history in result { history.is_true_to(given, band.start + at, period) }
+  claim terminates
+
   proof source.stored_is_recording(given, bytes, whole.start, whole.end)
   opened = Recording.open(bytes)
   proof recording.opens_stored(opened, bytes, given, whole.start, whole.end)

@@ -7,3 +7,12 @@ test "a round trip, worked by hand" {
   expect histories.map(history => history.samples) == [[1000, 1001, -7]]
   expect histories[0].stretches.map(stretch => stretch.period.start) == [101, 104]
 }
+
+test "a block is read alone, worked by hand" {
+  samples: List<i16> = [0, 1000, 1, 1001, 0, 1000, 1, 1001, 7, -7]
+  options = Options { block_instants: 3, first_instant: 100 }
+  seen = Observation { channels: 2, instants: 5, options, samples }
+  (period, histories) = read_alone(seen, [:push(1), :flush], 102)
+  expect period == Span { start: 101, end: 104 }
+  expect histories.map(history => history.samples) == [[1, 0, 1], [1001, 1000, 1001]]
+}

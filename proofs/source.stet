@@ -107,6 +107,22 @@ pub proof fn stored_is_recording(given: Source, bytes: [u8], start: Int, end: In
   }
 }
 
+pub proof fn first_block_is_stored(
+  given: Source,
+  bytes: [u8],
+  header: Header,
+  start: Int,
+  end: Int,
+) {
+  require given.is_stored(bytes, start, end), header_of(bytes) == header
+  claim header.block_size() <= bytes.size
+    and given.is_stored(bytes[..header.block_size()], header.first_instant, header.end_instant())
+
+  block = bytes[..header.block_size()]
+  prove header_of(block) == header
+  prove given.is_stored(block[block.size..], header.end_instant(), header.end_instant())
+}
+
 // A packer's calls
 
 proof fn storing_loses_nothing(given: Source, stream: Stream, end: Int, instants: Int) {
