@@ -48,6 +48,8 @@ proof fn is_exact(by_step: Divider, step: Int, lifted: Int, height: u16, code: I
 
   Divider { lift, nudge, reciprocal } = by_step
   raised = height * lift + nudge
+
+  // Lifting the height and the step alike keeps their quotient.
   prove code * lifted <= height * lift < (code + 1) * lifted
   prove reciprocal >= 32_768
   prove raised < 65_536

@@ -130,6 +130,7 @@ inline fn Gathered.add_pass(edit self, source: [i16], stride: ChannelCount, coun
     @sums.add_all(target)
   }
 
+  // Both ways copy the same rows.
   prove target == spaced_rows(source, stride, count)
   @count += count
 }

@@ -147,6 +147,7 @@ pub fn Recording.open(bytes: [u8]) -> Recording fails Damaged {
 
   var blocks = List<Block>(), channels: Size = 0, offset: Size = 0
   while offset < bytes.size {
+    // The blocks so far are the bytes up to the offset, and the rest decides whether it succeeds.
     invariant offset <= bytes.size and tiles(blocks, bytes, offset)
     invariant format.is_recording(bytes)
       == (format.is_recording(bytes[offset..])
@@ -351,6 +352,7 @@ fn Recording.blocks_of(self, period: Span) -> [Block] fails Unavailable {
   first = @blocks.partition_point(block => block.end() <= period.start)
   var end = first, reached = period.start
   while reached < period.end {
+    // The blocks so far hold every instant up to the one that has been reached.
     invariant reached == if end == first { period.start } else { @blocks[end - 1].end() }
     invariant covers(@blocks[first..end], Span { ..period, end: min(reached, period.end) })
     invariant every instant in period.start..reached { is_held(@blocks, instant) }

@@ -27,10 +27,8 @@ proof fn tiles_are_recording(blocks: [Block], first: Int, bytes: [u8], end: Int)
 
   if blocks.get(first) is some(block) {
     tiles_are_recording(blocks, first + 1, bytes, end)
-    prove block.is_in(bytes)
     prove bytes[offset..end][..header_size] == bytes[offset..][..header_size]
     prove format.header_of(bytes[offset..end]) == block.header
-    prove bytes[offset..end][block.bytes.size..] == bytes[offset_after(blocks, first + 1)..end]
   }
 }
 

@@ -119,7 +119,6 @@ pub proof fn first_block_is_stored(
     and given.is_stored(bytes[..header.block_size()], header.first_instant, header.end_instant())
 
   block = bytes[..header.block_size()]
-  prove header_of(block) == header
   prove given.is_stored(block[block.size..], header.end_instant(), header.end_instant())
 }
 
