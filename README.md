@@ -38,7 +38,9 @@ A scale is 4 or 16 levels of equal width, and a sample outside them is *clipped*
 - **At two bits,** the thresholds are at its mean and one standard deviation to each side. The deviation that's used is never above the frequency's *background*, which follows its signal but at most doubles with each block. So a burst clips.
 - **At four bits,** a frequency that exceeded the limit gets a scale that holds all of its samples. The others get finer steps that reach three deviations.
 
-A block takes 19 bytes, and 6 more for each frequency, besides its codes. Its layout is at the top of format.stet. There's no checksum, so a flipped bit can give wrong samples.
+**A sample that isn't clipped can still be half a step out,** and a burst's step can be far above the noise. The quiet before a saturating burst reads as ±2,048, so look at the `scale` before you trust a weak signal in a burst's block.
+
+A block takes 19 bytes, and 6 more for each frequency, besides its codes. Its layout is at the top of format.stet. There's no checksum, so a flipped bit can give wrong samples or times.
 
 ## Reading
 `Recording.open` takes any whole blocks in order, even a single one. `unpack(band, period)` returns a `History` for each frequency:
@@ -46,7 +48,7 @@ A block takes 19 bytes, and 6 more for each frequency, besides its codes. Its la
 - `stretches` has the `period`, `scale` and `clipped` count of each block that the period touches. `scale.code_of(sample)` gives back the stored code.
 - `clipped` is their total. **It counts whole blocks,** even where the period covers only part of one.
 
-A period that no block holds fails with `:missing(instant)`. A file that was cut short fails with `:truncated(offset)`, and `bytes[..offset]` can still be opened. For a file that's too large for memory, step through it with `read_header` and `block_size()`, and load just the blocks that you need.
+A period that no block holds fails with `:missing(instant)`. A file that was cut short fails with `:truncated(offset)`, and `bytes[..offset]` can still be opened. Cut the file there before you append to it, or the new bytes will be taken for the rest of the torn block. For a file that's too large for memory, step through it with `read_header` and `block_size()`, and load just the blocks that you need.
 
 ## Speed
 `push` shares a block's frequencies among up to four cores, and a large `unpack` uses several too. The results are the same on any number. Set `STET_CORES=1` to keep a program on one.
@@ -68,16 +70,21 @@ A packer holds the samples of an unfinished block, with the frequencies rounded 
 **From end to end** (`round_trip` in proved.stet). Whatever one packer's options are, and however its samples are pushed and flushed, its output opens, and any band and period of it unpacks. Then:
 - Each sample is the value of its original's code, so one that wasn't clipped is within half a step.
 - Each clipping count is the true one for that frequency and block, and is within the limit.
+- The same holds of any one block that's cut out and opened by itself (`read_alone`).
 
 **Writing.** model.stet is a plain version for proofs, which takes one sample at a time in exact arithmetic.
 - `push` and `flush` add exactly the model's bytes, with its scales, codes and clipping counts. That covers the vector code, the sums that wrap, the floats and the sharing among cores. Splitting the samples differently among calls of `push` changes nothing.
 - A block is at four bits if two would exceed the limit at some frequency, and otherwise at two. Such a frequency then clips nothing.
 - Each instant is stored once and in order, and earlier output is never changed.
-- `push` only refuses part of an instant, or samples that go past instant 2^62. It then changes nothing.
+- `push` only refuses part of an instant, or an instant numbered 2^62 or more. It then changes nothing.
+- Each scale's step is as fine as described above, and a burst's is the finest with which 15 levels hold its samples.
+- A background at most doubles with each block, and never falls below the block's deviation.
 
 **Reading,** for any bytes at all.
 - `Recording.open` accepts just those that are whole blocks, with possible headers and the same number of frequencies, in order and with no overlap.
-- `unpack` fails just when the band or period is backward or not all there, or a scale or count that it needs is impossible. An instant that it reports missing is in none of the blocks.
+- If it fails with `:truncated(offset)`, the bytes before the offset open, and those after it are less than a block.
+- `band()` is just the frequencies that can be unpacked, and `period()` runs from the first stored instant to the last.
+- `unpack` fails just when the band or period is backward or not all there, or a scale or count that it needs is impossible. An instant that it reports missing is the period's first that no block holds.
 - Otherwise it returns the samples, scales and counts that the blocks hold. Each block's share depends on that block's bytes alone.
 - A code is how many of its scale's `thresholds()` the sample reaches.
 
@@ -86,9 +93,8 @@ A packer holds the samples of an unfinished block, with the frequencies rounded 
 The proofs assume that a parallel loop gives a plain loop's result, and that the compiler keeps the code's meaning. The lemmas are in proofs/, and `stet doc FILE --code` prints a file without its proofs.
 
 ## What's only tested
-- **The exact formulas for scales and backgrounds.** The model calls the packer's own, in gain.stet, so a slip there could choose a coarser scale, or four bits more often, and leave all of the above true. Whole recordings are compared byte for byte with tests/plain.stet, which shares no code with the package or the model.
-- **That those formulas suit real signals:** steady noise stays at two bits, even after a flush, a burst gets four, and a signal that stays strong returns to two.
+- **The rest of the formulas for scales and backgrounds,** such as a short block's margin, and where a scale lies when it's moved to fit in 16 bits. The model calls the packer's own, in gain.stet, so a slip there could choose four bits more or less often, and leave all of the above true. Whole recordings are compared byte for byte with tests/plain.stet, which shares no code with the package or the model.
+- **That those formulas suit real signals:** steady noise stays at two bits, even after a flush, a burst gets four, and a signal that stays strong returns to two. NOTES.md lists the signals that they suit badly.
 - **The built code.** test/full_size.sh compares optimized builds with tests/plain.stet, on several cores, with and without AVX-512, up to the longest block and 70,001 frequencies.
-- **Which failure a reader reports,** and at which offset, and that a cut file opens up to there.
-- That a block which is cut out of a packer's output opens by itself, and gives the same histories.
-- What a recording's `band()`, `period()` and `headers()` return.
+- **Which failure a reader reports,** and the offsets of those other than `:truncated`.
+- What a recording's `headers()` returns.
