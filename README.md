@@ -77,7 +77,7 @@ A packer holds the samples of an unfinished block, with the frequencies rounded 
 - A block is at four bits if two would exceed the limit at some frequency, and otherwise at two. Such a frequency then clips nothing.
 - Each instant is stored once and in order, and earlier output is never changed.
 - `push` only refuses part of an instant, or an instant numbered 2^62 or more. It then changes nothing.
-- Each scale's step is as fine as described above, and a burst's is the finest with which 15 levels hold its samples.
+- Each scale's step is as fine as described above, and a burst's is no coarser than 15 levels need to hold its samples.
 - A background at most doubles with each block, and never falls below the block's deviation.
 
 **Reading,** for any bytes at all.
