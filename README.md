@@ -78,7 +78,7 @@ A packer holds the samples of an unfinished block, with the frequencies rounded 
 - Each instant is stored once and in order, and earlier output is never changed.
 - `push` only refuses part of an instant, or an instant numbered 2^62 or more. It then changes nothing.
 - Each scale's step is as fine as described above, and a burst's is no coarser than 15 levels need to hold its samples.
-- A background at most doubles with each block, and never falls below the block's deviation.
+- A background rises to a block's deviation, but at most doubles. It falls to exactly that deviation, plus a short block's margin, and a block that's flushed at 32 instants or fewer leaves it alone.
 
 **Reading,** for any bytes at all.
 - `Recording.open` accepts just those that are whole blocks, with possible headers and the same number of frequencies, in order and with no overlap.
@@ -93,7 +93,7 @@ A packer holds the samples of an unfinished block, with the frequencies rounded 
 The proofs assume that a parallel loop gives a plain loop's result, and that the compiler keeps the code's meaning. The lemmas are in proofs/, and `stet doc FILE --code` prints a file without its proofs.
 
 ## What's only tested
-- **The rest of the formulas for scales and backgrounds,** such as a short block's margin, and where a scale lies when it's moved to fit in 16 bits. The model calls the packer's own, in gain.stet, so a slip there could choose four bits more or less often, and leave all of the above true. Whole recordings are compared byte for byte with tests/plain.stet, which shares no code with the package or the model.
+- **The rest of the formulas for scales and backgrounds,** such as where a scale lies when it's moved to fit in 16 bits. The model calls the packer's own, in gain.stet, so a slip there could choose four bits more or less often, and leave all of the above true. Whole recordings are compared byte for byte with tests/plain.stet, which shares no code with the package or the model.
 - **That those formulas suit real signals:** steady noise stays at two bits, even after a flush, a burst gets four, and a signal that stays strong returns to two. NOTES.md lists the signals that they suit badly.
 - **The built code.** test/full_size.sh compares optimized builds with tests/plain.stet, on several cores, with and without AVX-512, up to the longest block and 70,001 frequencies.
 - **Which failure a reader reports,** and the offsets of those other than `:truncated`.

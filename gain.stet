@@ -28,13 +28,16 @@ pub fn next_background(
   instants: InstantCount,
   is_flushed: Bool,
 ) -> Background {
-  claim min(background, strength.deviation) <= result <= 2 * background
-  claim if instants >= 1024 { result <= max(strength.deviation, 1) }
+  spec deviation = strength.deviation
+  spec margin = if instants >= 1024 { 0 } else { 32 * deviation / max(instants - 32, 32) }
+
+  claim min(background, deviation) <= result <= 2 * background
   claim if is_flushed and instants <= 32 {
     result == background
+  } else if deviation > background {
+    result == min(deviation, 2 * background)
   } else {
-    result <= max(2 * strength.deviation, 1)
-      and if strength.deviation > background { result == min(strength.deviation, 2 * background) }
+    result == max(min(deviation + margin, background), 1)
   }
 
   // The few instants that a flush cuts off could have any deviation, even none.
