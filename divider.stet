@@ -1,17 +1,18 @@
 // Divides by a four-bit scale's step with two 16-bit multiplications, since vectors can't divide.
 
-pub type Step = u16 where 1 <= it <= 4096
+pub type Step = u16 where 1 <= it <= 4370
 
-// `lift` is the power of two that brings the step above 2^11, and `reciprocal` is 2^27 over the
-// lifted step, to the nearest whole number. So it's out by at most half, which is too little to
-// change a quotient under 16, provided that `nudge` adds 1 to the height where it was rounded down.
+// A step's unit is the greatest power of two that it reaches. `reciprocal` is 2^16 units over the
+// step, to the nearest u16, so multiplying by it leaves a quotient that's counted in units, and
+// `lift` raises a unit to 2^12. The rounding is too little to change a quotient under 16, provided
+// that `nudge` adds 1 to the height where the reciprocal was rounded down.
 pub data Divider { lift: u16, nudge: u16, reciprocal: u16 }
 
-// Whether it gives the exact quotient for every height that a four-bit scale has.
+// Whether it gives the exact quotient for every height of under 16 steps that has room for a nudge.
 pub spec fn Divider.divides_by(self, step: Int) -> Bool {
   opaque
   step >= 1 and every height: u16 {
-    if height < 16 * step { @top_code(height) == 4096 * (height / step) }
+    if height < min(16 * step, 65_535) { @top_code(height) == 4096 * (height / step) }
   }
 }
 
@@ -19,15 +20,18 @@ pub inline fn for_step(step: Step) -> Divider {
   claim never panics
   claim result.divides_by(step)
 
-  lift = u32(4096) >> (step - 1).bit_width()
-  lifted = lift * step
-  reciprocal = ((1 << 27) + lifted / 2) / lifted
-  nudge: u16 = if reciprocal * lifted < 1 << 27 { 1 } else { 0 }
-  by_step = Divider { lift: u16(lift), nudge, reciprocal: u16(reciprocal) }
+  shift = (step / 2).bit_width()
+  whole = u32(65_536) << shift
+  reciprocal = min((whole + step / 2) / step, 65_535)
+  nudge: u16 = if reciprocal * step < whole { 1 } else { 0 }
+  by_step = Divider { lift: u16(4096) >> shift, nudge, reciprocal: u16(reciprocal) }
+  prove (1 << shift) * by_step.lift == 4096 and whole == 65_536 * (1 << shift) by { cases shift }
+  prove 1 << shift <= step < 2 * (1 << shift) by { cases shift }
+  proof is_close(reciprocal, step, 1 << shift)
   prove every height: u16 {
-    if height < 16 * step { by_step.top_code(height) == 4096 * (height / step) }
+    if height < min(16 * step, 65_535) { by_step.top_code(height) == 4096 * (height / step) }
   } by {
-    is_exact(by_step, step, lifted, height, height / step)
+    is_exact(by_step, step, 1 << shift, height, height / step)
   }
 
   by_step
@@ -35,25 +39,38 @@ pub inline fn for_step(step: Step) -> Divider {
 
 // Divides a height of under 16 steps by the step, and returns that in a word's top four bits.
 pub inline fn Divider.top_code(self, height: u16) -> u16 {
-  product = u16((u32(height *% @lift +% @nudge) * u32(@reciprocal)) >> 16)
-  (product +% product) & 0xf000
+  units = u16((u32(height +% @nudge) * u32(@reciprocal)) >> 16)
+  (units *% @lift) & 0xf000
 }
 
-proof fn is_exact(by_step: Divider, step: Int, lifted: Int, height: u16, code: Int) {
-  require step >= 1, lifted == by_step.lift * step, 2048 < lifted <= 4096
-  require 2 * (by_step.reciprocal * lifted - (1 << 27)).abs() <= lifted
-  require by_step.nudge == Int(by_step.reciprocal * lifted < 1 << 27)
-  require 0 <= code < 16, code * step <= height < (code + 1) * step
+proof fn is_close(reciprocal: Int, step: Step, unit: Int) {
+  spec error = reciprocal * step - 65_536 * unit
+
+  require unit <= step < 2 * unit, unit <= 2048 or unit == 4096
+  require reciprocal == min((65_536 * unit + step / 2) / step, 65_535)
+
+  claim -reciprocal <= 15 * error and 16 * error < reciprocal
+
+  prove reciprocal >= 32_768
+  if step > unit { prove 2 * error.abs() <= step }
+  if unit == 4096 { prove reciprocal >= 60_000 }
+}
+
+proof fn is_exact(by_step: Divider, step: Int, unit: Int, height: u16, code: Int) {
+  spec error = by_step.reciprocal * step - 65_536 * unit
+
+  require step >= 1, unit * by_step.lift == 4096
+  require -by_step.reciprocal <= 15 * error, 16 * error < by_step.reciprocal
+  require by_step.nudge == Int(error < 0)
+  require 0 <= code < 16, code * step <= height < min((code + 1) * step, 65_535)
+
   claim by_step.top_code(height) == 4096 * code
 
   Divider { lift, nudge, reciprocal } = by_step
-  raised = height * lift + nudge
-
-  // Lifting the height and the step alike keeps their quotient.
-  prove code * lifted <= height * lift < (code + 1) * lifted
-  prove reciprocal >= 32_768
-  prove raised < 65_536
-  mul_monotonic(code * lifted + nudge, raised, reciprocal)
-  mul_monotonic(raised, (code + 1) * lifted - 1 + nudge, reciprocal)
-  prove code << 27 <= raised * reciprocal < (code + 1) << 27
+  raised = height + nudge
+  mul_monotonic(code * step + nudge, raised, reciprocal)
+  mul_monotonic(raised, (code + 1) * step - 1 + nudge, reciprocal)
+  units = raised * reciprocal / 65_536
+  prove code * unit <= units < (code + 1) * unit
+  prove 4096 * code <= units * lift < 4096 * (code + 1)
 }

@@ -28,7 +28,8 @@ type Strip {
   low: Row = [0; lanes],
   high: Row = [0; lanes],
   step: Words = [0; lanes],
-  // These three are a Divider's fields, and are only set at four bits.
+  // These four are only set at four bits. The last three are a Divider's fields.
+  lowest_top: Row = [0; lanes],
   lift: Words = [0; lanes],
   nudge: Words = [0; lanes],
   reciprocal: Words = [0; lanes],
@@ -105,6 +106,7 @@ pub fn write_strip(header: Header, scales: [Scale], rows: Rows, edit histories: 
     strip.step[lane] = chosen.step
     if chosen.depth is :four {
       by_step = divider.for_step(chosen.step)
+      strip.lowest_top[lane] = chosen.lowest_top()
       strip.lift[lane] = by_step.lift
       strip.nudge[lane] = by_step.nudge
       strip.reciprocal[lane] = by_step.reciprocal
@@ -323,7 +325,8 @@ inline fn Strip.add_two_bits(edit self, row: Row, place: u16, edit words: Words)
   }
 }
 
-// Shifts each lane's code into the high end of its word.
+// Shifts each lane's code into the high end of its word. Heights are measured from the first
+// threshold, since the divider's 16 bits may be too few for a height above `low`.
 inline fn Strip.shift_in_four_bits(edit self, row: Row, edit words: Words) {
   proved require @is_ready(4)
   claim @has_counted(old self, [row])
@@ -335,11 +338,13 @@ inline fn Strip.shift_in_four_bits(edit self, row: Row, edit words: Words) {
     held = min(max(row[k], @low[k]), @high[k])
     @clipped[k] = if held != row[k] { @clipped[k] +% 1 } else { @clipped[k] }
     by_step = divider.Divider { lift: @lift[k], nudge: @nudge[k], reciprocal: @reciprocal[k] }
-    words[k] = (words[k] >> 4) | by_step.top_code(u16.wrap(held -% @low[k]))
+    height = u16.wrap(held -% @lowest_top[k] -% 1)
+    code = if held > @lowest_top[k] { by_step.top_code(height) +% 4096 } else { 0 }
+    words[k] = (words[k] >> 4) | code
     prove if (old @scales).get(k) is some(chosen) {
       words[k] == shifted_in((old words)[k], chosen.code_of(row[k]))
     } by {
-      four_bit_code((old @scales)[k], row[k], held, by_step, (old words)[k])
+      four_bit_code((old @scales)[k], row[k], held, by_step, code, (old words)[k])
     }
   }
 }

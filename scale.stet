@@ -35,6 +35,9 @@ pub fn fitted(depth: Depth, low: i32, step: u32) -> Scale {
 // The highest sample that isn't clipped. The lowest is `low`.
 pub fn Scale.high(self) -> i16 { i16(Int(@low) + @depth.levels * Int(@step) - 1) }
 
+// The highest sample whose code is 0.
+internal fn Scale.lowest_top(self) -> i16 { i16(Int(@low) + Int(@step) - 1) }
+
 // Whether its levels reach an end of an i16's range, as they do if it was moved to fit.
 internal spec fn Scale.is_at_an_end(self) -> Bool { @low == -32_768 or @high() == 32_767 }
 

@@ -36,11 +36,12 @@ spec fn Strip.is_set(self, lane: Int, chosen: Scale) -> Bool {
     and @high[lane] == chosen.high()
     and @step[lane] == chosen.step
     and if chosen.depth is :four {
-      divider.Divider {
-        lift: @lift[lane],
-        nudge: @nudge[lane],
-        reciprocal: @reciprocal[lane],
-      }.divides_by(chosen.step)
+      @lowest_top[lane] == chosen.lowest_top()
+        and divider.Divider {
+          lift: @lift[lane],
+          nudge: @nudge[lane],
+          reciprocal: @reciprocal[lane],
+        }.divides_by(chosen.step)
     }
 }
 
@@ -95,13 +96,29 @@ proof fn two_bit_code(chosen: Scale, sample: i16, step: i16, middle: i16, thresh
     == (u16.wrap(sample -% chosen.low) > u16.wrap(chosen.high() -% chosen.low))
 }
 
-proof fn four_bit_code(chosen: Scale, sample: i16, held: i16, by_step: divider.Divider, word: u16) {
+proof fn four_bit_code(
+  chosen: Scale,
+  sample: i16,
+  held: i16,
+  by_step: divider.Divider,
+  code: u16,
+  word: u16,
+) {
+  spec height = u16.wrap(held -% chosen.lowest_top() -% 1)
+
   require chosen.depth is :four, by_step.divides_by(chosen.step)
   require held == min(max(sample, chosen.low), chosen.high())
-  claim (word >> 4) | by_step.top_code(u16.wrap(held -% chosen.low))
-    == shifted_in(word, chosen.code_of(sample))
+  require code == if held > chosen.lowest_top() { by_step.top_code(height) +% 4096 } else { 0 }
 
-  prove by_step.top_code(u16.wrap(held -% chosen.low)) == 4096 * chosen.code_of(sample)
+  claim (word >> 4) | code == shifted_in(word, chosen.code_of(sample))
+
+  if held > chosen.lowest_top() {
+    prove height == held - chosen.low - chosen.step
+    prove by_step.top_code(height) == 4096 * (height / chosen.step)
+    prove chosen.code_of(sample) == height / chosen.step + 1
+  }
+
+  prove code == 4096 * chosen.code_of(sample)
 }
 
 // Packing codes into words
