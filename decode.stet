@@ -31,6 +31,27 @@ pub fn read_values(codes: [u8], first: Size, count: Size, chosen: Scale, edit sa
   }
 }
 
+// A scale as 16-bit lanes use it. `first` and `second` are the values of codes 0 and 1. Saturating
+// is slower, so it's only done for a scale that passes an end of the range.
+type Ramp { first: i16, second: i16, step: u16, saturates: Bool }
+
+inline fn Ramp.of(chosen: Scale) -> Ramp {
+  Ramp {
+    first: chosen.value_of(0),
+    second: chosen.value_of(1),
+    step: chosen.step,
+    saturates: chosen.depth is :four and not chosen.is_within_range(),
+  }
+}
+
+inline fn Ramp.value_of(self, code: u16) -> i16 {
+  if not @saturates { return @first +% i16.wrap(code *% @step) }
+
+  // Only code 0's middle can be under the range, so the others need only stop at its top.
+  height = u16(i32(@second) + 32_768).saturating_add((code -% 1) *% @step)
+  if code == 0 { @first } else { i16(i32(height) - 32_768) }
+}
+
 inline fn code_at(codes: [u8], index: Size, bits: Int) -> u8 {
   require bits == 2 or bits == 4, index * bits < 8 * codes.size
   claim result == format.stored_code(codes, index, format.depth_of(bits))
@@ -58,7 +79,7 @@ simd fn read_rows<bits>(
     samples.push(chosen.value_of(code_at(codes, first + at, bits)))
   }
 
-  lowest = u16.wrap(chosen.value_of(0))
+  ramp = Ramp.of(chosen)
   row_size = lanes * bits / 8
   packed = codes[(first + rows_start) * bits / 8..][..rows * row_size]
   spec start = first + rows_start
@@ -76,7 +97,7 @@ simd fn read_rows<bits>(
 
       samples.prefetch(samples.size + lead + n * lanes)
       from = (index * rows_per_batch + n) * row_size
-      row = read_row<bits>(packed[from..from + row_size], lowest, chosen.step)
+      row = read_row<bits>(packed[from..from + row_size], ramp)
       prove row[..]
           == values(codes, chosen, batch_start + n * lanes, batch_start + (n + 1) * lanes) by {
         row_values(codes, chosen, batch_start + n * lanes, packed[from..from + row_size], row)
@@ -92,7 +113,7 @@ simd fn read_rows<bits>(
     invariant samples == old samples + values(codes, chosen, first, start + index * lanes)
 
     own = packed[index * row_size..][..row_size]
-    row = read_row<bits>(own, lowest, chosen.step)
+    row = read_row<bits>(own, ramp)
     proof row_values(codes, chosen, start + index * lanes, own, row)
     samples.extend(row)
   }
@@ -104,9 +125,9 @@ simd fn read_rows<bits>(
   }
 }
 
-inline fn read_row<bits>(codes: [u8], lowest: u16, step: u16) -> Row {
+inline fn read_row<bits>(codes: [u8], ramp: Ramp) -> Row {
   require codes.size == lanes * bits / 8
-  claim is_row_of(result, codes, format.depth_of(bits), lowest, step)
+  claim is_row_of(result, codes, format.depth_of(bits), ramp)
 
   codes_per_word = 16 / bits
   var words = [u16(0); 8], row = [i16(0); lanes]
@@ -116,14 +137,12 @@ inline fn read_row<bits>(codes: [u8], lowest: u16, step: u16) -> Row {
     lift = u16(1) << (16 - bits - k % codes_per_word * bits)
     code = (words[k / codes_per_word] *% lift) >> (16 - bits)
     prove code == format.stored_code(codes, k, format.depth_of(bits))
-    row[k] = i16.wrap(lowest +% code *% step)
+    row[k] = ramp.value_of(code)
   }
 
   row
 }
 
-spec fn is_row_of(row: Row, codes: [u8], depth: Depth, lowest: u16, step: u16) -> Bool {
-  every k in 0..lanes {
-    row[k] == i16.wrap(lowest +% u16(format.stored_code(codes, k, depth)) *% step)
-  }
+spec fn is_row_of(row: Row, codes: [u8], depth: Depth, ramp: Ramp) -> Bool {
+  every k in 0..lanes { row[k] == ramp.value_of(format.stored_code(codes, k, depth)) }
 }

@@ -32,3 +32,13 @@ test "any run of codes matches a reading of one bit at a time" (
     expect sample == chosen.low + code * chosen.step + chosen.step / 2
   }
 }
+
+test "a middle beyond the range reads as its end, whether in a row or singly" {
+  (low, step) = each((-37_137, 4370), (-32_768, 4370), (-1093, 2186), (32_767, 1))
+  var samples = List<i16>()
+  codes = List.filled_by(96, at => u8(at % 16 * 0x11))
+  read_values(codes, 1, 190, Scale { depth: :four, low: i32(low), step: u16(step) }, edit samples)
+  expect samples == List.filled_by(190, at => {
+    i16((low + (at + 1) / 2 % 16 * step + step / 2).clamp(-32_768, 32_767))
+  })
+}

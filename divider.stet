@@ -1,6 +1,8 @@
 // Divides by a four-bit scale's step with two 16-bit multiplications, since vectors can't divide.
 
-pub type Step = u16 where 1 <= it <= 4370
+import ./scale
+
+pub type Step = u16 where 1 <= it <= scale.widest_four_bit_step
 
 // A step's unit is the greatest power of two that it reaches. `reciprocal` is 2^16 units over the
 // step, to the nearest u16, so multiplying by it leaves a quotient that's counted in units, and

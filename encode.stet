@@ -25,6 +25,7 @@ type HistorySize = Int where label_size < it < 1 << 16
 
 // A strip's scales, and how many samples each has clipped so far.
 type Strip {
+  // The lowest and highest samples that aren't clipped.
   low: Row = [0; lanes],
   high: Row = [0; lanes],
   step: Words = [0; lanes],
@@ -55,8 +56,8 @@ pub simd fn survey(scales: [Scale], rows: Rows) -> Survey {
 
   var low: Row = [0; lanes], reach: Words = [0; lanes]
   for lane, chosen in scales {
-    low[lane] = chosen.low
-    reach[lane] = u16.wrap(chosen.high() -% chosen.low)
+    low[lane] = chosen.lowest()
+    reach[lane] = u16.wrap(chosen.high() -% chosen.lowest())
   }
 
   var clipped: Words = [0; lanes], least: Row = [32_767; lanes], most: Row = [-32_768; lanes]
@@ -101,7 +102,7 @@ pub fn write_strip(header: Header, scales: [Scale], rows: Rows, edit histories: 
   for lane, chosen in scales {
     invariant strip.scales == scales and every done in 0..lane { strip.is_set(done, scales[done]) }
 
-    strip.low[lane] = chosen.low
+    strip.low[lane] = chosen.lowest()
     strip.high[lane] = chosen.high()
     strip.step[lane] = chosen.step
     if chosen.depth is :four {
@@ -225,7 +226,7 @@ simd fn write_codes<bits>(
 
   rest = rows[tiles * height..]
   if not rest.is_empty() {
-    // Each lane is padded with its scale's `low`, which has code 0 and isn't clipped.
+    // Each lane is padded with the lowest sample that it doesn't clip, which has code 0.
     var padded = [strip.low; tallest_tile]
     padded[..rest.size].copy_from(rest)
     spec before = histories
@@ -326,7 +327,7 @@ inline fn Strip.add_two_bits(edit self, row: Row, place: u16, edit words: Words)
 }
 
 // Shifts each lane's code into the high end of its word. Heights are measured from the first
-// threshold, since the divider's 16 bits may be too few for a height above `low`.
+// threshold, since 16 bits may be too few for a height above the scale's start.
 inline fn Strip.shift_in_four_bits(edit self, row: Row, edit words: Words) {
   proved require @is_ready(4)
   claim @has_counted(old self, [row])

@@ -87,6 +87,15 @@ test "every sample, on the widest scale and on those at each end of the range" {
   expect_plain_block(List.filled(32, scale.fitted(depth, i32(low), u32(step))), samples)
 }
 
+test "every sample, on four-bit scales that pass the ends of the range" {
+  ends = [(-37_137, 4370), (-32_768, 4370), (-33_883, 2186), (-1093, 2186), (32_767, 1)]
+  scales = ends.map(((low, step)) => Scale { depth: :four, low: i32(low), step: u16(step) })
+
+  // The last part ends partway through a byte, so it's padded.
+  (first, instants) = each((-32_768, 32_768), (0, 32_768), (-1, 3))
+  expect_plain_block(scales, List.filled_by(5 * instants, at => i16(first + at / 5)))
+}
+
 test "the longest block can clip every sample" {
   expect_plain_block([Scale { depth: :two, low: 0, step: 1 }], List.filled(65_535, i16(-1)))
 }

@@ -9,10 +9,13 @@
 // Then comes each frequency's history, in order. They're all the same size, so a band is one run of
 // bytes that can be found from the header alone.
 //
-//   2 bytes  the scale's `low`, signed. Threshold n, counting from 1, is low + n * step
+//   2 bytes  the scale's `low`, modulo 2^16. Threshold n, counting from 1, is low + n * step
 //   2 bytes  the scale's `step`
 //   2 bytes  how many of these samples were clipped
 //   the rest one code for each instant, lowest bits first, padded with zeros to a whole byte
+//
+// A four-bit scale's `low` may be under -32,768. Its lowest level always ends within an i16's
+// range, so only one `low` fits those two bytes.
 
 must not panic
 
@@ -120,8 +123,9 @@ pub fn read_label(bytes: [u8], header: Header) -> Label? {
     label.scale.depth == header.depth and label.clipped <= header.instants
   }
 
-  low = i16.wrap(bytes.load_le16(0))
   step = bytes.load_le16(2)
+  lowest_top = i16.wrap(bytes.load_le16(0) +% step -% 1)
+  low = i32(lowest_top) + 1 - i32(step)
   clipped = bytes.load_le16(4)
   if not scale.is_possible(header.depth, low, step) or clipped > header.instants { return none }
   Label { scale: Scale { depth: header.depth, low, step }, clipped }

@@ -36,3 +36,22 @@ test "a label with no step, levels out of range or too many clipped samples is r
   expect read_label([0xfd, 0x7f, 1, 0, 0, 0], header) is none
   expect read_label([0, 0, 1, 0, 6, 0], header) is none
 }
+
+test "a two-bit label that begins below the range is refused" {
+  expect read_label([0xff, 0x7f, 10, 0, 0, 0], header) is none
+}
+
+test "a four-bit label that begins below the range, worked by hand" {
+  label = Label { scale: Scale { depth: :four, low: -32_775, step: 4370 }, clipped: 0 }
+  var bytes = [u8(0); label_size]
+  write_label(label, edit bytes)
+  expect bytes == [0xf9, 0x7f, 0x12, 0x11, 0, 0]
+  expect read_label(bytes, Header { ..header, depth: :four }) == label
+}
+
+test "a four-bit label with no step, one over 4,370 or one that no burst needs is refused" {
+  four_bit = Header { ..header, depth: :four }
+  expect read_label([0xf9, 0x7f, 0, 0, 0, 0], four_bit) is none
+  expect read_label([0, 0x7f, 0x13, 0x11, 0, 0], four_bit) is none
+  expect read_label([0, 0, 0x12, 0x11, 0, 0], four_bit) is none
+}

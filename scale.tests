@@ -24,3 +24,26 @@ test fitted {
   :four, 32_760, 1        => Scale { depth: :four, low: 32_752, step: 1 }
   :four, -50_000, 100_000 => Scale { depth: :four, low: -32_768, step: 4096 }
 }
+
+test "a scale that passes both ends of the range, worked by hand" {
+  scale = Scale { depth: :four, low: -35_000, step: 4370 }
+  expect scale.thresholds()[0] == -30_630 and not scale.clips(each(-32_768, 32_767))
+  expect scale.value_of(0) == -32_768 and scale.value_of(15) == 32_735
+
+  higher = Scale { ..scale, low: -32_775 }
+  expect higher.thresholds()[14] == 32_775 and higher.high() == 32_767
+  expect higher.code_of(32_767) == 14 and higher.value_of(15) == 32_767
+}
+
+test is_possible {
+  :two, -32_768, 16_384 => true
+  :two, -32_769, 10     => false
+  :two, 32_765, 1       => false
+  :four, 0, 0           => false
+  :four, -33_000, 4371  => false
+  :four, -37_137, 4370  => true
+  :four, -37_138, 4370  => false
+  :four, -32_768, 4370  => true
+  :four, -32_767, 4370  => false
+  :four, 32_767, 1      => true
+}

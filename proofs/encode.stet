@@ -32,7 +32,7 @@ proof fn survey_row(before: Survey, after: Survey, scales: [Scale], seen: [Row],
 
 spec fn Strip.is_set(self, lane: Int, chosen: Scale) -> Bool {
   0 <= lane < lanes
-    and @low[lane] == chosen.low
+    and @low[lane] == chosen.lowest()
     and @high[lane] == chosen.high()
     and @step[lane] == chosen.step
     and if chosen.depth is :four {
@@ -89,11 +89,13 @@ spec fn shifted_in(word: Int, code: Int) -> Int {
 }
 
 proof fn two_bit_code(chosen: Scale, sample: i16, step: i16, middle: i16, threshold: i16) {
-  require chosen.depth is :two, step == i16.wrap(chosen.step), middle == chosen.low +% step +% step
-  require threshold == if sample >= middle { middle +% step } else { chosen.low +% step }
+  require chosen.depth is :two,
+    step == i16.wrap(chosen.step),
+    middle == chosen.lowest() +% step +% step
+  require threshold == if sample >= middle { middle +% step } else { chosen.lowest() +% step }
   claim chosen.code_of(sample) == 2 * Int(sample >= middle) + Int(sample >= threshold)
   claim chosen.clips(sample)
-    == (u16.wrap(sample -% chosen.low) > u16.wrap(chosen.high() -% chosen.low))
+    == (u16.wrap(sample -% chosen.lowest()) > u16.wrap(chosen.high() -% chosen.lowest()))
 }
 
 proof fn four_bit_code(
@@ -107,7 +109,7 @@ proof fn four_bit_code(
   spec height = u16.wrap(held -% chosen.lowest_top() -% 1)
 
   require chosen.depth is :four, by_step.divides_by(chosen.step)
-  require held == min(max(sample, chosen.low), chosen.high())
+  require held == min(max(sample, chosen.lowest()), chosen.high())
   require code == if held > chosen.lowest_top() { by_step.top_code(height) +% 4096 } else { 0 }
 
   claim (word >> 4) | code == shifted_in(word, chosen.code_of(sample))
@@ -241,7 +243,7 @@ proof fn words_make_tile(tile: Tile, scales: [Scale], rows: [Row], bits: Int) {
 
 proof fn low_is_blank(chosen: Scale, samples: [i16], padded: [i16]) {
   require samples.is_prefix_of(padded),
-    every at in samples.size..padded.size { padded[at] == chosen.low }
+    every at in samples.size..padded.size { padded[at] == chosen.lowest() }
   claim model.clipped(chosen, padded) == model.clipped(chosen, samples)
   claim every at in 0..tile_bytes {
     model.byte_at(chosen, padded, at) == model.byte_at(chosen, samples, at)

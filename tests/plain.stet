@@ -45,7 +45,7 @@ pub fn code_of(sample: Int, ladder: Ladder) -> Int {
 }
 
 pub fn value_of(code: Int, ladder: Ladder) -> Int {
-  ladder.low + code * ladder.step + ladder.step / 2
+  max(-32_768, min(ladder.low + code * ladder.step + ladder.step / 2, 32_767))
 }
 
 pub fn clipped_count(history: [Int], ladder: Ladder) -> Int {
