@@ -1,11 +1,24 @@
 // What a reader finds around a burst.
 
 import codec
-import sunpack { History, Recording }
+import sunpack { History, Options, Packer, Recording, Scale }
 
 // This many samples, which alternate and begin with `first`.
 fn alternating(instants: Int, first: i16, second: i16) -> List<i16> {
   List.filled_by(instants, at => if at % 2 == 0 { first } else { second })
+}
+
+fn steady(instants: Int, sample: i16) -> List<i16> { List.filled(instants, sample) }
+
+// Flushes after each part.
+fn packed(parts: [List<i16>], channels: Int = 1, options: Options = Options {}) -> List<u8> {
+  var packer = Packer.new(channels, options), bytes = List<u8>()
+  for samples in parts {
+    packer.push(samples, edit bytes)
+    packer.flush(edit bytes)
+  }
+
+  bytes
 }
 
 // All of frequency 0.
@@ -14,8 +27,39 @@ fn unpacked(bytes: [u8]) -> History {
   opened.unpack(opened.band(), opened.period())[0]
 }
 
-// What packers wrote while every scale had to fit in 16 bits, for 1,724 instants of 50 and -50 and
-// then 324 of 32,767 and -32,768.
+fn saturating_burst() -> List<i16> {
+  alternating(1724, 50, -50) + alternating(324, 32_767, -32_768)
+}
+
+test "the quiet before a saturating burst reads 0" {
+  history = unpacked(packed([saturating_burst()]))
+  expect history.samples[1024..] == steady(700, 0) + alternating(324, 30_590, -30_590)
+  expect history.stretches[1].scale == Scale { depth: :four, low: -32_775, step: 4370 }
+  expect history.stretches[1].scale.thresholds().last() == 32_775
+  expect history.stretches[1].clipped == 0
+}
+
+test "a full-scale spike doesn't shift the noise around it" {
+  (spike, low) = each((32_767, -1093), (-32_768, -33_883))
+  var samples = alternating(2048, 20, -20)
+  samples[1500] = i16(spike)
+  history = unpacked(packed([samples]))
+  expect history.samples[1024..] == steady(476, 0) + [i16(spike)] + steady(547, 0)
+  expect history.stretches[1].scale == Scale { depth: :four, low: i32(low), step: 2186 }
+}
+
+test "power samples keep their quiet level before and after a burst of several blocks" {
+  samples =
+    alternating(1500, 2050, 1950) + alternating(2000, 20_000, 10_000) + alternating(596, 2050, 1950)
+  history = unpacked(packed([samples]))
+  expect history.samples[1024..2048] == steady(476, 2000) + alternating(548, 20_060, 10_428)
+  expect history.samples[3072..] == alternating(428, 20_060, 10_428) + steady(596, 2000)
+  edge = Scale { depth: :four, low: 1398, step: 1204 }
+  expect history.stretches[1..].map(stretch => stretch.scale)
+    == [edge, Scale { depth: :four, low: 9671, step: 667 }, edge]
+}
+
+// What packers wrote for `saturating_burst` while every scale had to fit in 16 bits.
 fn old_recording() -> List<u8> {
   hex = "53554e310000000000000000010000000004029dff32000000{"22".repeat(256)}"
     + "53554e31000400000000000001000000000404008000100000{"78".repeat(350)}{"0f".repeat(162)}"
