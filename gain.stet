@@ -81,7 +81,7 @@ pub fn burst_scale(mean: i16, least: i16, most: i16) -> Scale {
 
   // With steps that were one smaller, fifteen levels would be too few.
   claim 15 * (result.step - 1) <= most - least
-  claim result.value_of(result.code_of(mean)) == mean or result.is_at_an_end()
+  claim result.value_of(result.code_of(mean)) == mean
 
   // Fifteen levels span the samples, and the spare one lets a level be centered on the mean.
   // Otherwise the quiet before a burst would come back as a signal of up to half a step.

@@ -55,13 +55,15 @@ pub proof fn pushes_join(stream: Stream, first: [i16], second: [i16]) {
   drains_later(stream.with_samples(first), second)
 }
 
-// All that a block's histories depend on. The first block has no backgrounds.
+// All that a block's histories depend on. The first block has no backgrounds or quiet levels.
 pub spec data Block {
   channels: ChannelCount,
   // How many instants it will have, unless it's flushed.
   capacity: InstantCount,
   limit: Percent,
   backgrounds: List<Background>,
+  // Each frequency's mean in the latest block that it was quiet in, if there's been one.
+  quiet_levels: List<i16?>,
   samples: List<i16>,
 }
 
@@ -73,7 +75,12 @@ pub spec fn Block.with_samples(self, more: [i16]) -> Block {
 
 // The block after this one, before it has any samples.
 pub spec fn Block.next(self) -> Block {
-  Block { ..self, backgrounds: @next_backgrounds(), samples: [] }
+  Block {
+    ..self,
+    backgrounds: @next_backgrounds(),
+    quiet_levels: @next_quiet_levels(),
+    samples: [],
+  }
 }
 
 pub spec fn Block.bytes(self, first_instant: Int) -> [u8] {
@@ -114,6 +121,32 @@ pub spec fn Block.next_backgrounds(self) -> [Background] {
   claim result.size == @channels
 
   range_list(0, @channels).map(channel => @next_background(channel))
+}
+
+pub spec fn Block.earlier_quiet_level(self, channel: Int) -> i16? {
+  opaque
+
+  if 0 <= channel < @quiet_levels.size { @quiet_levels[channel] } else { none }
+}
+
+pub spec fn Block.quiet_level(self, channel: Int) -> i16 {
+  @earlier_quiet_level(channel) else strength_of(@samples_of(channel)).mean
+}
+
+pub spec fn Block.next_quiet_level(self, channel: Int) -> i16? {
+  opaque
+
+  if @is_bursting(channel) or (@instants() < @capacity and @instants() <= 32) {
+    @earlier_quiet_level(channel)
+  } else {
+    strength_of(@samples_of(channel)).mean
+  }
+}
+
+pub spec fn Block.next_quiet_levels(self) -> [i16?] {
+  claim result.size == @channels
+
+  range_list(0, @channels).map(channel => @next_quiet_level(channel))
 }
 
 pub spec fn Block.two_bit_scale(self, channel: Int) -> Scale {
@@ -178,6 +211,17 @@ pub proof fn burst_is_held(block: Block, channel: Int) {
   claim clipped(block.scale_at(:four, channel), block.samples_of(channel)) == 0
 
   mean_is_between(block.samples_of(channel))
+}
+
+// However strong a burst is, it never makes the quiet around it read as a signal.
+pub proof fn quiet_stays_quiet(block: Block, channel: Int, sample: i16) {
+  spec chosen = block.scale_at(block.depth(), channel)
+  spec quiet = block.quiet_level(channel)
+
+  require 0 <= channel < block.channels, block.is_bursting(channel)
+  require block.samples_of(channel).has(sample), 2 * (sample - quiet).abs() < chosen.step
+
+  claim chosen.value_of(chosen.code_of(sample)) == quiet
 }
 
 // Twice the deviation of the quietest eighth.

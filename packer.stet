@@ -45,6 +45,7 @@ pub fn Packer.new(channels: ChannelCount, options: Options = Options {}) -> Pack
       capacity: options.block_instants,
       limit: options.clip_limit_percent,
       backgrounds: [],
+      quiet_levels: [],
       samples: [],
     },
     output: [],

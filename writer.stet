@@ -55,7 +55,14 @@ pub fn Writer.new(
   limit: Percent,
   next_instant: Instant,
 ) -> Writer {
-  spec block = Block { channels, capacity: block_instants, limit, backgrounds: [], samples: [] }
+  spec block = Block {
+    channels,
+    capacity: block_instants,
+    limit,
+    backgrounds: [],
+    quiet_levels: [],
+    samples: [],
+  }
 
   claim result.stream([]) == Stream { next_instant, block, output: [] }
 

@@ -1,7 +1,7 @@
 // What a reader finds around a burst.
 
 import codec
-import sunpack { History, Options, Packer, Recording, Scale }
+import sunpack { History, Options, Packer, Recording, Scale, Stretch }
 
 // This many samples, which alternate and begin with `first`.
 fn alternating(instants: Int, first: i16, second: i16) -> List<i16> {
@@ -57,6 +57,35 @@ test "power samples keep their quiet level before and after a burst of several b
   edge = Scale { depth: :four, low: 1398, step: 1204 }
   expect history.stretches[1..].map(stretch => stretch.scale)
     == [edge, Scale { depth: :four, low: 9671, step: 667 }, edge]
+}
+
+// This doesn't look at how scales are chosen. With one frequency, a block has four bits just if
+// that frequency exceeded the limit.
+test "whatever the burst, the samples near the quiet level come back as exactly that level" (
+  level: i16,
+  noise: u8,
+  peaks: [i16; 2],
+  onset: u8,
+  length: u8,
+) {
+  var samples = alternating(640, level.saturating_add(noise), level.saturating_sub(noise))
+  samples[128 + Int(onset)..][..length].copy_from(alternating(length, peaks[0], peaks[1]))
+  history = unpacked(packed([samples], options: Options { block_instants: 128 }))
+  var quiet_level: Int? = none
+  for Stretch { period, scale, clipped } in history.stretches {
+    mean = samples[period.start..period.end].sum(sample => Int(sample)).floor_div(128)
+    if scale.depth is :two {
+      quiet_level = mean
+      continue
+    }
+
+    expect clipped == 0
+    quiet = quiet_level else mean
+    for at in period.start..period.end {
+      expect 2 * (Int(history.samples[at]) - samples[at]).abs() <= scale.step
+      if 2 * (samples[at] - quiet).abs() < scale.step { expect history.samples[at] == quiet }
+    }
+  }
 }
 
 // What packers wrote for `saturating_burst` while every scale had to fit in 16 bits.
