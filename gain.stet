@@ -20,6 +20,21 @@ pub fn exceeds_limit(clipped: u16, instants: InstantCount, limit: Percent) -> Bo
   Int(clipped) * 100 > instants * limit
 }
 
+// The few instants that a flush cuts off could have any mean and deviation, so they don't count.
+fn is_scrap(instants: InstantCount, is_flushed: Bool) -> Bool { is_flushed and instants <= 32 }
+
+// A frequency's quiet level is its mean in the latest block where it didn't exceed the limit. A
+// burst's own mean won't do, since a burst of power lifts it.
+pub fn next_quiet_level(
+  quiet_level: i16?,
+  mean: i16,
+  is_bursting: Bool,
+  instants: InstantCount,
+  is_flushed: Bool,
+) -> i16? {
+  if is_bursting or is_scrap(instants, is_flushed) { quiet_level } else { mean }
+}
+
 // The background falls at once, but at most doubles with each block. So a burst keeps its four bits
 // for a while, and a signal that stays strong returns to two.
 pub fn next_background(
@@ -40,8 +55,7 @@ pub fn next_background(
     result == max(min(deviation + margin, background), 1)
   }
 
-  // The few instants that a flush cuts off could have any deviation, even none.
-  if is_flushed and instants <= 32 { return background }
+  if is_scrap(instants, is_flushed) { return background }
   least = with_margin(strength.deviation, instants).clamp(1, background)
   u16(Int(strength.deviation).clamp(least, 2 * Int(background)))
 }
@@ -72,23 +86,29 @@ pub fn two_bit_scale(strength: Strength, background: Background) -> Scale {
 }
 
 // The four-bit scale for a frequency that exceeded the limit at two bits. It holds every sample.
-pub fn burst_scale(mean: i16, least: i16, most: i16) -> Scale {
-  require least <= mean <= most
+pub fn burst_scale(quiet_level: i16, least: i16, most: i16) -> Scale {
+  require least <= most
   claim result.depth == :four
   claim every sample: i16 {
     if least <= sample <= most { not result.clips(sample) }
   }
 
   // With steps that were one smaller, fifteen levels would be too few.
-  claim 15 * (result.step - 1) <= most - least
-  claim result.value_of(result.code_of(mean)) == mean
+  claim 15 * (result.step - 1) <= most - least < 15 * result.step
+  claim result.low <= least < result.low + result.step
+  claim (result.low + result.step / 2 - quiet_level).floor_mod(result.step) == 0
+  claim every sample: i16 {
+    if least <= sample <= most and 2 * (sample - quiet_level).abs() < result.step {
+      result.value_of(result.code_of(sample)) == quiet_level
+    }
+  }
 
-  // Fifteen levels span the samples, and the spare one lets a level be centered on the mean.
-  // Otherwise the quiet before a burst would come back as a signal of up to half a step.
+  // Fifteen levels span the samples, and the spare one lets a level be centered on the quiet.
+  // Fitting that in an i16's range would bring the quiet back as a signal of up to half a step.
   step = (Int(most) - Int(least) + 1).ceil_div(15)
-  mean_level = Int(mean) - step / 2
-  slack = (Int(least) - mean_level).floor_mod(step)
-  scale.fitted(:four, i32(Int(least) - slack), u32(step))
+  quiet_start = Int(quiet_level) - step / 2
+  slack = (Int(least) - quiet_start).floor_mod(step)
+  Scale { depth: :four, low: i32(Int(least) - slack), step: u16(step) }
 }
 
 // The four-bit scale for the other frequencies of that block. Steps of 3/8 of a deviation suit

@@ -36,10 +36,16 @@ test "32 instants leave the background alone, unless they're all that a block ho
   expect next_background(500, noise(0, 4000), 32, false) == 1000
 }
 
-test "a burst's scale has a level on the mean" {
+test "a burst's scale has a level on the quiet" {
   chosen = burst_scale(0, -700, 799)
   expect chosen == Scale { depth: :four, low: -750, step: 100 }
   expect chosen.value_of(chosen.code_of(0)) == 0
+}
+
+test "a burst's scale keeps in step with a quiet level that's outside its samples" {
+  expect burst_scale(each(-32_700, 0, 32_700), 1000, 2499)
+    == Scale { depth: :four, low: 950, step: 100 }
+  expect burst_scale(0, 32_767, 32_767) == Scale { depth: :four, low: 32_767, step: 1 }
 }
 
 test "a calm frequency's four-bit scale reaches three deviations" {

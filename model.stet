@@ -179,7 +179,7 @@ pub spec fn Block.scale_at(self, depth: Depth, channel: Int) -> Scale {
   if not @is_bursting(channel) { return gain.calm_scale(@two_bit_scale(channel)) }
   own = @samples_of(channel)
   proof mean_is_between(own)
-  gain.burst_scale(strength_of(own).mean, least(own), most(own))
+  gain.burst_scale(@quiet_level(channel), least(own), most(own))
 }
 
 // The histories of the frequencies from `start` up to `end`.

@@ -1,4 +1,4 @@
-// Packs a band of neighboring frequencies, a strip at a time, and remembers their backgrounds.
+// Packs a band of neighboring frequencies, a strip at a time, and remembers their baselines.
 
 must not panic
 
@@ -18,6 +18,10 @@ import ./strips { ChannelCount, InstantCount, Row, Rows, column, lanes, tallest_
 const rows_per_group = 8192
 
 type Backgrounds = [Background; lanes]
+type QuietLevels = [i16?; lanes]
+
+// What a strip's frequencies have lately been like. One that has always burst has no quiet level.
+type Baselines { backgrounds: Backgrounds, quiet_levels: QuietLevels }
 
 pub type Section {
   pub readonly first_channel: Size,
@@ -28,9 +32,9 @@ pub type Section {
   earlier: List<Gathered> = [],
   // One group's share of that run.
   latest: List<Gathered> = [],
-  // Each strip's backgrounds for this block. The first block has none.
-  backgrounds: List<Backgrounds> = [],
-  next_backgrounds: List<Backgrounds> = [],
+  // Each strip's baselines for this block. The first block has none.
+  baselines: List<Baselines> = [],
+  next_baselines: List<Baselines> = [],
 }
   claim @first_channel + @width <= 0xffff_ffff and @earlier.size <= @width.ceil_div(lanes)
 
@@ -40,15 +44,11 @@ pub spec fn Section.has_band_of(self, other: Section) -> Bool {
   @first_channel == other.first_channel and @width == other.width
 }
 
-// Whether it has its share of these samples and backgrounds, which are a block's so far.
+// Whether it has its share of these samples and baselines, which are a block's so far.
 pub spec fn Section.is_at(self, past: Block) -> Bool {
   opaque
 
-  if past.samples.is_empty() {
-    @are_backgrounds(@next_backgrounds, past.backgrounds)
-  } else {
-    @has_begun(past)
-  }
+  if past.samples.is_empty() { @are_baselines(@next_baselines, past) } else { @has_begun(past) }
 }
 
 // Whether it has tried the block that `run` ends, and can write it again.
@@ -71,7 +71,9 @@ pub fn Section.new(first_channel: Size, width: ChannelCount) -> Section {
   proved require first_channel + width <= 0xffff_ffff
   claim result.first_channel == first_channel and result.width == width
   claim every past: Block {
-    if past.samples.is_empty() and past.backgrounds.is_empty() { result.is_at(past) }
+    if past.samples.is_empty() and past.backgrounds.is_empty() and past.quiet_levels.is_empty() {
+      result.is_at(past)
+    }
   }
 
   Section { first_channel, width }
@@ -83,7 +85,7 @@ fn Section.begin_block(edit self, past: ProofOnly<Block>) {
 
   @earlier.grow_to(@width.ceil_div(lanes), Gathered.new())
   for edit strip in @earlier { strip.clear() }
-  swap(edit @backgrounds, edit @next_backgrounds)
+  swap(edit @baselines, edit @next_baselines)
 }
 
 // Takes a run of whole tiles that doesn't end the block, and follows `kept` instants of it.
@@ -142,7 +144,7 @@ pub fn Section.write(
   if header.depth is :two and header.instants == run.instants { @begin_block(past) }
   prove @has_begun(past)
   @is_over_limit = false
-  @next_backgrounds.clear()
+  @next_baselines.clear()
 
   group_size = @group_size(run)
   @latest.grow_to(group_size, Gathered.new())
@@ -158,8 +160,8 @@ pub fn Section.write(
       group_start == 0 and (group_end == 0 or group_end == group_size)
     }
 
-    invariant @next_backgrounds.size == index
-      and are_shares(@next_backgrounds, block.next_backgrounds(), @first_channel, @end())
+    invariant @next_baselines.size == index
+      and are_shares(@next_baselines, block.next(), @first_channel, @end())
     invariant header.depth is :four or not block.has_burst(@first_channel, @first_channel + done)
     invariant histories[..done * size]
       == block.histories(header.depth, @first_channel, @first_channel + done)
@@ -231,14 +233,17 @@ fn Section.write_strip(
     block,
     first,
   )
-  proved require @are_backgrounds(@backgrounds, block.backgrounds)
+  proved require @are_baselines(@baselines, block)
   proved require header.instants == block.instants() and limit == block.limit
   proved require is_flushed == (header.instants < block.capacity)
   proved require histories.size == (end - first) * header.history_size()
-  claim identical(self, Section { ..old self, next_backgrounds: @next_backgrounds })
-  claim @next_backgrounds.last() is some(last)
-    and @next_backgrounds == old @next_backgrounds + [last]
-    and is_share(last, block.next_backgrounds(), first, @end())
+  claim identical(self, Section { ..old self, next_baselines: @next_baselines })
+  claim @next_baselines.last() is some(last)
+    and @next_baselines == old @next_baselines + [last]
+    and if result {
+      is_share(last, block.next_backgrounds(), block.next_quiet_levels(), first, @end())
+    }
+
   claim histories == block.histories(header.depth, first, end)
   claim result == (header.depth is :four or not block.has_burst(first, end))
 
@@ -246,10 +251,10 @@ fn Section.write_strip(
   latest = @latest[place_in_group]
   rows = Rows { earlier: earlier.rows(), latest: latest.rows() }
   strengths = strength.of_sums(earlier.sums, latest.sums, header.instants)
-  var backgrounds = if @backgrounds.is_empty() {
-    first_backgrounds(rows, header.instants)
+  var baselines = if @baselines.is_empty() {
+    Baselines { backgrounds: first_backgrounds(rows, header.instants), quiet_levels: [none; lanes] }
   } else {
-    @backgrounds[index]
+    @baselines[index]
   }
 
   width = min(lanes, @width - index * lanes)
@@ -258,16 +263,47 @@ fn Section.write_strip(
     strengths.of_lane(lane) == model.strength_of(block.samples_of(first + lane))
   }
 
-  prove every lane in 0..width { backgrounds[lane] == block.background(first + lane) }
-  var scales = two_bit_scales(strengths, width, header.instants, is_flushed, edit backgrounds)
+  prove every lane in 0..width {
+    baselines.backgrounds[lane] == block.background(first + lane)
+  }
+
+  prove every lane in 0..width {
+    baselines.quiet_levels[lane] == block.earlier_quiet_level(first + lane)
+  }
+
+  var scales =
+    two_bit_scales(strengths, width, header.instants, is_flushed, edit baselines.backgrounds)
   prove every lane in 0..width { scales[lane] == block.two_bit_scale(first + lane) }
-  if header.depth is :four {
-    deepen(edit scales, rows, strengths, header.instants, limit, block, proof_only(first))
+
+  // A two-bit block is only kept if nothing bursts.
+  bursting = if header.depth is :four {
+    deepen(
+      edit scales,
+      rows,
+      strengths,
+      baselines.quiet_levels,
+      header.instants,
+      limit,
+      block,
+      proof_only(first),
+    )
+  } else {
+    [false; lanes]
   }
 
   prove every lane in 0..width { scales[lane] == block.scale_at(header.depth, first + lane) }
 
-  @next_backgrounds.push(backgrounds)
+  for lane in 0..width {
+    baselines.quiet_levels[lane] = gain.next_quiet_level(
+      baselines.quiet_levels[lane],
+      strengths.means[lane],
+      bursting[lane],
+      header.instants,
+      is_flushed,
+    )
+  }
+
+  @next_baselines.push(baselines)
   clipped = encode.write_strip(header, scales, rows, edit histories)
   proof model.pieces_make_histories(
     histories,
@@ -312,16 +348,17 @@ inline fn two_bit_scales(
   scales
 }
 
-// Replaces a strip's two-bit scales with four-bit ones.
+// Replaces a strip's two-bit scales with four-bit ones, and returns which lanes exceeded the limit.
 inline fn deepen(
   edit scales: [Scale],
   rows: Rows,
   strengths: Strengths,
+  quiet_levels: QuietLevels,
   instants: InstantCount,
   limit: Percent,
   block: ProofOnly<Block>,
   first: ProofOnly<Int>,
-) {
+) -> [Bool; lanes] {
   proved require scales.size <= lanes
     and rows.all().size == instants
     and instants == block.instants()
@@ -330,23 +367,29 @@ inline fn deepen(
     chosen == block.two_bit_scale(first + lane)
       and column(rows.all(), lane) == block.samples_of(first + lane)
       and strengths.of_lane(lane) == model.strength_of(block.samples_of(first + lane))
+      and quiet_levels[lane] == block.earlier_quiet_level(first + lane)
   }
 
   claim every lane, chosen in scales { chosen == block.scale_at(:four, first + lane) }
+  claim every lane in 0..scales.size { result[lane] == block.is_bursting(first + lane) }
 
   found = encode.survey(scales, rows)
+  var bursting = [false; lanes]
   for lane, edit chosen in scales {
     prove chosen == block.two_bit_scale(first + lane)
       and found.describes(lane, chosen, block.samples_of(first + lane))
-    is_bursting = gain.exceeds_limit(found.clipped[lane], instants, limit)
-    chosen = if is_bursting {
-      gain.burst_scale(strengths.means[lane], found.least[lane], found.most[lane])
+    bursting[lane] = gain.exceeds_limit(found.clipped[lane], instants, limit)
+    chosen = if bursting[lane] {
+      quiet_level = quiet_levels[lane] else strengths.means[lane]
+      gain.burst_scale(quiet_level, found.least[lane], found.most[lane])
     } else {
       gain.calm_scale(chosen)
     }
 
     prove chosen == block.scale_at(:four, first + lane)
   }
+
+  bursting
 }
 
 // The first block has no past, and may itself hold a burst. So each frequency's background starts

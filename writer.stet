@@ -31,7 +31,7 @@ pub type Writer {
   // How many instants of the next block the sections have. They take whole tiles until the block
   // ends.
   pub readonly kept: Size = 0,
-  // The samples and backgrounds that the sections have between them.
+  // The samples, backgrounds and quiet levels that the sections have between them.
   past: ProofOnly<Block>,
 }
   claim @kept < @block_instants and @kept % tallest_tile == 0 and @next_instant + @kept <= 1 << 62

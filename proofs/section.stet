@@ -11,23 +11,35 @@ spec fn is_strip(rows: [Row], block: Block, first: Int) -> Bool {
   }
 }
 
-spec fn is_share(own: Backgrounds, all: [Background], first: Int, end: Int) -> Bool {
+spec fn is_share(
+  own: Baselines,
+  backgrounds: [Background],
+  quiet_levels: [i16?],
+  first: Int,
+  end: Int,
+) -> Bool {
   opaque
 
-  every lane in 0..min(lanes, end - first) { all.get(first + lane) == own[lane] }
+  every lane in 0..min(lanes, end - first) {
+    backgrounds.get(first + lane) == own.backgrounds[lane]
+      and first + lane < quiet_levels.size
+      and quiet_levels[first + lane] == own.quiet_levels[lane]
+  }
 }
 
-spec fn are_shares(shares: [Backgrounds], all: [Background], first: Int, end: Int) -> Bool {
-  every index, own in shares { is_share(own, all, first + index * lanes, end) }
+spec fn are_shares(shares: [Baselines], block: Block, first: Int, end: Int) -> Bool {
+  every index, own in shares {
+    is_share(own, block.backgrounds, block.quiet_levels, first + index * lanes, end)
+  }
 }
 
-spec fn Section.are_backgrounds(self, shares: [Backgrounds], all: [Background]) -> Bool {
-  if all.is_empty() { return shares.is_empty() }
-  shares.size == @width.ceil_div(lanes) and are_shares(shares, all, @first_channel, @end())
+spec fn Section.are_baselines(self, shares: [Baselines], block: Block) -> Bool {
+  if block.backgrounds.is_empty() { return shares.is_empty() and block.quiet_levels.is_empty() }
+  shares.size == @width.ceil_div(lanes) and are_shares(shares, block, @first_channel, @end())
 }
 
 spec fn Section.has_begun(self, past: Block) -> Bool {
-  @are_backgrounds(@backgrounds, past.backgrounds)
+  @are_baselines(@baselines, past)
     and @earlier.size == @width.ceil_div(lanes)
     and every index, strip in @earlier {
       is_strip(strip.sums.added, past, @first_channel + index * lanes)

@@ -81,11 +81,11 @@ fn fit(bits: Int, low: Int, step: Int) -> Ladder {
   Ladder { bits, low: max(-32_768, min(low, 32_768 - span)), step: span >> bits }
 }
 
-fn burst_ladder(signal: Signal) -> Ladder {
+fn burst_ladder(signal: Signal, quiet_level: Int) -> Ladder {
   step = (signal.most - signal.least + 15) / 15
-  var low = signal.mean - step / 2
-  while low > signal.least { low -= step }
-  fit(4, low, step)
+  steps_to_least = (signal.least - quiet_level + step / 2).floor_div(step)
+  low = quiet_level + steps_to_least * step - step / 2
+  Ladder { bits: 4, low, step }
 }
 
 fn calm_ladder(two_bit: Ladder) -> Ladder {
@@ -130,6 +130,7 @@ pub fn pack_blocks(
   first_instant: Int,
 ) -> List<u8> {
   var bytes = List<u8>(), backgrounds = List<Int>(), start = 0
+  var quiet_levels = Map<Int, Int>()
   for length in lengths {
     block = samples[start * channels..][..length * channels]
     var two_bit = List<Ladder>(), four_bit = List<Ladder>(), is_over_limit = false
@@ -138,7 +139,8 @@ pub fn pack_blocks(
       signal = signal_of(history)
       if start == 0 { backgrounds.push(first_background(history)) }
       step = max(1, min(signal.deviation, backgrounds[channel]))
-      if length == block_instants or length > 32 {
+      counts = length == block_instants or length > 32
+      if counts {
         backgrounds[channel] = moved_background(backgrounds[channel], signal.deviation, length)
       }
 
@@ -146,9 +148,10 @@ pub fn pack_blocks(
       two_bit.push(ladder)
       if 100 * clipped_count(history, ladder) > limit_percent * history.size {
         is_over_limit = true
-        four_bit.push(burst_ladder(signal))
+        four_bit.push(burst_ladder(signal, quiet_levels.get(channel) else signal.mean))
       } else {
         four_bit.push(calm_ladder(ladder))
+        if counts { quiet_levels[channel] = signal.mean }
       }
     }
 

@@ -59,6 +59,36 @@ test "power samples keep their quiet level before and after a burst of several b
     == [edge, Scale { depth: :four, low: 9671, step: 667 }, edge]
 }
 
+test "a flushed block only sets the quiet level if it has over 32 instants" {
+  (instants, quiet) = each((32, 2000), (33, 2101))
+  before = alternating(1024, 2050, 1950) + alternating(instants, 2150, 2050)
+  history = unpacked(packed([before, alternating(1004, 2050, 1950) + steady(20, 20_000)]))
+  expect history.samples[before.size..][..1004] == steady(1004, i16(quiet))
+}
+
+test "a whole block sets the quiet level, however short it is" {
+  samples = steady(8, 2000) + steady(12, 2100) + steady(4, 20_000)
+  history = unpacked(packed([samples], options: Options { block_instants: 8 }))
+  expect history.samples[16..20] == steady(4, 2100)
+}
+
+test "a block that has four bits for another frequency's sake sets the quiet level" {
+  own = alternating(1024, 2050, 1950)
+    + alternating(1276, 3050, 2950)
+    + steady(20, 20_000)
+    + alternating(752, 3050, 2950)
+  other = alternating(1024, 50, -50) + alternating(1024, 5000, -5000) + alternating(1024, 50, -50)
+  samples = List.filled_by(2 * 3072, at => if at % 2 == 0 { own[at / 2] } else { other[at / 2] })
+  history = unpacked(packed([samples], 2))
+  expect history.stretches.map(stretch => stretch.scale.depth.bits) == [2, 4, 4]
+  expect history.samples[2048..] == steady(252, 3000) + steady(20, 20_055) + steady(752, 3000)
+}
+
+test "a burst in the first block goes by that block's own mean" {
+  history = unpacked(packed([alternating(700, 50, -50) + alternating(324, 32_767, -32_768)]))
+  expect history.samples == steady(700, -1) + alternating(324, 30_589, -30_591)
+}
+
 // This doesn't look at how scales are chosen. With one frequency, a block has four bits just if
 // that frequency exceeded the limit.
 test "whatever the burst, the samples near the quiet level come back as exactly that level" (
@@ -100,4 +130,11 @@ test "a recording whose burst's scale was narrowed and moved to fit reads as it 
     == alternating(1024, 26, -74)
       + alternating(700, 2048, -2048)
       + alternating(324, 30_720, -30_720)
+}
+
+test "new blocks can be appended to such a recording" {
+  new_blocks = packed([saturating_burst()], options: Options { first_instant: 2048 })
+  history = unpacked(old_recording() + new_blocks)
+  expect history.samples[..2048] == unpacked(old_recording()).samples
+  expect history.samples[2048..] == unpacked(packed([saturating_burst()])).samples
 }
