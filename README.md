@@ -36,9 +36,14 @@ For a demo that packs a burst and draws it again: `stet build demo/main.stet -o 
 
 A scale is 4 or 16 levels of equal width, and a sample outside them is *clipped* to the nearest one. Each frequency gets a new scale in each block:
 - **At two bits,** the thresholds are at its mean and one standard deviation to each side. The deviation that's used is never above the frequency's *background*, which follows its signal but at most doubles with each block. So a burst clips.
-- **At four bits,** a frequency that exceeded the limit gets a scale that holds all of its samples. The others get finer steps that reach three deviations.
+- **At four bits,** a frequency that exceeded the limit gets a scale that holds all of its samples, with a level centered on its *quiet level*. The others get finer steps that reach three deviations.
 
-**A sample that isn't clipped can still be half a step out,** and a burst's step can be far above the noise. The quiet before a saturating burst reads as ±2,048, so look at the `scale` before you trust a weak signal in a burst's block.
+A frequency's quiet level is its mean, rounded down, in the packer's latest earlier block where it didn't exceed the limit, whichever depth that block got. A block that a flush cut off at 32 instants or fewer doesn't count. A burst's step is (greatest sample − least + 1) / 15, rounded up, so it can reach 4,370, and its lowest level holds the least sample. However strong the burst, a sample that's less than half a step from the quiet level comes back as exactly that level.
+
+**A sample that isn't clipped can still be half a step out,** so these limits remain:
+- Noise that's much finer than a burst's step reads as flat.
+- A burst in a packer's first block has no quiet level to go by. The block's own mean stands in, which the burst may have shifted, until that frequency has had a block within the limit.
+- A two-bit scale has no level on the quiet, which reads about half a step to either side.
 
 A block takes 19 bytes, and 6 more for each frequency, besides its codes. Its layout is at the top of format.stet. There's no checksum, so a flipped bit can give wrong samples or times.
 
@@ -47,6 +52,8 @@ A block takes 19 bytes, and 6 more for each frequency, besides its codes. Its la
 - `samples` has one for each instant, in the receiver's units.
 - `stretches` has the `period`, `scale` and `clipped` count of each block that the period touches. `scale.code_of(sample)` gives back the stored code.
 - `clipped` is their total. **It counts whole blocks,** even where the period covers only part of one.
+
+A burst's scale is never moved to fit in 16 bits, so a scale's `low` and `thresholds()` are `i32`s, and may lie beyond a sample's range. A code whose middle lies beyond it comes back as −32,768 or 32,767. Recordings from earlier versions read as they did and can be appended to, but an earlier version's reader refuses such a scale with `:bad_scale`.
 
 A period that no block holds fails with `:missing(instant)`. A file that was cut short fails with `:truncated(offset)`, and `bytes[..offset]` can still be opened. Cut the file there before you append to it, or the new bytes will be taken for the rest of the torn block. For a file that's too large for memory, step through it with `read_header` and `block_size()`, and load just the blocks that you need.
 
