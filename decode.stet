@@ -14,6 +14,10 @@ const rows_per_batch = 4
 // Memory is asked for this many samples before they're written to it.
 pub const lead = 8 * lanes
 
+// How `read_rows` adds up a value. These are numbers so that it's compiled once for each.
+const wrapping = 0
+const saturating = 1
+
 // The samples that the codes from number `start` up to `end` stand for.
 pub spec fn values(codes: [u8], chosen: Scale, start: Int, end: Int) -> [i16] {
   range_list(start, end).map(at => chosen.value_of(format.stored_code(codes, at, chosen.depth)))
@@ -25,31 +29,35 @@ pub fn read_values(codes: [u8], first: Size, count: Size, chosen: Scale, edit sa
   claim samples.size == old samples.size + count
   claim samples == old samples + values(codes, chosen, first, first + count)
 
+  // Saturating is slower, so it's only done for a scale that passes an end of the range.
   match chosen.depth {
-    :two => read_rows<2>(codes, first, count, chosen, edit samples)
-    :four => read_rows<4>(codes, first, count, chosen, edit samples)
+    :two => read_rows<2, wrapping>(codes, first, count, chosen, edit samples)
+    :four if chosen.is_within_range() =>
+      read_rows<4, wrapping>(codes, first, count, chosen, edit samples)
+    :four => read_rows<4, saturating>(codes, first, count, chosen, edit samples)
   }
 }
 
-// A scale as 16-bit lanes use it. `first` and `second` are the values of codes 0 and 1. Saturating
-// is slower, so it's only done for a scale that passes an end of the range.
+// A scale as 16-bit lanes use it. `first` and `second` are the values of codes 0 and 1.
 type Ramp { first: i16, second: i16, step: u16, saturates: Bool }
 
-inline fn Ramp.of(chosen: Scale) -> Ramp {
-  Ramp {
-    first: chosen.value_of(0),
-    second: chosen.value_of(1),
-    step: chosen.step,
-    saturates: chosen.depth is :four and not chosen.is_within_range(),
-  }
+inline fn Ramp.of(chosen: Scale, saturates: Bool) -> Ramp {
+  proved require saturates or chosen.is_within_range()
+  claim result.follows(chosen)
+
+  Ramp { first: chosen.value_of(0), second: chosen.value_of(1), step: chosen.step, saturates }
+}
+
+spec fn Ramp.follows(self, chosen: Scale) -> Bool {
+  every code in 0..chosen.depth.levels { @value_of(u16(code)) == chosen.value_of(u8(code)) }
 }
 
 inline fn Ramp.value_of(self, code: u16) -> i16 {
   if not @saturates { return @first +% i16.wrap(code *% @step) }
 
   // Only code 0's middle can be under the range, so the others need only stop at its top.
-  height = u16(i32(@second) + 32_768).saturating_add((code -% 1) *% @step)
-  if code == 0 { @first } else { i16(i32(height) - 32_768) }
+  rise = min((code -% 1) *% @step, u16.wrap(32_767 -% @second))
+  if code == 0 { @first } else { @second +% i16.wrap(rise) }
 }
 
 inline fn code_at(codes: [u8], index: Size, bits: Int) -> u8 {
@@ -59,7 +67,7 @@ inline fn code_at(codes: [u8], index: Size, bits: Int) -> u8 {
   (codes[index * bits / 8] >> (index * bits % 8)) & if bits == 2 { 3 } else { 15 }
 }
 
-simd fn read_rows<bits>(
+simd fn read_rows<bits, sums>(
   codes: [u8],
   first: Size,
   count: Size,
@@ -67,6 +75,7 @@ simd fn read_rows<bits>(
   edit samples: List<i16>,
 ) {
   require bits == chosen.depth.bits, (first + count) * bits <= 8 * codes.size
+  proved require sums == saturating or chosen.is_within_range()
   claim samples.size == old samples.size + count
   claim samples == old samples + values(codes, chosen, first, first + count)
 
@@ -79,7 +88,7 @@ simd fn read_rows<bits>(
     samples.push(chosen.value_of(code_at(codes, first + at, bits)))
   }
 
-  ramp = Ramp.of(chosen)
+  ramp = Ramp.of(chosen, sums == saturating)
   row_size = lanes * bits / 8
   packed = codes[(first + rows_start) * bits / 8..][..rows * row_size]
   spec start = first + rows_start
@@ -100,7 +109,7 @@ simd fn read_rows<bits>(
       row = read_row<bits>(packed[from..from + row_size], ramp)
       prove row[..]
           == values(codes, chosen, batch_start + n * lanes, batch_start + (n + 1) * lanes) by {
-        row_values(codes, chosen, batch_start + n * lanes, packed[from..from + row_size], row)
+        row_values(codes, chosen, batch_start + n * lanes, packed[from..from + row_size], ramp, row)
       }
 
       for k in 0..lanes { batch[n * lanes + k] = row[k] }
@@ -114,7 +123,7 @@ simd fn read_rows<bits>(
 
     own = packed[index * row_size..][..row_size]
     row = read_row<bits>(own, ramp)
-    proof row_values(codes, chosen, start + index * lanes, own, row)
+    proof row_values(codes, chosen, start + index * lanes, own, ramp, row)
     samples.extend(row)
   }
 

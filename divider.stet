@@ -39,9 +39,10 @@ pub inline fn for_step(step: Step) -> Divider {
   by_step
 }
 
-// Divides a height of under 16 steps by the step, and returns that in a word's top four bits.
-pub inline fn Divider.top_code(self, height: u16) -> u16 {
-  units = u16((u32(height +% @nudge) * u32(@reciprocal)) >> 16)
+// Divides a height of under 16 steps by the step, and returns that in a word's top four bits. The
+// height is how far `number` is above `origin`, so that a loop only has to nudge the origin, once.
+pub inline fn Divider.top_code(self, number: u16, origin: u16 = 0) -> u16 {
+  units = u16((u32(number -% (origin -% @nudge)) * u32(@reciprocal)) >> 16)
   (units *% @lift) & 0xf000
 }
 

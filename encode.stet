@@ -339,8 +339,8 @@ inline fn Strip.shift_in_four_bits(edit self, row: Row, edit words: Words) {
     held = min(max(row[k], @low[k]), @high[k])
     @clipped[k] = if held != row[k] { @clipped[k] +% 1 } else { @clipped[k] }
     by_step = divider.Divider { lift: @lift[k], nudge: @nudge[k], reciprocal: @reciprocal[k] }
-    height = u16.wrap(held -% @lowest_top[k] -% 1)
-    code = if held > @lowest_top[k] { by_step.top_code(height) +% 4096 } else { 0 }
+    above = by_step.top_code(u16.wrap(held), origin: u16.wrap(@lowest_top[k] +% 1))
+    code = if held > @lowest_top[k] { above +% 4096 } else { 0 }
     words[k] = (words[k] >> 4) | code
     prove if (old @scales).get(k) is some(chosen) {
       words[k] == shifted_in((old words)[k], chosen.code_of(row[k]))

@@ -106,16 +106,17 @@ proof fn four_bit_code(
   code: u16,
   word: u16,
 ) {
-  spec height = u16.wrap(held -% chosen.lowest_top() -% 1)
+  spec above = by_step.top_code(u16.wrap(held), u16.wrap(chosen.lowest_top() +% 1))
 
   require chosen.depth is :four, by_step.divides_by(chosen.step)
   require held == min(max(sample, chosen.lowest()), chosen.high())
-  require code == if held > chosen.lowest_top() { by_step.top_code(height) +% 4096 } else { 0 }
+  require code == if held > chosen.lowest_top() { above +% 4096 } else { 0 }
 
   claim (word >> 4) | code == shifted_in(word, chosen.code_of(sample))
 
   if held > chosen.lowest_top() {
-    prove height == held - chosen.low - chosen.step
+    height = u16(held - chosen.low - chosen.step)
+    prove above == by_step.top_code(height)
     prove by_step.top_code(height) == 4096 * (height / chosen.step)
     prove chosen.code_of(sample) == height / chosen.step + 1
   }
