@@ -98,7 +98,7 @@ pub fn burst_scale(quiet_level: i16, least: i16, most: i16) -> Scale {
   claim result.low <= least < result.low + result.step
   claim (result.low + result.step / 2 - quiet_level).floor_mod(result.step) == 0
   claim every sample: i16 {
-    if least <= sample <= most and 2 * (sample - quiet_level).abs() < result.step {
+    if least <= sample <= most and 2 * (Int(sample) - quiet_level).abs() < result.step {
       result.value_of(result.code_of(sample)) == quiet_level
     }
   }

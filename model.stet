@@ -219,7 +219,7 @@ pub proof fn quiet_stays_quiet(block: Block, channel: Int, sample: i16) {
   spec quiet = block.quiet_level(channel)
 
   require 0 <= channel < block.channels, block.is_bursting(channel)
-  require block.samples_of(channel).has(sample), 2 * (sample - quiet).abs() < chosen.step
+  require block.samples_of(channel).has(sample), 2 * (Int(sample) - quiet).abs() < chosen.step
 
   claim chosen.value_of(chosen.code_of(sample)) == quiet
 }

@@ -293,16 +293,13 @@ fn Section.write_strip(
 
   prove every lane in 0..width { scales[lane] == block.scale_at(header.depth, first + lane) }
 
-  for lane in 0..width {
-    baselines.quiet_levels[lane] = gain.next_quiet_level(
-      baselines.quiet_levels[lane],
-      strengths.means[lane],
-      bursting[lane],
-      header.instants,
-      is_flushed,
-    )
-  }
-
+  move_quiet_levels(
+    edit baselines.quiet_levels,
+    strengths.means,
+    bursting,
+    header.instants,
+    is_flushed,
+  )
   @next_baselines.push(baselines)
   clipped = encode.write_strip(header, scales, rows, edit histories)
   proof model.pieces_make_histories(
@@ -390,6 +387,30 @@ inline fn deepen(
   }
 
   bursting
+}
+
+// Moves a strip's quiet levels on to the next block's.
+inline fn move_quiet_levels(
+  edit levels: QuietLevels,
+  means: Row,
+  bursting: [Bool; lanes],
+  instants: InstantCount,
+  is_flushed: Bool,
+) {
+  claim every lane in 0..lanes {
+    levels[lane] == gain.next_quiet_level(
+      (old levels)[lane],
+      means[lane],
+      bursting[lane],
+      instants,
+      is_flushed,
+    )
+  }
+
+  for lane in 0..lanes {
+    levels[lane] =
+      gain.next_quiet_level(levels[lane], means[lane], bursting[lane], instants, is_flushed)
+  }
 }
 
 // The first block has no past, and may itself hold a burst. So each frequency's background starts
