@@ -82,9 +82,10 @@ A packer holds the samples of an unfinished block, with the frequencies rounded 
 **Writing.** model.stet is a plain version for proofs, which takes one sample at a time in exact arithmetic.
 - `push` and `flush` add exactly the model's bytes, with its scales, codes and clipping counts. That covers the vector code, the sums that wrap, the floats and the sharing among cores. Splitting the samples differently among calls of `push` changes nothing.
 - A block is at four bits if two would exceed the limit at some frequency, and otherwise at two. Such a frequency then clips nothing.
+- At such a frequency, a sample that's less than half a step from the quiet level gets a code whose value is exactly that level (`quiet_stays_quiet`). The model works out quiet levels by itself.
 - Each instant is stored once and in order, and earlier output is never changed.
 - `push` only refuses part of an instant, or an instant numbered 2^62 or more. It then changes nothing.
-- Each scale's step is as fine as described above, and a burst's is no coarser than 15 levels need to hold its samples.
+- Each scale's step is as fine as described above, and a burst's scale has exactly the step and the start that are described.
 - A background rises to a block's deviation, but at most doubles. It falls to exactly that deviation, plus a short block's margin, and a block that's flushed at 32 instants or fewer leaves it alone.
 
 **Reading,** for any bytes at all.
@@ -93,15 +94,17 @@ A packer holds the samples of an unfinished block, with the frequencies rounded 
 - `band()` is just the frequencies that can be unpacked, and `period()` runs from the first stored instant to the last.
 - `unpack` fails just when the band or period is backward or not all there, or a scale or count that it needs is impossible. An instant that it reports missing is the period's first that no block holds.
 - Otherwise it returns the samples, scales and counts that the blocks hold. Each block's share depends on that block's bytes alone.
-- A code is how many of its scale's `thresholds()` the sample reaches.
+- A code is how many of its scale's `thresholds()` the sample reaches, and the value of any sample's code has that same code.
+- A scale that fits in 16 bits, as those of earlier versions do, is read as the scale that it always was. A step of 0, a four-bit step over 4,370 and a two-bit scale that leaves that range are refused.
 
 **No call can panic,** unless memory runs out or an argument breaks its type or a `require`, as 0 frequencies or a two-bit `value_of(4)` would. `push`, `flush`, `open` and `unpack` always end.
 
 The proofs assume that a parallel loop gives a plain loop's result, and that the compiler keeps the code's meaning. The lemmas are in proofs/, and `stet doc FILE --code` prints a file without its proofs.
 
 ## What's only tested
-- **The rest of the formulas for scales and backgrounds,** such as where a scale lies when it's moved to fit in 16 bits. The model calls the packer's own, in gain.stet, so a slip there could choose four bits more or less often, and leave all of the above true. Whole recordings are compared byte for byte with tests/plain.stet, which shares no code with the package or the model.
+- **The rest of the formulas for scales and backgrounds,** such as where a scale other than a burst's lies when it's moved to fit in 16 bits. The model calls the packer's own, in gain.stet, so a slip there could choose four bits more or less often, and leave all of the above true. Whole recordings are compared byte for byte with tests/plain.stet, which shares no code with the package or the model.
 - **That those formulas suit real signals:** steady noise stays at two bits, even after a flush, a burst gets four, and a signal that stays strong returns to two. NOTES.md lists the signals that they suit badly.
 - **The built code.** test/full_size.sh compares optimized builds with tests/plain.stet, on several cores, with and without AVX-512, up to the longest block and 70,001 frequencies.
+- That a whole recording from an earlier version gives the same samples, also with new blocks appended.
 - **Which failure a reader reports,** and the offsets of those other than `:truncated`.
 - What a recording's `headers()` returns.

@@ -123,6 +123,18 @@ pub fn read_label(bytes: [u8], header: Header) -> Label? {
     label.scale.depth == header.depth and label.clipped <= header.instants
   }
 
+  // Older recordings only have scales that fit in an i16's range, whose `low` is just signed.
+  spec signed_low = i16.wrap(bytes.load_le16(0))
+  spec stored_step = bytes.load_le16(2)
+  spec fits = signed_low + header.depth.levels * stored_step <= 32_768
+  claim if fits and stored_step >= 1 and bytes.load_le16(4) <= header.instants {
+    result is some(label) and label.scale.low == signed_low and label.scale.step == stored_step
+  }
+
+  claim if stored_step == 0 or (if header.depth is :two { not fits } else { stored_step > 4370 }) {
+    result is none
+  }
+
   step = bytes.load_le16(2)
   lowest_top = i16.wrap(bytes.load_le16(0) +% step -% 1)
   low = i32(lowest_top) + 1 - i32(step)
