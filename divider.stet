@@ -27,9 +27,6 @@ pub inline fn for_step(step: Step) -> Divider {
   reciprocal = min((whole + step / 2) / step, 65_535)
   nudge: u16 = if reciprocal * step < whole { 1 } else { 0 }
   by_step = Divider { lift: u16(4096) >> shift, nudge, reciprocal: u16(reciprocal) }
-  prove (1 << shift) * by_step.lift == 4096 and whole == 65_536 * (1 << shift) by { cases shift }
-  prove 1 << shift <= step < 2 * (1 << shift) by { cases shift }
-  proof is_close(reciprocal, step, 1 << shift)
   prove every height: u16 {
     if height < min(16 * step, 65_535) { by_step.top_code(height) == 4096 * (height / step) }
   } by {
@@ -46,19 +43,6 @@ pub inline fn Divider.top_code(self, number: u16, origin: u16 = 0) -> u16 {
   (units *% @lift) & 0xf000
 }
 
-proof fn is_close(reciprocal: Int, step: Step, unit: Int) {
-  spec error = reciprocal * step - 65_536 * unit
-
-  require unit <= step < 2 * unit, unit <= 2048 or unit == 4096
-  require reciprocal == min((65_536 * unit + step / 2) / step, 65_535)
-
-  claim -reciprocal <= 15 * error and 16 * error < reciprocal
-
-  prove reciprocal >= 32_768
-  if step > unit { prove 2 * error.abs() <= step }
-  if unit == 4096 { prove reciprocal >= 60_000 }
-}
-
 proof fn is_exact(by_step: Divider, step: Int, unit: Int, height: u16, code: Int) {
   spec error = by_step.reciprocal * step - 65_536 * unit
 
@@ -71,6 +55,8 @@ proof fn is_exact(by_step: Divider, step: Int, unit: Int, height: u16, code: Int
 
   Divider { lift, nudge, reciprocal } = by_step
   raised = height + nudge
+
+  // The product lies between those of its level's first and last heights.
   mul_monotonic(code * step + nudge, raised, reciprocal)
   mul_monotonic(raised, (code + 1) * step - 1 + nudge, reciprocal)
   units = raised * reciprocal / 65_536

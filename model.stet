@@ -209,8 +209,6 @@ pub proof fn stays_within_limit(block: Block, channel: Int) {
 pub proof fn burst_is_held(block: Block, channel: Int) {
   require block.is_bursting(channel)
   claim clipped(block.scale_at(:four, channel), block.samples_of(channel)) == 0
-
-  mean_is_between(block.samples_of(channel))
 }
 
 // However strong a burst is, it never makes the quiet around it read as a signal.

@@ -291,8 +291,6 @@ fn Section.write_strip(
     [false; lanes]
   }
 
-  prove every lane in 0..width { scales[lane] == block.scale_at(header.depth, first + lane) }
-
   move_quiet_levels(
     edit baselines.quiet_levels,
     strengths.means,

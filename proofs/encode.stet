@@ -117,7 +117,6 @@ proof fn four_bit_code(
   if held > chosen.lowest_top() {
     height = u16(held - chosen.low - chosen.step)
     prove above == by_step.top_code(height)
-    prove by_step.top_code(height) == 4096 * (height / chosen.step)
     prove chosen.code_of(sample) == height / chosen.step + 1
   }
 
@@ -453,15 +452,6 @@ proof fn tile_codes(
 proof fn codes_join(chosen: Scale, a: [i16], b: [i16]) {
   require a.size % 4 == 0
   claim model.codes(chosen, a + b) == model.codes(chosen, a) + model.codes(chosen, b)
-
-  prove every at in 0..a.size + b.size + 4 {
-    model.code_at(chosen, a + b, at)
-      == if at < a.size {
-        model.code_at(chosen, a, at)
-      } else {
-        model.code_at(chosen, b, at - a.size)
-      }
-  }
 }
 
 proof fn more_codes(
