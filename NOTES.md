@@ -14,13 +14,17 @@ None.
 7. At a frequency that exceeded the limit, nothing is clipped, and a sample that's less than half a
    step from the quiet level comes back as exactly the quiet level, however strong the burst.
 8. Recordings that are already made read as they always did, also with new blocks appended.
+9. A spectrum's cell with nothing estimated has exactly the totals of its slices' original samples,
+   whatever was clipped and however they were pushed.
+10. Cutting a spectrum's band or period in two never loses a sample or counts one twice.
+11. Measuring changes no block's depth, scales, codes or clipping counts.
 
 ## Other rules
 - A sample is a signed 16-bit number: a voltage, or a power that's been offset to fit.
 - The clipping limit applies to each frequency, so one that bursts puts its whole block at four bits.
 - A burst that's short enough to stay within the limit, which by default is under about 6% of a
   block, keeps two bits. It's stored clipped, and counted: 50 instants at 40 times the noise keep
-  0.1% of their power.
+  0.1% of their power when they're unpacked. A measurement has all of it.
 - Spikes count as signal strength. With a full-scale one in every block, noise of deviation 100
   settles at two bits with a step of about 1,030, and reads at over 25 times its power.
 - A signal that returns after silence is a burst. After one silent block, noise of deviation 500
@@ -44,3 +48,17 @@ None.
   one is also damaged if its step is over 4,370, or coarser than a burst from its start up to 32,767
   would get. A damaged scale fails only the reads that need it.
 - An empty period gives empty histories, wherever it lies.
+- With a slice length, each block is cut into slices from its first instant, and the last may be
+  shorter. The sum, sum of squares, least and greatest of each slice's samples are stored for each
+  frequency, in at most 14 bytes, and 8 more a block.
+- A header tells the slice length that the packer was given, even if its block is shorter than that.
+- A spectrum counts a slice, whole, in the column that holds its first instant. An unmeasured block's
+  unpacked samples each count in their own instant's column, as estimated.
+- A cell with no samples is empty. A spectrum's period may have gaps, and pass the recording's ends.
+- A spectrum is refused for the first of these that applies: a bad band, a backward period, a row or
+  column size under 1, and more than 16,777,216 cells, rows or columns. The last two apply even if
+  the band or period is empty.
+- A measurement of n samples is damaged if its sum lies outside n × least to n × greatest, if n × its
+  sum of squares is under its sum squared, or if its sum of squares is over n × the larger of least²
+  and greatest². No other is refused. It fails only the spectra that count it, and no unpacking.
+- A damaged scale or clipping count fails only the spectra that estimate from it.
