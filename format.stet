@@ -1,6 +1,6 @@
 // The layout of a block. Numbers are little-endian.
 //
-//   4 bytes  "SUN1"
+//   4 bytes  "SUN1", or if the block is measured, "ms" and then its slice length
 //   8 bytes  the number of the block's first instant
 //   4 bytes  how many frequencies it has
 //   2 bytes  how many instants it has
@@ -16,14 +16,26 @@
 //
 // A four-bit scale's `low` may be under -32,768. Its lowest level always ends within an i16's
 // range, so only one `low` fits those two bytes.
+//
+// A measured block goes on with each frequency's measurements in order, one for each slice.
+//
+//   4 bytes  the sum of the slice's original samples, modulo 2^32
+//   6 bytes  the sum of their squares
+//   2 bytes  the least of them, modulo 2^16
+//   2 bytes  the greatest, modulo 2^16
 
 must not panic
 
+import ./measurement
 import ./model
 import ./scale { Depth, Scale }
 import ./strips { ChannelCount, InstantCount }
 
 const magic = "SUN1"
+
+// This is shorter, so that the slice length fits and every header has the same size.
+const measured_magic = "ms"
+
 pub const header_size = 19
 pub const label_size = 6
 
@@ -49,23 +61,48 @@ pub data Header {
   channels: ChannelCount,
   instants: InstantCount,
   depth: Depth,
+  // This is none if the block isn't measured.
+  slice_instants: InstantCount? = none,
 }
 
 // The size of one frequency's label and codes.
 pub fn Header.history_size(self) -> Size { label_size + (@instants * @depth.bits + 7) / 8 }
 
+// How many slices the block has, which is 0 if it isn't measured.
+pub fn Header.slices(self) -> Size {
+  claim result <= @instants
+
+  if @slice_instants is some(length) { @instants.ceil_div(length) } else { 0 }
+}
+
+// The size of one frequency's measurements.
+internal fn Header.measurements_size(self) -> Size { @slices() * measurement.size }
+
+// Where the histories end in the block, and any measurements begin.
+internal fn Header.histories_end(self) -> Size { header_size + @channels * @history_size() }
+
 // The size of the whole block, with its header.
-pub fn Header.block_size(self) -> Size { header_size + @channels * @history_size() }
+pub fn Header.block_size(self) -> Size { @histories_end() + @channels * @measurements_size() }
 
 // The first instant after the block.
 pub fn Header.end_instant(self) -> Int { @first_instant + @instants }
 
+internal spec fn Header.bytes(self) -> [u8] {
+  model.header(@first_instant, @channels, @instants, @depth, @slice_instants)
+}
+
 pub fn write_header(header: Header, edit bytes: [u8]) {
   require bytes.size == header_size
   claim read_header(bytes, 0) == header
-  claim bytes == model.header(header.first_instant, header.channels, header.instants, header.depth)
+  claim bytes == header.bytes()
 
-  bytes[..4].copy_from(magic)
+  if header.slice_instants is some(length) {
+    bytes[..2].copy_from(measured_magic)
+    bytes.store_le16(2, u16(length))
+  } else {
+    bytes[..4].copy_from(magic)
+  }
+
   bytes.store_le64(4, u64(header.first_instant))
   bytes.store_le32(12, u32(header.channels))
   bytes.store_le16(16, u16(header.instants))
@@ -85,7 +122,13 @@ pub fn read_header(bytes: [u8], offset: Size) -> Header fails Damaged {
   }
 
   fields = bytes.slice(offset, offset + header_size) else fail :truncated(offset)
-  if fields[..4] != magic.bytes { fail :bad_header(offset) }
+  slice_instants = if fields[..2] == measured_magic.bytes {
+    InstantCount.of(fields.load_le16(2))
+  } else {
+    none
+  }
+
+  if slice_instants is none and fields[..4] != magic.bytes { fail :bad_header(offset) }
   Header {
     first_instant: Instant.of(fields.load_le64(4)) else fail :bad_header(offset),
     channels: ChannelCount.of(fields.load_le32(12)) else fail :bad_header(offset),
@@ -95,6 +138,7 @@ pub fn read_header(bytes: [u8], offset: Size) -> Header fails Damaged {
       4 => :four
       else => fail :bad_header(offset)
     },
+    slice_instants,
   }
 }
 
@@ -165,12 +209,14 @@ pub spec fn header_of(bytes: [u8]) -> Header? {
 
   if bytes.size < header_size { return none }
   fields = bytes[..header_size]
-  if fields[..4] != magic.bytes or fields[18] is not 2 | 4 { return none }
+  is_measured = fields[..2] == measured_magic.bytes
+  if not (is_measured or fields[..4] == magic.bytes) or fields[18] is not 2 | 4 { return none }
   Header {
     first_instant: try Instant.of(fields.load_le64(4)),
     channels: try ChannelCount.of(fields.load_le32(12)),
     instants: try InstantCount.of(fields.load_le16(16)),
     depth: depth_of(fields[18]),
+    slice_instants: if is_measured { try InstantCount.of(fields.load_le16(2)) } else { none },
   }
 }
 

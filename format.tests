@@ -12,6 +12,21 @@ test "a header, worked by hand" {
   expect header.history_size() == 8 and header.block_size() == 43
 }
 
+test "a measured block's header, worked by hand" {
+  measured = Header { ..header, slice_instants: 2 }
+  var bytes = [u8(0); header_size]
+  write_header(measured, edit bytes)
+  expect bytes[..4] == ['m', 's', 2, 0] and bytes[4..] == header_bytes()[4..]
+  expect read_header(bytes, 0) == measured
+  expect measured.slices() == 3 and measured.block_size() == 43 + 3 * 3 * 14
+  expect Header { ..header, slice_instants: 65_535 }.slices() == 1 and header.slices() == 0
+}
+
+test "a slice length of 0, or half of each mark, is refused" {
+  mark = each([u8('m'), 's', 0, 0], [u8('m'), 'U', 'N', '1'], [u8('S'), 's', 1, 0])
+  expect read_header(concat([mark, header_bytes()[4..]]), 0) fails :bad_header(0)
+}
+
 test "a header that's cut short is refused" {
   expect read_header(header_bytes()[..each(0..header_size)], 0) fails :truncated(0)
 }

@@ -86,7 +86,7 @@ pub spec fn Block.next(self) -> Block {
 pub spec fn Block.bytes(self, first_instant: Int) -> [u8] {
   opaque
 
-  header(first_instant, @channels, @instants(), @depth()) + @histories(@depth(), 0, @channels)
+  header(first_instant, @channels, @instants(), @depth(), none) + @histories(@depth(), 0, @channels)
 }
 
 pub spec fn Block.depth(self) -> Depth {
@@ -235,12 +235,19 @@ pub spec fn quietest(samples: [i16], length: Int, parts: Int) -> Background {
   u16(min(Int(quietest(samples, length, parts - 1)), doubled))
 }
 
-pub spec fn header(first_instant: Int, channels: Int, instants: Int, depth: Depth) -> [u8] {
+pub spec fn header(
+  first_instant: Int,
+  channels: Int,
+  instants: Int,
+  depth: Depth,
+  slice_instants: InstantCount?,
+) -> [u8] {
   opaque
 
   claim result.size == 19
 
-  "SUN1".bytes
+  mark = if slice_instants is some(length) { "ms".bytes + le16(length) } else { "SUN1".bytes }
+  mark
     + le32(first_instant)
     + le32(first_instant >> 32)
     + le32(channels)

@@ -241,9 +241,7 @@ fn write_block(
   }
 
   claim if result {
-    bytes
-      == model.header(header.first_instant, header.channels, header.instants, header.depth)
-        + block.histories(header.depth, 0, header.channels)
+    bytes == header.bytes() + block.histories(header.depth, 0, header.channels)
   }
 
   format.write_header(header, edit bytes[..header_size])

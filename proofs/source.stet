@@ -3,9 +3,7 @@ part of source
 // One block
 
 proof fn header_reads_back(header: Header, rest: [u8]) {
-  spec bytes = model.header(header.first_instant, header.channels, header.instants, header.depth)
-
-  claim header_of(bytes + rest) == header
+  claim header_of(header.bytes() + rest) == header
 }
 
 proof fn code_reads_back(chosen: Scale, samples: [i16], at: Int) {
