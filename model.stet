@@ -9,7 +9,12 @@ import ./strength { Strength }
 import ./strips { ChannelCount, InstantCount }
 
 // A packer, and all that it has written. `block` has the samples that aren't stored yet.
-pub spec data Stream { next_instant: Int, block: Block, output: List<u8> }
+pub spec data Stream {
+  next_instant: Int,
+  slice_instants: InstantCount?,
+  block: Block,
+  output: List<u8>,
+}
 
 pub spec fn Stream.pushed(self, samples: [i16]) -> Stream {
   opaque
@@ -42,9 +47,10 @@ pub spec fn Stream.stored(self, size: Int) -> Stream {
 
   first = Block { ..@block, samples: @block.samples[..size] }
   Stream {
+    ..self,
     next_instant: @next_instant + first.instants(),
     block: first.next().with_samples(@block.samples[size..]),
-    output: @output + first.bytes(@next_instant),
+    output: @output + first.bytes(@next_instant, @slice_instants),
   }
 }
 
@@ -83,10 +89,12 @@ pub spec fn Block.next(self) -> Block {
   }
 }
 
-pub spec fn Block.bytes(self, first_instant: Int) -> [u8] {
+pub spec fn Block.bytes(self, first_instant: Int, slice_instants: InstantCount?) -> [u8] {
   opaque
 
-  header(first_instant, @channels, @instants(), @depth(), none) + @histories(@depth(), 0, @channels)
+  header(first_instant, @channels, @instants(), @depth(), slice_instants)
+    + @histories(@depth(), 0, @channels)
+    + @measurements(slice_instants, 0, @channels)
 }
 
 pub spec fn Block.depth(self) -> Depth {
@@ -190,6 +198,14 @@ pub spec fn Block.histories(self, depth: Depth, start: Int, end: Int) -> [u8] {
     .flat_map(channel => history(@scale_at(depth, channel), @samples_of(channel)))
 }
 
+// The measurements of the frequencies from `start` up to `end`.
+pub spec fn Block.measurements(self, slice_instants: InstantCount?, start: Int, end: Int) -> [u8] {
+  opaque
+
+  length = slice_instants else return []
+  range_list(start, end).flat_map(channel => measurements(@samples_of(channel), length))
+}
+
 // No frequency of a stored block clips more than the limit allows, at either depth.
 pub proof fn stays_within_limit(block: Block, channel: Int) {
   spec own = block.samples_of(channel)
@@ -262,6 +278,32 @@ pub spec fn history(chosen: Scale, samples: [i16]) -> [u8] {
   claim result.size == 6 + (samples.size * chosen.depth.bits + 7) / 8
 
   le16(chosen.low) + le16(chosen.step) + le16(clipped(chosen, samples)) + codes(chosen, samples)
+}
+
+// One frequency's measurements, for slices of this length.
+pub spec fn measurements(samples: [i16], length: InstantCount) -> [u8] {
+  opaque
+
+  range_list(0, samples.size.ceil_div(length))
+    .flat_map(number => measurement(slice(samples, number, length)))
+}
+
+// The last slice may be shorter, and any after it is empty.
+pub spec fn slice(samples: [i16], number: Int, length: InstantCount) -> [i16] {
+  start = number * length
+  if 0 <= start <= samples.size { samples[start..min(start + length, samples.size)] } else { [] }
+}
+
+pub spec fn measurement(samples: [i16]) -> [u8] {
+  opaque
+
+  claim result.size == 14
+
+  le32(samples.sum())
+    + le32(squares(samples))
+    + le16(squares(samples) >> 32)
+    + le16(least(samples))
+    + le16(most(samples))
 }
 
 pub spec fn le16(number: Int) -> [u8] {

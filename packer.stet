@@ -16,6 +16,9 @@ pub data Options {
   clip_limit_percent: Percent = 10,
   // The number that readers will know the first instant by.
   first_instant: Instant = 0,
+  // If this is set, each block is cut into slices of this many instants, and stores a measurement
+  // of each one's original samples for `Recording.spectrum`.
+  slice_instants: InstantCount? = none,
 }
 
 pub type Refused = partial_instant | out_of_instants
@@ -40,6 +43,7 @@ pub type Packer {
 pub fn Packer.new(channels: ChannelCount, options: Options = Options {}) -> Packer {
   claim result.stream([]) == Stream {
     next_instant: options.first_instant,
+    slice_instants: options.slice_instants,
     block: Block {
       channels,
       capacity: options.block_instants,
@@ -51,8 +55,10 @@ pub fn Packer.new(channels: ChannelCount, options: Options = Options {}) -> Pack
     output: [],
   }
 
-  Options { block_instants, clip_limit_percent, first_instant } = options
-  Packer { writer: Writer.new(channels, block_instants, clip_limit_percent, first_instant) }
+  Options { block_instants, clip_limit_percent, first_instant, slice_instants } = options
+  Packer {
+    writer: Writer.new(channels, block_instants, clip_limit_percent, slice_instants, first_instant),
+  }
 }
 
 // The packer and its output, as the model sees them.

@@ -111,6 +111,45 @@ test "any mix of pushes, refusals and flushes matches the plain version's" (
   expect disk == plain.pack_blocks(samples, channels, lengths, block_instants, limit, first_instant)
 }
 
+// The plain version only adds to the unmeasured blocks, so their histories are the same too.
+test "measurements match the plain version's, and change nothing else, whatever the calls" (
+  seed: Int,
+  channels: signals.Channels,
+  block_instants: BlockInstants,
+  slice_instants: BlockInstants,
+  limit: Percent,
+  calls: [Call; 6],
+) {
+  samples = signals.varied(seed, channels, calls.sum(call => instants_in(call)))
+  options = Options { block_instants, clip_limit_percent: limit }
+  unmeasured = packed_by(calls, samples, channels, options)
+  expect packed_by(calls, samples, channels, Options { ..options, slice_instants })
+    == plain.measured(unmeasured, samples, slice_instants)
+}
+
+fn packed_by(calls: [Call], samples: [i16], channels: Int, options: Options) -> List<u8> {
+  var packer = Packer.new(channels, options), output = List<u8>(), rest = samples
+  for call in calls + [Call.flush] {
+    packer.push(rest[..instants_in(call) * channels], edit output)
+    rest = rest[instants_in(call) * channels..]
+    if call is :flush { packer.flush(edit output) }
+  }
+
+  output
+}
+
+test "every section measures its frequencies, also when another one bursts" {
+  set_time_limit(120s)
+  samples = signals.gaussian(1100, 200, (instant, channel) => {
+    if channel == 287 and 80 <= instant < 160 { 3000.0 } else { F64(20 + channel % 50) }
+  })
+
+  options = Options { block_instants: 80, clip_limit_percent: 85, slice_instants: 25 }
+  bytes = packed_by([:push(70), :push(130)], samples, 1100, options)
+  expect bits_of_blocks(bytes) == [2, 4, 2]
+  expect bytes == plain.measured(plain.pack(samples, 1100, 80, 85), samples, 25)
+}
+
 fn instants_in(call: Call) -> Int {
   match call {
     :push(instants) => instants

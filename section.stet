@@ -8,6 +8,7 @@ import ./encode
 import ./format { Header }
 import ./gain { Background, Percent }
 import ./gather { Gathered, Run }
+import ./meter
 import ./model { Block }
 import ./scale { Scale }
 import ./strength { Strengths, Sums }
@@ -28,6 +29,8 @@ pub type Section {
   pub readonly width: ChannelCount,
   // Whether the last `write` gave up.
   pub readonly is_over_limit: Bool = false,
+  // The measurements of the block that it last wrote, if that was measured.
+  pub readonly measurements: List<u8> = [],
   // Each strip's instants from before the run that ends the block.
   earlier: List<Gathered> = [],
   // One group's share of that run.
@@ -118,8 +121,9 @@ pub fn Section.keep(
   }
 }
 
-// Writes the histories of the block that `run` ends. Call it for two bits first. It then gives up
-// once a frequency exceeds the limit, and if any section does, call it again for four.
+// Writes the histories of the block that `run` ends, and measures it. Call it for two bits first.
+// It then gives up once a frequency exceeds the limit, and if any section does, call it again for
+// four.
 pub fn Section.write(
   edit self,
   header: Header,
@@ -145,6 +149,7 @@ pub fn Section.write(
   prove @has_begun(past)
   @is_over_limit = false
   @next_baselines.clear()
+  @measurements.clear()
 
   group_size = @group_size(run)
   @latest.grow_to(group_size, Gathered.new())
@@ -188,6 +193,11 @@ pub fn Section.write(
     ) {
       @is_over_limit = true
       return
+    }
+
+    if header.slice_instants is some(slice_instants) {
+      rows = Rows { earlier: @earlier[index].rows(), latest: @latest[index - group_start].rows() }
+      meter.measure_strip(rows, slice_instants, width, edit @measurements)
     }
   }
 }

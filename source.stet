@@ -7,7 +7,7 @@ import ./format { Header, header_of, header_size, label_size }
 import ./gain { Percent }
 import ./model { Block, Stream }
 import ./scale { Depth, Scale }
-import ./strips { ChannelCount }
+import ./strips { ChannelCount, InstantCount }
 
 // All of an observation's samples.
 pub spec data Source {

@@ -5,6 +5,7 @@ must not panic
 
 part proofs/strength
 
+import ./measurement { Squares }
 import ./model
 import ./strips { InstantCount, Row, Words, column, lanes }
 
@@ -52,7 +53,7 @@ pub inline fn Sums.add_pair(edit self, first: Row, second: Row) {
   @added = proof_only(@added + [first, second])
 }
 
-inline fn Sums.add_one(edit self, row: Row) {
+pub inline fn Sums.add_one(edit self, row: Row) {
   claim @added == old @added + [row]
 
   @front.add(zipped<0>(row, [0; lanes]))
@@ -95,6 +96,17 @@ pub simd fn Sums.add_all(edit self, rows: [Row]) {
   for pair in 0..rows.size / 2 { @add_pair(rows[2 * pair], rows[2 * pair + 1]) }
 
   if rows.size % 2 == 1 { @add_one(rows[rows.size - 1]) }
+}
+
+// The exact sum of one lane's samples, and of their squares.
+pub inline fn Sums.of_lane(self, lane: Size) -> (i32, Squares) {
+  from = lane / 8 * 4 + lane % 4
+  if lane % 8 < 4 { @front.exact(from) } else { @back.exact(from) }
+}
+
+inline fn HalfSums.exact(self, k: Size) -> (i32, Squares) {
+  low_squares = @squares[k] -% (@high_squares[k] <<% 16)
+  (@total[k], (Int(@high_squares[k]) << 16) + Int(low_squares))
 }
 
 // The strengths of a block that was added up in two parts.

@@ -23,6 +23,7 @@ pub type Writer {
   pub readonly channels: ChannelCount,
   block_instants: InstantCount,
   limit: Percent,
+  slice_instants: InstantCount?,
   // The first instant that isn't in a block yet.
   next_instant: Instant,
   // The frequencies are shared among cores in sections, all but the last of which are this wide.
@@ -53,6 +54,7 @@ pub fn Writer.new(
   channels: ChannelCount,
   block_instants: InstantCount,
   limit: Percent,
+  slice_instants: InstantCount?,
   next_instant: Instant,
 ) -> Writer {
   spec block = Block {
@@ -64,7 +66,7 @@ pub fn Writer.new(
     samples: [],
   }
 
-  claim result.stream([]) == Stream { next_instant, block, output: [] }
+  claim result.stream([]) == Stream { next_instant, slice_instants, block, output: [] }
 
   shares = (channels * block_instants / least_share).clamp(1, most_sections)
   section_width: SectionWidth = channels.ceil_div(shares).round_up(lanes)
@@ -78,6 +80,7 @@ pub fn Writer.new(
     channels,
     block_instants,
     limit,
+    slice_instants,
     next_instant,
     section_width,
     sections,
@@ -86,7 +89,7 @@ pub fn Writer.new(
 }
 
 pub spec fn Writer.stream(self, output: [u8]) -> Stream {
-  Stream { next_instant: @next_instant, block: @past, output }
+  Stream { next_instant: @next_instant, slice_instants: @slice_instants, block: @past, output }
 }
 
 // The first instant that it hasn't been given.
@@ -178,9 +181,16 @@ pub fn Writer.end_block(edit self, samples: [i16], edit output: List<u8>) {
   start = output.size
   instants: InstantCount = @kept + run.instants
   prove all.block.instants() == instants and @next_instant + instants <= 1 << 62
-  var header = Header { first_instant: @next_instant, channels: @channels, instants, depth: :two }
+  var header = Header {
+    first_instant: @next_instant,
+    channels: @channels,
+    instants,
+    depth: :two,
+    slice_instants: @slice_instants,
+  }
+
   is_flushed = instants < @block_instants
-  output.grow_to(start + header.block_size(), 0)
+  output.grow_to(start + header.histories_end(), 0)
   if not write_block(
     edit @sections,
     @section_width,
@@ -192,7 +202,7 @@ pub fn Writer.end_block(edit self, samples: [i16], edit output: List<u8>) {
     @past,
   ) {
     header.depth = :four
-    output.grow_to(start + header.block_size(), 0)
+    output.grow_to(start + header.histories_end(), 0)
     _ = write_block(
       edit @sections,
       @section_width,
@@ -205,13 +215,16 @@ pub fn Writer.end_block(edit self, samples: [i16], edit output: List<u8>) {
     )
   }
 
-  prove output[start..] == all.block.bytes(@next_instant)
+  for each in @sections { output.extend(each.measurements) }
+
+  prove output[start..] == all.block.bytes(@next_instant, @slice_instants)
   @next_instant += instants
   @kept = 0
   @past = proof_only(all.block.next())
 }
 
-// Returns false, with the block unfinished, if it's at two bits and exceeds the clipping limit.
+// Writes the header and the histories, and leaves any measurements in the sections. Returns false,
+// with the block unfinished, if it's at two bits and exceeds the clipping limit.
 fn write_block(
   edit sections: [Section],
   section_width: SectionWidth,
@@ -225,7 +238,7 @@ fn write_block(
   spec block = past.with_samples(run.samples)
 
   proved require divide(sections, header.channels, section_width)
-    and bytes.size == header.block_size()
+    and bytes.size == header.histories_end()
   proved require header.channels == past.channels and limit == past.limit
   proved require is_flushed == (header.instants < past.capacity)
   proved require section.follows(run, past, header.instants - run.instants)

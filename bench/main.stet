@@ -21,15 +21,17 @@ fn best_time<E>(work: fn() fails E) -> Duration fails E {
   best
 }
 
+fn pack(samples: [i16], channels: sunpack.ChannelCount, options: Options, edit bytes: List<u8>) {
+  var packer = Packer.new(channels, options)
+  bytes.clear()
+  packer.push(samples, edit bytes)
+  packer.flush(edit bytes)
+}
+
 fn report(noise: [i16], channels: sunpack.ChannelCount, options: Options) {
   samples = noise[..noise.size.round_down(channels)]
   var bytes = List<u8>(), unpacked = 0
-  packing = best_time(() => {
-    var packer = Packer.new(channels, options)
-    bytes.clear()
-    packer.push(samples, edit bytes)
-    packer.flush(edit bytes)
-  })
+  packing = best_time(() => pack(samples, channels, options, edit bytes))
 
   recording = Recording.open(bytes)
   headers = recording.headers()
@@ -48,6 +50,23 @@ fn report(noise: [i16], channels: sunpack.ChannelCount, options: Options) {
   )
 }
 
+// The three take turns, so that a change in the machine's speed affects them alike.
+fn report_measuring(noise: [i16], channels: sunpack.ChannelCount) {
+  samples = noise[..noise.size.round_down(channels)]
+  choices = [Options {}, Options { slice_instants: 256 }, Options { slice_instants: 1024 }]
+  var bytes = List<u8>(), best = [24h; 3]
+  for _ in 0..5 {
+    for at, options in choices {
+      best[at] = min(best[at], best_time(() => pack(samples, channels, options, edit bytes)))
+    }
+  }
+
+  Console.print(
+    "{"{channels}".pad_start(5)} frequencies: pack {rate(samples.size, best[0])}, "
+      + "with slices of 256 {rate(samples.size, best[1])}, of 1,024 {rate(samples.size, best[2])}"
+  )
+}
+
 fn main() {
   var rng = random.new(1)
   noise =
@@ -58,4 +77,6 @@ fn main() {
     // With no clipping allowed, every block is tried at two bits and then stored at four.
     report(noise, channels, Options { clip_limit_percent: 0 })
   }
+
+  for channels in [8, 1000, 4096, 16_384] { report_measuring(noise, channels) }
 }

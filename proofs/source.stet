@@ -44,7 +44,7 @@ proof fn histories_are_pieces(block: Block, depth: Depth, count: Int, size: Int)
   }
 }
 
-proof fn block_reads_back(given: Source, block: Block, start: Int) {
+proof fn block_reads_back(given: Source, block: Block, start: Int, slice_instants: InstantCount?) {
   spec end = start + block.instants()
 
   require 0 <= start <= 1 << 62, 1 <= block.instants() <= 0xffff
@@ -53,7 +53,7 @@ proof fn block_reads_back(given: Source, block: Block, start: Int) {
     block.samples_of(channel) == given.between(channel, start, end)
   }
 
-  claim given.is_stored(block.bytes(start), start, end)
+  claim given.is_stored(block.bytes(start, slice_instants), start, end)
 
   depth = block.depth()
   header = Header {
@@ -61,9 +61,10 @@ proof fn block_reads_back(given: Source, block: Block, start: Int) {
     channels: block.channels,
     instants: block.instants(),
     depth,
+    slice_instants,
   }
 
-  bytes = block.bytes(start)
+  bytes = block.bytes(start, slice_instants)
   histories = block.histories(depth, 0, block.channels)
   header_reads_back(header, histories)
   histories_are_pieces(block, depth, block.channels, header.history_size())
@@ -140,11 +141,11 @@ proof fn storing_loses_nothing(given: Source, stream: Stream, end: Int, instants
     }
   }
 
-  block_reads_back(given, block, start)
+  block_reads_back(given, block, start, stream.slice_instants)
   stored_join(
     given,
     stream.output,
-    block.bytes(start),
+    block.bytes(start, stream.slice_instants),
     given.first_instant,
     start,
     start + instants,

@@ -7,7 +7,8 @@ import ./signals
 
 // Returns how many blocks were stored at four bits.
 fn check(samples: [i16], channels: sunpack.ChannelCount, options: Options) -> Int {
-  bytes = plain.pack(samples, channels, options.block_instants, options.clip_limit_percent)
+  var bytes = plain.pack(samples, channels, options.block_instants, options.clip_limit_percent)
+  if options.slice_instants is some(length) { bytes = plain.measured(bytes, samples, length) }
   for instants in [1, 100, 256, 4096, samples.size] {
     var packer = Packer.new(channels, options), output = List<u8>()
     for buffer in samples.chunks(channels * instants) { packer.push(buffer, edit output) }
@@ -63,6 +64,7 @@ fn main() {
 
   if check(wide, 4096, Options {}) != 1 { panic("only the burst's block should have four bits") }
   check_damage(wide, 4096)
+  for slice_instants in [256, 1024] { _ = check(wide, 4096, Options { slice_instants }) }
 
   // The longest block at each depth, and more frequencies than 16 bits can count.
   long = signals.varied(1, 100, 65_535 + 70)
@@ -70,13 +72,24 @@ fn main() {
     _ = check(long, 100, Options { block_instants: 65_535, clip_limit_percent: limit })
   }
 
-  _ = check(signals.varied(2, 70_001, 70), 70_001, Options {})
+  for slice_instants in [1, 65_535] {
+    _ = check(long, 100, Options { block_instants: 65_535, slice_instants })
+  }
+
+  widest = signals.varied(2, 70_001, 70)
+  _ = check(widest, 70_001, Options {})
+  _ = check(widest, 70_001, Options { slice_instants: 33 })
 
   // Every way to end a strip and a tile.
   for channels in 1..=65 {
     for limit in [10, 100] {
       options = Options { block_instants: 64 + channels, clip_limit_percent: limit }
-      _ = check(signals.varied(channels, channels, 300), channels, options)
+      samples = signals.varied(channels, channels, 300)
+      _ = check(samples, channels, options)
+      _ = check(samples, channels, Options {
+        ..options,
+        slice_instants: 2 * channels - limit / 100,
+      })
     }
   }
 }

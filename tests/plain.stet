@@ -163,3 +163,33 @@ pub fn pack_blocks(
 
   bytes
 }
+
+// An unmeasured recording of these samples, as it would be with slices of this length.
+pub fn measured(recording: [u8], samples: [i16], slice_instants: Int) -> List<u8> {
+  var bytes = List<u8>(), rest = recording, later = samples
+  while not rest.is_empty() {
+    (channels, instants) = (Int(rest.load_le32(12)), Int(rest.load_le16(16)))
+    size = 19 + channels * (6 + (instants * rest[18] + 7) / 8)
+    bytes.extend("ms")
+    bytes.put_le16(u16(slice_instants))
+    bytes.extend(rest[4..size])
+    for channel in 0..channels {
+      history = history_of(later[..channels * instants], channels, channel)
+      for slice in history.chunks(slice_instants) {
+        put(slice.sum(), 4, edit bytes)
+        put(slice.sum(sample => sample * sample), 6, edit bytes)
+        put(slice.min() else panic("a slice isn't empty"), 2, edit bytes)
+        put(slice.max() else panic("a slice isn't empty"), 2, edit bytes)
+      }
+    }
+
+    rest = rest[size..]
+    later = later[channels * instants..]
+  }
+
+  bytes
+}
+
+fn put(number: Int, size: Int, edit bytes: List<u8>) {
+  for at in 0..size { bytes.push(u8((number >> (8 * at)) & 255)) }
+}
