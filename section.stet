@@ -196,8 +196,8 @@ pub fn Section.write(
     }
 
     if header.slice_instants is some(slice_instants) {
-      rows = Rows { earlier: @earlier[index].rows(), latest: @latest[index - group_start].rows() }
-      meter.measure_strip(rows, slice_instants, width, edit @measurements)
+      (earlier, latest) = (@earlier[index], @latest[index - group_start])
+      meter.measure_strip(earlier, latest, slice_instants, width, edit @measurements)
     }
   }
 }

@@ -5,7 +5,6 @@ must not panic
 
 part proofs/strength
 
-import ./measurement { Squares }
 import ./model
 import ./strips { InstantCount, Row, Words, column, lanes }
 
@@ -98,15 +97,43 @@ pub simd fn Sums.add_all(edit self, rows: [Row]) {
   if rows.size % 2 == 1 { @add_one(rows[rows.size - 1]) }
 }
 
-// The exact sum of one lane's samples, and of their squares.
-pub inline fn Sums.of_lane(self, lane: Size) -> (i32, Squares) {
-  from = lane / 8 * 4 + lane % 4
-  if lane % 8 < 4 { @front.exact(from) } else { @back.exact(from) }
+// The exact sum of each lane's samples, and of their squares.
+pub data Totals { sums: [i32; lanes], squares: [u64; lanes] }
+
+// The totals of some instants that were added up in two parts.
+pub inline fn totals(earlier: Sums, latest: Sums) -> Totals {
+  sums =
+    in_order(joined_totals(earlier.front, latest.front), joined_totals(earlier.back, latest.back))
+  squares =
+    in_order(whole_squares(earlier.front, latest.front), whole_squares(earlier.back, latest.back))
+  Totals { sums, squares }
 }
 
-inline fn HalfSums.exact(self, k: Size) -> (i32, Squares) {
-  low_squares = @squares[k] -% (@high_squares[k] <<% 16)
-  (@total[k], (Int(@high_squares[k]) << 16) + Int(low_squares))
+inline fn joined_totals(earlier: HalfSums, latest: HalfSums) -> [i32; half] {
+  var sums = [i32(0); half]
+  for k in 0..half { sums[k] = earlier.total[k] + latest.total[k] }
+  sums
+}
+
+inline fn whole_squares(earlier: HalfSums, latest: HalfSums) -> [u64; half] {
+  var squares = [u64(0); half]
+  for k in 0..half {
+    high_squares = earlier.high_squares[k] + latest.high_squares[k]
+    low_squares = earlier.squares[k] +% latest.squares[k] -% (high_squares <<% 16)
+    squares[k] = (u64(high_squares) << 16) + u64(low_squares)
+  }
+
+  squares
+}
+
+inline fn in_order<T: Plain>(front: [T; half], back: [T; half]) -> [T; lanes] {
+  var all = [front[0]; lanes]
+  for k in 0..lanes {
+    from = k / 8 * 4 + k % 4
+    all[k] = if k % 8 < 4 { front[from] } else { back[from] }
+  }
+
+  all
 }
 
 // The strengths of a block that was added up in two parts.
