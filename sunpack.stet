@@ -4,6 +4,7 @@ pub module
 
 must not panic
 
+import ./cell
 import ./format
 import ./gain
 import ./packer
@@ -21,6 +22,7 @@ pub type Recording = recording.Recording
 pub type Span = recording.Span
 pub type History = recording.History
 pub type Stretch = recording.Stretch
+pub type Cell = cell.Cell
 pub type Unavailable = recording.Unavailable
 pub type Header = format.Header
 pub type Damaged = format.Damaged
