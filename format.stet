@@ -43,7 +43,12 @@ pub const label_size = 6
 pub type Instant = Int where 0 <= it <= 1 << 62
 
 // Each case has the offset of the block in which the problem was found.
-pub type Damaged = truncated(Size) | bad_header(Size) | bad_scale(Size) | out_of_place(Size)
+pub type Damaged =
+  | truncated(Size)
+  | bad_header(Size)
+  | bad_scale(Size)
+  | out_of_place(Size)
+  | bad_measurement(Size)
 
 Damaged is Shown {
   fn text(self) -> Text {
@@ -52,6 +57,7 @@ Damaged is Shown {
       :bad_header(offset) => "there's no valid block header at byte {offset}"
       :bad_scale(offset) => "the block at byte {offset} has an impossible scale or clipping count"
       :out_of_place(offset) => "the block at byte {offset} can't follow the one before it"
+      :bad_measurement(offset) => "the block at byte {offset} has an impossible measurement"
     }
   }
 }
@@ -86,6 +92,21 @@ pub fn Header.block_size(self) -> Size { @histories_end() + @channels * @measure
 
 // The first instant after the block.
 pub fn Header.end_instant(self) -> Int { @first_instant + @instants }
+
+// A spectrum counts a block in parts, which it never cuts: its slices, or else its instants.
+internal fn Header.part_instants(self) -> InstantCount { @slice_instants else 1 }
+
+// How many of the block's parts begin before an instant.
+internal fn Header.parts_before(self, instant: Int) -> Size {
+  (instant.clamp(@first_instant, @end_instant()) - @first_instant).ceil_div(@part_instants())
+}
+
+// How many instants a part has. The last may be short.
+internal fn Header.part_size(self, number: Size) -> InstantCount {
+  proved require number * @part_instants() < @instants
+
+  min(@part_instants(), @instants - number * @part_instants())
+}
 
 internal spec fn Header.bytes(self) -> [u8] {
   model.header(@first_instant, @channels, @instants, @depth, @slice_instants)

@@ -1,13 +1,16 @@
-// Finds a band and a period in a series of blocks, and unpacks it.
+// Finds a band and a period in a series of blocks, and unpacks it or adds it up.
 
 // No bytes, band or period can crash a reader.
 must not panic
 
-part proofs/recording
+part spectrum, proofs/recording
 
 import parallel
+import ./cell { Cell }
 import ./decode
 import ./format { Damaged, Header, Label, header_size, label_size }
+import ./grid { BadGrid }
+import ./measurement
 import ./model
 import ./scale { Scale }
 import ./source { Source }
@@ -281,8 +284,7 @@ pub fn Recording.unpack(self, band: Span, period: Span) -> List<History>
 
   claim terminates
 
-  if not (0 <= band.start <= band.end <= @channels) { fail Unavailable.no_such_band }
-  if period.end < period.start { fail Unavailable.backward_period }
+  @check(band, period)
   blocks = @blocks_of(period)
   width = band.end - band.start
   length = period.end - period.start
@@ -314,6 +316,19 @@ pub fn Recording.unpack(self, band: Span, period: Span) -> List<History>
   }
 
   histories
+}
+
+fn Recording.check(self, band: Span, period: Span) fails Unavailable {
+  claim if not (0 <= band.start <= band.end <= @channels) {
+    fails :no_such_band
+  } else if period.end < period.start {
+    fails :backward_period
+  } else {
+    succeeds
+  }
+
+  if not (0 <= band.start <= band.end <= @channels) { fail :no_such_band }
+  if period.end < period.start { fail :backward_period }
 }
 
 // Whether several cores would read faster than one. Short histories take about as long to allocate

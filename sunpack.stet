@@ -7,6 +7,7 @@ must not panic
 import ./cell
 import ./format
 import ./gain
+import ./grid
 import ./packer
 import ./recording
 import ./scale
@@ -22,8 +23,10 @@ pub type Recording = recording.Recording
 pub type Span = recording.Span
 pub type History = recording.History
 pub type Stretch = recording.Stretch
+pub type Spectrum = recording.Spectrum
 pub type Cell = cell.Cell
 pub type Unavailable = recording.Unavailable
+pub type BadGrid = grid.BadGrid
 pub type Header = format.Header
 pub type Damaged = format.Damaged
 

@@ -192,7 +192,13 @@ test "headers alone lead to the block that holds an instant" {
 }
 
 test "a failure's message says where the problem is" {
-  for problem in [Damaged.truncated(35), :bad_header(35), :bad_scale(35), :out_of_place(35)] {
+  for problem in [
+    Damaged.truncated(35),
+    :bad_header(35),
+    :bad_scale(35),
+    :out_of_place(35),
+    :bad_measurement(35),
+  ] {
     expect "{problem}".contains("at byte 35")
   }
 

@@ -1,0 +1,140 @@
+// What a reader finds in a spectrum.
+
+import sunpack { BadGrid, Cell, Damaged, Options, Packer, Recording, Span, Unavailable }
+
+// This many samples, which alternate and begin with `first`.
+fn alternating(instants: Int, first: i16, second: i16) -> List<i16> {
+  List.filled_by(instants, at => if at % 2 == 0 { first } else { second })
+}
+
+// Flushes after each part.
+fn packed(parts: [List<i16>], options: Options, channels: Int = 1) -> List<u8> {
+  var packer = Packer.new(channels, options), bytes = List<u8>()
+  for samples in parts {
+    packer.push(samples, edit bytes)
+    packer.flush(edit bytes)
+  }
+
+  bytes
+}
+
+fn span(start: Int, end: Int) -> Span { Span { start, end } }
+
+// Frequency 0's cells.
+fn first_row(bytes: [u8], start: Int, end: Int, column_instants: Int) -> List<Cell?> {
+  Recording.open(bytes).spectrum(span(0, 1), span(start, end), 1, column_instants).cells
+}
+
+fn cell(
+  count: Int,
+  sum: i128,
+  squares: i128,
+  least: i16,
+  greatest: i16,
+  estimated: Int = 0,
+) -> Cell? {
+  Cell { count, sum, sum_of_squares: squares, least, greatest, estimated }
+}
+
+fn unpacked(bytes: [u8]) -> List<sunpack.History> {
+  opened = Recording.open(bytes)
+  opened.unpack(opened.band(), opened.period())
+}
+
+fn bits_of_blocks(bytes: [u8]) -> List<Int> {
+  Recording.open(bytes).headers().map(header => header.depth.bits)
+}
+
+const measuring = Options { slice_instants: 256 }
+
+fn short_burst(options: Options) -> List<u8> {
+  samples =
+    alternating(1300, 100, -100) + alternating(16, 3000, -3000) + alternating(732, 100, -100)
+  packed([samples], options)
+}
+
+test "a short burst that's stored clipped has all of its power" {
+  bytes = short_burst(measuring)
+  expect bits_of_blocks(bytes) == [2, 2] and bytes.size == 674
+  var expected = List.filled(8, cell(256, 0, 2_560_000, -100, 100))
+  expected[5] = cell(256, 0, 146_400_000, -3000, 3000)
+  row = first_row(bytes, 0, 2048, 256)
+  expect row == expected
+  expect row[5] is some(burst) and burst.mean() == 0.0 and burst.mean_square() == 571_875.0
+}
+
+test "an unmeasured recording is estimated from its unpacked samples" {
+  bytes = short_burst(Options {})
+  expect bytes.size == 562 and unpacked(bytes) == unpacked(short_burst(measuring))
+  var expected = List.filled(8, cell(256, -12_544, 3_174_656, -149, 51, 256))
+  expected[5] = cell(256, -11_744, 3_336_256, -149, 151, 256)
+  expect first_row(bytes, 0, 2048, 256) == expected
+}
+
+fn mixed() -> List<u8> {
+  short_burst(Options {}) + short_burst(Options { ..measuring, first_instant: 4096 })
+}
+
+test "unmeasured blocks, a gap and measured blocks share a spectrum" {
+  expect first_row(mixed(), 0, 8192, 2048) == [
+    cell(2048, -99_552, 25_558_848, -149, 151, 2048),
+    none,
+    cell(2048, 0, 164_320_000, -3000, 3000),
+    none,
+  ]
+
+  expect first_row(mixed(), 0, 1 << 62, 1 << 62)
+    == [cell(4096, -99_552, 189_878_848, -3000, 3000, 2048)]
+  expect first_row(mixed(), 0, 1 << 62, 1) fails BadGrid.too_large
+}
+
+test "a slice counts whole in the column of its first instant, also after a flush" {
+  samples = List.filled_by(60, at => i16(100 * (at % 3) + at / 3))
+  options = Options { block_instants: 10, slice_instants: 4 }
+  bytes = packed([samples[..39], samples[39..]], options, channels: 3)
+  found = Recording.open(bytes).spectrum(span(0, 3), span(1, 20), 2, 6)
+  expect found.rows == 2 and found.columns == 4
+  expect found.row(0) == [
+    cell(8, 444, 44_652, 4, 107),
+    cell(10, 600, 61_020, 8, 112),
+    cell(14, 924, 96_040, 13, 119),
+    none,
+  ]
+  expect found.row(1) == [
+    cell(4, 822, 168_926, 204, 207),
+    cell(5, 1050, 220_510, 208, 212),
+    cell(7, 1512, 326_620, 213, 219),
+    none,
+  ]
+}
+
+test "the quiet beside a saturating burst has its own power" {
+  bytes = packed([alternating(1792, 50, -50) + alternating(256, 32_767, -32_768)], measuring)
+  expect bits_of_blocks(bytes) == [2, 4]
+  expect unpacked(bytes)[0].samples[1024..1792].all(sample => sample == 0)
+  expect first_row(bytes, 1024, 2048, 768)
+    == [cell(768, 0, 1_920_000, -50, 50), cell(256, -128, 274_869_518_464, -32_768, 32_767)]
+}
+
+test "the longest slices of the largest samples overflow nothing" {
+  options = Options { block_instants: 65_535, slice_instants: 65_535 }
+  expect first_row(packed([List.filled(131_070, i16(-32_768))], options), 0, 131_070, 131_070)
+    == [cell(131_070, -4_294_901_760, 140_735_340_871_680, -32_768, -32_768)]
+}
+
+test "a measured block can be cut out by its header, and read alone" {
+  bytes = short_burst(measuring)
+  rest = bytes[sunpack.read_header(bytes).block_size()..]
+  expect first_row(rest[..sunpack.read_header(rest).block_size()], 0, 2048, 1024)
+    == [none, cell(1024, 0, 154_080_000, -3000, 3000)]
+}
+
+test "a damaged measurement fails only the spectra that count it" {
+  sound = short_burst(measuring)
+  var bytes = copy sound
+  bytes.store_le32(337 + 19 + 6 + 256 + 14, 768_001)
+  expect first_row(bytes, 0, 1280, 256) == first_row(sound, 0, 1280, 256)
+  expect first_row(bytes, 1281, 2048, 256) == first_row(sound, 1281, 2048, 256)
+  expect first_row(bytes, 0, 1281, 256) fails Damaged.bad_measurement(337)
+  expect unpacked(bytes) == unpacked(sound)
+}
