@@ -36,7 +36,26 @@ fn check(samples: [i16], channels: sunpack.ChannelCount, options: Options) -> In
     }
   }
 
+  check_spectrum(bytes, samples)
   recording.headers().count(header => header.depth is :four)
+}
+
+fn check_spectrum(bytes: [u8], samples: [i16]) {
+  recording = Recording.open(bytes)
+  (band, end) = (recording.band(), recording.period().end)
+  all = plain.counted(bytes, samples)
+  for (rows, columns) in [(3, 101), (band.end, end + 1)] {
+    found = recording.spectrum(band, sunpack.Span { start: -1, end }, rows, columns).cells
+      .map(each => {
+        sunpack.Cell { count, sum, sum_of_squares, least, greatest, estimated } =
+          each else return none
+        plain.Totals { count, sum, squares: sum_of_squares, least, most: greatest, estimated }
+      })
+
+    if found != plain.spectrum(all, [0, band.end, rows], [-1, end, columns]) {
+      panic("the spectrum of {band.end} frequencies differs from the plain version's")
+    }
+  }
 }
 
 // Several cores read this at once, and the failure is still the lowest frequency's.

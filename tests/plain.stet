@@ -193,3 +193,68 @@ pub fn measured(recording: [u8], samples: [i16], slice_instants: Int) -> List<u8
 fn put(number: Int, size: Int, edit bytes: List<u8>) {
   for at in 0..size { bytes.push(u8((number >> (8 * at)) & 255)) }
 }
+
+pub data Totals { count: Int, sum: i128, squares: i128, least: Int, most: Int, estimated: Int }
+
+// A sample, and the instant that decides which column it's in.
+pub data Counted { channel: Int, instant: Int, sample: Int, is_estimated: Bool }
+
+// Each sample as a spectrum counts it. The blocks' measurements aren't looked at: `samples` has the
+// originals, with none for the gaps.
+pub fn counted(recording: [u8], samples: [i16]) -> List<Counted> {
+  var all = List<Counted>(), rest = recording
+  while not rest.is_empty() {
+    (channels, instants) = (Int(rest.load_le32(12)), Int(rest.load_le16(16)))
+    (first, bits) = (Int(rest.load_le64(4)), Int(rest[18]))
+    length = if rest.starts_with("SUN1") { 0 } else { Int(rest.load_le16(2)) }
+    size = 6 + (instants * bits + 7) / 8
+    for at in 0..instants {
+      for channel in 0..channels {
+        all.push(
+          if length > 0 {
+            sample = samples[all.size]
+            Counted { channel, instant: first + at - at % length, sample, is_estimated: false }
+          } else {
+            sample = stored_value(rest[19 + channel * size..], bits, at)
+            Counted { channel, instant: first + at, sample, is_estimated: true }
+          }
+        )
+      }
+    }
+
+    slices = if length > 0 { (instants + length - 1) / length } else { 0 }
+    rest = rest[19 + channels * (size + 14 * slices)..]
+  }
+
+  all
+}
+
+fn stored_value(history: [u8], bits: Int, at: Int) -> Int {
+  step = Int(history.load_le16(2))
+  low = (Int(history.load_le16(0)) + step + 32_767) % 65_536 - step - 32_767
+  code = (Int(history[6 + at * bits / 8]) >> (at * bits % 8)) % (1 << bits)
+  value_of(code, Ladder { bits, low, step })
+}
+
+// The cells of each row in turn. `band` and `period` each have a start, an end and a part's size.
+pub fn spectrum(all: [Counted], band: [Int; 3], period: [Int; 3]) -> List<Totals?> {
+  rows = (band[1] - band[0] + band[2] - 1) / band[2]
+  columns = (period[1] - period[0] + period[2] - 1) / period[2]
+  var cells = List<Totals?>.filled(rows * columns, none)
+  for Counted { channel, instant, sample, is_estimated } in all {
+    if not (band[0] <= channel < band[1] and period[0] <= instant < period[1]) { continue }
+    at = (channel - band[0]) / band[2] * columns + (instant - period[0]) / period[2]
+    before = cells[at]
+      else Totals { count: 0, sum: 0, squares: 0, least: sample, most: sample, estimated: 0 }
+    cells[at] = Totals {
+      count: before.count + 1,
+      sum: before.sum + sample,
+      squares: before.squares + sample * sample,
+      least: min(before.least, sample),
+      most: max(before.most, sample),
+      estimated: before.estimated + Int(is_estimated),
+    }
+  }
+
+  cells
+}

@@ -1,6 +1,8 @@
 // What a reader finds in a spectrum.
 
 import sunpack { BadGrid, Cell, Damaged, Options, Packer, Recording, Span, Unavailable }
+import ./plain
+import ./signals
 
 // This many samples, which alternate and begin with `first`.
 fn alternating(instants: Int, first: i16, second: i16) -> List<i16> {
@@ -137,4 +139,144 @@ test "a damaged measurement fails only the spectra that count it" {
   expect first_row(bytes, 1281, 2048, 256) == first_row(sound, 1281, 2048, 256)
   expect first_row(bytes, 0, 1281, 256) fails Damaged.bad_measurement(337)
   expect unpacked(bytes) == unpacked(sound)
+}
+
+test "a damaged measurement doesn't fail another frequency's spectrum" {
+  var bytes = packed([[1, 2, 3, 4]], measuring, channels: 2)
+  bytes.store_le16(bytes.size - 2, 1)  // The second frequency's greatest sample.
+  opened = Recording.open(bytes)
+  expect opened.spectrum(span(0, 1), span(0, 2), 2, 2).cells == [cell(2, 4, 10, 1, 3)]
+  expect opened.spectrum(span(0, 2), span(0, 2), 2, 2) fails Damaged.bad_measurement(0)
+}
+
+test "a damaged scale or clipping count fails only the spectra that estimate from it" {
+  (field, value) = each((2, u16(0)), (4, u16(1025)))
+  sound = mixed()
+  var bytes = copy sound
+  for block in [281, 562] { bytes.store_le16(block + 19 + field, value) }
+  expect first_row(bytes, 0, 1024, 256) == first_row(sound, 0, 1024, 256)
+  expect first_row(bytes, 2048, 8192, 256) == first_row(sound, 2048, 8192, 256)
+  expect first_row(bytes, 1500, 1500, 256) == []
+  expect first_row(bytes, 0, 1025, 256) fails Damaged.bad_scale(281)
+  expect first_row(bytes, 2047, 8192, 256) fails Damaged.bad_scale(281)
+}
+
+test "a bad band, a backward period and a size under 1 are refused" {
+  bytes = mixed()
+  opened = Recording.open(bytes)
+  for band in [span(-1, 1), span(0, 2), span(1, 0)] {
+    expect opened.spectrum(band, span(1, 0), 0, 0) fails Unavailable.no_such_band
+  }
+
+  expect opened.spectrum(span(0, 1), span(1, 0), 0, 0) fails Unavailable.backward_period
+  expect opened.spectrum(span(0, 1), span(0, 1), 0, 1) fails BadGrid.size_under_one
+  expect opened.spectrum(span(0, 1), span(0, 1), 1, 0) fails BadGrid.size_under_one
+  expect "{BadGrid.too_large}".contains("16,777,216") and "{BadGrid.size_under_one}".contains("one")
+}
+
+test "an empty band has no rows, and an empty period no columns" {
+  bytes = mixed()
+  opened = Recording.open(bytes)
+  expect opened.spectrum(span(1, 1), span(0, 9), 1, 2)
+    == sunpack.Spectrum { rows: 0, columns: 5, cells: [] }
+  expect opened.spectrum(span(0, 1), span(9, 9), 1, 2).row(0) == []
+  expect Recording.open([]).spectrum(span(0, 0), span(0, 0), 1, 1).cells == []
+}
+
+test "silence isn't empty, and a period may pass both ends of the recording" {
+  bytes = packed([[0, 0]], Options { ..measuring, first_instant: (1 << 62) - 2 })
+  expect first_row(bytes, Int.min_value(), Int.max_value(), Int.max_value())
+    == [none, cell(2, 0, 0, 0, 0), none]
+}
+
+type Length = Int where 1 <= it <= 60
+type FewChannels = Int where 1 <= it <= 6
+
+// One packer's share of a recording, which it flushes once partway.
+data Session { gap: Length?, block_instants: Length, slice_instants: Length?, flush_at: Length }
+
+const session_instants = 70
+
+fn recorded(sessions: [Session], samples: [i16], channels: Int) -> List<u8> {
+  var bytes = List<u8>(), first_instant = 0
+  for at, Session { gap, block_instants, slice_instants, flush_at } in sessions {
+    first_instant += gap else 0
+    own = samples[at * session_instants * channels..][..session_instants * channels]
+    parts = [copy own[..flush_at * channels], copy own[flush_at * channels..]]
+    bytes.append(packed(parts, Options { block_instants, slice_instants, first_instant }, channels))
+    first_instant += session_instants
+  }
+
+  bytes
+}
+
+// Three places in a span, in order.
+fn places(whole: Span, picks: [u16; 3]) -> List<Int> {
+  picks.map(pick => whole.start + pick % (whole.end - whole.start + 1)).sorted()
+}
+
+test "a spectrum of any mix of blocks matches the plain version's" (
+  seed: Int,
+  channels: FewChannels,
+  sessions: [Session; 3],
+  picks: [[u16; 3]; 2],
+  row_channels: FewChannels,
+  column_instants: Length,
+) {
+  samples = signals.varied(seed, channels, 3 * session_instants)
+  bytes = recorded(sessions, samples, channels)
+  opened = Recording.open(bytes)
+  band = places(opened.band(), picks[0])
+  period = places(span(-20, opened.period().end + 20), picks[1])
+  found = opened.spectrum(
+    span(band[0], band[2]),
+    span(period[0], period[2]),
+    row_channels,
+    column_instants,
+  )
+  expected = plain.spectrum(
+    plain.counted(bytes, samples),
+    [band[0], band[2], row_channels],
+    [period[0], period[2], column_instants],
+  )
+
+  expect found.cells == expected.map(each => {
+    plain.Totals { count, sum, squares, least, most, estimated } = try each
+    cell(count, sum, squares, i16(least), i16(most), estimated)
+  })
+}
+
+// This doesn't look at where a sample is counted.
+test "cutting a band or a period in two never loses a sample or counts one twice" (
+  seed: Int,
+  channels: FewChannels,
+  sessions: [Session; 3],
+  picks: [[u16; 3]; 2],
+  column_instants: Length,
+) {
+  bytes = recorded(sessions, signals.varied(seed, channels, 3 * session_instants), channels)
+  opened = Recording.open(bytes)
+  (band, period) = (opened.band(), opened.period())
+  whole = added_up(opened.spectrum(band, period, channels, period.end).cells)
+  expect whole.0 == 3 * session_instants * channels
+
+  (channel, instant) = (places(band, picks[0])[1], places(period, picks[1])[1])
+  var cells = List<Cell?>()
+  for own_band in [span(0, channel), span(channel, channels)] {
+    for own_period in [span(period.start, instant), span(instant, period.end)] {
+      cells.append(opened.spectrum(own_band, own_period, 2, column_instants).cells)
+    }
+  }
+
+  expect added_up(cells) == whole
+}
+
+fn added_up(cells: [Cell?]) -> (Int, Int, Int, Int) {
+  full = cells.filter_map(each => each)
+  (
+    full.sum(each => each.count),
+    full.sum(each => Int(each.sum)),
+    full.sum(each => Int(each.sum_of_squares)),
+    full.sum(each => each.estimated),
+  )
 }
