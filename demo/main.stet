@@ -1,10 +1,11 @@
-// Packs a made-up solar burst, and draws it again from the packed bytes.
+// Packs a made-up solar burst, and draws its dynamic spectrum from the packed bytes.
 
 import random
-import sunpack { Packer, Recording, Span }
+import sunpack { Cell, Options, Packer, Recording, Span }
 
 const channels = 96
 const instants = 12 * 1024
+const channels_per_row = 6
 const instants_per_column = 256
 const shades = " .:-=+*#%@"
 
@@ -17,7 +18,8 @@ fn receive(instant: Int, channel: Int, edit rng: random.Rng) -> i16 {
 }
 
 fn record() -> List<u8> {
-  var rng = random.new(1), packer = Packer.new(channels), bytes = List<u8>()
+  var packer = Packer.new(channels, Options { slice_instants: instants_per_column })
+  var rng = random.new(1), bytes = List<u8>()
   for instant in 0..instants {
     packer.push(
       List.filled_by(channels, channel => receive(instant, channel, edit rng)),
@@ -29,16 +31,14 @@ fn record() -> List<u8> {
   bytes
 }
 
-fn power(samples: [i16]) -> F64 {
-  F64(samples.sum(sample => Int(sample) * sample)) / F64(samples.size)
-}
+fn power(cell: Cell?) -> F64 { cell?.mean_square() else panic("each column holds a slice") }
 
 // Each shade is 3 dB above the one before, and a blank is the power at the start.
-fn draw(samples: [i16]) -> Text {
-  quiet = power(samples[..1024])
+fn draw(row: [Cell?]) -> Text {
+  quiet = power(row[0])
   var line = ""
-  for column in samples.chunks(instants_per_column) {
-    shade = (power(column) / quiet).log2().round().to_int_clamped(0, shades.size - 1)
+  for cell in row {
+    shade = (power(cell) / quiet).log2().round().to_int_clamped(0, shades.size - 1)
     line.push_char(Char(shades[shade]))
   }
 
@@ -52,9 +52,10 @@ fn main() {
   )
 
   recording = Recording.open(bytes)
-  for channel in 0..channels by 6 {
-    history = recording.unpack(Span { start: channel, end: channel + 1 }, recording.period())[0]
-    Console.print("{"{channel}".pad_start(4)} |{draw(history.samples)}| {history.clipped} clipped")
+  spectrum =
+    recording.spectrum(recording.band(), recording.period(), channels_per_row, instants_per_column)
+  for row in 0..spectrum.rows {
+    Console.print("{"{row * channels_per_row}".pad_start(4)} |{draw(spectrum.row(row))}|")
   }
 
   Console.print("bits  {recording.headers().map(header => "{header.depth.bits}").join("   ")}\n")
