@@ -3,7 +3,9 @@
 must not panic
 
 import ./measurement { Measurement }
+import ./model
 import ./strips { InstantCount }
+import ./tally { Tally }
 
 // `estimated` is how many of the samples were unpacked from codes, since their block has no
 // measurements. A cell always has a sample, so an empty one is none.
@@ -25,8 +27,22 @@ pub fn Cell.mean(self) -> F64 { F64(@sum) / F64(@count) }
 // The power.
 pub fn Cell.mean_square(self) -> F64 { F64(@sum_of_squares) / F64(@count) }
 
+pub spec fn tally_of(found: Cell?) -> Tally {
+  Cell { count, sum, sum_of_squares, least, greatest, estimated } =
+    found else return tally.nothing()
+  Tally { count, sum, squares: sum_of_squares, least, greatest, estimated, is_damaged: false }
+}
+
+pub spec fn total(cells: [Cell?]) -> Tally {
+  claim not result.is_damaged
+
+  if cells.size == 0 { return tally.nothing() }
+  total(cells[..cells.size - 1]).plus(tally_of(cells[cells.size - 1]))
+}
+
 pub fn measured(found: Measurement, count: InstantCount) -> Cell {
   proved require found.is_possible(count)
+  claim tally_of(result) == found.tally(count)
 
   Cell {
     count,
@@ -40,11 +56,15 @@ pub fn measured(found: Measurement, count: InstantCount) -> Cell {
 
 pub simd fn estimated(samples: [i16]) -> Cell {
   proved require 1 <= samples.size <= 0xffff
+  claim tally_of(result) == tally.of_unpacked(samples)
 
   var sum: i32 = 0, squares = 0, least: i16 = 32_767, greatest: i16 = -32_768
   for at, sample in samples {
     invariant -32_768 * at <= sum <= 32_767 * at and 0 <= squares <= (1 << 30) * at
+    invariant sum == samples[..at].sum() and squares == model.squares(samples[..at])
+    invariant least == model.least(samples[..at]) and greatest == model.most(samples[..at])
 
+    prove samples[..at + 1][..at] == samples[..at]
     sum += sample
     squares += i32(sample) * i32(sample)
     least = min(least, sample)
@@ -57,6 +77,9 @@ pub simd fn estimated(samples: [i16]) -> Cell {
 
 // The cell that has the samples of both.
 pub inline fn joined(first: Cell?, second: Cell?) -> Cell? {
+  proved require tally_of(first).count + tally_of(second).count <= Int.max_value()
+  claim tally_of(result) == tally_of(first).plus(tally_of(second))
+
   a = first else return second
   b = second else return first
   Cell {

@@ -14,9 +14,9 @@ test "two cells join, and an empty one adds nothing" {
 }
 
 test "totals stay exact past 64 bits" {
-  var total: Cell? = estimated(List.filled(65_535, i16(-32_768)))
-  for _ in 0..40 { total = joined(total, total) }
-  found = joined(total, estimated([1])) else panic("it has samples")
+  var doubled: Cell? = estimated(List.filled(65_535, i16(-32_768)))
+  for _ in 0..40 { doubled = joined(doubled, doubled) }
+  found = joined(doubled, estimated([1])) else panic("it has samples")
   expect found.count == (65_535 << 40) + 1
   expect "{found.sum}" == "-2361147212637803642879"
   expect "{found.sum_of_squares}" == "77370071863715549769891841"

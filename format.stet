@@ -26,7 +26,7 @@
 
 must not panic
 
-import ./measurement
+import ./measurement { Measurement }
 import ./model
 import ./scale { Depth, Scale }
 import ./strips { ChannelCount, InstantCount }
@@ -76,7 +76,11 @@ pub fn Header.history_size(self) -> Size { label_size + (@instants * @depth.bits
 
 // How many slices the block has, which is 0 if it isn't measured.
 pub fn Header.slices(self) -> Size {
-  claim result <= @instants
+  claim if @slice_instants is some(length) {
+    (result - 1) * length < @instants <= result * length and result <= @instants
+  } else {
+    result == 0
+  }
 
   if @slice_instants is some(length) { @instants.ceil_div(length) } else { 0 }
 }
@@ -96,14 +100,24 @@ pub fn Header.end_instant(self) -> Int { @first_instant + @instants }
 // A spectrum counts a block in parts, which it never cuts: its slices, or else its instants.
 internal fn Header.part_instants(self) -> InstantCount { @slice_instants else 1 }
 
+// A part's first instant, or the block's end if it has no such part.
+internal spec fn Header.part_start(self, number: Int) -> Int {
+  min(@first_instant + number * @part_instants(), @end_instant())
+}
+
 // How many of the block's parts begin before an instant.
 internal fn Header.parts_before(self, instant: Int) -> Size {
+  claim result <= if @slice_instants is none { @instants } else { @slices() }
+  claim @part_start(result) >= min(instant, @end_instant())
+  claim result == 0 or @part_start(result - 1) < min(instant, @end_instant())
+
   (instant.clamp(@first_instant, @end_instant()) - @first_instant).ceil_div(@part_instants())
 }
 
 // How many instants a part has. The last may be short.
 internal fn Header.part_size(self, number: Size) -> InstantCount {
   proved require number * @part_instants() < @instants
+  claim result == @part_start(number + 1) - @part_start(number)
 
   min(@part_instants(), @instants - number * @part_instants())
 }
@@ -208,6 +222,22 @@ pub fn read_label(bytes: [u8], header: Header) -> Label? {
   Label { scale: Scale { depth: header.depth, low, step }, clipped }
 }
 
+pub inline fn read_measurement(
+  block: [u8],
+  header: Header,
+  channel: Size,
+  slice: Size,
+) -> Measurement {
+  proved require block.size == header.block_size(),
+    channel < header.channels,
+    slice < header.slices()
+  claim result == measurement_in(block, header, channel, slice)
+
+  prove channel * header.slices() + slice < header.channels * header.slices()
+  at = header.histories_end() + (channel * header.slices() + slice) * measurement.size
+  measurement.read(block[at..at + measurement.size])
+}
+
 // Code number `at` of a history's codes, or 0 if that's outside them.
 pub spec fn stored_code(codes: [u8], at: Int, depth: Depth) -> u8 {
   opaque
@@ -280,4 +310,17 @@ pub spec fn label_in(history: [u8], header: Header) -> Label? {
   }
 
   if history.size < label_size { none } else { read_label(history[..label_size], header) }
+}
+
+// One frequency's measurement of a slice, or zeros if the block doesn't have it.
+pub spec fn measurement_in(block: [u8], header: Header, channel: Int, slice: Int) -> Measurement {
+  opaque
+
+  all = block[min(header.histories_end(), block.size)..]
+  own = model.piece(all, channel * header.slices() + slice, measurement.size)
+  if own.size == measurement.size {
+    measurement.read(own)
+  } else {
+    Measurement { sum: 0, squares: 0, least: 0, greatest: 0 }
+  }
 }

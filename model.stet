@@ -61,6 +61,18 @@ pub proof fn pushes_join(stream: Stream, first: [i16], second: [i16]) {
   drains_later(stream.with_samples(first), second)
 }
 
+// Measuring changes a block's first four bytes and adds to its end. The rest of its header, its
+// histories and all that later blocks depend on are as they would have been.
+pub proof fn measuring_only_adds(stream: Stream, size: Int, length: InstantCount) {
+  spec plain = Stream { ..stream, slice_instants: none, output: [] }.stored(size)
+  spec measured = Stream { ..stream, slice_instants: length, output: [] }.stored(size)
+
+  require 0 <= size <= stream.block.samples.size
+
+  claim plain.output.size >= 19 and plain.output[4..].is_prefix_of(measured.output[4..])
+  claim measured.block == plain.block and measured.next_instant == plain.next_instant
+}
+
 // All that a block's histories depend on. The first block has no backgrounds or quiet levels.
 pub spec data Block {
   channels: ChannelCount,
@@ -201,6 +213,8 @@ pub spec fn Block.histories(self, depth: Depth, start: Int, end: Int) -> [u8] {
 // The measurements of the frequencies from `start` up to `end`.
 pub spec fn Block.measurements(self, slice_instants: InstantCount?, start: Int, end: Int) -> [u8] {
   opaque
+
+  claim if start == end or slice_instants is none { result.size == 0 }
 
   length = slice_instants else return []
   range_list(start, end).flat_map(channel => measurements(@samples_of(channel), length))

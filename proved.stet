@@ -2,9 +2,11 @@
 
 must not panic
 
-import ./format { Damaged }
+import ./cell { Cell }
+import ./format { Damaged, Header }
+import ./grid { BadGrid }
 import ./packer { Options, Packer, Refused }
-import ./recording { History, Recording, Span, Unavailable }
+import ./recording { History, Recording, Span, Spectrum, Unavailable }
 import ./source { Source }
 import ./strips { ChannelCount }
 
@@ -27,6 +29,7 @@ pub spec fn Observation.source(self) -> Source {
   Source {
     channels: @channels,
     limit: @options.clip_limit_percent,
+    slice_instants: @options.slice_instants,
     first_instant: @options.first_instant,
     samples: @samples,
   }
@@ -78,6 +81,81 @@ pub fn read_alone(seen: Observation, calls: [Call], instant: Int) -> (Span, List
     rest = rest[header.block_size()..]
     spec start = header.end_instant()
   }
+}
+
+// However a measured observation is pushed and flushed, and whatever was clipped, each cell of its
+// spectrum has the totals of its slices' original samples. The headers say where the slices are.
+pub fn true_spectrum(
+  seen: Observation,
+  calls: [Call],
+  band: Span,
+  period: Span,
+  row_channels: Int,
+  column_instants: Int,
+) -> (List<Header>, Spectrum) fails Refused | Damaged | Unavailable | BadGrid {
+  require seen.options.slice_instants is not none
+  require 0 <= band.start <= band.end <= seen.channels, period.start <= period.end
+  claim succeeds == grid.is_allowed(band, period, row_channels, column_instants)
+  claim if succeeds {
+    every header in result.0 { header.slice_instants == seen.options.slice_instants }
+  }
+
+  claim if succeeds {
+    every instant in seen.period().start..seen.period().end {
+      any header in result.0 { header.first_instant <= instant < header.end_instant() }
+    }
+  }
+
+  claim if succeeds {
+    every at, each in result.1.cells {
+      is_true_cell(
+        each,
+        seen.source(),
+        result.0,
+        grid.part(band, row_channels, at / result.1.columns),
+        grid.part(period, column_instants, at % result.1.columns),
+      )
+    }
+  }
+
+  claim terminates
+
+  spec given = seen.source()
+  spec whole = seen.period()
+  bytes = packed(seen, calls)
+  proof source.stored_is_recording(given, bytes, whole.start, whole.end)
+  opened = Recording.open(bytes)
+  proof recording.opens_stored(opened, bytes, given, whole.start, whole.end)
+  proof recording.stored_is_readable(opened, given, whole, whole)
+  proof recording.stored_headers(opened, given, whole)
+  proof recording.stored_tally_is_true(opened, given, whole, band, period)
+  found = opened.spectrum(band, period, row_channels, column_instants)
+  headers = opened.headers()
+  prove every at, each in found.cells {
+    is_true_cell(
+      each,
+      given,
+      headers,
+      grid.part(band, row_channels, at / found.columns),
+      grid.part(period, column_instants, at % found.columns),
+    )
+  } by {
+    row = grid.part(band, row_channels, at / found.columns)
+    column = grid.part(period, column_instants, at % found.columns)
+    recording.stored_tally_is_true(opened, given, whole, row, column)
+  }
+
+  (headers, found)
+}
+
+spec fn is_true_cell(
+  found: Cell?,
+  given: Source,
+  headers: [Header],
+  row: Span,
+  column: Span,
+) -> Bool {
+  cell.tally_of(found) == given.tally(headers, row.start, row.end, column.start, column.end)
 }
 
 // Opens and unpacks some bytes that store the `whole` period of a source.

@@ -3,17 +3,18 @@
 // No bytes, band or period can crash a reader.
 must not panic
 
-part spectrum, proofs/recording
+part spectrum, proofs/recording, proofs/spectrum
 
 import parallel
 import ./cell { Cell }
 import ./decode
 import ./format { Damaged, Header, Label, header_size, label_size }
-import ./grid { BadGrid }
+import ./grid { Axis, BadGrid }
 import ./measurement
 import ./model
 import ./scale { Scale }
 import ./source { Source }
+import ./tally { Tally }
 
 // The frequencies or instants from `start` up to, but not including, `end`.
 pub data Span { start: Int, end: Int }
@@ -105,6 +106,8 @@ pub type Recording { channels: Size, blocks: List<Block> }
   claim every later in 0..@blocks.size {
     every earlier in 0..later { @blocks[earlier].end() <= @blocks[later].start() }
   }
+
+  claim every at, block in @blocks { block.offset == offset_after(@blocks, at) }
 
 // Whether these blocks are the bytes' own, end to end, with none left out.
 spec fn tiles(blocks: [Block], bytes: [u8], end: Int) -> Bool {

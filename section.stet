@@ -61,6 +61,12 @@ pub spec fn Section.has_tried(self, past: Block, run: Run) -> Bool {
   @has_begun(past) and if @group_size(run) == @earlier.size { @has_group(run, 0, @earlier.size) }
 }
 
+pub spec fn Section.has_measured(self, block: Block, slice_instants: InstantCount?) -> Bool {
+  opaque
+
+  @measurements == block.measurements(slice_instants, @first_channel, @end())
+}
+
 // Whether a run is whole instants, which can follow the `kept` ones that a block has so far.
 pub spec fn follows(run: Run, past: Block, kept: Int) -> Bool {
   run.channels == past.channels
@@ -145,6 +151,8 @@ pub fn Section.write(
     histories == block.histories(header.depth, @first_channel, @end()) and @is_at(block.next())
   }
 
+  claim if not @is_over_limit { @has_measured(block, header.slice_instants) }
+
   if header.depth is :two and header.instants == run.instants { @begin_block(past) }
   prove @has_begun(past)
   @is_over_limit = false
@@ -170,6 +178,8 @@ pub fn Section.write(
     invariant header.depth is :four or not block.has_burst(@first_channel, @first_channel + done)
     invariant histories[..done * size]
       == block.histories(header.depth, @first_channel, @first_channel + done)
+    invariant @measurements
+      == block.measurements(header.slice_instants, @first_channel, @first_channel + done)
 
     if index == group_end {
       (group_start, group_end) = (index, min(index + group_size, @earlier.size))
@@ -197,7 +207,18 @@ pub fn Section.write(
 
     if header.slice_instants is some(slice_instants) {
       (earlier, latest) = (@earlier[index], @latest[index - group_start])
+      spec before = @measurements
       meter.measure_strip(earlier, latest, slice_instants, width, edit @measurements)
+      proof measures_more(
+        @measurements,
+        before,
+        earlier.sums.added + latest.sums.added,
+        block,
+        slice_instants,
+        @first_channel,
+        first,
+        width,
+      )
     }
   }
 }

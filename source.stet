@@ -5,14 +5,17 @@ part proofs/source
 
 import ./format { Header, header_of, header_size, label_size }
 import ./gain { Percent }
+import ./measurement
 import ./model { Block, Stream }
 import ./scale { Depth, Scale }
 import ./strips { ChannelCount, InstantCount }
+import ./tally { Tally }
 
 // All of an observation's samples.
 pub spec data Source {
   channels: ChannelCount,
   limit: Percent,
+  slice_instants: InstantCount?,
   first_instant: Int,
   samples: List<i16>,
 }
@@ -46,9 +49,64 @@ pub spec fn Source.is_stored(self, bytes: [u8], start: Int, end: Int) -> Bool {
 pub spec fn Source.is_in_block(self, block: [u8], header: Header) -> Bool {
   opaque
 
+  header.slice_instants == @slice_instants
+    and @is_measured_in(block, header)
+    and every channel in 0..header.channels {
+      @is_in_history(format.history_in(block, header, channel), header, channel)
+    }
+}
+
+// Whether each measurement that a block has is that of its slice's samples.
+pub spec fn Source.is_measured_in(self, block: [u8], header: Header) -> Bool {
+  opaque
+
   every channel in 0..header.channels {
-    @is_in_history(format.history_in(block, header, channel), header, channel)
+    every slice in 0..header.slices() {
+      format.measurement_in(block, header, channel, slice)
+        .is_of(@between(channel, header.part_start(slice), header.part_start(slice + 1)))
+    }
   }
+}
+
+// The totals of the original samples of the frequencies from `start` up to `end`, in the slices of
+// these blocks that begin at the instants from `from` up to `to`.
+pub spec fn Source.tally(
+  self,
+  headers: [Header],
+  start: Int,
+  end: Int,
+  from: Int,
+  to: Int,
+) -> Tally {
+  claim not result.is_damaged
+
+  last = headers.last() else return tally.nothing()
+  @tally(headers[..headers.size - 1], start, end, from, to)
+    .plus(@block_tally(last, start, end, from, to))
+}
+
+pub spec fn Source.block_tally(
+  self,
+  header: Header,
+  start: Int,
+  end: Int,
+  from: Int,
+  to: Int,
+) -> Tally {
+  claim not result.is_damaged and result.estimated == 0
+  decreases end - start
+
+  if end <= start { return tally.nothing() }
+  last = @between(end - 1, boundary(header, from), boundary(header, to))
+  @block_tally(header, start, end - 1, from, to).plus(tally.of_originals(last))
+}
+
+// The first instant, at or after this one, at which one of a block's slices begins, or else the
+// block's end. An unmeasured block can be cut anywhere.
+pub spec fn boundary(header: Header, instant: Int) -> Int {
+  inside = max(instant - header.first_instant, 0)
+  length = header.slice_instants else 1
+  header.first_instant + min(inside.ceil_div(length) * length, header.instants)
 }
 
 pub spec fn Source.is_in_history(self, history: [u8], header: Header, channel: Int) -> Bool {
@@ -73,6 +131,7 @@ pub spec fn Source.is_fed(self, stream: Stream, end: Int) -> Bool {
     and 0 <= from <= to <= @samples.size
     and stream.block.channels == @channels
     and stream.block.limit == @limit
+    and stream.slice_instants == @slice_instants
     and stream.block.samples == @samples[from..to]
     and @is_stored(stream.output, @first_instant, stream.next_instant)
 }

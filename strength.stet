@@ -100,33 +100,77 @@ pub simd fn Sums.add_all(edit self, rows: [Row]) {
 // The exact sum of each lane's samples, and of their squares.
 pub data Totals { sums: [i32; lanes], squares: [u64; lanes] }
 
+pub spec fn Totals.are_of(self, rows: [Row]) -> Bool {
+  opaque
+
+  every lane in 0..lanes {
+    @sums[lane] == column(rows, lane).sum() and @squares[lane] == model.squares(column(rows, lane))
+  }
+}
+
 // The totals of some instants that were added up in two parts.
 pub inline fn totals(earlier: Sums, latest: Sums) -> Totals {
-  sums =
-    in_order(joined_totals(earlier.front, latest.front), joined_totals(earlier.back, latest.back))
-  squares =
-    in_order(whole_squares(earlier.front, latest.front), whole_squares(earlier.back, latest.back))
+  spec rows = earlier.added + latest.added
+
+  proved require 1 <= rows.size <= 0xffff
+  claim result.are_of(rows)
+
+  proof joined_sums(earlier, latest)
+  spec instants = rows.size
+  (front_sums, front_squares) = half_totals(earlier.front, latest.front, proof_only(instants))
+  (back_sums, back_squares) = half_totals(earlier.back, latest.back, proof_only(instants))
+  (sums, squares) = (in_order(front_sums, back_sums), in_order(front_squares, back_squares))
+  prove every lane in 0..lanes {
+    sums[lane] == column(rows, lane).sum() and squares[lane] == model.squares(column(rows, lane))
+  } by {
+    joined_lane(earlier, latest, lane)
+  }
+
   Totals { sums, squares }
 }
 
-inline fn joined_totals(earlier: HalfSums, latest: HalfSums) -> [i32; half] {
-  var sums = [i32(0); half]
-  for k in 0..half { sums[k] = earlier.total[k] + latest.total[k] }
-  sums
-}
-
-inline fn whole_squares(earlier: HalfSums, latest: HalfSums) -> [u64; half] {
-  var squares = [u64(0); half]
-  for k in 0..half {
-    high_squares = earlier.high_squares[k] + latest.high_squares[k]
-    low_squares = earlier.squares[k] +% latest.squares[k] -% (high_squares <<% 16)
-    squares[k] = (u64(high_squares) << 16) + u64(low_squares)
+inline fn half_totals(
+  earlier: HalfSums,
+  latest: HalfSums,
+  instants: ProofOnly<Int>,
+) -> ([i32; half], [u64; half]) {
+  proved require instants <= 0xffff,
+    every k in 0..half { can_join(earlier.lane(k), latest.lane(k), instants) }
+  claim every k in 0..half {
+    result.0[k] == earlier.total[k] + latest.total[k]
+      and result.1[k] == joined_squares(earlier.lane(k), latest.lane(k))
   }
 
-  squares
+  var sums = [i32(0); half], squares = [u64(0); half]
+  for k in 0..half {
+    invariant every at in 0..k {
+      sums[at] == earlier.total[at] + latest.total[at]
+        and squares[at] == joined_squares(earlier.lane(at), latest.lane(at))
+    }
+
+    prove can_join(earlier.lane(k), latest.lane(k), instants)
+    sums[k] = earlier.total[k] + latest.total[k]
+    squares[k] = whole_squares(earlier, latest, k)
+  }
+
+  (sums, squares)
+}
+
+// Recovers the bits that a sum of squares lost as it wrapped.
+inline fn whole_squares(earlier: HalfSums, latest: HalfSums, k: Size) -> u64 {
+  proved require k < half and earlier.high_squares[k] + latest.high_squares[k] < 1 << 30
+  claim result == joined_squares(earlier.lane(k), latest.lane(k))
+
+  high_squares = earlier.high_squares[k] + latest.high_squares[k]
+  low_squares = earlier.squares[k] +% latest.squares[k] -% (high_squares <<% 16)
+  (u64(high_squares) << 16) + u64(low_squares)
 }
 
 inline fn in_order<T: Plain>(front: [T; half], back: [T; half]) -> [T; lanes] {
+  claim every k in 0..lanes {
+    identical(result[k], if k % 8 < 4 { front[k / 8 * 4 + k % 4] } else { back[k / 8 * 4 + k % 4] })
+  }
+
   var all = [front[0]; lanes]
   for k in 0..lanes {
     from = k / 8 * 4 + k % 4
@@ -182,10 +226,7 @@ inline fn of_half(
 
     prove can_join(earlier.lane(k), latest.lane(k), instants)
     total = Int(earlier.total[k] + latest.total[k])
-    high_squares = earlier.high_squares[k] + latest.high_squares[k]
-    low_squares = earlier.squares[k] +% latest.squares[k] -% (high_squares <<% 16)
-    squares = (u64(high_squares) << 16) + u64(low_squares)
-    prove squares == joined_squares(earlier.lane(k), latest.lane(k))
+    squares = whole_squares(earlier, latest, k)
 
     // This is the variance, times the square of the number of instants.
     spread = Int(u64(instants) * squares) - total * total

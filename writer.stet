@@ -215,12 +215,37 @@ pub fn Writer.end_block(edit self, samples: [i16], edit output: List<u8>) {
     )
   }
 
-  for each in @sections { output.extend(each.measurements) }
-
+  add_measurements(
+    @sections,
+    edit output,
+    proof_only(@section_width),
+    proof_only(@slice_instants),
+    proof_only(all.block),
+  )
   prove output[start..] == all.block.bytes(@next_instant, @slice_instants)
   @next_instant += instants
   @kept = 0
   @past = proof_only(all.block.next())
+}
+
+fn add_measurements(
+  sections: [Section],
+  edit output: List<u8>,
+  section_width: ProofOnly<SectionWidth>,
+  slice_instants: ProofOnly<InstantCount?>,
+  block: ProofOnly<Block>,
+) {
+  proved require divide(sections, block.channels, section_width)
+  proved require every each in sections { each.has_measured(block, slice_instants) }
+  claim output == old output + block.measurements(slice_instants, 0, block.channels)
+
+  for at, each in sections {
+    invariant output
+      == old output + block.measurements(slice_instants, 0, min(at * section_width, block.channels))
+
+    proof model.measurements_join(block, slice_instants, 0, each.first_channel, each.end())
+    output.extend(each.measurements)
+  }
 }
 
 // Writes the header and the histories, and leaves any measurements in the sections. Returns false,
@@ -250,7 +275,9 @@ fn write_block(
     and every each in sections { each.has_tried(past, run) }
   claim result == (header.depth is :four or block.depth() is :two)
   claim if result {
-    every each in sections { each.is_at(block.next()) }
+    every each in sections {
+      each.is_at(block.next()) and each.has_measured(block, header.slice_instants)
+    }
   }
 
   claim if result {
@@ -268,7 +295,9 @@ fn write_block(
       sections[other].has_band_of((old sections)[other])
         and if other < at {
           sections[other].has_tried(past, run)
-            and (sections[other].is_over_limit or sections[other].is_at(block.next()))
+            and (sections[other].is_over_limit
+              or (sections[other].is_at(block.next())
+                and sections[other].has_measured(block, header.slice_instants)))
         } else {
           identical(sections[other], (old sections)[other])
         }

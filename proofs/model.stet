@@ -65,3 +65,53 @@ proof fn drains_later(stream: Stream, more: [i16]) {
     drains_later(stream.stored(size), more)
   }
 }
+
+// Lists of equal size, laid end to end
+
+pub proof fn pieces_join(bytes: [u8], first: Int, count: Int, size: Int, each: fn(Int) -> [u8]) {
+  require count >= 0, size >= 0, count * size <= bytes.size
+  require every number in 0..count { piece(bytes, number, size) == each(first + number) }
+  claim bytes[..count * size] == range_list(first, first + count).flat_map(each)
+
+  if count > 0 {
+    pieces_join(bytes, first, count - 1, size, each)
+    prove range_list(first, first + count)
+      == range_list(first, first + count - 1) + [first + count - 1]
+    prove piece(bytes, count - 1, size) == each(first + count - 1)
+  }
+}
+
+pub proof fn pieces_split(count: Int, size: Int, each: fn(Int) -> [u8]) {
+  spec bytes = range_list(0, count).flat_map(each)
+
+  require count >= 0, size >= 0, every number in 0..count { each(number).size == size }
+
+  claim bytes.size == count * size
+  claim every number in 0..count { piece(bytes, number, size) == each(number) }
+
+  if count > 0 {
+    pieces_split(count - 1, size, each)
+    prove bytes == range_list(0, count - 1).flat_map(each) + each(count - 1)
+  }
+}
+
+pub proof fn piece_of_piece(bytes: [u8], outer: Int, count: Int, inner: Int, size: Int) {
+  require 0 <= outer, 0 <= inner < count, size >= 0, (outer + 1) * count * size <= bytes.size
+  claim piece(piece(bytes, outer, count * size), inner, size)
+    == piece(bytes, outer * count + inner, size)
+}
+
+pub proof fn measurements_join(
+  block: Block,
+  slice_instants: InstantCount?,
+  start: Int,
+  middle: Int,
+  end: Int,
+) {
+  require start <= middle <= end
+  claim block.measurements(slice_instants, start, end)
+    == block.measurements(slice_instants, start, middle)
+      + block.measurements(slice_instants, middle, end)
+
+  prove range_list(start, end) == range_list(start, middle) + range_list(middle, end)
+}

@@ -89,3 +89,37 @@ proof fn most_clipped_decides(block: Block, first: Int, counts: [u16], most: u16
   require counts.has(most), every count in counts { count <= most }
   claim block.has_burst(first, first + counts.size) == (100 * most > block.limit * block.instants())
 }
+
+proof fn measures_more(
+  after: [u8],
+  before: [u8],
+  rows: [Row],
+  block: Block,
+  length: InstantCount,
+  start: Int,
+  first: Int,
+  width: Int,
+) {
+  spec size = rows.size.ceil_div(length) * 14
+
+  require is_strip(rows, block, first),
+    start <= first,
+    0 <= width <= min(lanes, block.channels - first)
+  require before == block.measurements(length, start, first)
+  require before.is_prefix_of(after), after.size == before.size + width * size
+  require every lane in 0..width {
+    model.piece(after[before.size..], lane, size) == model.measurements(column(rows, lane), length)
+  }
+
+  claim after == block.measurements(length, start, first + width)
+
+  model.pieces_join(
+    after[before.size..],
+    first,
+    width,
+    size,
+    channel => model.measurements(block.samples_of(channel), length),
+  )
+  prove after[before.size..] == block.measurements(length, first, first + width)
+  model.measurements_join(block, length, start, first, first + width)
+}

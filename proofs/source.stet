@@ -44,7 +44,95 @@ proof fn histories_are_pieces(block: Block, depth: Depth, count: Int, size: Int)
   }
 }
 
-proof fn block_reads_back(given: Source, block: Block, start: Int, slice_instants: InstantCount?) {
+proof fn slices_read_back(samples: [i16], length: InstantCount) {
+  spec slices = samples.size.ceil_div(length)
+
+  claim model.measurements(samples, length).size == slices * 14
+  claim every slice in 0..slices {
+    model.piece(model.measurements(samples, length), slice, 14)
+      == model.measurement(model.slice(samples, slice, length))
+  }
+
+  model.pieces_split(slices, 14, number => model.measurement(model.slice(samples, number, length)))
+}
+
+proof fn measurements_are_pieces(block: Block, length: InstantCount) {
+  spec slices = block.instants().ceil_div(length)
+  spec bytes = block.measurements(length, 0, block.channels)
+
+  claim bytes.size == block.channels * (slices * 14)
+  claim every channel in 0..block.channels {
+    model.piece(bytes, channel, slices * 14)
+      == model.measurements(block.samples_of(channel), length)
+  }
+
+  prove every channel in 0..block.channels {
+    model.measurements(block.samples_of(channel), length).size == slices * 14
+  } by {
+    slices_read_back(block.samples_of(channel), length)
+  }
+
+  model.pieces_split(
+    block.channels,
+    slices * 14,
+    channel => model.measurements(block.samples_of(channel), length),
+  )
+}
+
+proof fn measurement_reads_back(
+  block: Block,
+  header: Header,
+  length: InstantCount,
+  bytes: [u8],
+  channel: Int,
+  slice: Int,
+) {
+  spec own = model.slice(block.samples_of(channel), slice, length)
+
+  require header.channels == block.channels,
+    header.instants == block.instants(),
+    header.slice_instants == length
+  require header.histories_end() <= bytes.size,
+    bytes[header.histories_end()..] == block.measurements(length, 0, block.channels)
+  require 0 <= channel < header.channels, 0 <= slice < header.slices()
+
+  claim format.measurement_in(bytes, header, channel, slice).is_of(own)
+
+  all = block.measurements(length, 0, block.channels)
+  measurements_are_pieces(block, length)
+  slices_read_back(block.samples_of(channel), length)
+  model.piece_of_piece(all, channel, header.slices(), slice, 14)
+  prove model.piece(all, channel * header.slices() + slice, 14) == model.measurement(own)
+  measurement.reads_back(own)
+}
+
+proof fn measurements_read_back(given: Source, block: Block, header: Header, bytes: [u8]) {
+  require header.channels == block.channels, header.instants == block.instants()
+  require header.histories_end() <= bytes.size,
+    bytes[header.histories_end()..] == block.measurements(header.slice_instants, 0, block.channels)
+  require every channel in 0..block.channels {
+    block.samples_of(channel) == given.between(channel, header.first_instant, header.end_instant())
+  }
+
+  claim bytes.size == header.block_size() and given.is_measured_in(bytes, header)
+
+  if header.slice_instants is some(length) {
+    measurements_are_pieces(block, length)
+    prove every channel in 0..header.channels {
+      every slice in 0..header.slices() {
+        format.measurement_in(bytes, header, channel, slice)
+          .is_of(given.between(channel, header.part_start(slice), header.part_start(slice + 1)))
+      }
+    } by {
+      measurement_reads_back(block, header, length, bytes, channel, slice)
+      prove slice * length < header.instants
+      prove model.slice(block.samples_of(channel), slice, length)
+        == given.between(channel, header.part_start(slice), header.part_start(slice + 1))
+    }
+  }
+}
+
+proof fn block_reads_back(given: Source, block: Block, start: Int) {
   spec end = start + block.instants()
 
   require 0 <= start <= 1 << 62, 1 <= block.instants() <= 0xffff
@@ -53,7 +141,7 @@ proof fn block_reads_back(given: Source, block: Block, start: Int, slice_instant
     block.samples_of(channel) == given.between(channel, start, end)
   }
 
-  claim given.is_stored(block.bytes(start, slice_instants), start, end)
+  claim given.is_stored(block.bytes(start, given.slice_instants), start, end)
 
   depth = block.depth()
   header = Header {
@@ -61,13 +149,18 @@ proof fn block_reads_back(given: Source, block: Block, start: Int, slice_instant
     channels: block.channels,
     instants: block.instants(),
     depth,
-    slice_instants,
+    slice_instants: given.slice_instants,
   }
 
-  bytes = block.bytes(start, slice_instants)
+  bytes = block.bytes(start, given.slice_instants)
   histories = block.histories(depth, 0, block.channels)
-  header_reads_back(header, histories)
+  measurements = block.measurements(given.slice_instants, 0, block.channels)
+  header_reads_back(header, histories + measurements)
   histories_are_pieces(block, depth, block.channels, header.history_size())
+  prove header_of(bytes) == header
+    and bytes[header_size..header.histories_end()] == histories
+    and bytes[header.histories_end()..] == measurements
+  measurements_read_back(given, block, header, bytes)
   prove every channel in 0..header.channels {
     given.is_in_history(format.history_in(bytes, header, channel), header, channel)
   } by {
@@ -141,11 +234,11 @@ proof fn storing_loses_nothing(given: Source, stream: Stream, end: Int, instants
     }
   }
 
-  block_reads_back(given, block, start, stream.slice_instants)
+  block_reads_back(given, block, start)
   stored_join(
     given,
     stream.output,
-    block.bytes(start, stream.slice_instants),
+    block.bytes(start, given.slice_instants),
     given.first_instant,
     start,
     start + instants,

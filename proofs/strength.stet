@@ -129,7 +129,7 @@ proof fn joined_samples(a: LaneSums, b: LaneSums, earlier: [i16], latest: [i16])
   require a.adds_up(earlier), b.adds_up(latest), 1 <= all.size <= 0xffff
 
   claim a.total + b.total == all.sum() and joined_spread(a, b, all.size) == model.spread(all)
-  claim can_join(a, b, all.size)
+  claim joined_squares(a, b) == model.squares(all) and can_join(a, b, all.size)
 
   prove model.squares(all) == model.squares(earlier) + model.squares(latest)
   prove joined_squares(a, b) == model.squares(all)
@@ -138,7 +138,7 @@ proof fn joined_samples(a: LaneSums, b: LaneSums, earlier: [i16], latest: [i16])
 }
 
 // This is the sum of each (times * sample - from) squared.
-proof fn square_distances(samples: [i16], times: Int, from: Int) {
+pub proof fn square_distances(samples: [i16], times: Int, from: Int) {
   claim times * times * model.squares(samples)
       - 2 * times * from * samples.sum()
       + samples.size * from * from
@@ -159,7 +159,7 @@ proof fn joined_lane(earlier: Sums, latest: Sums, lane: Int) {
   spec a = lane_of(earlier.front, earlier.back, lane)
   spec b = lane_of(latest.front, latest.back, lane)
   claim a.total + b.total == all.sum() and joined_spread(a, b, all.size) == model.spread(all)
-  claim can_join(a, b, all.size)
+  claim joined_squares(a, b) == model.squares(all) and can_join(a, b, all.size)
 
   joined_samples(a, b, column(earlier.added, lane), column(latest.added, lane))
 }
