@@ -61,10 +61,7 @@ pub simd fn estimated(samples: [i16]) -> Cell {
   var sum: i32 = 0, squares = 0, least: i16 = 32_767, greatest: i16 = -32_768
   for at, sample in samples {
     invariant -32_768 * at <= sum <= 32_767 * at and 0 <= squares <= (1 << 30) * at
-    invariant sum == samples[..at].sum() and squares == model.squares(samples[..at])
-    invariant least == model.least(samples[..at]) and greatest == model.most(samples[..at])
 
-    prove samples[..at + 1][..at] == samples[..at]
     sum += sample
     squares += i32(sample) * i32(sample)
     least = min(least, sample)

@@ -105,5 +105,4 @@ pub proof fn true_is_possible(measured: Measurement, samples: [i16]) {
   prove every sample in samples { sample * sample <= most_squared }
   prove model.squares(samples) <= samples.size * most_squared
   strength.square_distances(samples, samples.size, samples.sum())
-  prove model.spread(samples) >= 0
 }

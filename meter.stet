@@ -29,11 +29,7 @@ inline fn Extremes.add_all(edit self, rows: [Row], seen: ProofOnly<List<Row>>) {
   proved require @are_of(seen)
   claim @are_of(seen + rows)
 
-  for at, row in rows {
-    invariant @are_of(seen + rows[..at])
-
-    @add(row, proof_only(seen + rows[..at]))
-  }
+  for at, row in rows { @add(row, proof_only(seen + rows[..at])) }
 }
 
 inline fn add_rows(rows: [Row], edit sums: Sums, edit extremes: Extremes) {
@@ -41,8 +37,6 @@ inline fn add_rows(rows: [Row], edit sums: Sums, edit extremes: Extremes) {
   claim sums.added == old sums.added + rows and extremes.are_of(sums.added)
 
   for pair in 0..rows.size / 2 {
-    invariant sums.added == old sums.added + rows[..2 * pair] and extremes.are_of(sums.added)
-
     (first, second) = (rows[2 * pair], rows[2 * pair + 1])
     extremes.add(first, sums.added)
     extremes.add(second, proof_only(sums.added + [first]))
@@ -68,7 +62,6 @@ inline fn measure_slice(
 
   split = earlier.rows().size
   var extremes = Extremes {}
-  prove extremes.are_of([])
 
   // The whole block was added up as it was gathered.
   if end - start == split + latest.rows().size {
@@ -80,7 +73,6 @@ inline fn measure_slice(
   var sums = Sums.new()
   add_rows(earlier.rows()[min(start, split)..min(end, split)], edit sums, edit extremes)
   add_rows(latest.rows()[max(start - split, 0)..max(end - split, 0)], edit sums, edit extremes)
-  prove sums.added == rows[start..end]
   (strength.totals(sums, Sums.new()), extremes)
 }
 
@@ -154,17 +146,6 @@ inline fn write_slice(
   }
 
   for lane in 0..width {
-    invariant every done in 0..lane {
-      model.piece(bytes, done * slices + slice, 14) == model.measurement(column(rows, done))
-    }
-
-    invariant every other in 0..width {
-      every done in 0..slice {
-        model.piece(bytes, other * slices + done, 14)
-          == model.piece(old bytes, other * slices + done, 14)
-      }
-    }
-
     measured = Measurement {
       sum: totals.sums[lane],
       squares: Int(totals.squares[lane]),
@@ -175,11 +156,6 @@ inline fn write_slice(
     proof measurement.has_model_bytes(measured, column(rows, lane))
     spec before = bytes
     write_piece(measured, lane * slices + slice, edit bytes)
-    prove every other in 0..width {
-      every done in 0..slice { other * slices + done != lane * slices + slice }
-    } by {
-      cases other <= lane
-    }
   }
 }
 

@@ -126,7 +126,6 @@ pub fn true_spectrum(
   proof source.stored_is_recording(given, bytes, whole.start, whole.end)
   opened = Recording.open(bytes)
   proof recording.opens_stored(opened, bytes, given, whole.start, whole.end)
-  proof recording.stored_is_readable(opened, given, whole, whole)
   proof recording.stored_headers(opened, given, whole)
   proof recording.stored_tally_is_true(opened, given, whole, band, period)
   found = opened.spectrum(band, period, row_channels, column_instants)

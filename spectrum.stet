@@ -127,12 +127,6 @@ pub fn Recording.spectrum(
   proof blocks_add_nothing(@blocks, Span { ..band, end: band.start }, period)
   for row in 0..rows.count {
     invariant cells.size == row * columns.count
-    invariant every at, each in cells {
-      cell.tally_of(each) == @tally(
-        grid.part(band, row_channels, at / columns.count),
-        grid.part(period, column_instants, at % columns.count),
-      )
-    }
 
     invariant cell.total(cells)
       == @tally(Span { ..band, end: grid.edge(band, row_channels, row) }, period)
@@ -140,18 +134,7 @@ pub fn Recording.spectrum(
     own = rows.part(row)
     proof bands_join(@blocks, band, own.end, period)
     proof bands_join(@blocks, Span { ..band, end: own.end }, own.start, period)
-    spec before = cells
     @add_row(own, columns, edit cells, edit unpacked)
-    prove every at, each in cells {
-      cell.tally_of(each) == @tally(
-        grid.part(band, row_channels, at / columns.count),
-        grid.part(period, column_instants, at % columns.count),
-      )
-    } by {
-      if at >= before.size {
-        prove at / columns.count == row and at % columns.count == at - before.size
-      }
-    }
   }
 
   Spectrum { rows: rows.count, columns: columns.count, cells }
@@ -187,20 +170,13 @@ fn Recording.add_row(
   for column in 0..columns.count {
     spec done = Span { ..period, end: grid.edge(period, columns.size, column) }
 
-    invariant cells.size == old cells.size + column and (old cells).is_prefix_of(cells)
-    invariant every at in old cells.size..cells.size {
-      cell.tally_of(cells[at]) == @tally(band, grid.part(period, columns.size, at - old cells.size))
-    }
-
     invariant not @tally(band, done).is_damaged
       and cell.total(cells) == cell.total(old cells).plus(@tally(band, done))
 
     own = columns.part(column)
     proof periods_join(@blocks, band, period, own.end)
     proof periods_join(@blocks, band, Span { ..period, end: own.end }, own.start)
-    spec before = cells
     cells.push(@add_up(band, own, edit unpacked))
-    prove cells[..cells.size - 1] == before
   }
 }
 
@@ -227,9 +203,6 @@ fn Recording.add_up(self, band: Span, period: Span, edit unpacked: List<i16>) ->
     }
 
     proof blocks_join(@blocks, at + 1, band, period)
-    prove @blocks[..at + 1][..at] == @blocks[..at]
-    prove tally_of(@blocks[..at + 1], band, period)
-      == tally_of(@blocks[..at], band, period).plus(block.tally(band.start, band.end, period))
     total = cell.joined(total, block.add_up(band, period, edit unpacked))
   }
 
@@ -253,10 +226,8 @@ fn Block.add_up(self, band: Span, period: Span, edit unpacked: List<i16>) -> Cel
     return none
   }
 
-  prove start < end
   var total: Cell? = none
   for channel in band.start..band.end {
-    invariant cell.tally_of(total) == @tally(band.start, channel, period)
     invariant cell.tally_of(total).count <= channel * @header.instants
 
     proof block_bands_join(self, band.start, channel + 1, band.end, period)
@@ -269,7 +240,6 @@ fn Block.add_up(self, band: Span, period: Span, edit unpacked: List<i16>) -> Cel
     total = cell.joined(total, own)
   }
 
-  prove @header.instants <= 4 * @header.history_size()
   prove band.end * @header.instants
     <= @header.channels * @header.instants
     <= 4 * @header.channels * @header.history_size()

@@ -143,11 +143,6 @@ inline fn half_totals(
 
   var sums = [i32(0); half], squares = [u64(0); half]
   for k in 0..half {
-    invariant every at in 0..k {
-      sums[at] == earlier.total[at] + latest.total[at]
-        and squares[at] == joined_squares(earlier.lane(at), latest.lane(at))
-    }
-
     prove can_join(earlier.lane(k), latest.lane(k), instants)
     sums[k] = earlier.total[k] + latest.total[k]
     squares[k] = whole_squares(earlier, latest, k)
@@ -220,10 +215,6 @@ inline fn of_half(
 
   var means = [i16(0); half], deviations = [u16(0); half]
   for k in 0..half {
-    invariant every at in 0..k {
-      is_strength(means[at], deviations[at], earlier.lane(at), latest.lane(at), instants)
-    }
-
     prove can_join(earlier.lane(k), latest.lane(k), instants)
     total = Int(earlier.total[k] + latest.total[k])
     squares = whole_squares(earlier, latest, k)

@@ -17,14 +17,6 @@ proof fn takes_row(after: Extremes, before: Extremes, rows: [Row], row: Row) {
   }
 
   claim after.are_of(rows + [row])
-
-  prove every lane in 0..lanes {
-    after.least[lane] == model.least(column(rows + [row], lane))
-      and after.greatest[lane] == model.most(column(rows + [row], lane))
-  } by {
-    prove column(rows + [row], lane) == column(rows, lane) + [row[lane]]
-    prove column(rows + [row], lane)[..rows.size] == column(rows, lane)
-  }
 }
 
 // Whether these bytes have a lane's measurement of a slice, in its place.
@@ -56,13 +48,11 @@ proof fn slices_make_strip(
     model.piece(bytes, lane, slices * 14) == model.measurements(column(rows, lane), length)
   } by {
     own = model.piece(bytes, lane, slices * 14)
-    prove own.size == slices * 14
     prove every slice in 0..slices {
       model.piece(own, slice, 14)
         == model.measurement(model.slice(column(rows, lane), slice, length))
     } by {
       model.piece_of_piece(bytes, lane, slices, slice, 14)
-      prove has_slice(bytes, rows, length, slices, lane, slice)
     }
 
     model.pieces_join(

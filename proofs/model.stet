@@ -89,10 +89,7 @@ pub proof fn pieces_split(count: Int, size: Int, each: fn(Int) -> [u8]) {
   claim bytes.size == count * size
   claim every number in 0..count { piece(bytes, number, size) == each(number) }
 
-  if count > 0 {
-    pieces_split(count - 1, size, each)
-    prove bytes == range_list(0, count - 1).flat_map(each) + each(count - 1)
-  }
+  if count > 0 { pieces_split(count - 1, size, each) }
 }
 
 pub proof fn piece_of_piece(bytes: [u8], outer: Int, count: Int, inner: Int, size: Int) {

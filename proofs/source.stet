@@ -125,7 +125,6 @@ proof fn measurements_read_back(given: Source, block: Block, header: Header, byt
       }
     } by {
       measurement_reads_back(block, header, length, bytes, channel, slice)
-      prove slice * length < header.instants
       prove model.slice(block.samples_of(channel), slice, length)
         == given.between(channel, header.part_start(slice), header.part_start(slice + 1))
     }
@@ -157,9 +156,6 @@ proof fn block_reads_back(given: Source, block: Block, start: Int) {
   measurements = block.measurements(given.slice_instants, 0, block.channels)
   header_reads_back(header, histories + measurements)
   histories_are_pieces(block, depth, block.channels, header.history_size())
-  prove header_of(bytes) == header
-    and bytes[header_size..header.histories_end()] == histories
-    and bytes[header.histories_end()..] == measurements
   measurements_read_back(given, block, header, bytes)
   prove every channel in 0..header.channels {
     given.is_in_history(format.history_in(bytes, header, channel), header, channel)
@@ -182,9 +178,6 @@ proof fn stored_join(given: Source, a: [u8], b: [u8], start: Int, middle: Int, e
 
   if header_of(a) is some(header) {
     size = header.block_size()
-    prove header_of(a + b) == header
-      and (a + b)[..size] == a[..size]
-      and (a + b)[size..] == a[size..] + b
     stored_join(given, a[size..], b, header.end_instant(), middle, end)
   }
 }
@@ -228,10 +221,6 @@ proof fn storing_loses_nothing(given: Source, stream: Stream, end: Int, instants
   prove block.instants() == instants and start + instants <= end
   prove every channel in 0..block.channels {
     block.samples_of(channel) == given.between(channel, start, start + instants)
-  } by {
-    prove every at in 0..instants {
-      block.samples_of(channel)[at] == given.sample(channel, start + at)
-    }
   }
 
   block_reads_back(given, block, start)

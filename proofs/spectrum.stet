@@ -76,10 +76,7 @@ proof fn blocks_join(blocks: [Block], middle: Int, band: Span, period: Span) {
     == tally_of(blocks[..middle], band, period).plus(tally_of(blocks[middle..], band, period))
   decreases blocks.size
 
-  if middle < blocks.size {
-    blocks_join(blocks[..blocks.size - 1], middle, band, period)
-    prove blocks[middle..][..blocks.size - middle - 1] == blocks[..blocks.size - 1][middle..]
-  }
+  if middle < blocks.size { blocks_join(blocks[..blocks.size - 1], middle, band, period) }
 }
 
 // Empty tallies
@@ -154,7 +151,6 @@ proof fn slices_are_true(block: Block, given: Source, channel: Int, start: Int, 
     prove given.between(channel, header.part_start(start), header.part_start(end)) == before + last
     tally.samples_join(before, last)
     found = format.measurement_in(block.bytes, header, channel, end - 1)
-    prove found.is_of(last) and last.size == header.part_size(end - 1)
     measurement.true_is_possible(found, last)
     prove block.part_tally(channel, end - 1) == tally.of_originals(last)
   }
@@ -208,8 +204,6 @@ proof fn blocks_are_true(blocks: [Block], given: Source, band: Span, period: Spa
   if blocks.last() is some(last) {
     blocks_are_true(blocks[..blocks.size - 1], given, band, period)
     block_is_true(last, given, band.start, band.end, period)
-    prove blocks.map(block => block.header)[..blocks.size - 1]
-      == blocks[..blocks.size - 1].map(block => block.header)
   }
 }
 
@@ -234,10 +228,5 @@ internal proof fn stored_headers(opened: Recording, given: Source, whole: Span) 
   claim every header in opened.headers() { header.slice_instants == given.slice_instants }
   claim every instant in whole.start..whole.end {
     any header in opened.headers() { header.first_instant <= instant < header.end_instant() }
-  } by {
-    prove is_held(opened.blocks, instant)
-    if opened.blocks.find_where(block => block.holds(instant)) is some(at) {
-      prove opened.headers()[at] == opened.blocks[at].header
-    }
   }
 }
