@@ -107,7 +107,6 @@ pub simd fn measure_strip(
     start = slice * slice_instants
     end = min(start + slice_instants, instants)
     (totals, extremes) = measure_slice(earlier, latest, start, end)
-    spec before = bytes
     write_slice(totals, extremes, width, slices, slice, edit bytes, proof_only(rows[start..end]))
     prove every lane in 0..width {
       every done in 0..slice + 1 { has_slice(bytes, rows, slice_instants, slices, lane, done) }
@@ -154,7 +153,6 @@ inline fn write_slice(
     }
 
     proof measurement.has_model_bytes(measured, column(rows, lane))
-    spec before = bytes
     write_piece(measured, lane * slices + slice, edit bytes)
   }
 }
