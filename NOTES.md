@@ -48,17 +48,10 @@ None.
   one is also damaged if its step is over 4,370, or coarser than a burst from its start up to 32,767
   would get. A damaged scale fails only the reads that need it.
 - An empty period gives empty histories, wherever it lies.
-- With a slice length, each block is cut into slices from its first instant, and the last may be
-  shorter. The sum, sum of squares, least and greatest of each slice's samples are stored for each
-  frequency, in at most 14 bytes, and 8 more a block.
 - A header tells the slice length that the packer was given, even if its block is shorter than that.
-- A spectrum counts a slice, whole, in the column that holds its first instant. An unmeasured block's
-  unpacked samples each count in their own instant's column, as estimated.
-- A cell with no samples is empty. A spectrum's period may have gaps, and pass the recording's ends.
 - A spectrum is refused for the first of these that applies: a bad band, a backward period, a row or
   column size under 1, and more than 16,777,216 cells, rows or columns. The last two apply even if
   the band or period is empty.
 - A measurement of n samples is damaged if its sum lies outside n × least to n × greatest, if n × its
   sum of squares is under its sum squared, or if its sum of squares is over n × the larger of least²
-  and greatest². No other is refused. It fails only the spectra that count it, and no unpacking.
-- A damaged scale or clipping count fails only the spectra that estimate from it.
+  and greatest². No other is refused.

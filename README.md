@@ -1,5 +1,5 @@
 # sunpack
-A Stet package that reduces a solar radio receiver's 16-bit samples to two or four bits, and regroups them from one spectrum for each instant into one history for each frequency. Blocks with a sudden burst get four bits and wider scales. Readers can unpack any band and period, with its scales and clipping counts.
+A Stet package that reduces a solar radio receiver's 16-bit samples to two or four bits, and regroups them from one spectrum for each instant into one history for each frequency. Blocks with a sudden burst get four bits and wider scales. Readers can unpack any band and period, with its scales and clipping counts, or add it up as a dynamic spectrum.
 
 Add it to your project with `stet add PATH/TO/THIS/FOLDER solar/sunpack`.
 
@@ -23,7 +23,7 @@ fn main() {
 }
 ```
 
-For a demo that packs a burst and draws it again: `stet build demo/main.stet -o tmp/demo && tmp/demo`.
+For a demo that packs a burst and draws its spectrum: `stet build demo/main.stet -o tmp/demo && tmp/demo`.
 
 ## Writing
 `push` takes any number of whole instants. `Packer.new(channels, Options { … })` has these options:
@@ -33,6 +33,7 @@ For a demo that packs a burst and draws it again: `stet build demo/main.stet -o 
 | `block_instants` | 1,024 | The instants in a block, up to 65,535. With 256 or fewer, noise alone begins to exceed the default limit by chance |
 | `clip_limit_percent` | 10 | A block is stored at four bits if two would clip more than this share of any one frequency's samples. Gaussian noise clips about 5% |
 | `first_instant` | 0 | The first instant's number, for a recording that goes on from another |
+| `slice_instants` | none | The slice length, from 1 to 65,535. If it's set, the true power is recorded, as under Dynamic spectra |
 
 A scale is 4 or 16 levels of equal width, and a sample outside them is *clipped* to the nearest one. Each frequency gets a new scale in each block:
 - **At two bits,** the thresholds are at its mean and one standard deviation to each side. The deviation that's used is never above the frequency's *background*, which follows its signal but at most doubles with each block. So a burst clips.
@@ -45,7 +46,7 @@ A frequency's quiet level is its mean, rounded down, in the packer's latest earl
 - A burst in a packer's first block has no quiet level to go by. The block's own mean stands in, which the burst may have shifted, until that frequency has had a block within the limit.
 - A two-bit scale has no level on the quiet, which reads about half a step to either side.
 
-A block takes 19 bytes, and 6 more for each frequency, besides its codes. Its layout is at the top of format.stet. There's no checksum, so a flipped bit can give wrong samples or times.
+A block takes 19 bytes, and 6 more for each frequency, besides its codes and any measurements. Its layout is at the top of format.stet. There's no checksum, so a flipped bit can give wrong samples or times.
 
 ## Reading
 `Recording.open` takes any whole blocks in order, even a single one. `unpack(band, period)` returns a `History` for each frequency:
@@ -56,6 +57,55 @@ A block takes 19 bytes, and 6 more for each frequency, besides its codes. Its la
 A burst's scale is never moved to fit in 16 bits, so a scale's `low` and `thresholds()` are `i32`s, and may lie beyond a sample's range. A code whose middle lies beyond it comes back as −32,768 or 32,767. Recordings from earlier versions read as they did and can be appended to, but an earlier version's reader refuses such a scale with `:bad_scale`.
 
 A period that no block holds fails with `:missing(instant)`. A file that was cut short fails with `:truncated(offset)`, and `bytes[..offset]` can still be opened. Cut the file there before you append to it, or the new bytes will be taken for the rest of the torn block. For a file that's too large for memory, step through it with `read_header` and `block_size()`, and load just the blocks that you need.
+
+## Dynamic spectra
+Unpacked samples give a misleading picture of power, since a short burst is clipped and the quiet beside a strong one reads as flat. So set `slice_instants`, and the packer measures the samples before it reduces them.
+
+```stet
+var packer = Packer.new(64, Options { slice_instants: 256 }), bytes = List<u8>()
+packer.push(samples, edit bytes)
+packer.flush(edit bytes)
+
+// Rows of 4 frequencies, and columns of 512 instants.
+recording = Recording.open(bytes)
+spectrum = recording.spectrum(recording.band(), recording.period(), 4, 512)
+for number in 0..spectrum.rows {
+  for cell in spectrum.row(number) {
+    Console.print(if cell is some(found) { "power {found.mean_square()}" } else { "no samples" })
+  }
+}
+```
+
+Each block is cut into slices from its first instant. The last may be shorter, and no slice spans two blocks. For each slice and frequency, the block stores a *measurement*: the sum, sum of squares, least and greatest of the original samples. Nothing else in the block changes, and it unpacks as it would have.
+
+A header's `slice_instants` is none if its block isn't measured. All headers are the same size, and a recording may mix blocks with any slice lengths or none. An earlier version's reader refuses a measured block with `:bad_header`, so update readers before you turn measuring on.
+
+`spectrum(band, period, row_channels, column_instants)` cuts rows from the band's start and columns from the period's, and the last of each may be smaller. An empty band has no rows, and an empty period no columns. A `Cell` has `count`, `sum`, `sum_of_squares`, `least`, `greatest`, `mean()`, `mean_square()` and `estimated`. The sums are exact `i128`s.
+- **A slice counts, whole, in the column that holds its first instant.** One that begins outside the period doesn't count.
+- An unmeasured block gives its unpacked samples, each in its own instant's column. `estimated` is how many of those a cell has.
+- A cell with no samples is none. Gaps, and instants beyond the recording, are no failure.
+
+A bad band or a backward period fails as in `unpack`. A row or column size under 1 fails with `:size_under_one`, and more than 16,777,216 cells, rows or columns with `:too_large`. An impossible measurement fails the spectra that count it with `:bad_measurement(offset)`, and never an unpacking. A damaged scale or clipping count fails only the spectra that estimate from it.
+
+### Columns that line up with slices
+A column has exactly its own instants if it begins and ends where slices do. For that:
+1. Choose a slice length that divides `block_instants`, as 256 and 1,024 divide the default.
+2. Make `column_instants` a multiple of the slice length.
+3. Start and end the period a whole number of slices after a block's `first_instant`, or end it with the recording.
+
+A flush partway through a slice shifts all later slices, and so can a new packer. Flush only after whole slices, or ask for a spectrum of each side. Columns that don't line up lose nothing between them, but their counts differ, a burst can show up to a slice early, and a column that's narrower than a slice may be empty.
+
+### What it costs
+A measurement takes 14 bytes, and a block takes nothing more. With the default blocks, on the machine that's described under Speed:
+
+| Slice length | Bytes added for each frequency and block | Size at two bits | Size at four bits | Packing speed, for 1,000 to 16,384 frequencies | For 8 frequencies |
+|-:|-:|-:|-:|-:|-:|
+| 256 | 56 | +21% | +11% | −20% | −28% |
+| 1,024 | 14 | +5% | +3% | −7% | −14% |
+
+A slice that's a whole block is the quickest, since the packer has its sums already. bench/main.stet times both. A measuring packer also holds one block's measurements.
+
+A spectrum's memory follows its cells, and is about 1 GB for the most that are allowed. It runs on one core. A million cells from a billion samples take 0.2 s with slices of 256, whose codes aren't decoded, and 0.8 s if they're estimated. Estimating is slowest in columns of one instant, at about 45 ns a sample.
 
 ## Speed
 `push` shares a block's frequencies among up to four cores, and a large `unpack` uses several too. The results are the same on any number. Set `STET_CORES=1` to keep a program on one.
@@ -78,9 +128,11 @@ A packer holds the samples of an unfinished block, with the frequencies rounded 
 - Each sample is the value of its original's code, so one that wasn't clipped is within half a step.
 - Each clipping count is the true one for that frequency and block, and is within the limit.
 - The same holds of any one block that's cut out and opened by itself (`read_alone`).
+- With a slice length, its spectrum is only refused for a bad request. Each cell has exactly the count, sums, least and greatest of its slices' original samples, and none estimated (`true_spectrum`).
 
 **Writing.** model.stet is a plain version for proofs, which takes one sample at a time in exact arithmetic.
-- `push` and `flush` add exactly the model's bytes, with its scales, codes and clipping counts. That covers the vector code, the sums that wrap, the floats and the sharing among cores. Splitting the samples differently among calls of `push` changes nothing.
+- `push` and `flush` add exactly the model's bytes, with its scales, codes, clipping counts and measurements. That covers the vector code, the sums that wrap, the floats and the sharing among cores. Splitting the samples differently among calls of `push` changes nothing.
+- Measuring changes a block's first four bytes and adds to its end. Its depth, scales, codes and clipping counts are as they would have been, and so is all that later blocks depend on (`measuring_only_adds`).
 - A block is at four bits if two would exceed the limit at some frequency, and otherwise at two. Such a frequency then clips nothing.
 - At such a frequency, a sample that's less than half a step from the quiet level gets a code whose value is exactly that level (`quiet_stays_quiet`). The model works out quiet levels by itself.
 - Each instant is stored once and in order, and earlier output is never changed.
@@ -94,17 +146,21 @@ A packer holds the samples of an unfinished block, with the frequencies rounded 
 - `band()` is just the frequencies that can be unpacked, and `period()` runs from the first stored instant to the last.
 - `unpack` fails just when the band or period is backward or not all there, or a scale or count that it needs is impossible. An instant that it reports missing is the period's first that no block holds.
 - Otherwise it returns the samples, scales and counts that the blocks hold. Each block's share depends on that block's bytes alone.
+- `spectrum` fails just when the band, period or sizes are bad, or a measurement that it counts or a scale or count that it estimates from is impossible. Otherwise each cell has the exact totals of the measurements and unpacked samples that belong in it, and is none just if there are none.
+- A spectrum's cells add up to the same totals whatever their sizes, and so do the two sides of a band or period that's cut anywhere (`cuts_lose_nothing`).
+- In any mix of blocks whose measurements are those of the original samples, a cell with nothing estimated has those samples' totals (`unestimated_is_true`).
 - A code is how many of its scale's `thresholds()` the sample reaches, and the value of any sample's code has that same code.
 - A scale that fits in 16 bits, as those of earlier versions do, is read as the scale that it always was. A step of 0, a four-bit step over 4,370 and a two-bit scale that leaves that range are refused.
 
-**No call can panic,** unless memory runs out or an argument breaks its type or a `require`, as 0 frequencies or a two-bit `value_of(4)` would. `push`, `flush`, `open` and `unpack` always end.
+**No call can panic,** unless memory runs out or an argument breaks its type or a `require`, as 0 frequencies or a two-bit `value_of(4)` would. `push`, `flush`, `open`, `unpack` and `spectrum` always end.
 
 The proofs assume that a parallel loop gives a plain loop's result, and that the compiler keeps the code's meaning. The lemmas are in proofs/, and `stet doc FILE --code` prints a file without its proofs.
 
 ## What's only tested
 - **The rest of the formulas for scales and backgrounds,** such as where a scale other than a burst's lies when it's moved to fit in 16 bits. The model calls the packer's own, in gain.stet, so a slip there could choose four bits more or less often, and leave all of the above true. Whole recordings are compared byte for byte with tests/plain.stet, which shares no code with the package or the model.
 - **That those formulas suit real signals:** steady noise stays at two bits, even after a flush, a burst gets four, and a signal that stays strong returns to two. NOTES.md lists the signals that they suit badly.
-- **The built code.** test/full_size.sh compares optimized builds with tests/plain.stet, on several cores, with and without AVX-512, up to the longest block and 70,001 frequencies.
+- **The built code.** test/full_size.sh compares optimized builds' bytes, samples and spectra with tests/plain.stet, on several cores, with and without AVX-512, up to the longest block and 70,001 frequencies.
 - That a whole recording from an earlier version gives the same samples, also with new blocks appended.
 - **Which failure a reader reports,** and the offsets of those other than `:truncated`.
+- A cell's `mean()` and `mean_square()`, which are floats.
 - What a recording's `headers()` returns.
