@@ -1,7 +1,10 @@
 # Notes
 
 ## Open questions
-None.
+- Is a wider scale right for a marked frequency that would exceed the clipping limit? Steps of one
+  deviation can clip nearly a quarter of a block, as when a transmitter is on for a fifth of it.
+  Storing that would break rules 2 and 3, and four bits would break rule 12. So in just those blocks,
+  the step grows until the scale holds every sample, as README.md describes.
 
 ## Rules that must always hold
 1. The packed codes and clipping counts are exactly a plain version's, however the samples arrive.
@@ -18,10 +21,16 @@ None.
    whatever was clipped and however they were pushed.
 10. Cutting a spectrum's band or period in two never loses a sample or counts one twice.
 11. Measuring changes no block's depth, scales, codes or clipping counts.
+12. A block's depth, and all that it stores for its unmarked frequencies, are as they'd be if the
+    marked frequencies' samples were all 0.
+13. With nothing marked, the option to mark frequencies changes no bytes and costs no speed.
 
 ## Other rules
 - A sample is a signed 16-bit number: a voltage, or a power that's been offset to fit.
-- The clipping limit applies to each frequency, so one that bursts puts its whole block at four bits.
+- The clipping limit applies to each frequency, so an unmarked one that bursts puts its whole block at
+  four bits.
+- A marked frequency never exceeds the limit, so rule 7 doesn't cover it: the quiet between its
+  keyings can read up to half a step out, at either depth.
 - A burst that's short enough to stay within the limit, which by default is under about 6% of a
   block, keeps two bits. It's stored clipped, and counted: 50 instants at 40 times the noise keep
   0.1% of their power when they're unpacked. A measurement has all of it.
