@@ -3,7 +3,8 @@
 // A scale that followed a block's own strength would stretch to fit a burst, and flatten the rest
 // of the block while clipping almost nothing. So a two-bit scale is never wider than the
 // frequency's background, which is how strong it has lately been. A burst then shows up as
-// clipping.
+// clipping. A marked frequency has known interference, which isn't worth four bits, so its scale
+// does stretch.
 
 import ./scale { Scale }
 import ./strength { Strength }
@@ -83,6 +84,32 @@ pub fn two_bit_scale(strength: Strength, background: Background) -> Scale {
   // The mean was rounded down, so this is the first sample that's above it.
   middle = i32(strength.mean) + 1
   scale.fitted(:two, middle - 2 * i32(step), step)
+}
+
+// A marked frequency's usual two-bit scale, which no background holds back.
+pub fn marked_scale(strength: Strength) -> Scale {
+  claim result.depth == :two and result.step == strength.deviation.clamp(1, 16_384)
+  claim result.low + 2 * result.step == strength.mean + 1 or result.is_at_an_end()
+
+  two_bit_scale(strength, u16.max_value())
+}
+
+// The two-bit scale for a marked frequency whose usual one would exceed the limit. It has the same
+// middle, and holds every sample.
+pub fn widened_scale(mean: i16, least: i16, most: i16) -> Scale {
+  require least <= most
+  claim result.depth == :two
+  claim every sample: i16 {
+    if least <= sample <= most { not result.clips(sample) }
+  }
+
+  // With steps that were one smaller, two of them wouldn't reach the farthest sample.
+  claim 2 * (result.step - 1) < max(mean + 1 - least, most - mean)
+  claim result.low + 2 * result.step == mean + 1 or result.is_at_an_end()
+
+  middle = Int(mean) + 1
+  step = max(middle - Int(least), Int(most) + 1 - middle).ceil_div(2)
+  scale.fitted(:two, i32(middle - 2 * step), u32(step))
 }
 
 // The four-bit scale for a frequency that exceeded the limit at two bits. It holds every sample.

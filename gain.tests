@@ -14,6 +14,19 @@ test "two-bit thresholds are a deviation apart, unless the background is lower" 
   expect two_bit_scale(noise(7, 0), 50).thresholds() == [7, 8, 9]
 }
 
+test "a marked frequency's thresholds are a full deviation apart, as far as 16 bits allow" {
+  expect marked_scale(noise(999, 4000)).thresholds() == [-3000, 1000, 5000]
+  expect marked_scale(noise(7, 0)).thresholds() == [7, 8, 9]
+  expect marked_scale(noise(-1, 32_768)).thresholds() == [-16_384, 0, 16_384]
+}
+
+test "a widened scale just reaches the farthest sample, and stays within 16 bits" {
+  expect widened_scale(0, -3000, 3000) == Scale { depth: :two, low: -3001, step: 1501 }
+  expect widened_scale(600, 0, 3000) == Scale { depth: :two, low: -1799, step: 1200 }
+  expect widened_scale(-30_000, -32_768, 0) == Scale { depth: :two, low: -32_768, step: 15_000 }
+  expect widened_scale(20_000, -32_768, 32_767) == Scale { depth: :two, low: -32_768, step: 16_384 }
+}
+
 test "the background doubles up to a stronger signal, and drops to a weaker one" {
   expect next_background(50, noise(0, 4000), 1024, false) == 100
   expect next_background(50, noise(0, 60), 1024, false) == 60
