@@ -79,6 +79,8 @@ pub spec data Block {
   // How many instants it will have, unless it's flushed.
   capacity: InstantCount,
   limit: Percent,
+  // The frequencies with known interference.
+  marked: List<Int>,
   backgrounds: List<Background>,
   // Each frequency's mean in the latest block that it was quiet in, if there's been one.
   quiet_levels: List<i16?>,
@@ -174,7 +176,20 @@ pub spec fn Block.two_bit_scale(self, channel: Int) -> Scale {
 
   claim result.depth == :two
 
+  if @marked.has(channel) { return marked_scale(@samples_of(channel), @limit) }
   gain.two_bit_scale(strength_of(@samples_of(channel)), @background(channel))
+}
+
+// A marked frequency's two-bit scale follows one block's samples alone, and keeps within the limit.
+pub spec fn marked_scale(samples: [i16], limit: Percent) -> Scale {
+  opaque
+
+  claim result.depth == :two and 100 * clipped(result, samples) <= limit * samples.size
+
+  found = strength_of(samples)
+  usual = gain.marked_scale(found)
+  if 100 * clipped(usual, samples) <= limit * samples.size { return usual }
+  gain.widened_scale(found.mean, least(samples), most(samples))
 }
 
 // Whether two bits would clip more of a frequency's samples than the limit allows.

@@ -19,6 +19,9 @@ pub data Options {
   // If this is set, each block is cut into slices of this many instants, and stores a measurement
   // of each one's original samples for `Recording.spectrum`.
   slice_instants: InstantCount? = none,
+  // The frequencies with known interference, which never put a block at four bits. Order and
+  // repeats don't matter, and a number that isn't one of the packer's frequencies is ignored.
+  marked_channels: List<Int> = [],
 }
 
 pub type Refused = partial_instant | out_of_instants
@@ -48,6 +51,7 @@ pub fn Packer.new(channels: ChannelCount, options: Options = Options {}) -> Pack
       channels,
       capacity: options.block_instants,
       limit: options.clip_limit_percent,
+      marked: options.marked_channels,
       backgrounds: [],
       quiet_levels: [],
       samples: [],
@@ -55,9 +59,11 @@ pub fn Packer.new(channels: ChannelCount, options: Options = Options {}) -> Pack
     output: [],
   }
 
-  Options { block_instants, clip_limit_percent, first_instant, slice_instants } = options
   Packer {
-    writer: Writer.new(channels, block_instants, clip_limit_percent, slice_instants, first_instant),
+    writer: Writer.new(
+      channels, options.block_instants, options.clip_limit_percent, options.marked_channels,
+      options.slice_instants, options.first_instant,
+    ),
   }
 }
 

@@ -20,6 +20,7 @@ const rows_per_group = 8192
 
 type Backgrounds = [Background; lanes]
 type QuietLevels = [i16?; lanes]
+type Marks = [Bool; lanes]
 
 // What a strip's frequencies have lately been like. One that has always burst has no quiet level.
 type Baselines { backgrounds: Backgrounds, quiet_levels: QuietLevels }
@@ -27,6 +28,8 @@ type Baselines { backgrounds: Backgrounds, quiet_levels: QuietLevels }
 pub type Section {
   pub readonly first_channel: Size,
   pub readonly width: ChannelCount,
+  // Which lanes are marked, by the index of each strip that has any.
+  marks: Map<Int, Marks>,
   // Whether the last `write` gave up.
   pub readonly is_over_limit: Bool = false,
   // The measurements of the block that it last wrote, if that was measured.
@@ -76,7 +79,7 @@ pub spec fn follows(run: Run, past: Block, kept: Int) -> Bool {
     and kept % tallest_tile == 0
 }
 
-pub fn Section.new(first_channel: Size, width: ChannelCount) -> Section {
+pub fn Section.new(first_channel: Size, width: ChannelCount, marked: [Int]) -> Section {
   proved require first_channel + width <= 0xffff_ffff
   claim result.first_channel == first_channel and result.width == width
   claim every past: Block {
@@ -85,7 +88,15 @@ pub fn Section.new(first_channel: Size, width: ChannelCount) -> Section {
     }
   }
 
-  Section { first_channel, width }
+  var marks = Map<Int, Marks>()
+  for channel in marked {
+    if first_channel <= channel < first_channel + width {
+      place = channel - first_channel
+      marks.get_or_insert(place / lanes, [false; lanes])[place % lanes] = true
+    }
+  }
+
+  Section { first_channel, width, marks }
 }
 
 fn Section.begin_block(edit self, past: ProofOnly<Block>) {
@@ -304,6 +315,10 @@ fn Section.write_strip(
 
   var scales =
     two_bit_scales(strengths, width, header.instants, is_flushed, edit baselines.backgrounds)
+  if @marks.get(index) is some(marks) {
+    rescale_marked(edit scales, marks, rows, strengths, header.instants, limit)
+  }
+
   prove every lane in 0..width { scales[lane] == block.two_bit_scale(first + lane) }
 
   // A two-bit block is only kept if nothing bursts.
@@ -372,6 +387,29 @@ inline fn two_bit_scales(
   }
 
   scales
+}
+
+// Replaces the two-bit scales of a strip's marked frequencies with ones that are within the limit.
+fn rescale_marked(
+  edit scales: [Scale],
+  marks: Marks,
+  rows: Rows,
+  strengths: Strengths,
+  instants: InstantCount,
+  limit: Percent,
+) {
+  proved require scales.size <= lanes and rows.all().size == instants
+
+  for lane, edit chosen in scales {
+    if marks[lane] { chosen = gain.marked_scale(strengths.of_lane(lane)) }
+  }
+
+  found = encode.survey(scales, rows)
+  for lane, edit chosen in scales {
+    if marks[lane] and gain.exceeds_limit(found.clipped[lane], instants, limit) {
+      chosen = gain.widened_scale(strengths.means[lane], found.least[lane], found.most[lane])
+    }
+  }
 }
 
 // Replaces a strip's two-bit scales with four-bit ones, and returns which lanes exceeded the limit.

@@ -54,6 +54,7 @@ pub fn Writer.new(
   channels: ChannelCount,
   block_instants: InstantCount,
   limit: Percent,
+  marked: [Int],
   slice_instants: InstantCount?,
   next_instant: Instant,
 ) -> Writer {
@@ -61,6 +62,7 @@ pub fn Writer.new(
     channels,
     capacity: block_instants,
     limit,
+    marked,
     backgrounds: [],
     quiet_levels: [],
     samples: [],
@@ -73,7 +75,7 @@ pub fn Writer.new(
   var sections = List<Section>()
   for at in 0..channels.ceil_div(section_width) {
     first = at * section_width
-    sections.push(Section.new(first, min(section_width, channels - first)))
+    sections.push(Section.new(first, min(section_width, channels - first), marked))
   }
 
   Writer {

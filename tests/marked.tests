@@ -1,0 +1,137 @@
+// What a reader finds when frequencies with known interference are marked.
+
+import sunpack { Cell, Options, Packer, Recording, Span }
+
+// "±A": each sample is its amplitude at even instants, and the negative at odd ones.
+fn alternating(channels: Int, instants: Int, amplitude: fn(Int, Int) -> Int) -> List<i16> {
+  List.filled_by(channels * instants, at => {
+    instant = at / channels
+    i16(amplitude(instant, at % channels) * (1 - instant % 2 * 2))
+  })
+}
+
+fn packed(samples: [i16], channels: Int, options: Options) -> List<u8> {
+  var packer = Packer.new(channels, options), bytes = List<u8>()
+  packer.push(samples, edit bytes)
+  packer.flush(edit bytes)
+  bytes
+}
+
+fn marking(marked_channels: [Int]) -> Options { Options { marked_channels } }
+
+fn span(start: Int, end: Int) -> Span { Span { start, end } }
+
+fn bits_of_blocks(bytes: [u8]) -> List<Int> {
+  Recording.open(bytes).headers().map(header => header.depth.bits)
+}
+
+// A frequency's low, step and clipping count in each block.
+fn labels(bytes: [u8], channel: Int) -> List<(Int, Int, Int)> {
+  opened = Recording.open(bytes)
+  opened.unpack(span(channel, channel + 1), opened.period())[0].stretches
+    .map(each => (Int(each.scale.low), Int(each.scale.step), Int(each.clipped)))
+}
+
+fn keyed_on(instant: Int, channel: Int) -> Int {
+  if channel == 1 and instant >= 1536 { 3000 } else { 100 }
+}
+
+fn one_keying(options: Options) -> List<u8> { packed(alternating(2, 3072, keyed_on), 2, options) }
+
+test "a marked frequency's scale follows its keying, at two bits" {
+  bytes = one_keying(marking([1]))
+  expect bits_of_blocks(bytes) == [2, 2, 2] and bytes.size == 1629
+  expect labels(bytes, 1) == [(-199, 100, 0), (-4245, 2123, 0), (-5999, 3000, 0)]
+  expect labels(bytes, 0) == [(-199, 100, 0); 3]
+}
+
+test "a keying that isn't marked is still a burst" {
+  bytes = one_keying(Options {})
+  expect bits_of_blocks(bytes) == [2, 4, 4] and bytes.size == 2653
+  expect one_keying(marking([0])) == bytes
+}
+
+test "order, repeats and numbers that aren't frequencies make no difference" {
+  expect one_keying(marking([2, 1, -1, 1])) == one_keying(marking([1]))
+  expect one_keying(marking([Int.min_value(), -31, 33, (1 << 32) + 1, Int.max_value()]))
+    == one_keying(Options {})
+}
+
+test "another frequency's burst gives a marked one finer steps" {
+  samples = alternating(2, 3072, (instant, channel) => {
+    if channel == 0 and instant >= 2560 { 5000 } else { keyed_on(instant, channel) }
+  })
+
+  bytes = packed(samples, 2, marking([1]))
+  expect bits_of_blocks(bytes) == [2, 2, 4] and bytes.size == 2141
+  expect labels(bytes, 0) == [(-199, 100, 0), (-199, 100, 0), (-5002, 667, 0)]
+  expect labels(bytes, 1) == [(-199, 100, 0), (-4245, 2123, 0), (-8999, 1125, 0)]
+}
+
+test "a marked frequency is measured like any other" {
+  bytes = one_keying(Options { marked_channels: [1], slice_instants: 256 })
+  expect bytes.size == 1965
+  cells = Recording.open(bytes).spectrum(span(1, 2), span(1024, 2048), 1, 1024).cells
+  expect cells.size == 1
+    and cells[0] == Cell {
+      count: 1024,
+      sum: 0,
+      sum_of_squares: 4_613_120_000,
+      least: -3000,
+      greatest: 3000,
+      estimated: 0,
+    }
+}
+
+test "marks apply in every strip, from the first block on" {
+  keyed = [31, 32, 69]
+  samples = alternating(70, 1024, (instant, channel) => {
+    if keyed.has(channel) and instant >= 512 { 3000 } else { 100 }
+  })
+
+  all = packed(samples, 70, marking(keyed))
+  expect bits_of_blocks(all) == [2] and all.size == 18_359
+  for channel in keyed { expect labels(all, channel) == [(-4245, 2123, 0)] }
+
+  two = packed(samples, 70, marking([31, 32]))
+  expect bits_of_blocks(two) == [4] and labels(two, 69) == [(-3007, 401, 0)]
+  for channel in [31, 32] { expect labels(two, channel) == [(-6375, 797, 0)] }
+}
+
+// Frequency 0 is on for this many instants of the second block.
+fn keyed_for(instants: Int) -> List<i16> {
+  alternating(1, 2048, (instant, _) => if 0 <= instant - 1300 < instants { 3000 } else { 100 })
+}
+
+test "a short keying is stored clipped, and counted" {
+  bytes = packed(keyed_for(16), 1, marking([0]))
+  expect bits_of_blocks(bytes) == [2, 2]
+  expect labels(bytes, 0) == [(-199, 100, 0), (-775, 388, 16)]
+}
+
+// The limit allows 102 of 1,024. From 256 on, two deviations reach the transmitter.
+test "a marked frequency's scale is widened just where it would exceed the limit" {
+  (instants, label) = each(
+    (102, (-1903, 952, 102)),
+    (104, (-3001, 1501, 0)),
+    (254, (-3001, 1501, 0)),
+    (256, (-3005, 1503, 0)),
+  )
+  bytes = packed(keyed_for(instants), 1, marking([0]))
+  expect bits_of_blocks(bytes) == [2, 2] and labels(bytes, 0)[1] == label
+}
+
+test "the finer steps of a widened scale clip nothing either" {
+  samples = alternating(2, 1024, (instant, _) => if instant < 200 { 3000 } else { 100 })
+  bytes = packed(samples, 2, marking([0]))
+  expect bits_of_blocks(bytes) == [4] and labels(bytes, 0) == [(-4503, 563, 0)]
+}
+
+test "with no clipping allowed, two bits hold a marked frequency's full-scale spikes" {
+  var samples = keyed_for(0)
+  samples[7] = 32_767
+  samples[8] = -32_768
+  bytes = packed(samples, 1, Options { marked_channels: [0], clip_limit_percent: 0 })
+  expect bits_of_blocks(bytes) == [2, 2]
+  expect labels(bytes, 0) == [(-32_768, 16_384, 0), (-199, 100, 0)]
+}
