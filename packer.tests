@@ -1,4 +1,5 @@
 import ./format { Header }
+import ./recording { Recording }
 import ./tests/plain
 import ./tests/signals
 
@@ -125,6 +126,52 @@ test "measurements match the plain version's, and change nothing else, whatever 
   unmeasured = packed_by(calls, samples, channels, options)
   expect packed_by(calls, samples, channels, Options { ..options, slice_instants })
     == plain.measured(unmeasured, samples, slice_instants)
+}
+
+// Some of these aren't frequencies, and some name a strip's spare lanes.
+type Mark = Int where -2 <= it <= 72
+
+test "marked frequencies match the plain version's, whatever the calls" (
+  seed: Int,
+  channels: signals.Channels,
+  block_instants: BlockInstants,
+  limit: Percent,
+  marks: List<Mark>,
+  calls: [Call; 6],
+) {
+  samples = signals.varied(seed, channels, calls.sum(call => instants_in(call)))
+  options = Options {
+    block_instants,
+    clip_limit_percent: limit,
+    marked_channels: marks.map(mark => Int(mark)),
+  }
+
+  bytes = packed_by(calls, samples, channels, options)
+  lengths = Recording.open(bytes).headers().map(header => Int(header.instants))
+  expect lengths.sum() * channels == samples.size
+  expect bytes == plain.pack_blocks(
+    samples,
+    channels,
+    lengths,
+    block_instants,
+    limit,
+    0,
+    options.marked_channels,
+  )
+}
+
+test "every section keeps its marks, also when another one bursts" {
+  set_time_limit(120s)
+  marked_channels: List<Int> = [0, 287, 288, 700, 1099]
+  samples = signals.gaussian(1100, 240, (instant, channel) => {
+    is_keyed = marked_channels.has(channel) and instant >= 80
+    if is_keyed or (channel == 900 and instant >= 160) { 3000.0 } else { F64(20 + channel % 50) }
+  })
+
+  options = Options { block_instants: 80, clip_limit_percent: 85, marked_channels }
+  bytes = packed_by([:push(70), :push(170)], samples, 1100, options)
+  expect bits_of_blocks(bytes) == [2, 2, 4]
+  expect bytes == plain.pack(samples, 1100, 80, 85, marked_channels)
 }
 
 fn packed_by(calls: [Call], samples: [i16], channels: Int, options: Options) -> List<u8> {

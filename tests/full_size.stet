@@ -7,7 +7,9 @@ import ./signals
 
 // Returns how many blocks were stored at four bits.
 fn check(samples: [i16], channels: sunpack.ChannelCount, options: Options) -> Int {
-  var bytes = plain.pack(samples, channels, options.block_instants, options.clip_limit_percent)
+  var bytes = plain.pack(
+    samples, channels, options.block_instants, options.clip_limit_percent, options.marked_channels,
+  )
   if options.slice_instants is some(length) { bytes = plain.measured(bytes, samples, length) }
   for instants in [1, 100, 256, 4096, samples.size] {
     var packer = Packer.new(channels, options), output = List<u8>()
@@ -75,6 +77,8 @@ fn check_damage(samples: [i16], channels: sunpack.ChannelCount) {
   panic("a damaged scale was accepted")
 }
 
+fn multiples(of: Int, end: Int) -> List<Int> { List.filled_by(end.ceil_div(of), n => n * of) }
+
 fn main() {
   // Many frequencies, with a burst in just one of them.
   wide = signals.gaussian(4096, 3 * 1024, (instant, channel) => {
@@ -84,6 +88,15 @@ fn main() {
   if check(wide, 4096, Options {}) != 1 { panic("only the burst's block should have four bits") }
   check_damage(wide, 4096)
   for slice_instants in [256, 1024] { _ = check(wide, 4096, Options { slice_instants }) }
+
+  // Transmitters in every section, which are on for up to a third of each block.
+  keyed = signals.gaussian(4096, 3 * 1024, (instant, channel) => {
+    if channel % 45 == 0 and instant % 1024 < channel / 12 { 5000.0 } else { 100.0 }
+  })
+
+  if check(keyed, 4096, Options { marked_channels: multiples(45, 4096) }) != 0 {
+    panic("a marked frequency put a block at four bits")
+  }
 
   // The longest block at each depth, and more frequencies than 16 bits can count.
   long = signals.varied(1, 100, 65_535 + 70)
@@ -95,9 +108,19 @@ fn main() {
     _ = check(long, 100, Options { block_instants: 65_535, slice_instants })
   }
 
+  _ = check(long, 100, Options {
+    block_instants: 65_535,
+    clip_limit_percent: 0,
+    marked_channels: multiples(2, 100),
+  })
+
   widest = signals.varied(2, 70_001, 70)
   _ = check(widest, 70_001, Options {})
   _ = check(widest, 70_001, Options { slice_instants: 33 })
+  _ = check(widest, 70_001, Options {
+    clip_limit_percent: 1,
+    marked_channels: multiples(7, 70_001),
+  })
 
   // Every way to end a strip and a tile.
   for channels in 1..=65 {
@@ -105,6 +128,7 @@ fn main() {
       options = Options { block_instants: 64 + channels, clip_limit_percent: limit }
       samples = signals.varied(channels, channels, 300)
       _ = check(samples, channels, options)
+      _ = check(samples, channels, Options { ..options, marked_channels: multiples(3, 99) })
       _ = check(samples, channels, Options {
         ..options,
         slice_instants: 2 * channels - limit / 100,

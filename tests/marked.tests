@@ -1,6 +1,7 @@
 // What a reader finds when frequencies with known interference are marked.
 
-import sunpack { Cell, Options, Packer, Recording, Span }
+import sunpack { Cell, Options, Packer, Percent, Recording, Span }
+import ./signals
 
 // "±A": each sample is its amplitude at even instants, and the negative at odd ones.
 fn alternating(channels: Int, instants: Int, amplitude: fn(Int, Int) -> Int) -> List<i16> {
@@ -134,4 +135,36 @@ test "with no clipping allowed, two bits hold a marked frequency's full-scale sp
   bytes = packed(samples, 1, Options { marked_channels: [0], clip_limit_percent: 0 })
   expect bits_of_blocks(bytes) == [2, 2]
   expect labels(bytes, 0) == [(-32_768, 16_384, 0), (-199, 100, 0)]
+}
+
+type BlockInstants = Int where 1 <= it <= 150
+
+// This doesn't look at how scales are chosen, only at what a reader finds.
+test "marked frequencies stay within the limit, and the others are stored as if beside silence" (
+  seed: Int,
+  channels: signals.Channels,
+  block_instants: BlockInstants,
+  limit: Percent,
+  is_marked: [Bool; 70],
+) {
+  samples = signals.varied(seed, channels, 300)
+  silenced =
+    List.filled_by(samples.size, at => if is_marked[at % channels] { i16(0) } else { samples[at] })
+  marked_channels = List.filled_by(channels, n => Int(n)).filter(n => is_marked[n])
+  options = Options { block_instants, clip_limit_percent: limit, slice_instants: 40 }
+  bytes = packed(samples, channels, Options { ..options, marked_channels })
+  beside_silence = packed(silenced, channels, options)
+  expect bits_of_blocks(bytes) == bits_of_blocks(beside_silence)
+
+  (found, expected, period) = (Recording.open(bytes), Recording.open(beside_silence), span(0, 300))
+  for history in found.unpack(found.band(), period) {
+    for stretch in history.stretches {
+      expect 100 * Int(stretch.clipped) <= limit * (stretch.period.end - stretch.period.start)
+    }
+
+    if is_marked[history.channel] { continue }
+    band = span(history.channel, history.channel + 1)
+    expect expected.unpack(band, period) == [history]
+    expect found.spectrum(band, period, 1, 40).cells == expected.spectrum(band, period, 1, 40).cells
+  }
 }

@@ -88,6 +88,14 @@ fn burst_ladder(signal: Signal, quiet_level: Int) -> Ladder {
   Ladder { bits: 4, low, step }
 }
 
+fn marked_ladder(history: [Int], signal: Signal, limit_percent: Int) -> Ladder {
+  var step = max(1, signal.deviation)
+  ladder = fit(2, signal.mean + 1 - 2 * step, step)
+  if 100 * clipped_count(history, ladder) <= limit_percent * history.size { return ladder }
+  while signal.least <= signal.mean - 2 * step or signal.most > signal.mean + 2 * step { step += 1 }
+  fit(2, signal.mean + 1 - 2 * step, step)
+}
+
 fn calm_ladder(two_bit: Ladder) -> Ladder {
   step = (3 * two_bit.step + 7) / 8
   fit(4, two_bit.low + 2 * two_bit.step - 8 * step, step)
@@ -114,9 +122,15 @@ fn moved_background(background: Int, deviation: Int, length: Int) -> Int {
 }
 
 // A whole recording, whose instants count from 0.
-pub fn pack(samples: [i16], channels: Int, block_instants: Int, limit_percent: Int) -> List<u8> {
+pub fn pack(
+  samples: [i16],
+  channels: Int,
+  block_instants: Int,
+  limit_percent: Int,
+  marked: [Int] = [],
+) -> List<u8> {
   lengths = samples.chunks(block_instants * channels).map(block => block.size / channels)
-  pack_blocks(samples, channels, lengths, block_instants, limit_percent, 0)
+  pack_blocks(samples, channels, lengths, block_instants, limit_percent, 0, marked)
 }
 
 // A recording whose blocks have these numbers of instants. Those with fewer than
@@ -128,6 +142,7 @@ pub fn pack_blocks(
   block_instants: Int,
   limit_percent: Int,
   first_instant: Int,
+  marked: [Int] = [],
 ) -> List<u8> {
   var bytes = List<u8>(), backgrounds = List<Int>(), start = 0
   var quiet_levels = Map<Int, Int>()
@@ -138,6 +153,13 @@ pub fn pack_blocks(
       history = history_of(block, channels, channel)
       signal = signal_of(history)
       if start == 0 { backgrounds.push(first_background(history)) }
+      if marked.has(channel) {
+        ladder = marked_ladder(history, signal, limit_percent)
+        two_bit.push(ladder)
+        four_bit.push(calm_ladder(ladder))
+        continue
+      }
+
       step = max(1, min(signal.deviation, backgrounds[channel]))
       counts = length == block_instants or length > 32
       if counts {
