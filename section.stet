@@ -50,11 +50,16 @@ pub spec fn Section.has_band_of(self, other: Section) -> Bool {
   @first_channel == other.first_channel and @width == other.width
 }
 
-// Whether it has its share of these samples and baselines, which are a block's so far.
+// Whether it has its share of these marks, samples and baselines, which are a block's so far.
 pub spec fn Section.is_at(self, past: Block) -> Bool {
   opaque
 
-  if past.samples.is_empty() { @are_baselines(@next_baselines, past) } else { @has_begun(past) }
+  @has_marks(past.marked)
+    and if past.samples.is_empty() {
+      @are_baselines(@next_baselines, past)
+    } else {
+      @has_begun(past)
+    }
 }
 
 // Whether it has tried the block that `run` ends, and can write it again.
@@ -83,13 +88,18 @@ pub fn Section.new(first_channel: Size, width: ChannelCount, marked: [Int]) -> S
   proved require first_channel + width <= 0xffff_ffff
   claim result.first_channel == first_channel and result.width == width
   claim every past: Block {
-    if past.samples.is_empty() and past.backgrounds.is_empty() and past.quiet_levels.is_empty() {
+    if past.marked == marked
+        and past.samples.is_empty()
+        and past.backgrounds.is_empty()
+        and past.quiet_levels.is_empty() {
       result.is_at(past)
     }
   }
 
   var marks = Map<Int, Marks>()
-  for channel in marked {
+  for at, channel in marked {
+    invariant are_marks(marks, marked[..at], first_channel, width)
+
     if first_channel <= channel < first_channel + width {
       place = channel - first_channel
       marks.get_or_insert(place / lanes, [false; lanes])[place % lanes] = true
@@ -275,7 +285,7 @@ fn Section.write_strip(
     block,
     first,
   )
-  proved require @are_baselines(@baselines, block)
+  proved require @are_baselines(@baselines, block) and @has_marks(block.marked)
   proved require header.instants == block.instants() and limit == block.limit
   proved require is_flushed == (header.instants < block.capacity)
   proved require histories.size == (end - first) * header.history_size()
@@ -315,6 +325,10 @@ fn Section.write_strip(
 
   var scales =
     two_bit_scales(strengths, width, header.instants, is_flushed, edit baselines.backgrounds)
+  prove every lane in 0..width {
+    is_marked(@marks, index, lane) == block.marked.has(first + lane)
+  }
+
   if @marks.get(index) is some(marks) {
     rescale_marked(edit scales, marks, rows, strengths, header.instants, limit)
   }
@@ -399,6 +413,18 @@ fn rescale_marked(
   limit: Percent,
 ) {
   proved require scales.size <= lanes and rows.all().size == instants
+  proved require every lane in 0..scales.size {
+    strengths.of_lane(lane) == model.strength_of(column(rows.all(), lane))
+  }
+
+  claim every lane, chosen in scales {
+    chosen
+      == if marks[lane] {
+        model.marked_scale(column(rows.all(), lane), limit)
+      } else {
+        (old scales)[lane]
+      }
+  }
 
   for lane, edit chosen in scales {
     if marks[lane] { chosen = gain.marked_scale(strengths.of_lane(lane)) }

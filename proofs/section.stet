@@ -38,8 +38,25 @@ spec fn Section.are_baselines(self, shares: [Baselines], block: Block) -> Bool {
   shares.size == @width.ceil_div(lanes) and are_shares(shares, block, @first_channel, @end())
 }
 
+spec fn is_marked(marks: Map<Int, Marks>, index: Int, lane: Int) -> Bool {
+  marks.get(index) is some(own) and own.get(lane) == true
+}
+
+spec fn are_marks(marks: Map<Int, Marks>, marked: [Int], first: Int, width: Int) -> Bool {
+  opaque
+
+  every place in 0..width {
+    is_marked(marks, place / lanes, place % lanes) == marked.has(first + place)
+  }
+}
+
+spec fn Section.has_marks(self, marked: [Int]) -> Bool {
+  are_marks(@marks, marked, @first_channel, @width)
+}
+
 spec fn Section.has_begun(self, past: Block) -> Bool {
-  @are_baselines(@baselines, past)
+  @has_marks(past.marked)
+    and @are_baselines(@baselines, past)
     and @earlier.size == @width.ceil_div(lanes)
     and every index, strip in @earlier {
       is_strip(strip.sums.added, past, @first_channel + index * lanes)
