@@ -267,6 +267,60 @@ pub proof fn quiet_stays_quiet(block: Block, channel: Int, sample: i16) {
   claim chosen.value_of(chosen.code_of(sample)) == quiet
 }
 
+// Whether two packers have the same sizes and limit, and are alike at each frequency that this one
+// hasn't marked. The other may have the same marks, or fewer.
+pub spec fn Block.is_in_step_with(self, other: Block) -> Bool {
+  @channels == other.channels
+    and @capacity == other.capacity
+    and @limit == other.limit
+    and every channel in 0..@channels {
+      if not @marked.has(channel) {
+        not other.marked.has(channel)
+          and @backgrounds.get(channel) == other.backgrounds.get(channel)
+          and @earlier_quiet_level(channel) == other.earlier_quiet_level(channel)
+      }
+    }
+}
+
+// A block's depth, and all that it stores for its unmarked frequencies, are as they'd be if the
+// marked ones' samples were all 0. The two packers stay in step, so that holds of later blocks too.
+pub proof fn interference_is_ignored(block: Block, silenced: Block) {
+  require block.is_in_step_with(silenced), block.instants() == silenced.instants()
+  require every channel in 0..block.channels {
+    if block.marked.has(channel) {
+      every sample in silenced.samples_of(channel) { sample == 0 }
+    } else {
+      silenced.samples_of(channel) == block.samples_of(channel)
+    }
+  }
+
+  claim block.depth() == silenced.depth() and block.next().is_in_step_with(silenced.next())
+  claim every channel in 0..block.channels {
+    if not block.marked.has(channel) {
+      block.histories(block.depth(), channel, channel + 1)
+          == silenced.histories(silenced.depth(), channel, channel + 1)
+        and every length: InstantCount {
+          block.measurements(length, channel, channel + 1)
+            == silenced.measurements(length, channel, channel + 1)
+        }
+    }
+  }
+
+  prove every channel in 0..block.channels {
+    block.is_bursting(channel) == silenced.is_bursting(channel)
+  } by {
+    if block.marked.has(channel) {
+      marked_never_bursts(block, channel)
+      silence_never_bursts(silenced, channel)
+    }
+  }
+}
+
+pub proof fn marked_never_bursts(block: Block, channel: Int) {
+  require block.marked.has(channel)
+  claim not block.is_bursting(channel)
+}
+
 // Twice the deviation of the quietest eighth.
 pub spec fn first_background(samples: [i16]) -> Background {
   length = max(samples.size / 8, 1)

@@ -54,6 +54,16 @@ proof fn clips_fewer(wide: Scale, narrow: Scale, samples: [i16]) {
   claim clipped(wide, samples) <= clipped(narrow, samples)
 }
 
+proof fn silence_never_bursts(block: Block, channel: Int) {
+  spec own = block.samples_of(channel)
+
+  require every sample in own { sample == 0 }
+
+  claim not block.is_bursting(channel)
+
+  if own.size >= 1 { mean_is_between(own) }
+}
+
 proof fn drains_later(stream: Stream, more: [i16]) {
   claim stream.drained().with_samples(more).drained() == stream.with_samples(more).drained()
   decreases stream.block.samples.size
