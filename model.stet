@@ -306,6 +306,7 @@ pub proof fn interference_is_ignored(block: Block, silenced: Block) {
     }
   }
 
+  // The same frequencies burst in both, since a marked one bursts in neither.
   prove every channel in 0..block.channels {
     block.is_bursting(channel) == silenced.is_bursting(channel)
   } by {
