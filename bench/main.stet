@@ -51,9 +51,12 @@ fn report(noise: [i16], channels: sunpack.ChannelCount, options: Options) {
 }
 
 // The three take turns, so that a change in the machine's speed affects them alike.
-fn report_measuring(noise: [i16], channels: sunpack.ChannelCount) {
+fn packing_rates(
+  noise: [i16],
+  channels: sunpack.ChannelCount,
+  choices: [Options; 3],
+) -> List<Text> {
   samples = noise[..noise.size.round_down(channels)]
-  choices = [Options {}, Options { slice_instants: 256 }, Options { slice_instants: 1024 }]
   var bytes = List<u8>(), best = [24h; 3]
   for _ in 0..5 {
     for at, options in choices {
@@ -61,9 +64,24 @@ fn report_measuring(noise: [i16], channels: sunpack.ChannelCount) {
     }
   }
 
+  best.map(time => rate(samples.size, time))
+}
+
+fn report_measuring(noise: [i16], channels: sunpack.ChannelCount) {
+  choices = [Options {}, Options { slice_instants: 256 }, Options { slice_instants: 1024 }]
+  rates = packing_rates(noise, channels, choices)
   Console.print(
-    "{"{channels}".pad_start(5)} frequencies: pack {rate(samples.size, best[0])}, "
-      + "with slices of 256 {rate(samples.size, best[1])}, of 1,024 {rate(samples.size, best[2])}"
+    "{"{channels}".pad_start(5)} frequencies: pack {rates[0]}, "
+      + "with slices of 256 {rates[1]}, of 1,024 {rates[2]}"
+  )
+}
+
+fn report_marking(noise: [i16], channels: sunpack.ChannelCount) {
+  all = Options { marked_channels: List.filled_by(channels, channel => channel) }
+  rates = packing_rates(noise, channels, [Options {}, Options { marked_channels: [0] }, all])
+  Console.print(
+    "{"{channels}".pad_start(5)} frequencies: pack {rates[0]}, "
+      + "with one marked {rates[1]}, with all {rates[2]}"
   )
 }
 
@@ -79,4 +97,5 @@ fn main() {
   }
 
   for channels in [8, 1000, 4096, 16_384] { report_measuring(noise, channels) }
+  for channels in [8, 1000, 4096, 16_384] { report_marking(noise, channels) }
 }
