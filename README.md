@@ -34,6 +34,7 @@ For a demo that packs a burst and draws its spectrum: `stet build demo/main.stet
 | `clip_limit_percent` | 10 | A block is stored at four bits if two would clip more than this share of any one frequency's samples. Gaussian noise clips about 5% |
 | `first_instant` | 0 | The first instant's number, for a recording that goes on from another |
 | `slice_instants` | none | The slice length, from 1 to 65,535. If it's set, the true power is recorded, as under Dynamic spectra |
+| `marked_channels` | empty | The frequencies that never put a block at four bits, as under Known interference |
 
 A scale is 4 or 16 levels of equal width, and a sample outside them is *clipped* to the nearest one. Each frequency gets a new scale in each block:
 - **At two bits,** the thresholds are at its mean and one standard deviation to each side. The deviation that's used is never above the frequency's *background*, which follows its signal but at most doubles with each block. So a burst clips.
@@ -47,6 +48,16 @@ A frequency's quiet level is its mean, rounded down, in the packer's latest earl
 - A two-bit scale has no level on the quiet, which reads about half a step to either side.
 
 A block takes 19 bytes, and 6 more for each frequency, besides its codes and any measurements. Its layout is at the top of format.stet. There's no checksum, so a flipped bit can give wrong samples or times.
+
+### Known interference
+A transmitter that keys on and off looks like a burst. To save the disk that it would take, *mark* its frequencies, as in `Options { marked_channels: [31, 200] }`. Order and repeats don't matter, and a number that isn't one of the packer's frequencies is ignored.
+
+A block's depth, and all that it stores for its unmarked frequencies, are as they'd be if the marked ones' samples were all 0. A marked frequency is stored and measured like any other, but its samples may come back coarsely:
+- **At two bits,** its scale follows that block's samples alone, with no background, also in the first block. The thresholds are at its mean and one full deviation to each side.
+- **The clipping limit still applies.** Such a scale can exceed it, as when a transmitter is on for a fifth of the block. The step is then widened to the least that holds every sample around the same middle, so nothing is clipped.
+- **At four bits,** which only an unmarked frequency's burst brings, it gets the finer steps of any frequency without a burst: 3/8 of its two-bit step, rounded up.
+
+The marks aren't stored and the layout is the same, so readers need no update. Each run of 32 frequencies that has a marked one takes an extra pass. One mark among 1,000 or more costs too little to measure, and marking all of them, or one of 8, packs up to 20% slower.
 
 ## Reading
 `Recording.open` takes any whole blocks in order, even a single one. `unpack(band, period)` returns a `History` for each frequency:
@@ -135,6 +146,8 @@ A packer holds the samples of an unfinished block, with the frequencies rounded 
 - Measuring changes a block's first four bytes and adds to its end. Its depth, scales, codes and clipping counts are as they would have been, and so is all that later blocks depend on (`measuring_only_adds`).
 - A block is at four bits if two would exceed the limit at some frequency, and otherwise at two. Such a frequency then clips nothing.
 - At such a frequency, a sample that's less than half a step from the quiet level gets a code whose value is exactly that level (`quiet_stays_quiet`). The model works out quiet levels by itself.
+- A marked frequency's two-bit scale depends on that block's samples and the limit alone, and never exceeds the limit (`marked_never_bursts`).
+- A block's depth, its unmarked frequencies' scales, codes, clipping counts and measurements, and all that those depend on in later blocks, are as they'd be if the marked frequencies' samples were all 0, with or without the marks (`interference_is_ignored`).
 - Each instant is stored once and in order, and earlier output is never changed.
 - `push` only refuses part of an instant, or an instant numbered 2^62 or more. It then changes nothing.
 - Each scale's step is as fine as described above, and a burst's scale has exactly the step and the start that are described.
