@@ -135,27 +135,27 @@ A band of 64 frequencies over 20,000 instants unpacks at about 27, since it has 
 A packer holds the samples of an unfinished block, with the frequencies rounded up to a multiple of 32, and about 2 MB more at the default block size.
 
 ## What's proved
-**From end to end** (`round_trip` in proved.stet). Whatever one packer's options are, and however its samples are pushed and flushed, its output opens, and any band and period of it unpacks. Then:
-- Each sample is the value of its original's code, so one that wasn't clipped is within half a step.
+**From end to end** (`round_trip` in proved.stet). After a packer's last flush, its output opens, and any band and period of it unpacks. That holds for any options, however the samples were pushed and flushed.
+- Each sample comes back as the value of its code, which is within half a step unless it was clipped.
 - Each clipping count is the true one for that frequency and block, and is within the limit.
 - The same holds of any one block that's cut out and opened by itself (`read_alone`).
-- With a slice length, its spectrum is only refused for a bad request. Each cell has exactly the count, sums, least and greatest of its slices' original samples, and none estimated (`true_spectrum`).
+- If `slice_instants` is set, a spectrum is only refused for a bad request. Each cell has exactly the count, sums, least and greatest of its slices' original samples, and none estimated (`true_spectrum`).
 
 **Writing.** model.stet is a plain version for proofs, which takes one sample at a time in exact arithmetic.
 - `push` and `flush` add exactly the model's bytes, with its scales, codes, clipping counts and measurements. That covers the vector code, the sums that wrap, the floats and the sharing among cores. Splitting the samples differently among calls of `push` changes nothing.
 - Measuring changes a block's first four bytes and adds to its end. Its depth, scales, codes and clipping counts are as they would have been, and so is all that later blocks depend on (`measuring_only_adds`).
 - A block is at four bits if two would exceed the limit at some frequency, and otherwise at two. Such a frequency then clips nothing.
-- At such a frequency, a sample that's less than half a step from the quiet level gets a code whose value is exactly that level (`quiet_stays_quiet`). The model works out quiet levels by itself.
+- At such a frequency, a sample that's less than half a step from the quiet level comes back as exactly that level (`quiet_stays_quiet`). That level may not be the true quiet: a long burst that has returned to two bits sets it, and the quiet just after that burst can read half a step out.
 - A marked frequency's two-bit scale depends on that block's samples and the limit alone, and never exceeds the limit (`marked_never_bursts`).
-- A block's depth, its unmarked frequencies' scales, codes, clipping counts and measurements, and all that those depend on in later blocks, are as they'd be if the marked frequencies' samples were all 0, with or without the marks (`interference_is_ignored`).
+- Every block's depth, and all that it stores for its unmarked frequencies, are as they'd be if the marked frequencies' samples were all 0 (`interference_is_ignored`).
 - Each instant is stored once and in order, and earlier output is never changed.
 - `push` only refuses part of an instant, or an instant numbered 2^62 or more. It then changes nothing.
-- Each scale's step is as fine as described above, and a burst's scale has exactly the step and the start that are described.
-- A background rises to a block's deviation, but at most doubles. It falls to exactly that deviation, plus a short block's margin, and a block that's flushed at 32 instants or fewer leaves it alone.
+- No scale's step is coarser than the one described under Writing, and a burst's scale is exactly as described there.
+- A background rises to a block's deviation, but at most doubles. It falls to that deviation, plus a margin if the block has under 1,024 instants. A block that's flushed at 32 instants or fewer leaves it alone.
 
-**Reading,** for any bytes at all.
+**Reading,** for any bytes at all. These rules say that a reader gets what the bytes hold, and not that it notices all damage. Which scales and counts are *impossible* is partly only tested.
 - `Recording.open` accepts just those that are whole blocks, with possible headers and the same number of frequencies, in order and with no overlap.
-- If it fails with `:truncated(offset)`, the bytes before the offset open, and those after it are less than a block.
+- If it fails with `:truncated(offset)`, the bytes before the offset open, and the rest are too few for a header or for the block that their header describes. A damaged header can cause that too, so good blocks may still follow it.
 - `band()` is just the frequencies that can be unpacked, and `period()` runs from the first stored instant to the last.
 - `unpack` fails just when the band or period is backward or not all there, or a scale or count that it needs is impossible. An instant that it reports missing is the period's first that no block holds.
 - Otherwise it returns the samples, scales and counts that the blocks hold. Each block's share depends on that block's bytes alone.
@@ -163,17 +163,19 @@ A packer holds the samples of an unfinished block, with the frequencies rounded 
 - A spectrum's cells add up to the same totals whatever their sizes, and so do the two sides of a band or period that's cut anywhere (`cuts_lose_nothing`).
 - In any mix of blocks whose measurements are those of the original samples, a cell with nothing estimated has those samples' totals (`unestimated_is_true`).
 - A code is how many of its scale's `thresholds()` the sample reaches, and the value of any sample's code has that same code.
-- A scale that fits in 16 bits, as those of earlier versions do, is read as the scale that it always was. A step of 0, a four-bit step over 4,370 and a two-bit scale that leaves that range are refused.
+- A scale that lies within the 16-bit range, as all of earlier versions' do, is read as it always was.
+- A step of 0, a four-bit step over 4,370 and a two-bit scale that leaves that range are refused as impossible.
 
 **No call can panic,** unless memory runs out or an argument breaks its type or a `require`, as 0 frequencies or a two-bit `value_of(4)` would. `push`, `flush`, `open`, `unpack` and `spectrum` always end.
 
 The proofs assume that a parallel loop gives a plain loop's result, and that the compiler keeps the code's meaning. The lemmas are in proofs/, and `stet doc FILE --code` prints a file without its proofs.
 
 ## What's only tested
-- **The rest of the formulas for scales and backgrounds,** such as where a scale other than a burst's lies when it's moved to fit in 16 bits. The model calls the packer's own, in gain.stet, so a slip there could choose four bits more or less often, and leave all of the above true. Whole recordings are compared byte for byte with tests/plain.stet, which shares no code with the package or the model.
+- **The rest of the formulas for scales,** such as that a scale is only moved off its middle when it wouldn't fit in 16 bits. The model uses the packer's own formulas, in gain.stet, so a slip there could choose four bits more or less often, and leave all of the above true. Whole recordings are compared byte for byte with tests/plain.stet, which shares no code with the package or the model.
 - **That those formulas suit real signals:** steady noise stays at two bits, even after a flush, a burst gets four, and a signal that stays strong returns to two. NOTES.md lists the signals that they suit badly.
 - **The built code.** test/full_size.sh compares optimized builds' bytes, samples and spectra with tests/plain.stet, on several cores, with and without AVX-512, up to the longest block and 70,001 frequencies.
 - That a whole recording from an earlier version gives the same samples, also with new blocks appended.
-- **Which failure a reader reports,** and the offsets of those other than `:truncated`.
+- That a reader refuses the other impossible scales and counts, such as more clipped samples than the block has instants.
+- **Which failure a reader reports,** such as `:truncated` for a file that was cut short, and the other failures' offsets.
 - A cell's `mean()` and `mean_square()`, which are floats.
 - What a recording's `headers()` returns.
