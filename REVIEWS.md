@@ -28,3 +28,26 @@ These follow the rules as they're written, but could hurt a user. Each has one f
 The owner has already accepted these two, which can also hurt:
 - **No checksum.** Pack two blocks of ±100, and zero the bytes from 400 on, as a power cut can. That part reads as a steady −149, with no failure.
 - **A short burst keeps two bits.** Across a block's end it can be twice as long: in ±100, 204 instants of ±30,000 from instant 1,946 on read as 301 at most. They're counted as clipped.
+
+## 2027-01-08, a second look, at 7fee1a7
+I found no new bug. The code hasn't changed since the review above, so its bug and questions stand.
+
+### What I tried
+I looked where that review didn't, from an outside project that took the package by `stet add`.
+- **Earlier versions,** built from b31fd57, 0799504, 3a7815f and 7d9ad8c, on 4,000 random recordings. Their files read as they did. Their readers give today's samples, also with marks, or refuse just as README.md says. With nothing marked, the bytes are b31fd57's, and so is the speed, to within the timings' noise.
+- **A packer copied partway through a recording,** and then given other samples. Both matched tests/plain.stet.
+- **Other builds.** Those checks also pass in a release, with `--dev`, `--min` and `--no-avx512`, and under valgrind, on 150 to 1,000 recordings each. The package's own `stet release` passes, and the demo and both benchmarks run.
+- **500,000 recordings with runs of bytes overwritten.** Nothing crashed, and the bytes before each offset that `open` reported could be opened.
+- **Times,** changing one thing at a time: blocks and pushes of 1 to 65,535 instants, slices, flushes, marks, a spectrum's shape, and a machine that's already busy. Nothing was slow.
+- **Noise like a real receiver's:** faint, saturating, coarsely digitized and correlated, at up to 16,384 frequencies. That gave questions 1 and 3.
+
+I didn't try arm64, Wasm or JavaScript builds, which I couldn't run here.
+
+### For the owner to decide
+These follow the rules as they're written, but could hurt a user, and NOTES.md doesn't list them. The options are the defaults.
+
+1. **Without slices, one frequency's burst shows as a false rise at all the others.** Pack 5,120 instants of 256 frequencies, with Gaussian noise of deviation 100, except that frequency 0's is 3,000 from instant 2,304 up to 2,816. The depths are 2, 2, 4, 2, 2. Frequencies 1 to 255 have a steady power of 10,000, but their spectrum reads 8,926, 8,804, **10,015**, 8,794 and 8,844 in those blocks. Gaussian noise unpacks at 88% of its power from two bits, and all of it from four. So a narrow burst or an unmarked transmitter looks like a 14% burst across the band. With slices, every block is within 0.3%. README.md warns about estimated power only at the bursting frequency. Should it warn of this too?
+2. **A dropout becomes the quiet level.** Pack one frequency: a block of 510/490, a block of zeros, 1,536 instants of 510/490, and 512 of 21,000/19,000. The 512 quiet instants before the burst read 0, with nothing clipped. With 510/490 in place of the zeros, they read 500. This is the earlier question 2 with another cause, as when a receiver fills lost packets with zeros. Should a silent block set the quiet level?
+3. **Some steady noise takes four bits in most blocks, which nearly doubles the disk.** README.md says that steady noise stays at two bits, and that NOTES.md lists the signals that suit it badly. Are these two to be supported, or listed? Each is 100 blocks of 1,024 frequencies, with no burst.
+   - An 8-bit receiver's samples in the upper byte: Gaussian noise of deviation 2, rounded and then multiplied by 256. 80 blocks have four bits, and 99 at deviation 1.5. At deviation 2 without the multiplying, none do.
+   - Gaussian noise of deviation 500 whose neighboring instants are correlated, as in an oversampled or smoothed channel. With a correlation of 0.8, 85 blocks have four bits. With 0.7 it's 20, and with 0.5 none.
