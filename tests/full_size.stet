@@ -77,6 +77,23 @@ fn check_damage(samples: [i16], channels: sunpack.ChannelCount) {
   panic("a damaged scale was accepted")
 }
 
+// A reader searches all 17 MB of this block for another, before it reports a cut.
+fn check_wide_cut() {
+  var packer = Packer.new(65_536), bytes = List<u8>()
+  two_instants = List.filled(65_536, i16(100)) + List.filled(65_536, i16(-100))
+  for _ in 0..512 { packer.push(two_instants, edit bytes) }
+  if bytes.size != 17_170_451 { panic("the wide block has {bytes.size} bytes") }
+
+  start = Clock.monotonic()
+  _ = Recording.open(bytes[..bytes.size - 1]) catch problem {
+    if problem != :truncated(0) { panic("a cut was reported as: {problem}") }
+    if Clock.monotonic() - start >= 1s { panic("a cut took over a second to report") }
+    return
+  }
+
+  panic("a cut block was accepted")
+}
+
 fn multiples(of: Int, end: Int) -> List<Int> { List.filled_by(end.ceil_div(of), n => n * of) }
 
 fn main() {
@@ -87,6 +104,7 @@ fn main() {
 
   if check(wide, 4096, Options {}) != 1 { panic("only the burst's block should have four bits") }
   check_damage(wide, 4096)
+  check_wide_cut()
   for slice_instants in [256, 1024] { _ = check(wide, 4096, Options { slice_instants }) }
 
   // Transmitters in every section, which are on for up to a third of each block.

@@ -1,0 +1,65 @@
+// How a reader tells a damaged header from a file that was cut short.
+
+import sunpack { Damaged, Options, Packer, Recording }
+
+// This many samples, which alternate between a level and its negative.
+fn swinging(instants: Int, level: i16) -> List<i16> {
+  List.filled_by(instants, at => if at % 2 == 0 { level } else { -level })
+}
+
+fn packed(samples: [i16], options: Options = Options {}, channels: Int = 1) -> List<u8> {
+  var packer = Packer.new(channels, options), bytes = List<u8>()
+  packer.push(samples, edit bytes)
+  packer.flush(edit bytes)
+  bytes
+}
+
+fn flipped(take bytes: List<u8>, byte: Int, bit: Int) -> List<u8> {
+  bytes[byte] ^= u8(1 << bit)
+  bytes
+}
+
+// Why the bytes don't open, or none if they do.
+fn refusal(bytes: [u8]) -> Damaged? {
+  _ = Recording.open(bytes) catch problem { return problem }
+  none
+}
+
+// Each takes 281 bytes.
+fn hundred_blocks() -> List<u8> { packed(swinging(100 * 1024, 100)) }
+
+test "a damaged first header isn't a cut, once a whole block follows it" {
+  bytes = flipped(hundred_blocks(), 14, 0)
+  expect bytes.size == 28_100
+  expect refusal(bytes) == :bad_header(0)
+  expect refusal(bytes[..562]) == :bad_header(0)
+  expect refusal(bytes[..561]) == :truncated(0)
+}
+
+test "only damage to the last whole block's header looks like a cut" {
+  bytes = hundred_blocks()
+  expect refusal(flipped(bytes, 27_555, 7)) == :bad_header(27_538)
+  expect refusal(flipped(bytes, 27_836, 0)) == :truncated(27_819)
+}
+
+test "every cut inside one of a hundred blocks is reported at that block's start" {
+  bytes = hundred_blocks()
+  for size in 0..=bytes.size {
+    expect refusal(bytes[..size])
+      == if size % 281 == 0 { none } else { Damaged.truncated(size / 281 * 281) }
+  }
+}
+
+// A block of 281 bytes, and 119 of a burst's 537.
+fn torn() -> List<u8> {
+  bytes = packed(swinging(1024, 100) + swinging(1024, 3000))
+  expect bytes.size == 818
+  copy bytes[..400]
+}
+
+test "a block that was appended to a torn one isn't reported as part of the cut" {
+  options = each(Options {}, Options { slice_instants: 256 })
+  bytes = torn() + packed(swinging(1024, 100), Options { ..options, first_instant: 2048 })
+  expect refusal(bytes) == :bad_header(281)
+  expect refusal(bytes[..281]) is none
+}
