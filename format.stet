@@ -293,6 +293,13 @@ pub spec fn is_cut_short(bytes: [u8]) -> Bool {
   }
 }
 
+// Whether a possible header and all the bytes that it describes begin at an offset.
+pub spec fn is_whole_block_at(bytes: [u8], offset: Int) -> Bool {
+  0 <= offset <= bytes.size
+    and header_of(bytes[offset..]) is some(header)
+    and offset + header.block_size() <= bytes.size
+}
+
 // One frequency's label and codes, or nothing if the block doesn't have them.
 pub spec fn history_in(block: [u8], header: Header, channel: Int) -> [u8] {
   opaque

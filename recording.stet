@@ -149,6 +149,18 @@ pub fn Recording.open(bytes: [u8]) -> Recording fails Damaged {
     offset < bytes.size
       and format.is_recording(bytes[..offset])
       and format.is_cut_short(bytes[offset..])
+      and every at in offset..bytes.size { not format.is_whole_block_at(bytes, at) }
+  }
+
+  // A cut is only taken for a bad header if a whole block follows.
+  claim if fails :bad_header(offset) {
+    offset < bytes.size
+      and format.is_recording(bytes[..offset])
+      and if format.is_cut_short(bytes[offset..]) {
+        any later in offset + 1..bytes.size { format.is_whole_block_at(bytes, later) }
+      } else {
+        format.header_of(bytes[offset..]) is none
+      }
   }
 
   var blocks = List<Block>(), channels: Size = 0, offset: Size = 0

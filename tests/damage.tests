@@ -1,6 +1,7 @@
 // How a reader tells a damaged header from a file that was cut short.
 
 import sunpack { Damaged, Options, Packer, Recording }
+import ./signals
 
 // This many samples, which alternate between a level and its negative.
 fn swinging(instants: Int, level: i16) -> List<i16> {
@@ -62,4 +63,26 @@ test "a block that was appended to a torn one isn't reported as part of the cut"
   bytes = torn() + packed(swinging(1024, 100), Options { ..options, first_instant: 2048 })
   expect refusal(bytes) == :bad_header(281)
   expect refusal(bytes[..281]) is none
+}
+
+type Length = Int where 1 <= it <= 40
+type FewChannels = Int where 1 <= it <= 3
+
+// This knows where the packer put its blocks, and doesn't search for them.
+test "whichever bit of a header flips, cutting where a reader says erases no sound block" (
+  seed: Int,
+  channels: FewChannels,
+  block_instants: Length,
+  slice_instants: Length?,
+) {
+  samples = signals.varied(seed, channels, 3 * block_instants)
+  bytes = packed(samples, Options { block_instants, slice_instants }, channels)
+  [first, second, _] = Recording.open(bytes).headers() else panic("there are three blocks")
+  last_block = first.block_size() + second.block_size()
+  for start in [0, first.block_size()] {
+    for bit in 0..8 * sunpack.header_size {
+      problem = refusal(flipped(bytes, start + bit / 8, bit % 8))
+      expect not (problem is some(:truncated(offset)) and offset <= last_block)
+    }
+  }
 }
