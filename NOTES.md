@@ -24,6 +24,7 @@
 12. A block's depth, and all that it stores for its unmarked frequencies, are as they'd be if the
     marked frequencies' samples were all 0.
 13. With nothing marked, the option to mark frequencies changes no bytes and costs no speed.
+14. When a file is reported as cut short, no whole block begins at or after that offset.
 
 ## Other rules
 - A sample is a signed 16-bit number: a voltage, or a power that's been offset to fit.
@@ -53,6 +54,7 @@
   always flushed that soon never adapts, and may use four bits throughout.
 - Instants are numbered from 0 up to, but not including, 2^62. A `push` that needs more is refused.
 - Blocks that overlap, go backward or differ in their number of frequencies can't be opened together.
+  Such a block is reported as out of place, even if the bytes end inside it.
 - A scale is damaged if its step is 0, or if it has two bits and leaves the 16-bit range. A four-bit
   one is also damaged if its step is over 4,370, or coarser than a burst from its start up to 32,767
   would get. A damaged scale fails only the reads that need it.

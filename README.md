@@ -67,7 +67,17 @@ The marks aren't stored and the layout is the same, so readers need no update. E
 
 A burst's scale is never moved to fit in 16 bits, so a scale's `low` and `thresholds()` are `i32`s, and may lie beyond a sample's range. A code whose middle lies beyond it comes back as −32,768 or 32,767. Recordings from earlier versions read as they did and can be appended to, but an earlier version's reader refuses such a scale with `:bad_scale`.
 
-A period that no block holds fails with `:missing(instant)`. A file that was cut short fails with `:truncated(offset)`, and `bytes[..offset]` can still be opened. Cut the file there before you append to it, or the new bytes will be taken for the rest of the torn block. For a file that's too large for memory, step through it with `read_header` and `block_size()`, and load just the blocks that you need.
+A period that no block holds fails with `:missing(instant)`. For a file that's too large for memory, step through it with `read_header` and `block_size()`, and load just the blocks that you need.
+
+### Cut and damaged files
+When the bytes end inside a block, `open` looks for a *whole block* that begins at any later byte. That's a possible header and all the bytes that it describes, whatever its instants and frequencies.
+- **If there's none,** the file was cut short, and it fails with `:truncated(offset)`. Cut the file there before you append to it, or the new bytes will be taken for the rest of the torn block.
+- **If there is one,** it fails with `:bad_header(offset)`, at the same offset. Don't cut the file, since sound blocks may follow.
+
+Either way, `bytes[..offset]` can still be opened. The bytes can't always tell damage from a cut, so these limits remain:
+- Damage to the last whole block's header can still look like a cut.
+- Codes that happen to spell a whole block make a cut look like damage.
+- If you step through a large file by its headers, you don't get this check. A block that runs past the file's end may have a damaged header, and sound blocks after it.
 
 ## Dynamic spectra
 Unpacked samples give a misleading picture of power, since a short burst is clipped and the quiet beside a strong one reads as flat. So set `slice_instants`, and the packer measures the samples before it reduces them.
@@ -155,7 +165,8 @@ A packer holds the samples of an unfinished block, with the frequencies rounded 
 
 **Reading,** for any bytes at all. These rules say that a reader gets what the bytes hold, and not that it notices all damage. Which scales and counts are *impossible* is partly only tested.
 - `Recording.open` accepts just those that are whole blocks, with possible headers and the same number of frequencies, in order and with no overlap.
-- If it fails with `:truncated(offset)`, the bytes before the offset open, and the rest are too few for a header or for the block that their header describes. A damaged header can cause that too, so good blocks may still follow it.
+- If it fails with `:truncated(offset)`, the bytes before the offset open, and the rest are too few for a header or for the block that their header describes. No whole block begins at or after the offset.
+- If it fails with `:bad_header(offset)`, the bytes before the offset open too. Either the header there is impossible, or the bytes end inside its block and a whole block begins later.
 - `band()` is just the frequencies that can be unpacked, and `period()` runs from the first stored instant to the last.
 - `unpack` fails just when the band or period is backward or not all there, or a scale or count that it needs is impossible. An instant that it reports missing is the period's first that no block holds.
 - Otherwise it returns the samples, scales and counts that the blocks hold. Each block's share depends on that block's bytes alone.

@@ -177,6 +177,21 @@ pub fn read_header(bytes: [u8], offset: Size) -> Header fails Damaged {
   }
 }
 
+// Whether a whole block begins at any byte after an offset, whatever its instants and frequencies.
+pub fn has_whole_block_after(bytes: [u8], offset: Size) -> Bool {
+  claim result == any later in offset + 1..bytes.size { is_whole_block_at(bytes, later) }
+
+  for later in offset + 1..bytes.size {
+    invariant every done in offset + 1..later { not is_whole_block_at(bytes, done) }
+
+    if bytes[later] != magic[0] and bytes[later] != measured_magic[0] { continue }
+    header = read_header(bytes, later) catch _ { continue }
+    if later + header.block_size() <= bytes.size { return true }
+  }
+
+  false
+}
+
 // What a history says about its codes.
 pub data Label { scale: Scale, clipped: u16 }
 

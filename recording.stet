@@ -138,7 +138,7 @@ internal spec fn Recording.stores(self, given: Source, start: Int, end: Int) -> 
 }
 
 // Takes any whole blocks from one packer, in order. There may be gaps, so one block is enough. Only
-// their headers are read here.
+// their headers are read here, unless the bytes end inside a block.
 pub fn Recording.open(bytes: [u8]) -> Recording fails Damaged {
   claim terminates
   claim succeeds == format.is_recording(bytes)
@@ -180,7 +180,12 @@ pub fn Recording.open(bytes: [u8]) -> Recording fails Damaged {
       fail :out_of_place(offset)
     }
 
-    block = bytes.slice(offset, offset + header.block_size()) else fail :truncated(offset)
+    block = bytes.slice(offset, offset + header.block_size()) else {
+      // A damaged header can describe too many bytes, and the caller would cut off sound blocks.
+      if format.has_whole_block_after(bytes, offset) { fail :bad_header(offset) }
+      fail :truncated(offset)
+    }
+
     blocks.push(Block { header, offset, bytes: block })
     channels = header.channels
     offset += block.size

@@ -86,3 +86,17 @@ test "whichever bit of a header flips, cutting where a reader says erases no sou
     }
   }
 }
+
+test "any whole block counts, whatever its instants and frequencies, but not a part of one" {
+  block = packed([1, 2, 3], Options {}, channels: 3)
+  expect refusal(torn() + block) == :bad_header(281)
+  expect refusal(torn() + block[..block.size - 1]) == :truncated(281)
+}
+
+test "codes that spell a whole block make a cut look like damage, but never a sound recording" {
+  block = packed([1])
+  var bytes = packed(swinging(1024, 100))
+  bytes[100..100 + block.size].copy_from(block)
+  expect refusal(bytes) is none
+  expect refusal(bytes[..280]) == :bad_header(0)
+}
