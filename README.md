@@ -80,7 +80,7 @@ Either way, `bytes[..offset]` can still be opened. The bytes can't always tell d
 - If you step through a large file by its headers, you don't get this check. A block that runs past the file's end may have a damaged header, and sound blocks after it.
 
 ## Dynamic spectra
-Unpacked samples give a misleading picture of power, since a short burst is clipped and the quiet beside a strong one reads as flat. So set `slice_instants`, and the packer measures the samples before it reduces them.
+Unpacked samples give a misleading picture of power, since a short burst is clipped, the quiet beside a strong one reads as flat, and steady noise reads higher at four bits than at two. So set `slice_instants`, and the packer measures the samples before it reduces them.
 
 ```stet
 var packer = Packer.new(64, Options { slice_instants: 256 }), bytes = List<u8>()
@@ -107,6 +107,11 @@ A header's `slice_instants` is none if its block isn't measured. All headers are
 - A cell with no samples is none. Gaps, and instants beyond the recording, are no failure.
 
 A bad band or a backward period fails as in `unpack`. A row or column size under 1 fails with `:size_under_one`, and more than 16,777,216 cells, rows or columns with `:too_large`. An impossible measurement fails the spectra that count it with `:bad_measurement(offset)`, and never an unpacking. A damaged scale or clipping count fails only the spectra that estimate from it.
+
+### Estimated power changes with depth
+**Without slices, the estimated power at every frequency changes with a block's depth.** Gaussian noise reads at about 88% of its power from two bits, and about 100% from four. A burst at one frequency puts the whole block at four bits, so all the others rise by about 14% in that block: a steady 10,000 reads about 8,800, and then about 10,050. That looks like a broadband burst, and isn't one. Power that you work out from unpacked samples does the same.
+
+Other signals change by other amounts, as does noise with a deviation of only a few units, so nothing is corrected. **Slices avoid it,** since a measurement doesn't depend on the depth. In a recording without them, check the `depth` in `recording.headers()` before you trust such a rise.
 
 ### Columns that line up with slices
 A column has exactly its own instants if it begins and ends where slices do. For that:
