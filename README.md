@@ -31,7 +31,7 @@ For a demo that packs a burst and draws its spectrum: `stet build demo/main.stet
 | Option | Default | Meaning |
 |-|-|-|
 | `block_instants` | 1,024 | The instants in a block, up to 65,535. With 256 or fewer, noise alone begins to exceed the default limit by chance |
-| `clip_limit_percent` | 10 | A block is stored at four bits if two would clip more than this share of any one frequency's samples. Gaussian noise clips about 5% |
+| `clip_limit_percent` | 10 | A block is stored at four bits if two would clip more than this share of any one frequency's samples. Gaussian noise clips about 5%, but see Steady noise |
 | `first_instant` | 0 | The first instant's number, for a recording that goes on from another |
 | `slice_instants` | none | The slice length, from 1 to 65,535. If it's set, the true power is recorded, as under Dynamic spectra |
 | `marked_channels` | empty | The frequencies that never put a block at four bits, as under Known interference |
@@ -48,6 +48,16 @@ A frequency's quiet level is its mean, rounded down, in the packer's latest earl
 - A two-bit scale has no level on the quiet, which reads about half a step to either side.
 
 A block takes 19 bytes, and 6 more for each frequency, besides its codes and any measurements. Its layout is at the top of format.stet. There's no checksum, so a flipped bit can give wrong samples or times.
+
+### Steady noise
+With the default options, steady noise stays at two bits if it's Gaussian, its instants are independent, and its deviation is at least four of the receiver's own levels. Other noise can exceed the limit with no burst, and since one frequency is enough, **that can nearly double the disk that you need.** These two kinds do:
+
+| Kind | Example | Blocks at four bits, in 20 of 1,024 frequencies | With a limit of 15% |
+|-|-|-:|-:|
+| Coarse levels, as from an 8-bit receiver | Gaussian noise of deviation 1.5, rounded and multiplied by 256 | 19 | 0 |
+| Correlated instants, as in an oversampled or smoothed channel | Gaussian noise of deviation 500, with a correlation of 0.8 between neighboring instants | 18 | 0 |
+
+**The remedy is a higher clipping limit,** as in `Options { clip_limit_percent: 15 }`. A burst that clips no more than that share of a block then keeps two bits too. Fainter or more correlated noise can need more, such as 20% for a deviation of 1 in the first example, or a correlation of 0.9 in the second. So pack some of your receiver's quiet, and count the depths in `recording.headers()`.
 
 ### Known interference
 A transmitter that keys on and off looks like a burst. To save the disk that it would take, *mark* its frequencies, as in `Options { marked_channels: [31, 200] }`. Order and repeats don't matter, and a number that isn't one of the packer's frequencies is ignored.
@@ -188,7 +198,8 @@ The proofs assume that a parallel loop gives a plain loop's result, and that the
 
 ## What's only tested
 - **The rest of the formulas for scales,** such as that a scale is only moved off its middle when it wouldn't fit in 16 bits. The model uses the packer's own formulas, in gain.stet, so a slip there could choose four bits more or less often, and leave all of the above true. Whole recordings are compared byte for byte with tests/plain.stet, which shares no code with the package or the model.
-- **That those formulas suit real signals:** steady noise stays at two bits, even after a flush, a burst gets four, and a signal that stays strong returns to two. NOTES.md lists the signals that they suit badly.
+- **That those formulas suit real signals:** steady, independent Gaussian noise stays at two bits, even after a flush, a burst gets four, and a signal that stays strong returns to two. Coarse or correlated noise may not stay at two, as under Steady noise, and NOTES.md lists other signals that the formulas suit badly.
+- How estimated power changes with a block's depth.
 - **The built code.** test/full_size.sh compares optimized builds' bytes, samples and spectra with tests/plain.stet, on several cores, with and without AVX-512, up to the longest block and 70,001 frequencies.
 - That a whole recording from an earlier version gives the same samples, also with new blocks appended.
 - That a reader refuses the other impossible scales and counts, such as more clipped samples than the block has instants.

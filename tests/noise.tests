@@ -1,6 +1,7 @@
-// What steady noise reads as.
+// What steady noise reads as, and which kinds of it take four bits.
 
-import sunpack { Options, Packer, Recording, Span }
+import random
+import sunpack { Options, Packer, Recording, Scale, Span }
 import ./signals
 
 fn packed(samples: [i16], channels: Int, options: Options) -> List<u8> {
@@ -36,4 +37,59 @@ test "one frequency's burst raises the others' estimated power, but not their me
 
   measured = steady_powers(packed(samples, 256, Options { slice_instants: 256 }))
   expect measured.size == 5 and measured.all(is_within_two_percent)
+}
+
+const tolerant = Options { clip_limit_percent: 15 }
+
+test "steady samples on a few coarse levels take four bits, until the limit is 15%" {
+  pattern = [i16(256), -256] + List.filled(14, i16(0))
+  samples = List.filled_by(10 * 1024, at => pattern[at % 16])
+  usual = packed(samples, 1, Options {})
+  expect bits_of_blocks(usual) == [4; 10] and usual.size == 5370
+
+  bytes = packed(samples, 1, tolerant)
+  expect bits_of_blocks(bytes) == [2; 10] and bytes.size == 2810
+  opened = Recording.open(bytes)
+  for stretch in opened.unpack(opened.band(), opened.period())[0].stretches {
+    expect stretch.scale == Scale { depth: :two, low: -181, step: 91 } and stretch.clipped == 128
+  }
+}
+
+const wide_band = 1024
+const blocks = 20
+
+fn four_bit_blocks(samples: [i16], options: Options) -> Int {
+  bits_of_blocks(packed(samples, wide_band, options)).count(bits => bits == 4)
+}
+
+// An 8-bit receiver's noise, in the upper byte of each sample.
+fn coarse_noise(deviation: F64) -> List<i16> {
+  signals.gaussian(wide_band, blocks * 1024, (_, _) => deviation).map(sample => sample * 256)
+}
+
+test "an 8-bit receiver's faint noise mostly takes four bits, until the limit is 15%" {
+  set_time_limit(120s)
+  samples = coarse_noise(1.5)
+  expect four_bit_blocks(samples, Options {}) > blocks / 2
+  expect four_bit_blocks(samples, tolerant) == 0
+}
+
+test "an 8-bit receiver's noise keeps two bits if its deviation is four levels" {
+  set_time_limit(120s)
+  expect four_bit_blocks(coarse_noise(4.0), Options {}) == 0
+}
+
+test "noise with a correlation of 0.8 mostly takes four bits, until the limit is 15%" {
+  set_time_limit(120s)
+  var rng = random.new(1), voltages = List.filled_by(wide_band, _ => rng.normal())
+  var samples = List<i16>()
+  for _ in 0..blocks * 1024 {
+    for edit voltage in voltages {
+      voltage = 0.8 * voltage + 0.6 * rng.normal()
+      samples.push(i16((500.0 * voltage).round().to_int_clamped(-32_768, 32_767)))
+    }
+  }
+
+  expect four_bit_blocks(samples, Options {}) > blocks / 2
+  expect four_bit_blocks(samples, tolerant) == 0
 }
