@@ -25,6 +25,8 @@
     marked frequencies' samples were all 0.
 13. With nothing marked, the option to mark frequencies changes no bytes and costs no speed.
 14. When a file is reported as cut short, no whole block begins at or after that offset.
+15. With the default options, a packer of 65,536 frequencies holds at most 145 MiB, however its
+    samples are pushed.
 
 ## Other rules
 - A sample is a signed 16-bit number: a voltage, or a power that's been offset to fit.

@@ -157,7 +157,8 @@ These are billions of samples a second, for 512 MB of samples, on a virtual Xeon
 
 A band of 64 frequencies over 20,000 instants unpacks at about 27, since it has far fewer lists to allocate. bench/day.stet times a day's work at an observatory, with bursts, two sizes of buffer and both kinds of read.
 
-A packer holds the samples of an unfinished block, with the frequencies rounded up to a multiple of 32, and about 2 MB more at the default block size.
+### Memory
+A packer holds up to a block's samples, with the frequencies rounded up to a multiple of 32, and some working space. **With the default options and 65,536 frequencies, that's at most 145 MiB,** of which 128 are samples, whatever the sizes of the pushes, also if they vary. Your samples and the output aren't counted. Fewer frequencies need less working space, and other block lengths can need more: the same 128 MiB take about 165 in blocks of 64 or 65,535 instants.
 
 ## What's proved
 **From end to end** (`round_trip` in proved.stet). After a packer's last flush, its output opens, and any band and period of it unpacks. That holds for any options, however the samples were pushed and flushed.
@@ -201,6 +202,7 @@ The proofs assume that a parallel loop gives a plain loop's result, and that the
 - **That those formulas suit real signals:** steady, independent Gaussian noise stays at two bits, even after a flush, a burst gets four, and a signal that stays strong returns to two. Coarse or correlated noise may not stay at two, as under Steady noise, and NOTES.md lists other signals that the formulas suit badly.
 - How estimated power changes with a block's depth.
 - **The built code.** test/full_size.sh compares optimized builds' bytes, samples and spectra with tests/plain.stet, on several cores, with and without AVX-512, up to the longest block and 70,001 frequencies.
+- **A packer's memory.** test/memory.sh measures the peak, for steady and drawn sizes of push.
 - That a whole recording from an earlier version gives the same samples, also with new blocks appended.
 - That a reader refuses the other impossible scales and counts, such as more clipped samples than the block has instants.
 - **Which failure a reader reports,** such as `:truncated` for a file that was cut short, and the other failures' offsets.

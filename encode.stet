@@ -18,7 +18,12 @@ const words_per_tile = 8
 const tile_bytes = 2 * words_per_tile
 
 // Rows that have waited may have left the core's cache, so they're fetched this far ahead.
-const lead = 32
+const lead = 96
+
+// Asks for a strip's first rows, which its own loop is too late to fetch ahead.
+pub fn prefetch_start(rows: [Row]) {
+  for at in 0..min(lead, rows.size) { rows.prefetch(at) }
+}
 
 type Tile = [Words; words_per_tile]
 type HistorySize = Int where label_size < it < 1 << 16

@@ -18,6 +18,10 @@ import ./strips { ChannelCount, InstantCount, Row, Rows, column, lanes, tallest_
 // core's own cache in between. This many rows take 512 KB.
 const rows_per_group = 8192
 
+// Each place in a group keeps room for the longest run that reaches it, so wider groups of shorter
+// runs would add to a packer's memory.
+const widest_group = 32
+
 type Backgrounds = [Background; lanes]
 type QuietLevels = [i16?; lanes]
 type Marks = [Bool; lanes]
@@ -28,6 +32,7 @@ type Baselines { backgrounds: Backgrounds, quiet_levels: QuietLevels }
 pub type Section {
   pub readonly first_channel: Size,
   pub readonly width: ChannelCount,
+  block_instants: InstantCount,
   // Which lanes are marked, by the index of each strip that has any.
   marks: Map<Int, Marks>,
   // Whether the last `write` gave up.
@@ -84,7 +89,12 @@ pub spec fn follows(run: Run, past: Block, kept: Int) -> Bool {
     and kept % tallest_tile == 0
 }
 
-pub fn Section.new(first_channel: Size, width: ChannelCount, marked: [Int]) -> Section {
+pub fn Section.new(
+  first_channel: Size,
+  width: ChannelCount,
+  block_instants: InstantCount,
+  marked: [Int],
+) -> Section {
   proved require first_channel + width <= 0xffff_ffff
   claim result.first_channel == first_channel and result.width == width
   claim every past: Block {
@@ -106,7 +116,7 @@ pub fn Section.new(first_channel: Size, width: ChannelCount, marked: [Int]) -> S
     }
   }
 
-  Section { first_channel, width, marks }
+  Section { first_channel, width, block_instants, marks }
 }
 
 fn Section.begin_block(edit self, past: ProofOnly<Block>) {
@@ -119,25 +129,14 @@ fn Section.begin_block(edit self, past: ProofOnly<Block>) {
 }
 
 // Takes a run of whole tiles that doesn't end the block, and follows `kept` instants of it.
-pub fn Section.keep(
-  edit self,
-  run: Run,
-  kept: Size,
-  block_instants: InstantCount,
-  past: ProofOnly<Block>,
-) {
+pub fn Section.keep(edit self, run: Run, kept: Size, past: ProofOnly<Block>) {
   proved require @is_at(past) and @end() <= past.channels
   proved require follows(run, past, kept) and run.instants > 0
   claim @has_band_of(old self) and @is_at(past.with_samples(run.samples))
 
-  if kept == 0 {
-    @begin_block(past)
-
-    // Lists that grew together would leave behind memory that none of them fits in. So they start
-    // with room for the runs of this size that a block has, or for 16 of them.
-    expected = min((block_instants - 1).round_down(run.instants), 16 * run.instants)
-    for edit strip in @earlier { strip.reserve(expected) }
-  }
+  if kept == 0 { @begin_block(past) }
+  room = room_for(kept + run.instants, @block_instants)
+  for edit strip in @earlier { strip.reserve(room) }
 
   spec before = @earlier
   gather.add_run(run.skip(@first_channel), edit @earlier)
@@ -146,6 +145,17 @@ pub fn Section.keep(
   } by {
     strip_grows(before[index].sums.added, past, kept, run, @first_channel + index * lanes)
   }
+}
+
+// How many instants a strip makes room for, once it has to keep this many. Lists that grow together
+// leave behind memory that none of them fits in. So they grow sixteenfold, and end at just the most
+// that a block keeps. A default block gets all of that at once.
+fn room_for(instants: Size, block_instants: InstantCount) -> Size {
+  proved require instants >= 1
+
+  var room: Size = (block_instants - 1).round_down(tallest_tile)
+  while room / 16 >= instants { room /= 16 }
+  room
 }
 
 // Writes the histories of the block that `run` ends, and measures it. Call it for two bits first.
@@ -207,6 +217,7 @@ pub fn Section.write(
       @gather_group(run, group_start, group_end)
     }
 
+    if @earlier.get(index + 1) is some(next) { encode.prefetch_start(next.rows()) }
     spec first = @first_channel + index * lanes
     proof strip_grows(@earlier[index].sums.added, past, header.instants - run.instants, run, first)
     prove @latest[index - group_start].sums.added == run.rows(first)
@@ -246,7 +257,7 @@ pub fn Section.write(
 
 // Strips go at least in pairs, since memory is fetched two rows' width at a time.
 fn Section.group_size(self, run: Run) -> Size {
-  min(max(rows_per_group / max(run.instants, 1), 2), @earlier.size)
+  min((rows_per_group / max(run.instants, 1)).clamp(2, widest_group), @earlier.size)
 }
 
 fn Section.gather_group(edit self, run: Run, start: Size, end: Size) {
@@ -258,7 +269,13 @@ fn Section.gather_group(edit self, run: Run, start: Size, end: Size) {
   claim @has_group(run, start, end)
 
   edit group = @latest[..end - start]
-  for edit strip in group { strip.clear() }
+  for place, edit strip in group {
+    strip.clear()
+
+    // A list that grew with each longer run would leave its earlier memory behind.
+    strip.reserve(min(rows_per_group / (place + 1), @block_instants))
+  }
+
   gather.add_run(run.skip(@first_channel + start * lanes), edit group)
 }
 

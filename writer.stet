@@ -75,7 +75,7 @@ pub fn Writer.new(
   var sections = List<Section>()
   for at in 0..channels.ceil_div(section_width) {
     first = at * section_width
-    sections.push(Section.new(first, min(section_width, channels - first), marked))
+    sections.push(Section.new(first, min(section_width, channels - first), block_instants, marked))
   }
 
   Writer {
@@ -154,7 +154,7 @@ fn Writer.keep(edit self, samples: [i16]) {
   claim (@end_instant() - (old self).end_instant()) * @channels == samples.size
 
   run = Run.of(samples, @channels)
-  (kept, block_instants, past) = (@kept, @block_instants, @past)
+  (kept, past) = (@kept, @past)
   spec before = @sections
   edit sections = @sections[..]
   parallel.each_index(sections.size, at => {
@@ -163,7 +163,7 @@ fn Writer.keep(edit self, samples: [i16]) {
         and sections[other].is_at(if other < at { past.with_samples(samples) } else { past })
     }
 
-    sections[at].keep(run, kept, block_instants, past)
+    sections[at].keep(run, kept, past)
   })
 
   @kept += run.instants
