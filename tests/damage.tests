@@ -1,4 +1,4 @@
-// How a reader tells a damaged header from a file that was cut short.
+// Which headers a reader refuses, and how it tells a damaged one from a file that was cut short.
 
 import sunpack { Damaged, Options, Packer, Recording }
 import ./signals
@@ -99,4 +99,30 @@ test "codes that spell a whole block make a cut look like damage, but never a so
   bytes[100..100 + block.size].copy_from(block)
   expect refusal(bytes) is none
   expect refusal(bytes[..280]) == :bad_header(0)
+}
+
+// One block of 1,024 instants, whose header is changed to number them from here.
+fn numbered_from(first_instant: Int) -> List<u8> {
+  var bytes = packed(swinging(1024, 100))
+  bytes.store_le64(4, u64(first_instant))
+  bytes
+}
+
+test "a block that holds an instant from 2^62 on is refused, also by its header alone" {
+  bytes = each(flipped(numbered_from(0), 11, 6), numbered_from((1 << 62) - 1023))
+  expect refusal(bytes) == :bad_header(0)
+  expect sunpack.read_header(bytes[..sunpack.header_size]) fails :bad_header(0)
+}
+
+test "a block that ends with the last instant opens and unpacks" {
+  (latest, earliest) = (numbered_from((1 << 62) - 1024), numbered_from(0))
+  (late, early) = (Recording.open(latest), Recording.open(earliest))
+  expect late.period().end == 1 << 62
+  expect late.unpack(late.band(), late.period())[0].samples
+    == early.unpack(early.band(), early.period())[0].samples
+}
+
+test "a block with impossible instants isn't a whole block after a cut" {
+  expect refusal(torn() + numbered_from((1 << 62) - 1023)) == :truncated(281)
+  expect refusal(torn() + numbered_from((1 << 62) - 1024)) == :bad_header(281)
 }
