@@ -69,7 +69,7 @@ pub data Header {
   depth: Depth,
   // This is none if the block isn't measured.
   slice_instants: InstantCount? = none,
-}
+} where first_instant + instants <= 1 << 62
 
 // The size of one frequency's label and codes.
 pub fn Header.history_size(self) -> Size { label_size + (@instants * @depth.bits + 7) / 8 }
