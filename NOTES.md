@@ -55,6 +55,7 @@
 - A block that's flushed at 32 instants or fewer leaves the backgrounds as they were. A packer that's
   always flushed that soon never adapts, and may use four bits throughout.
 - Instants are numbered from 0 up to, but not including, 2^62. A `push` that needs more is refused.
+  A header whose block would hold a later one is bad, so that's no whole block.
 - Blocks that overlap, go backward or differ in their number of frequencies can't be opened together.
   Such a block is reported as out of place, even if the bytes end inside it.
 - A scale is damaged if its step is 0, or if it has two bits and leaves the 16-bit range. A four-bit

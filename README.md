@@ -181,6 +181,7 @@ A packer holds up to a block's samples, with the frequencies rounded up to a mul
 
 **Reading,** for any bytes at all. These rules say that a reader gets what the bytes hold, and not that it notices all damage. Which scales and counts are *impossible* is partly only tested.
 - `Recording.open` accepts just those that are whole blocks, with possible headers and the same number of frequencies, in order and with no overlap.
+- Neither it nor `read_header` accepts a block that holds an instant numbered 2^62 or more.
 - If it fails with `:truncated(offset)`, the bytes before the offset open, and the rest are too few for a header or for the block that their header describes. No whole block begins at or after the offset.
 - If it fails with `:bad_header(offset)`, the bytes before the offset open too. Either the header there is impossible, or the bytes end inside its block and a whole block begins later.
 - `band()` is just the frequencies that can be unpacked, and `period()` runs from the first stored instant to the last.

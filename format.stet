@@ -39,7 +39,7 @@ const measured_magic = "ms"
 pub const header_size = 19
 pub const label_size = 6
 
-// Instants are numbered by the receiver's ticks. The limit leaves room to add a block's length.
+// Instants are numbered by the receiver's ticks, below 2^62. That number is only ever an end.
 pub type Instant = Int where 0 <= it <= 1 << 62
 
 // Each case has the offset of the block in which the problem was found.
@@ -164,10 +164,13 @@ pub fn read_header(bytes: [u8], offset: Size) -> Header fails Damaged {
   }
 
   if slice_instants is none and fields[..4] != magic.bytes { fail :bad_header(offset) }
+  first_instant = Instant.of(fields.load_le64(4)) else fail :bad_header(offset)
+  instants = InstantCount.of(fields.load_le16(16)) else fail :bad_header(offset)
+  if first_instant + instants > 1 << 62 { fail :bad_header(offset) }
   Header {
-    first_instant: Instant.of(fields.load_le64(4)) else fail :bad_header(offset),
+    first_instant,
     channels: ChannelCount.of(fields.load_le32(12)) else fail :bad_header(offset),
-    instants: InstantCount.of(fields.load_le16(16)) else fail :bad_header(offset),
+    instants,
     depth: match fields[18] {
       2 => :two
       4 => :four
@@ -277,6 +280,7 @@ pub spec fn header_of(bytes: [u8]) -> Header? {
   fields = bytes[..header_size]
   is_measured = fields[..2] == measured_magic.bytes
   if not (is_measured or fields[..4] == magic.bytes) or fields[18] is not 2 | 4 { return none }
+  if fields.load_le64(4) + fields.load_le16(16) > 1 << 62 { return none }
   Header {
     first_instant: try Instant.of(fields.load_le64(4)),
     channels: try ChannelCount.of(fields.load_le32(12)),

@@ -134,7 +134,7 @@ proof fn measurements_read_back(given: Source, block: Block, header: Header, byt
 proof fn block_reads_back(given: Source, block: Block, start: Int) {
   spec end = start + block.instants()
 
-  require 0 <= start <= 1 << 62, 1 <= block.instants() <= 0xffff
+  require 0 <= start, end <= 1 << 62, 1 <= block.instants() <= 0xffff
   require block.channels == given.channels, block.limit == given.limit
   require every channel in 0..block.channels {
     block.samples_of(channel) == given.between(channel, start, end)
