@@ -1,10 +1,7 @@
 # Notes
 
 ## Open questions
-- Is a wider scale right for a marked frequency that would exceed the clipping limit? Steps of one
-  deviation can clip nearly a quarter of a block, as when a transmitter is on for a fifth of it.
-  Storing that would break rules 2 and 3, and four bits would break rule 12. So in just those blocks,
-  the step grows until the scale holds every sample, as README.md describes.
+None.
 
 ## Rules that must always hold
 1. The packed codes and clipping counts are exactly a plain version's, however the samples arrive.
