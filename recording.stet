@@ -435,6 +435,7 @@ fn History.read(edit self, blocks: [Block], channel: Size, period: Span) fails D
     // A history lies in many places, which are fetched ahead in the order that they'll be read.
     blocks[(at + 2) % blocks.size].prefetch_history(channel + (at + 2) / blocks.size)
     bytes = block.history_bytes(channel)
+    prove block.label(channel) == format.read_label(bytes[..label_size], block.header)
     label = format.read_label(bytes[..label_size], block.header) else fail :bad_scale(block.offset)
     whole = Span { start: block.start(), end: block.end() }
     @stretches.push(Stretch { period: whole, scale: label.scale, clipped: label.clipped })
@@ -445,7 +446,6 @@ fn History.read(edit self, blocks: [Block], channel: Size, period: Span) fails D
     codes = bytes[label_size..]
     spec before = @samples
     decode.read_values(codes, start - whole.start, count, label.scale, edit @samples)
-    prove block.label(channel) == label
     prove block.is_read_into(@samples, channel, period)
     prove every done in 0..at { blocks[done].is_read_into(@samples, channel, period) } by {
       stays_read(blocks[done], before, @samples, channel, period)
