@@ -54,7 +54,6 @@ None.
 - Instants are numbered from 0 up to, but not including, 2^62. A `push` that needs more is refused.
   A header whose block would hold a later one is bad, so that's no whole block.
 - Blocks that overlap, go backward or differ in their number of frequencies can't be opened together.
-  Such a block is reported as out of place, even if the bytes end inside it.
 - A scale is damaged if its step is 0, or if it has two bits and leaves the 16-bit range. A four-bit
   one is also damaged if its step is over 4,370, or coarser than a burst from its start up to 32,767
   would get. A damaged scale fails only the reads that need it.

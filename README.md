@@ -84,7 +84,9 @@ When the bytes end inside a block, `open` looks for a *whole block* that begins 
 - **If there's none,** the file was cut short, and it fails with `:truncated(offset)`. Cut the file there before you append to it, or the new bytes will be taken for the rest of the torn block.
 - **If there is one,** it fails with `:bad_header(offset)`, at the same offset. Don't cut the file, since sound blocks may follow.
 
-Either way, `bytes[..offset]` can still be opened. The bytes can't always tell damage from a cut, so these limits remain:
+Either way, `bytes[..offset]` can still be opened. A header that can't follow the block before it fails first, with `:out_of_place(offset)`, and that's no cut either.
+
+The bytes can't always tell damage from a cut, so these limits remain:
 - Damage to the last whole block's header can still look like a cut.
 - Codes that happen to spell a whole block make a cut look like damage.
 - If you step through a large file by its headers, you don't get this check. A block that runs past the file's end may have a damaged header, and sound blocks after it.

@@ -126,3 +126,7 @@ test "a block with impossible instants isn't a whole block after a cut" {
   expect refusal(torn() + numbered_from((1 << 62) - 1023)) == :truncated(281)
   expect refusal(torn() + numbered_from((1 << 62) - 1024)) == :bad_header(281)
 }
+
+test "a block that's out of place is reported as that, even if the bytes end inside it" {
+  expect refusal(flipped(hundred_blocks(), 281 + 14, 0)) == :out_of_place(281)
+}
