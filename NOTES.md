@@ -1,7 +1,9 @@
 # Notes
 
 ## Open questions
-None.
+- Is rule 15 worth a little speed on one core? There, pushes of 256 instants at 4,096 frequencies or
+  more take up to about 7% longer than they would with room for just those pushes. That smaller room
+  reaches 151 MiB once the sizes vary, so the rule wins. On four cores, no loss could be measured.
 
 ## Rules that must always hold
 1. The packed codes and clipping counts are exactly a plain version's, however the samples arrive.
