@@ -1,4 +1,4 @@
-fn span(start: Int, end: Int) -> Span { Span { start, end } }
+import ./tests/helpers { span }
 
 fn parts(axis: Axis) -> List<Span> { List.filled_by(axis.count, number => axis.part(number)) }
 

@@ -1,39 +1,8 @@
 import ./format { Header }
 import ./recording { Recording }
+import ./tests/helpers { BlockInstants, bits_of_blocks, flushed_after, packed }
 import ./tests/plain
 import ./tests/signals
-
-type BlockInstants = Int where 1 <= it <= 150
-
-fn packed(samples: [i16], channels: Int, options: Options = Options {}) -> List<u8> {
-  var packer = Packer.new(channels, options), output = List<u8>()
-  packer.push(samples, edit output)
-  packer.flush(edit output)
-  output
-}
-
-// Flushes after each of these numbers of instants.
-fn flushed_after(lengths: [Int], samples: [i16], channels: Int) -> List<u8> {
-  var packer = Packer.new(channels), output = List<u8>(), rest = samples
-  for length in lengths {
-    packer.push(rest[..channels * length], edit output)
-    packer.flush(edit output)
-    rest = rest[channels * length..]
-  }
-
-  output
-}
-
-fn bits_of_blocks(bytes: [u8]) -> List<Int> {
-  var bits = List<Int>(), offset = 0
-  while offset < bytes.size {
-    header = format.read_header(bytes, offset)
-    bits.push(header.depth.bits)
-    offset += header.block_size()
-  }
-
-  bits
-}
 
 test "a recording matches the plain version's, however its samples arrive" (
   seed: Int,

@@ -1,16 +1,6 @@
+import ./tests/helpers { BlockInstants, packed, span }
 import ./tests/plain
 import ./tests/signals
-
-type BlockInstants = Int where 1 <= it <= 150
-
-fn packed(samples: [i16], channels: Int, options: Options) -> List<u8> {
-  var writer = Packer.new(channels, options), output = List<u8>()
-  writer.push(samples, edit output)
-  writer.flush(edit output)
-  output
-}
-
-fn span(start: Int, end: Int) -> Span { Span { start, end } }
 
 fn span_within(size: Int, a: u16, b: u16) -> Span {
   span(min(a % (size + 1), b % (size + 1)), max(a % (size + 1), b % (size + 1)))

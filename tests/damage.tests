@@ -1,19 +1,8 @@
 // Which headers a reader refuses, and how it tells a damaged one from a file that was cut short.
 
-import sunpack { Damaged, Options, Packer, Recording }
-import ./signals
-
-// This many samples, which alternate between a level and its negative.
-fn swinging(instants: Int, level: i16) -> List<i16> {
-  List.filled_by(instants, at => if at % 2 == 0 { level } else { -level })
-}
-
-fn packed(samples: [i16], options: Options = Options {}, channels: Int = 1) -> List<u8> {
-  var packer = Packer.new(channels, options), bytes = List<u8>()
-  packer.push(samples, edit bytes)
-  packer.flush(edit bytes)
-  bytes
-}
+import sunpack { Damaged, Options, Recording }
+import ./helpers { packed }
+import ./signals { alternating }
 
 fn flipped(take bytes: List<u8>, byte: Int, bit: Int) -> List<u8> {
   bytes[byte] ^= u8(1 << bit)
@@ -27,7 +16,7 @@ fn refusal(bytes: [u8]) -> Damaged? {
 }
 
 // Each takes 281 bytes.
-fn hundred_blocks() -> List<u8> { packed(swinging(100 * 1024, 100)) }
+fn hundred_blocks() -> List<u8> { packed(alternating(100 * 1024, 100, -100)) }
 
 test "a damaged first header isn't a cut, once a whole block follows it" {
   bytes = flipped(hundred_blocks(), 14, 0)
@@ -53,14 +42,15 @@ test "every cut inside one of a hundred blocks is reported at that block's start
 
 // A block of 281 bytes, and 119 of a burst's 537.
 fn torn() -> List<u8> {
-  bytes = packed(swinging(1024, 100) + swinging(1024, 3000))
+  bytes = packed(alternating(1024, 100, -100) + alternating(1024, 3000, -3000))
   expect bytes.size == 818
   copy bytes[..400]
 }
 
 test "a block that was appended to a torn one isn't reported as part of the cut" {
   options = each(Options {}, Options { slice_instants: 256 })
-  bytes = torn() + packed(swinging(1024, 100), Options { ..options, first_instant: 2048 })
+  bytes =
+    torn() + packed(alternating(1024, 100, -100), 1, Options { ..options, first_instant: 2048 })
   expect refusal(bytes) == :bad_header(281)
   expect refusal(bytes[..281]) is none
 }
@@ -76,7 +66,7 @@ test "whichever bit of a header flips, cutting where a reader says erases no sou
   slice_instants: Length?,
 ) {
   samples = signals.varied(seed, channels, 3 * block_instants)
-  bytes = packed(samples, Options { block_instants, slice_instants }, channels)
+  bytes = packed(samples, channels, Options { block_instants, slice_instants })
   [first, second, _] = Recording.open(bytes).headers() else panic("there are three blocks")
   last_block = first.block_size() + second.block_size()
   for start in [0, first.block_size()] {
@@ -88,14 +78,14 @@ test "whichever bit of a header flips, cutting where a reader says erases no sou
 }
 
 test "any whole block counts, whatever its instants and frequencies, but not a part of one" {
-  block = packed([1, 2, 3], Options {}, channels: 3)
+  block = packed([1, 2, 3], 3)
   expect refusal(torn() + block) == :bad_header(281)
   expect refusal(torn() + block[..block.size - 1]) == :truncated(281)
 }
 
 test "codes that spell a whole block make a cut look like damage, but never a sound recording" {
   block = packed([1])
-  var bytes = packed(swinging(1024, 100))
+  var bytes = packed(alternating(1024, 100, -100))
   bytes[100..100 + block.size].copy_from(block)
   expect refusal(bytes) is none
   expect refusal(bytes[..280]) == :bad_header(0)
@@ -103,7 +93,7 @@ test "codes that spell a whole block make a cut look like damage, but never a so
 
 // One block of 1,024 instants, whose header is changed to number them from here.
 fn numbered_from(first_instant: Int) -> List<u8> {
-  var bytes = packed(swinging(1024, 100))
+  var bytes = packed(alternating(1024, 100, -100))
   bytes.store_le64(4, u64(first_instant))
   bytes
 }

@@ -1,43 +1,27 @@
 // What a reader finds when frequencies with known interference are marked.
 
-import sunpack { Cell, Options, Packer, Percent, Recording, Span }
-import ./signals
-
-// "±A": each sample is its amplitude at even instants, and the negative at odd ones.
-fn alternating(channels: Int, instants: Int, amplitude: fn(Int, Int) -> Int) -> List<i16> {
-  List.filled_by(channels * instants, at => {
-    instant = at / channels
-    i16(amplitude(instant, at % channels) * (1 - instant % 2 * 2))
-  })
-}
-
-fn packed(samples: [i16], channels: Int, options: Options) -> List<u8> {
-  var packer = Packer.new(channels, options), bytes = List<u8>()
-  packer.push(samples, edit bytes)
-  packer.flush(edit bytes)
-  bytes
-}
+import sunpack { Cell, Options, Percent, Recording }
+import ./helpers { BlockInstants, bits_of_blocks, packed, span, unpacked }
+import ./signals { alternating, side_by_side }
 
 fn marking(marked_channels: [Int]) -> Options { Options { marked_channels } }
 
-fn span(start: Int, end: Int) -> Span { Span { start, end } }
-
-fn bits_of_blocks(bytes: [u8]) -> List<Int> {
-  Recording.open(bytes).headers().map(header => header.depth.bits)
-}
-
 // A frequency's low, step and clipping count in each block.
 fn labels(bytes: [u8], channel: Int) -> List<(Int, Int, Int)> {
-  opened = Recording.open(bytes)
-  opened.unpack(span(channel, channel + 1), opened.period())[0].stretches
+  unpacked(bytes)[channel].stretches
     .map(each => (Int(each.scale.low), Int(each.scale.step), Int(each.clipped)))
 }
 
-fn keyed_on(instant: Int, channel: Int) -> Int {
-  if channel == 1 and instant >= 1536 { 3000 } else { 100 }
+// One frequency of ±100, which is ±3,000 from one even instant up to another.
+fn keyed(instants: Int, start: Int, end: Int) -> List<i16> {
+  alternating(start, 100, -100)
+    + alternating(end - start, 3000, -3000)
+    + alternating(instants - end, 100, -100)
 }
 
-fn one_keying(options: Options) -> List<u8> { packed(alternating(2, 3072, keyed_on), 2, options) }
+fn one_keying(options: Options) -> List<u8> {
+  packed(side_by_side([alternating(3072, 100, -100), keyed(3072, 1536, 3072)]), 2, options)
+}
 
 test "a marked frequency's scale follows its keying, at two bits" {
   bytes = one_keying(marking([1]))
@@ -59,10 +43,8 @@ test "order, repeats and numbers that aren't frequencies make no difference" {
 }
 
 test "another frequency's burst gives a marked one finer steps" {
-  samples = alternating(2, 3072, (instant, channel) => {
-    if channel == 0 and instant >= 2560 { 5000 } else { keyed_on(instant, channel) }
-  })
-
+  bursting = alternating(2560, 100, -100) + alternating(512, 5000, -5000)
+  samples = side_by_side([bursting, keyed(3072, 1536, 3072)])
   bytes = packed(samples, 2, marking([1]))
   expect bits_of_blocks(bytes) == [2, 2, 4] and bytes.size == 2141
   expect labels(bytes, 0) == [(-199, 100, 0), (-199, 100, 0), (-5002, 667, 0)]
@@ -85,14 +67,14 @@ test "a marked frequency is measured like any other" {
 }
 
 test "marks apply in every strip, from the first block on" {
-  keyed = [31, 32, 69]
-  samples = alternating(70, 1024, (instant, channel) => {
-    if keyed.has(channel) and instant >= 512 { 3000 } else { 100 }
-  })
+  transmitters = [31, 32, 69]
+  var histories = List.filled(70, alternating(1024, 100, -100))
+  for channel in transmitters { histories[channel] = keyed(1024, 512, 1024) }
+  samples = side_by_side(histories)
 
-  all = packed(samples, 70, marking(keyed))
+  all = packed(samples, 70, marking(transmitters))
   expect bits_of_blocks(all) == [2] and all.size == 18_359
-  for channel in keyed { expect labels(all, channel) == [(-4245, 2123, 0)] }
+  for channel in transmitters { expect labels(all, channel) == [(-4245, 2123, 0)] }
 
   two = packed(samples, 70, marking([31, 32]))
   expect bits_of_blocks(two) == [4] and labels(two, 69) == [(-3007, 401, 0)]
@@ -100,9 +82,7 @@ test "marks apply in every strip, from the first block on" {
 }
 
 // Frequency 0 is on for this many instants of the second block.
-fn keyed_for(instants: Int) -> List<i16> {
-  alternating(1, 2048, (instant, _) => if 0 <= instant - 1300 < instants { 3000 } else { 100 })
-}
+fn keyed_for(instants: Int) -> List<i16> { keyed(2048, 1300, 1300 + instants) }
 
 test "a short keying is stored clipped, and counted" {
   bytes = packed(keyed_for(16), 1, marking([0]))
@@ -123,7 +103,7 @@ test "a marked frequency's scale is widened just where it would exceed the limit
 }
 
 test "the finer steps of a widened scale clip nothing either" {
-  samples = alternating(2, 1024, (instant, _) => if instant < 200 { 3000 } else { 100 })
+  samples = side_by_side([keyed(1024, 0, 200), keyed(1024, 0, 200)])
   bytes = packed(samples, 2, marking([0]))
   expect bits_of_blocks(bytes) == [4] and labels(bytes, 0) == [(-4503, 563, 0)]
 }
@@ -136,8 +116,6 @@ test "with no clipping allowed, two bits hold a marked frequency's full-scale sp
   expect bits_of_blocks(bytes) == [2, 2]
   expect labels(bytes, 0) == [(-32_768, 16_384, 0), (-199, 100, 0)]
 }
-
-type BlockInstants = Int where 1 <= it <= 150
 
 // This doesn't look at how scales are chosen, only at what a reader finds.
 test "marked frequencies stay within the limit, and the others are stored as if beside silence" (

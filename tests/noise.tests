@@ -1,23 +1,14 @@
 // What steady noise reads as, and which kinds of it take four bits.
 
 import random
-import sunpack { Options, Packer, Recording, Scale, Span }
+import sunpack { Options, Recording, Scale }
+import ./helpers { bits_of_blocks, packed, span, unpacked }
 import ./signals
-
-fn packed(samples: [i16], channels: Int, options: Options) -> List<u8> {
-  var packer = Packer.new(channels, options), bytes = List<u8>()
-  packer.push(samples, edit bytes)
-  bytes
-}
-
-fn bits_of_blocks(bytes: [u8]) -> List<Int> {
-  Recording.open(bytes).headers().map(header => header.depth.bits)
-}
 
 // The mean square of all the frequencies but the first, in each block.
 fn steady_powers(bytes: [u8]) -> List<F64> {
   opened = Recording.open(bytes)
-  found = opened.spectrum(Span { start: 1, end: 256 }, opened.period(), 255, 1024)
+  found = opened.spectrum(span(1, 256), opened.period(), 255, 1024)
   found.cells.filter_map(cell => cell?.mean_square())
 }
 
@@ -49,8 +40,7 @@ test "steady samples on a few coarse levels take four bits, until the limit is 1
 
   bytes = packed(samples, 1, tolerant)
   expect bits_of_blocks(bytes) == [2; 10] and bytes.size == 2810
-  opened = Recording.open(bytes)
-  for stretch in opened.unpack(opened.band(), opened.period())[0].stretches {
+  for stretch in unpacked(bytes)[0].stretches {
     expect stretch.scale == Scale { depth: :two, low: -181, step: 91 } and stretch.clipped == 128
   }
 }

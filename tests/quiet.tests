@@ -1,38 +1,18 @@
 // What a reader finds around a burst.
 
 import codec
-import sunpack { History, Options, Packer, Recording, Scale, Stretch }
-
-// This many samples, which alternate and begin with `first`.
-fn alternating(instants: Int, first: i16, second: i16) -> List<i16> {
-  List.filled_by(instants, at => if at % 2 == 0 { first } else { second })
-}
+import sunpack { Options, Scale, Stretch }
+import ./helpers { flushed_after, packed, unpacked }
+import ./signals { alternating, side_by_side }
 
 fn steady(instants: Int, sample: i16) -> List<i16> { List.filled(instants, sample) }
-
-// Flushes after each part.
-fn packed(parts: [List<i16>], channels: Int = 1, options: Options = Options {}) -> List<u8> {
-  var packer = Packer.new(channels, options), bytes = List<u8>()
-  for samples in parts {
-    packer.push(samples, edit bytes)
-    packer.flush(edit bytes)
-  }
-
-  bytes
-}
-
-// All of frequency 0.
-fn unpacked(bytes: [u8]) -> History {
-  opened = Recording.open(bytes)
-  opened.unpack(opened.band(), opened.period())[0]
-}
 
 fn saturating_burst() -> List<i16> {
   alternating(1724, 50, -50) + alternating(324, 32_767, -32_768)
 }
 
 test "the quiet before a saturating burst reads 0" {
-  history = unpacked(packed([saturating_burst()]))
+  history = unpacked(packed(saturating_burst()))[0]
   expect history.samples[1024..] == steady(700, 0) + alternating(324, 30_590, -30_590)
   expect history.stretches[1].scale == Scale { depth: :four, low: -32_775, step: 4370 }
   expect history.stretches[1].scale.thresholds().last() == 32_775
@@ -43,7 +23,7 @@ test "a full-scale spike doesn't shift the noise around it" {
   (spike, low) = each((32_767, -1093), (-32_768, -33_883))
   var samples = alternating(2048, 20, -20)
   samples[1500] = i16(spike)
-  history = unpacked(packed([samples]))
+  history = unpacked(packed(samples))[0]
   expect history.samples[1024..] == steady(476, 0) + [i16(spike)] + steady(547, 0)
   expect history.stretches[1].scale == Scale { depth: :four, low: i32(low), step: 2186 }
 }
@@ -51,7 +31,7 @@ test "a full-scale spike doesn't shift the noise around it" {
 test "power samples keep their quiet level before and after a burst of several blocks" {
   samples =
     alternating(1500, 2050, 1950) + alternating(2000, 20_000, 10_000) + alternating(596, 2050, 1950)
-  history = unpacked(packed([samples]))
+  history = unpacked(packed(samples))[0]
   expect history.samples[1024..2048] == steady(476, 2000) + alternating(548, 20_060, 10_428)
   expect history.samples[3072..] == alternating(428, 20_060, 10_428) + steady(596, 2000)
   edge = Scale { depth: :four, low: 1398, step: 1204 }
@@ -62,13 +42,14 @@ test "power samples keep their quiet level before and after a burst of several b
 test "a flushed block only sets the quiet level if it has over 32 instants" {
   (instants, quiet) = each((32, 2000), (33, 2101))
   before = alternating(1024, 2050, 1950) + alternating(instants, 2150, 2050)
-  history = unpacked(packed([before, alternating(1004, 2050, 1950) + steady(20, 20_000)]))
+  samples = before + alternating(1004, 2050, 1950) + steady(20, 20_000)
+  history = unpacked(flushed_after([before.size, 1024], samples))[0]
   expect history.samples[before.size..][..1004] == steady(1004, i16(quiet))
 }
 
 test "a whole block sets the quiet level, however short it is" {
   samples = steady(8, 2000) + steady(12, 2100) + steady(4, 20_000)
-  history = unpacked(packed([samples], options: Options { block_instants: 8 }))
+  history = unpacked(packed(samples, 1, Options { block_instants: 8 }))[0]
   expect history.samples[16..20] == steady(4, 2100)
 }
 
@@ -78,14 +59,13 @@ test "a block that has four bits for another frequency's sake sets the quiet lev
     + steady(20, 20_000)
     + alternating(752, 3050, 2950)
   other = alternating(1024, 50, -50) + alternating(1024, 5000, -5000) + alternating(1024, 50, -50)
-  samples = List.filled_by(2 * 3072, at => if at % 2 == 0 { own[at / 2] } else { other[at / 2] })
-  history = unpacked(packed([samples], 2))
+  history = unpacked(packed(side_by_side([own, other]), 2))[0]
   expect history.stretches.map(stretch => stretch.scale.depth.bits) == [2, 4, 4]
   expect history.samples[2048..] == steady(252, 3000) + steady(20, 20_055) + steady(752, 3000)
 }
 
 test "a burst in the first block goes by that block's own mean" {
-  history = unpacked(packed([alternating(700, 50, -50) + alternating(324, 32_767, -32_768)]))
+  history = unpacked(packed(alternating(700, 50, -50) + alternating(324, 32_767, -32_768)))[0]
   expect history.samples == steady(700, -1) + alternating(324, 30_589, -30_591)
 }
 
@@ -100,7 +80,7 @@ test "whatever the burst, the samples near the quiet level come back as exactly 
 ) {
   var samples = alternating(640, level.saturating_add(noise), level.saturating_sub(noise))
   samples[128 + Int(onset)..][..length].copy_from(alternating(length, peaks[0], peaks[1]))
-  history = unpacked(packed([samples], options: Options { block_instants: 128 }))
+  history = unpacked(packed(samples, 1, Options { block_instants: 128 }))[0]
   var quiet_level: Int? = none
   for Stretch { period, scale, clipped } in history.stretches {
     mean = samples[period.start..period.end].sum(sample => Int(sample)).floor_div(128)
@@ -126,15 +106,15 @@ fn old_recording() -> List<u8> {
 }
 
 test "a recording whose burst's scale was narrowed and moved to fit reads as it always did" {
-  expect unpacked(old_recording()).samples
+  expect unpacked(old_recording())[0].samples
     == alternating(1024, 26, -74)
       + alternating(700, 2048, -2048)
       + alternating(324, 30_720, -30_720)
 }
 
 test "new blocks can be appended to such a recording" {
-  new_blocks = packed([saturating_burst()], options: Options { first_instant: 2048 })
-  history = unpacked(old_recording() + new_blocks)
-  expect history.samples[..2048] == unpacked(old_recording()).samples
-  expect history.samples[2048..] == unpacked(packed([saturating_burst()])).samples
+  new_blocks = packed(saturating_burst(), 1, Options { first_instant: 2048 })
+  history = unpacked(old_recording() + new_blocks)[0]
+  expect history.samples[..2048] == unpacked(old_recording())[0].samples
+  expect history.samples[2048..] == unpacked(packed(saturating_burst()))[0].samples
 }

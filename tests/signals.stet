@@ -36,3 +36,16 @@ pub fn gaussian(channels: Int, instants: Int, deviation: fn(Int, Int) -> F64) ->
     i16(sample.round().to_int_clamped(-32_768, 32_767))
   })
 }
+
+// One frequency's samples: `even` at the even instants, and `odd` at the others.
+pub fn alternating(instants: Int, even: i16, odd: i16) -> List<i16> {
+  List.filled_by(instants, at => if at % 2 == 0 { even } else { odd })
+}
+
+// Puts frequencies' samples in a receiver's order, with all of an instant's together.
+pub fn side_by_side(histories: [List<i16>]) -> List<i16> {
+  require histories.all(history => history.size == histories[0].size)
+
+  channels = histories.size
+  List.filled_by(channels * histories[0].size, at => histories[at % channels][at / channels])
+}

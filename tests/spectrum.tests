@@ -1,26 +1,9 @@
 // What a reader finds in a spectrum.
 
-import sunpack { BadGrid, Cell, Damaged, Options, Packer, Recording, Span, Unavailable }
+import sunpack { BadGrid, Cell, Damaged, Options, Recording, Span, Unavailable }
+import ./helpers { bits_of_blocks, flushed_after, packed, span, unpacked }
 import ./plain
-import ./signals
-
-// This many samples, which alternate and begin with `first`.
-fn alternating(instants: Int, first: i16, second: i16) -> List<i16> {
-  List.filled_by(instants, at => if at % 2 == 0 { first } else { second })
-}
-
-// Flushes after each part.
-fn packed(parts: [List<i16>], options: Options, channels: Int = 1) -> List<u8> {
-  var packer = Packer.new(channels, options), bytes = List<u8>()
-  for samples in parts {
-    packer.push(samples, edit bytes)
-    packer.flush(edit bytes)
-  }
-
-  bytes
-}
-
-fn span(start: Int, end: Int) -> Span { Span { start, end } }
+import ./signals { alternating }
 
 // Frequency 0's cells.
 fn first_row(bytes: [u8], start: Int, end: Int, column_instants: Int) -> List<Cell?> {
@@ -38,21 +21,12 @@ fn cell(
   Cell { count, sum, sum_of_squares: squares, least, greatest, estimated }
 }
 
-fn unpacked(bytes: [u8]) -> List<sunpack.History> {
-  opened = Recording.open(bytes)
-  opened.unpack(opened.band(), opened.period())
-}
-
-fn bits_of_blocks(bytes: [u8]) -> List<Int> {
-  Recording.open(bytes).headers().map(header => header.depth.bits)
-}
-
 const measuring = Options { slice_instants: 256 }
 
 fn short_burst(options: Options) -> List<u8> {
   samples =
     alternating(1300, 100, -100) + alternating(16, 3000, -3000) + alternating(732, 100, -100)
-  packed([samples], options)
+  packed(samples, 1, options)
 }
 
 test "a short burst that's stored clipped has all of its power" {
@@ -93,7 +67,7 @@ test "unmeasured blocks, a gap and measured blocks share a spectrum" {
 test "a slice counts whole in the column of its first instant, also after a flush" {
   samples = List.filled_by(60, at => i16(100 * (at % 3) + at / 3))
   options = Options { block_instants: 10, slice_instants: 4 }
-  bytes = packed([samples[..39], samples[39..]], options, channels: 3)
+  bytes = flushed_after([13, 7], samples, 3, options)
   found = Recording.open(bytes).spectrum(span(0, 3), span(1, 20), 2, 6)
   expect found.rows == 2 and found.columns == 4
   expect found.row(0) == [
@@ -111,7 +85,7 @@ test "a slice counts whole in the column of its first instant, also after a flus
 }
 
 test "the quiet beside a saturating burst has its own power" {
-  bytes = packed([alternating(1792, 50, -50) + alternating(256, 32_767, -32_768)], measuring)
+  bytes = packed(alternating(1792, 50, -50) + alternating(256, 32_767, -32_768), 1, measuring)
   expect bits_of_blocks(bytes) == [2, 4]
   expect unpacked(bytes)[0].samples[1024..1792].all(sample => sample == 0)
   expect first_row(bytes, 1024, 2048, 768)
@@ -120,7 +94,7 @@ test "the quiet beside a saturating burst has its own power" {
 
 test "the longest slices of the largest samples overflow nothing" {
   options = Options { block_instants: 65_535, slice_instants: 65_535 }
-  expect first_row(packed([List.filled(131_070, i16(-32_768))], options), 0, 131_070, 131_070)
+  expect first_row(packed(List.filled(131_070, i16(-32_768)), 1, options), 0, 131_070, 131_070)
     == [cell(131_070, -4_294_901_760, 140_735_340_871_680, -32_768, -32_768)]
 }
 
@@ -142,7 +116,7 @@ test "a damaged measurement fails only the spectra that count it" {
 }
 
 test "a damaged measurement doesn't fail another frequency's spectrum" {
-  var bytes = packed([[1, 2, 3, 4]], measuring, channels: 2)
+  var bytes = packed([1, 2, 3, 4], 2, measuring)
   bytes.store_le16(bytes.size - 2, 1)  // The second frequency's greatest sample.
   opened = Recording.open(bytes)
   expect opened.spectrum(span(0, 1), span(0, 2), 2, 2).cells == [cell(2, 4, 10, 1, 3)]
@@ -184,7 +158,7 @@ test "an empty band has no rows, and an empty period no columns" {
 }
 
 test "silence isn't empty, and a period may pass both ends of the recording" {
-  bytes = packed([[0, 0]], Options { ..measuring, first_instant: (1 << 62) - 2 })
+  bytes = packed([0, 0], 1, Options { ..measuring, first_instant: (1 << 62) - 2 })
   expect first_row(bytes, Int.min_value(), Int.max_value(), Int.max_value())
     == [none, cell(2, 0, 0, 0, 0), none]
 }
@@ -202,8 +176,8 @@ fn recorded(sessions: [Session], samples: [i16], channels: Int) -> List<u8> {
   for at, Session { gap, block_instants, slice_instants, flush_at } in sessions {
     first_instant += gap else 0
     own = samples[at * session_instants * channels..][..session_instants * channels]
-    parts = [copy own[..flush_at * channels], copy own[flush_at * channels..]]
-    bytes.append(packed(parts, Options { block_instants, slice_instants, first_instant }, channels))
+    options = Options { block_instants, slice_instants, first_instant }
+    bytes.append(flushed_after([flush_at, session_instants - flush_at], own, channels, options))
     first_instant += session_instants
   }
 
