@@ -133,6 +133,16 @@ test "a lost block costs only its own instants" {
   expect opened.unpack(span(0, 1), span(116, 119))[0].samples == [0, 1, 0]
 }
 
+test "an empty period gives an empty history, even in a gap or outside the recording" {
+  samples = signals.alternating(1024, 100, -100)
+  bytes = packed(samples) + packed(samples, 1, Options { first_instant: 4096 })
+  opened = Recording.open(bytes)
+  instant = each(-5, 500, 2000, 1 << 62)
+  expect opened.unpack(span(0, 1), span(instant, instant))
+    == [History { channel: 0, samples: [], stretches: [], clipped: 0 }]
+  expect opened.unpack(span(0, 1), span(2000, 2001)) fails Unavailable.missing(2000)
+}
+
 test "an empty recording has no frequencies and no instants" {
   empty = Recording.open([])
   expect empty.band() == span(0, 0) and empty.period() == span(0, 0)

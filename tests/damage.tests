@@ -1,7 +1,7 @@
 // Which headers a reader refuses, and how it tells a damaged one from a file that was cut short.
 
-import sunpack { Damaged, Options, Recording }
-import ./helpers { packed }
+import sunpack { Damaged, Options, Recording, Unavailable }
+import ./helpers { packed, span }
 import ./signals { alternating }
 
 fn flipped(take bytes: List<u8>, byte: Int, bit: Int) -> List<u8> {
@@ -40,11 +40,11 @@ test "every cut inside one of a hundred blocks is reported at that block's start
   }
 }
 
-// A block of 281 bytes, and 119 of a burst's 537.
-fn torn() -> List<u8> {
+// The first `size` bytes of a quiet block's 281 and a burst's 537.
+fn torn(size: Int = 400) -> List<u8> {
   bytes = packed(alternating(1024, 100, -100) + alternating(1024, 3000, -3000))
   expect bytes.size == 818
-  copy bytes[..400]
+  copy bytes[..size]
 }
 
 test "a block that was appended to a torn one isn't reported as part of the cut" {
@@ -53,6 +53,14 @@ test "a block that was appended to a torn one isn't reported as part of the cut"
     torn() + packed(alternating(1024, 100, -100), 1, Options { ..options, first_instant: 2048 })
   expect refusal(bytes) == :bad_header(281)
   expect refusal(bytes[..281]) is none
+}
+
+test "a block that just fills a torn one is taken for the rest of it" {
+  bytes = torn(537) + packed(alternating(2048, 100, -100), 1, Options { first_instant: 2048 })
+  expect bytes.size == 1099
+  opened = Recording.open(bytes)
+  expect opened.unpack(span(0, 1), span(0, 4096)) fails Unavailable.missing(2048)
+  expect opened.unpack(span(0, 1), span(3072, 4096))[0].samples == alternating(1024, 51, -149)
 }
 
 type Length = Int where 1 <= it <= 40

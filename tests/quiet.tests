@@ -2,7 +2,7 @@
 
 import codec
 import sunpack { Options, Scale, Stretch }
-import ./helpers { flushed_after, packed, unpacked }
+import ./helpers { bits_of_blocks, flushed_after, packed, unpacked }
 import ./signals { alternating, side_by_side }
 
 fn steady(instants: Int, sample: i16) -> List<i16> { List.filled(instants, sample) }
@@ -62,6 +62,21 @@ test "a block that has four bits for another frequency's sake sets the quiet lev
   history = unpacked(packed(side_by_side([own, other]), 2))[0]
   expect history.stretches.map(stretch => stretch.scale.depth.bits) == [2, 4, 4]
   expect history.samples[2048..] == steady(252, 3000) + steady(20, 20_055) + steady(752, 3000)
+}
+
+test "a silent block sets the quiet level too" {
+  quiet = alternating(1024, 510, 490)
+  rest = alternating(1536, 510, 490) + alternating(512, 21_000, 19_000)
+
+  dropout = packed(quiet + steady(1024, 0) + rest)
+  expect bits_of_blocks(dropout) == [2, 2, 4, 4]
+  expect unpacked(dropout)[0].stretches[3].scale == Scale { depth: :four, low: -684, step: 1368 }
+  expect unpacked(dropout)[0].samples[3072..][..512] == steady(512, 0)
+
+  unbroken = packed(quiet + quiet + rest)
+  expect bits_of_blocks(unbroken) == [2, 2, 2, 4]
+  expect unpacked(unbroken)[0].stretches[3].scale == Scale { depth: :four, low: -184, step: 1368 }
+  expect unpacked(unbroken)[0].samples[3072..][..512] == steady(512, 500)
 }
 
 test "a burst in the first block goes by that block's own mean" {
