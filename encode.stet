@@ -44,7 +44,7 @@ type Strip {
 }
 
 // How many samples each lane's scale would clip, and its least and greatest ones.
-pub data Survey { clipped: Words, least: Row, most: Row }
+pub data Survey { clipped: Words, least: Row, greatest: Row }
 
 pub spec fn Survey.describes(self, lane: Int, chosen: Scale, samples: [i16]) -> Bool {
   opaque
@@ -52,7 +52,7 @@ pub spec fn Survey.describes(self, lane: Int, chosen: Scale, samples: [i16]) -> 
   0 <= lane < lanes
     and @clipped[lane] == model.clipped(chosen, samples)
     and @least[lane] == model.least(samples)
-    and @most[lane] == model.most(samples)
+    and @greatest[lane] == model.greatest(samples)
 }
 
 pub simd fn survey(scales: [Scale], rows: Rows) -> Survey {
@@ -65,26 +65,26 @@ pub simd fn survey(scales: [Scale], rows: Rows) -> Survey {
     reach[lane] = u16.wrap(chosen.high() -% chosen.lowest())
   }
 
-  var clipped: Words = [0; lanes], least: Row = [32_767; lanes], most: Row = [-32_768; lanes]
+  var clipped: Words = [0; lanes], least: Row = [32_767; lanes], greatest: Row = [-32_768; lanes]
   spec var seen = List<Row>()
   for number, part in [rows.earlier, rows.latest] {
     invariant seen == first_parts(rows, number)
 
     for row in part {
-      spec before = Survey { clipped, least, most }
+      spec before = Survey { clipped, least, greatest }
       for k in 0..lanes {
         is_clipped = u16.wrap(row[k] -% low[k]) > reach[k]
         clipped[k] = if is_clipped { clipped[k] +% 1 } else { clipped[k] }
         least[k] = min(least[k], row[k])
-        most[k] = max(most[k], row[k])
+        greatest[k] = max(greatest[k], row[k])
       }
 
-      proof survey_row(before, Survey { clipped, least, most }, scales, seen, row)
+      proof survey_row(before, Survey { clipped, least, greatest }, scales, seen, row)
       spec seen = seen + [row]
     }
   }
 
-  Survey { clipped, least, most }
+  Survey { clipped, least, greatest }
 }
 
 // Writes every byte of a strip's histories, and returns how many samples each lane clipped.

@@ -29,7 +29,7 @@ fn written(scales: [Scale], samples: [i16]) -> (List<u8>, List<u16>) {
     for lane in 0..own.size {
       signal = plain.signal_of(plain.history_of(samples, channels, index * lanes + lane))
       expect found.clipped[lane] == clipped[lane]
-      expect found.least[lane] == signal.least and found.most[lane] == signal.most
+      expect found.least[lane] == signal.least and found.greatest[lane] == signal.greatest
     }
   }
 

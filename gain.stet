@@ -96,43 +96,43 @@ pub fn marked_scale(strength: Strength) -> Scale {
 
 // The two-bit scale for a marked frequency whose usual one would exceed the limit. It has the same
 // middle, and holds every sample.
-pub fn widened_scale(mean: i16, least: i16, most: i16) -> Scale {
-  require least <= most
+pub fn widened_scale(mean: i16, least: i16, greatest: i16) -> Scale {
+  require least <= greatest
   claim result.depth == :two
   claim every sample: i16 {
-    if least <= sample <= most { not result.clips(sample) }
+    if least <= sample <= greatest { not result.clips(sample) }
   }
 
   // With steps that were one smaller, two of them wouldn't reach the farthest sample.
-  claim 2 * (result.step - 1) < max(mean + 1 - least, most - mean)
+  claim 2 * (result.step - 1) < max(mean + 1 - least, greatest - mean)
   claim result.low + 2 * result.step == mean + 1 or result.is_at_an_end()
 
   middle = Int(mean) + 1
-  step = max(middle - Int(least), Int(most) + 1 - middle).ceil_div(2)
+  step = max(middle - Int(least), Int(greatest) + 1 - middle).ceil_div(2)
   scale.fitted(:two, i32(middle - 2 * step), u32(step))
 }
 
 // The four-bit scale for a frequency that exceeded the limit at two bits. It holds every sample.
-pub fn burst_scale(quiet_level: i16, least: i16, most: i16) -> Scale {
-  require least <= most
+pub fn burst_scale(quiet_level: i16, least: i16, greatest: i16) -> Scale {
+  require least <= greatest
   claim result.depth == :four
   claim every sample: i16 {
-    if least <= sample <= most { not result.clips(sample) }
+    if least <= sample <= greatest { not result.clips(sample) }
   }
 
   // With steps that were one smaller, fifteen levels would be too few.
-  claim 15 * (result.step - 1) <= most - least < 15 * result.step
+  claim 15 * (result.step - 1) <= greatest - least < 15 * result.step
   claim result.low <= least < result.low + result.step
   claim (result.low + result.step / 2 - quiet_level).floor_mod(result.step) == 0
   claim every sample: i16 {
-    if least <= sample <= most and 2 * (Int(sample) - quiet_level).abs() < result.step {
+    if least <= sample <= greatest and 2 * (Int(sample) - quiet_level).abs() < result.step {
       result.value_of(result.code_of(sample)) == quiet_level
     }
   }
 
   // Fifteen levels span the samples, and the spare one lets a level be centered on the quiet.
   // Fitting that in an i16's range would bring the quiet back as a signal of up to half a step.
-  step = (Int(most) - Int(least) + 1).ceil_div(15)
+  step = (Int(greatest) - Int(least) + 1).ceil_div(15)
   quiet_start = Int(quiet_level) - step / 2
   slack = (Int(least) - quiet_start).floor_mod(step)
   Scale { depth: :four, low: i32(Int(least) - slack), step: u16(step) }

@@ -18,7 +18,7 @@ pub spec fn Measurement.is_of(self, samples: [i16]) -> Bool {
   @sum == samples.sum()
     and @squares == model.squares(samples)
     and @least == model.least(samples)
-    and @greatest == model.most(samples)
+    and @greatest == model.greatest(samples)
 }
 
 pub spec fn Measurement.bytes(self) -> [u8] {

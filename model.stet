@@ -189,7 +189,7 @@ pub spec fn marked_scale(samples: [i16], limit: Percent) -> Scale {
   found = strength_of(samples)
   usual = gain.marked_scale(found)
   if 100 * clipped(usual, samples) <= limit * samples.size { return usual }
-  gain.widened_scale(found.mean, least(samples), most(samples))
+  gain.widened_scale(found.mean, least(samples), greatest(samples))
 }
 
 // Whether two bits would clip more of a frequency's samples than the limit allows.
@@ -214,7 +214,7 @@ pub spec fn Block.scale_at(self, depth: Depth, channel: Int) -> Scale {
   if not @is_bursting(channel) { return gain.calm_scale(@two_bit_scale(channel)) }
   own = @samples_of(channel)
   proof mean_is_between(own)
-  gain.burst_scale(@quiet_level(channel), least(own), most(own))
+  gain.burst_scale(@quiet_level(channel), least(own), greatest(own))
 }
 
 // The histories of the frequencies from `start` up to `end`.
@@ -387,7 +387,7 @@ pub spec fn measurement(samples: [i16]) -> [u8] {
     + le32(squares(samples))
     + le16(squares(samples) >> 32)
     + le16(least(samples))
-    + le16(most(samples))
+    + le16(greatest(samples))
 }
 
 pub spec fn le16(number: Int) -> [u8] {
@@ -471,12 +471,12 @@ pub spec fn least(samples: [i16]) -> i16 {
   min(least(samples[..samples.size - 1]), last)
 }
 
-pub spec fn most(samples: [i16]) -> i16 {
+pub spec fn greatest(samples: [i16]) -> i16 {
   claim every sample in samples { sample <= result }
   claim samples.size == 0 or samples.has(result)
 
   last = samples.last() else return -32_768
-  max(most(samples[..samples.size - 1]), last)
+  max(greatest(samples[..samples.size - 1]), last)
 }
 
 // One of several pieces of equal size, or nothing if there's no such piece.

@@ -450,7 +450,7 @@ fn rescale_marked(
   found = encode.survey(scales, rows)
   for lane, edit chosen in scales {
     if marks[lane] and gain.exceeds_limit(found.clipped[lane], instants, limit) {
-      chosen = gain.widened_scale(strengths.means[lane], found.least[lane], found.most[lane])
+      chosen = gain.widened_scale(strengths.means[lane], found.least[lane], found.greatest[lane])
     }
   }
 }
@@ -488,7 +488,7 @@ inline fn deepen(
     bursting[lane] = gain.exceeds_limit(found.clipped[lane], instants, limit)
     chosen = if bursting[lane] {
       quiet_level = quiet_levels[lane] else strengths.means[lane]
-      gain.burst_scale(quiet_level, found.least[lane], found.most[lane])
+      gain.burst_scale(quiet_level, found.least[lane], found.greatest[lane])
     } else {
       gain.calm_scale(chosen)
     }

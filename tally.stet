@@ -45,7 +45,7 @@ pub spec fn of_originals(samples: [i16]) -> Tally {
     sum: samples.sum(),
     squares: model.squares(samples),
     least: model.least(samples),
-    greatest: model.most(samples),
+    greatest: model.greatest(samples),
     estimated: 0,
     is_damaged: false,
   }

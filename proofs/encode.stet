@@ -22,7 +22,7 @@ proof fn survey_row(before: Survey, after: Survey, scales: [Scale], seen: [Row],
   require every lane, chosen in scales {
     after.clipped[lane] == before.clipped[lane] +% u16(Int(chosen.clips(row[lane])))
       and after.least[lane] == min(before.least[lane], row[lane])
-      and after.most[lane] == max(before.most[lane], row[lane])
+      and after.greatest[lane] == max(before.greatest[lane], row[lane])
   }
 
   claim is_survey(after, scales, seen + [row])

@@ -5,7 +5,7 @@ spec fn Extremes.are_of(self, rows: [Row]) -> Bool {
 
   every lane in 0..lanes {
     @least[lane] == model.least(column(rows, lane))
-      and @greatest[lane] == model.most(column(rows, lane))
+      and @greatest[lane] == model.greatest(column(rows, lane))
   }
 }
 

@@ -2,9 +2,9 @@ part of model
 
 pub proof fn mean_is_between(samples: [i16]) {
   require samples.size >= 1
-  claim least(samples) <= strength_of(samples).mean <= most(samples)
+  claim least(samples) <= strength_of(samples).mean <= greatest(samples)
 
-  prove least(samples) * samples.size <= samples.sum() <= most(samples) * samples.size
+  prove least(samples) * samples.size <= samples.sum() <= greatest(samples) * samples.size
 }
 
 pub proof fn bands_join(block: Block, depth: Depth, start: Int, middle: Int, end: Int) {

@@ -51,7 +51,7 @@ fn check_spectrum(bytes: [u8], samples: [i16]) {
       .map(each => {
         sunpack.Cell { count, sum, sum_of_squares, least, greatest, estimated } =
           each else return none
-        plain.Totals { count, sum, squares: sum_of_squares, least, most: greatest, estimated }
+        plain.Totals { count, sum, squares: sum_of_squares, least, greatest, estimated }
       })
 
     if found != plain.spectrum(all, [0, band.end, rows], [-1, end, columns]) {

@@ -1,7 +1,7 @@
 // A plain version of the package, one sample at a time. It calls none of the package's code, so
 // that a slip there can't be in both.
 
-pub data Signal { mean: Int, deviation: Int, least: Int, most: Int }
+pub data Signal { mean: Int, deviation: Int, least: Int, greatest: Int }
 
 // One frequency's samples.
 pub fn history_of(samples: [i16], channels: Int, channel: Int) -> List<Int> {
@@ -29,7 +29,7 @@ pub fn signal_of(history: [Int]) -> Signal {
     mean: (F64(total) / F64(count)).floor().to_int() else panic("a mean is finite"),
     deviation,
     least: history.min() else panic("a history isn't empty"),
-    most: history.max() else panic("a history isn't empty"),
+    greatest: history.max() else panic("a history isn't empty"),
   }
 }
 
@@ -82,7 +82,7 @@ fn fit(bits: Int, low: Int, step: Int) -> Ladder {
 }
 
 fn burst_ladder(signal: Signal, quiet_level: Int) -> Ladder {
-  step = (signal.most - signal.least + 15) / 15
+  step = (signal.greatest - signal.least + 15) / 15
   steps_to_least = (signal.least - quiet_level + step / 2).floor_div(step)
   low = quiet_level + steps_to_least * step - step / 2
   Ladder { bits: 4, low, step }
@@ -92,7 +92,10 @@ fn marked_ladder(history: [Int], signal: Signal, limit_percent: Int) -> Ladder {
   var step = max(1, signal.deviation)
   ladder = fit(2, signal.mean + 1 - 2 * step, step)
   if 100 * clipped_count(history, ladder) <= limit_percent * history.size { return ladder }
-  while signal.least <= signal.mean - 2 * step or signal.most > signal.mean + 2 * step { step += 1 }
+  while signal.least <= signal.mean - 2 * step or signal.greatest > signal.mean + 2 * step {
+    step += 1
+  }
+
   fit(2, signal.mean + 1 - 2 * step, step)
 }
 
@@ -216,7 +219,7 @@ fn put(number: Int, size: Int, edit bytes: List<u8>) {
   for at in 0..size { bytes.push(u8((number >> (8 * at)) & 255)) }
 }
 
-pub data Totals { count: Int, sum: i128, squares: i128, least: Int, most: Int, estimated: Int }
+pub data Totals { count: Int, sum: i128, squares: i128, least: Int, greatest: Int, estimated: Int }
 
 // A sample, and the instant that decides which column it's in.
 pub data Counted { channel: Int, instant: Int, sample: Int, is_estimated: Bool }
@@ -267,13 +270,13 @@ pub fn spectrum(all: [Counted], band: [Int; 3], period: [Int; 3]) -> List<Totals
     if not (band[0] <= channel < band[1] and period[0] <= instant < period[1]) { continue }
     at = (channel - band[0]) / band[2] * columns + (instant - period[0]) / period[2]
     before = cells[at]
-      else Totals { count: 0, sum: 0, squares: 0, least: sample, most: sample, estimated: 0 }
+      else Totals { count: 0, sum: 0, squares: 0, least: sample, greatest: sample, estimated: 0 }
     cells[at] = Totals {
       count: before.count + 1,
       sum: before.sum + sample,
       squares: before.squares + sample * sample,
       least: min(before.least, sample),
-      most: max(before.most, sample),
+      greatest: max(before.greatest, sample),
       estimated: before.estimated + Int(is_estimated),
     }
   }

@@ -215,8 +215,8 @@ test "a spectrum of any mix of blocks matches the plain version's" (
   )
 
   expect found.cells == expected.map(each => {
-    plain.Totals { count, sum, squares, least, most, estimated } = try each
-    cell(count, sum, squares, i16(least), i16(most), estimated)
+    plain.Totals { count, sum, squares, least, greatest, estimated } = try each
+    cell(count, sum, squares, i16(least), i16(greatest), estimated)
   })
 }
 
