@@ -97,29 +97,29 @@ pub fn Header.block_size(self) -> Size { @histories_end() + @channels * @measure
 // The first instant after the block.
 pub fn Header.end_instant(self) -> Int { @first_instant + @instants }
 
-// A spectrum counts a block in parts, which it never cuts: its slices, or else its instants.
-internal fn Header.part_instants(self) -> InstantCount { @slice_instants else 1 }
+// A spectrum counts a block in grains, which it never cuts: its slices, or else its instants.
+internal fn Header.grain_instants(self) -> InstantCount { @slice_instants else 1 }
 
-// A part's first instant, or the block's end if it has no such part.
-internal spec fn Header.part_start(self, number: Int) -> Int {
-  min(@first_instant + number * @part_instants(), @end_instant())
+// A grain's first instant, or the block's end if it has no such grain.
+internal spec fn Header.grain_start(self, number: Int) -> Int {
+  min(@first_instant + number * @grain_instants(), @end_instant())
 }
 
-// How many of the block's parts begin before an instant.
-internal fn Header.parts_before(self, instant: Int) -> Size {
+// How many of the block's grains begin before an instant.
+internal fn Header.grains_before(self, instant: Int) -> Size {
   claim result <= if @slice_instants is none { @instants } else { @slices() }
-  claim @part_start(result) >= min(instant, @end_instant())
-  claim result == 0 or @part_start(result - 1) < min(instant, @end_instant())
+  claim @grain_start(result) >= min(instant, @end_instant())
+  claim result == 0 or @grain_start(result - 1) < min(instant, @end_instant())
 
-  (instant.clamp(@first_instant, @end_instant()) - @first_instant).ceil_div(@part_instants())
+  (instant.clamp(@first_instant, @end_instant()) - @first_instant).ceil_div(@grain_instants())
 }
 
-// How many instants a part has. The last may be short.
-internal fn Header.part_size(self, number: Size) -> InstantCount {
-  proved require number * @part_instants() < @instants
-  claim result == @part_start(number + 1) - @part_start(number)
+// How many instants a grain has. The last may be short.
+internal fn Header.grain_size(self, number: Size) -> InstantCount {
+  proved require number * @grain_instants() < @instants
+  claim result == @grain_start(number + 1) - @grain_start(number)
 
-  min(@part_instants(), @instants - number * @part_instants())
+  min(@grain_instants(), @instants - number * @grain_instants())
 }
 
 internal spec fn Header.bytes(self) -> [u8] {

@@ -22,16 +22,16 @@ test "a measured block's header, worked by hand" {
   expect Header { ..header, slice_instants: 65_535 }.slices() == 1 and header.slices() == 0
 }
 
-test "a slice length of 0, or half of each mark, is refused" {
-  mark = each([u8('m'), 's', 0, 0], [u8('m'), 'U', 'N', '1'], [u8('S'), 's', 1, 0])
-  expect read_header(concat([mark, header_bytes()[4..]]), 0) fails :bad_header(0)
+test "a slice length of 0, or half of each magic number, is refused" {
+  magic = each([u8('m'), 's', 0, 0], [u8('m'), 'U', 'N', '1'], [u8('S'), 's', 1, 0])
+  expect read_header(concat([magic, header_bytes()[4..]]), 0) fails :bad_header(0)
 }
 
 test "a header that's cut short is refused" {
   expect read_header(header_bytes()[..each(0..header_size)], 0) fails :truncated(0)
 }
 
-test "a wrong mark, a huge instant, an empty block or another depth is refused" {
+test "a wrong magic number, a huge instant, an empty block or another depth is refused" {
   (at, byte) = each((3, '2'), (11, u8(0x40)), (12, u8(0)), (16, u8(0)), (18, u8(3)))
   var bytes = header_bytes()
   bytes[at] = byte

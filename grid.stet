@@ -1,4 +1,4 @@
-// Cuts a band into rows, and a period into columns.
+// Cuts a band into rows, and a period into columns. A bin is a row or a column.
 
 must not panic
 
@@ -6,8 +6,8 @@ import ./recording { Span }
 
 pub const most_cells = 1 << 24
 
-pub type PartSize = Int where it >= 1
-pub type PartCount = Int where 0 <= it <= most_cells
+pub type BinSize = Int where it >= 1
+pub type BinCount = Int where 0 <= it <= most_cells
 
 pub type BadGrid = size_under_one | too_large
 
@@ -20,19 +20,19 @@ BadGrid is Shown {
   }
 }
 
-// How many parts a span has.
+// How many bins a span has.
 pub spec fn count(whole: Span, size: Int) -> Int {
   (whole.end - whole.start).ceil_div(max(size, 1))
 }
 
-// Where a part begins, and the one before it ends.
+// Where a bin begins, and the one before it ends.
 pub spec fn edge(whole: Span, size: Int, number: Int) -> Int {
   claim Int.min_value() <= result <= Int.max_value()
 
   min(whole.start + max(number * size, 0), whole.end)
 }
 
-pub spec fn part(whole: Span, size: Int, number: Int) -> Span {
+pub spec fn bin(whole: Span, size: Int, number: Int) -> Span {
   opaque
 
   claim if whole.start <= whole.end and size >= 1 {
@@ -51,25 +51,25 @@ pub spec fn is_allowed(band: Span, period: Span, row_channels: Int, column_insta
     and rows * columns <= 16_777_216
 }
 
-// A span that's cut into `count` parts from its start. The last may be smaller than `size`.
-pub data Axis { whole: Span, size: PartSize, count: PartCount }
+// A span that's cut into `count` bins from its start. The last may be smaller than `size`.
+pub data Axis { whole: Span, size: BinSize, count: BinCount }
   where whole.start <= whole.end and (count - 1) * size < whole.end - whole.start <= count * size
 
 // A period can be too long for an Int, since it needn't be in the recording.
-fn Axis.of(whole: Span, size: PartSize) -> Axis fails BadGrid {
+fn Axis.of(whole: Span, size: BinSize) -> Axis fails BadGrid {
   proved require whole.start <= whole.end
   claim succeeds == (count(whole, size) <= most_cells)
   claim if succeeds {
     result.whole == whole and result.size == size and result.count == count(whole, size)
   }
 
-  parts = PartCount.of((i128(whole.end) - whole.start + size - 1) / size) else fail :too_large
-  Axis { whole, size, count: parts }
+  bins = BinCount.of((i128(whole.end) - whole.start + size - 1) / size) else fail :too_large
+  Axis { whole, size, count: bins }
 }
 
-pub fn Axis.part(self, number: Size) -> Span {
+pub fn Axis.bin(self, number: Size) -> Span {
   proved require number < @count
-  claim result == part(@whole, @size, number)
+  claim result == bin(@whole, @size, number)
     and @whole.start <= result.start < result.end <= @whole.end
   claim result.start == edge(@whole, @size, number)
     and result.end == edge(@whole, @size, number + 1)

@@ -1,18 +1,18 @@
 import ./tests/helpers { span }
 
-fn parts(axis: Axis) -> List<Span> { List.filled_by(axis.count, number => axis.part(number)) }
+fn bins(axis: Axis) -> List<Span> { List.filled_by(axis.count, number => axis.bin(number)) }
 
 test "rows and columns are cut from the start, and the last may be smaller" {
   (rows, columns) = cut(span(2, 6), span(-3, 4), 2, 3)
-  expect parts(rows) == [span(2, 4), span(4, 6)]
-  expect parts(columns) == [span(-3, 0), span(0, 3), span(3, 4)]
+  expect bins(rows) == [span(2, 4), span(4, 6)]
+  expect bins(columns) == [span(-3, 0), span(0, 3), span(3, 4)]
 }
 
 test "a period as long as any, and a size as large, overflow nothing" {
   (least, most) = (Int.min_value(), Int.max_value())
   (rows, columns) = cut(span(1, 5), span(least, most), most, most)
-  expect parts(rows) == [span(1, 5)]
-  expect parts(columns) == [span(least, -1), span(-1, most - 1), span(most - 1, most)]
+  expect bins(rows) == [span(1, 5)]
+  expect bins(columns) == [span(least, -1), span(-1, most - 1), span(most - 1, most)]
   expect cut(span(1, 5), span(least, most), 1, 1) fails :too_large
 }
 

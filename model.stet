@@ -346,8 +346,8 @@ pub spec fn header(
 
   claim result.size == 19
 
-  mark = if slice_instants is some(length) { "ms".bytes + le16(length) } else { "SUN1".bytes }
-  mark
+  magic = if slice_instants is some(length) { "ms".bytes + le16(length) } else { "SUN1".bytes }
+  magic
     + le32(first_instant)
     + le32(first_instant >> 32)
     + le32(channels)

@@ -112,8 +112,8 @@ pub fn true_spectrum(
         each,
         seen.source(),
         result.0,
-        grid.part(band, row_channels, at / result.1.columns),
-        grid.part(period, column_instants, at % result.1.columns),
+        grid.bin(band, row_channels, at / result.1.columns),
+        grid.bin(period, column_instants, at % result.1.columns),
       )
     }
   }
@@ -135,12 +135,12 @@ pub fn true_spectrum(
       each,
       given,
       headers,
-      grid.part(band, row_channels, at / found.columns),
-      grid.part(period, column_instants, at % found.columns),
+      grid.bin(band, row_channels, at / found.columns),
+      grid.bin(period, column_instants, at % found.columns),
     )
   } by {
-    row = grid.part(band, row_channels, at / found.columns)
-    column = grid.part(period, column_instants, at % found.columns)
+    row = grid.bin(band, row_channels, at / found.columns)
+    column = grid.bin(period, column_instants, at % found.columns)
     recording.stored_tally_is_true(opened, given, whole, row, column)
   }
 

@@ -137,8 +137,9 @@ internal spec fn Recording.stores(self, given: Source, start: Int, end: Int) -> 
   }) and every instant in start..end { is_held(@blocks, instant) }
 }
 
-// Takes any whole blocks from one packer, in order. There may be gaps, so one block is enough. Only
-// their headers are read here, unless the bytes end inside a block.
+// Takes any whole blocks that have the same number of frequencies, in order and with no overlap.
+// There may be gaps, so one block is enough. Only their headers are read here, unless the bytes end
+// inside a block.
 pub fn Recording.open(bytes: [u8]) -> Recording fails Damaged {
   claim terminates
   claim succeeds == format.is_recording(bytes)

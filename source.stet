@@ -63,7 +63,7 @@ pub spec fn Source.is_measured_in(self, block: [u8], header: Header) -> Bool {
   every channel in 0..header.channels {
     every slice in 0..header.slices() {
       format.measurement_in(block, header, channel, slice)
-        .is_of(@between(channel, header.part_start(slice), header.part_start(slice + 1)))
+        .is_of(@between(channel, header.grain_start(slice), header.grain_start(slice + 1)))
     }
   }
 }

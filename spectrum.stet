@@ -24,24 +24,25 @@ spec fn tally_of(blocks: [Block], band: Span, period: Span) -> Tally {
   tally_of(blocks[..blocks.size - 1], band, period).plus(last.tally(band.start, band.end, period))
 }
 
-// The parts that begin in a period, at the frequencies from `start` up to `end`.
+// The grains that begin in a period, at the frequencies from `start` up to `end`.
 spec fn Block.tally(self, start: Int, end: Int, period: Span) -> Tally {
   decreases end - start
 
   if end <= start { return tally.nothing() }
-  last = @parts_tally(end - 1, @header.parts_before(period.start), @header.parts_before(period.end))
+  last =
+    @grains_tally(end - 1, @header.grains_before(period.start), @header.grains_before(period.end))
   @tally(start, end - 1, period).plus(last)
 }
 
-spec fn Block.parts_tally(self, channel: Int, start: Int, end: Int) -> Tally {
+spec fn Block.grains_tally(self, channel: Int, start: Int, end: Int) -> Tally {
   decreases end - start
 
   if end <= start { return tally.nothing() }
-  @parts_tally(channel, start, end - 1).plus(@part_tally(channel, end - 1))
+  @grains_tally(channel, start, end - 1).plus(@grain_tally(channel, end - 1))
 }
 
 // One unpacked sample, which needs its label, or one slice, which needs only its measurement.
-spec fn Block.part_tally(self, channel: Int, number: Int) -> Tally {
+spec fn Block.grain_tally(self, channel: Int, number: Int) -> Tally {
   opaque
 
   if @header.slice_instants is none {
@@ -52,7 +53,7 @@ spec fn Block.part_tally(self, channel: Int, number: Int) -> Tally {
   }
 
   found = format.measurement_in(@bytes, @header, channel, number)
-  found.tally(@header.part_start(number + 1) - @header.part_start(number))
+  found.tally(@header.grain_start(number + 1) - @header.grain_start(number))
 }
 
 // Cutting a band or a period in two never loses a sample or counts one twice.
@@ -110,8 +111,8 @@ pub fn Recording.spectrum(
   claim if succeeds {
     every at, each in result.cells {
       cell.tally_of(each) == @tally(
-        grid.part(band, row_channels, at / result.columns),
-        grid.part(period, column_instants, at % result.columns),
+        grid.bin(band, row_channels, at / result.columns),
+        grid.bin(period, column_instants, at % result.columns),
       )
     }
   }
@@ -131,7 +132,7 @@ pub fn Recording.spectrum(
     invariant cell.total(cells)
       == @tally(Span { ..band, end: grid.edge(band, row_channels, row) }, period)
 
-    own = rows.part(row)
+    own = rows.bin(row)
     proof bands_join(@blocks, band, own.end, period)
     proof bands_join(@blocks, Span { ..band, end: own.end }, own.start, period)
     @add_row(own, columns, edit cells, edit unpacked)
@@ -158,7 +159,7 @@ fn Recording.add_row(
 
   claim if succeeds {
     every at in old cells.size..cells.size {
-      cell.tally_of(cells[at]) == @tally(band, grid.part(period, columns.size, at - old cells.size))
+      cell.tally_of(cells[at]) == @tally(band, grid.bin(period, columns.size, at - old cells.size))
     }
   }
 
@@ -173,7 +174,7 @@ fn Recording.add_row(
     invariant not @tally(band, done).is_damaged
       and cell.total(cells) == cell.total(old cells).plus(@tally(band, done))
 
-    own = columns.part(column)
+    own = columns.bin(column)
     proof periods_join(@blocks, band, period, own.end)
     proof periods_join(@blocks, band, Span { ..period, end: own.end }, own.start)
     cells.push(@add_up(band, own, edit unpacked))
@@ -218,7 +219,7 @@ fn Block.add_up(self, band: Span, period: Span, edit unpacked: List<i16>) -> Cel
     cell.tally_of(result) == expected and expected.count <= 4 * @bytes.size
   }
 
-  (start, end) = (@header.parts_before(period.start), @header.parts_before(period.end))
+  (start, end) = (@header.grains_before(period.start), @header.grains_before(period.end))
 
   // Most of the columns that are narrower than a slice are empty, however wide the band.
   if start == end {
@@ -249,7 +250,7 @@ fn Block.add_up(self, band: Span, period: Span, edit unpacked: List<i16>) -> Cel
 // Adds up one frequency's unpacked samples, from number `start` up to `end`.
 fn Block.estimate(self, channel: Size, start: Size, end: Size, edit unpacked: List<i16>) -> Cell?
     fails Damaged {
-  spec expected = @parts_tally(channel, start, end)
+  spec expected = @grains_tally(channel, start, end)
 
   proved require @header.slice_instants is none,
     channel < @header.channels,
@@ -269,7 +270,7 @@ fn Block.estimate(self, channel: Size, start: Size, end: Size, edit unpacked: Li
 
 // Adds up one frequency's measurements, from slice number `start` up to `end`.
 fn Block.add_slices(self, channel: Size, start: Size, end: Size) -> Cell? fails Damaged {
-  spec expected = @parts_tally(channel, start, end)
+  spec expected = @grains_tally(channel, start, end)
 
   proved require channel < @header.channels, start < end <= @header.slices()
   claim fails == expected.is_damaged
@@ -279,13 +280,13 @@ fn Block.add_slices(self, channel: Size, start: Size, end: Size) -> Cell? fails 
 
   var total: Cell? = none
   for slice in start..end {
-    invariant cell.tally_of(total) == @parts_tally(channel, start, slice)
-    invariant cell.tally_of(total).count <= @header.part_start(slice) - @start()
+    invariant cell.tally_of(total) == @grains_tally(channel, start, slice)
+    invariant cell.tally_of(total).count <= @header.grain_start(slice) - @start()
 
-    proof parts_join(self, channel, start, slice + 1, end)
+    proof grains_join(self, channel, start, slice + 1, end)
     found = format.read_measurement(@bytes, @header, channel, slice)
-    count = @header.part_size(slice)
-    prove @part_tally(channel, slice) == found.tally(count)
+    count = @header.grain_size(slice)
+    prove @grain_tally(channel, slice) == found.tally(count)
     if not found.is_possible(count) { fail :bad_measurement(@offset) }
     total = cell.joined(total, cell.measured(found, count))
   }

@@ -1,5 +1,5 @@
-// Measures each frequency's signal over a block. The sums are exact, so every processor gets the
-// same answers.
+// Works out each frequency's mean and deviation over a block. The sums are exact, so every
+// processor gets the same answers.
 
 must not panic
 

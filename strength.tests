@@ -2,7 +2,7 @@ import ./gather
 import ./tests/plain
 import ./tests/signals
 
-fn measure(samples: [i16], channels: Int, instants: Int) -> List<Strength> {
+fn strengths_of(samples: [i16], channels: Int, instants: Int) -> List<Strength> {
   var gathered = List.filled(channels.ceil_div(lanes), gather.Gathered.new())
   gather.add_run(gather.Run.of(samples, channels), edit gathered)
   all = gathered.map(strip => of_sums(Sums.new(), strip.sums, instants))
@@ -10,16 +10,16 @@ fn measure(samples: [i16], channels: Int, instants: Int) -> List<Strength> {
 }
 
 fn expect_plain_strengths(samples: [i16], channels: Int) {
-  measured = measure(samples, channels, samples.size / channels)
-  expect measured.size == channels
-  for channel, strength in measured {
+  found = strengths_of(samples, channels, samples.size / channels)
+  expect found.size == channels
+  for channel, strength in found {
     expected = plain.signal_of(plain.history_of(samples, channels, channel))
     expect strength.mean == expected.mean and strength.deviation == expected.deviation
   }
 }
 
 test "two frequencies, worked by hand" {
-  expect measure([-3, 100, 3, 101, -3, 101, 3, 100], 2, 4)
+  expect strengths_of([-3, 100, 3, 101, -3, 101, 3, 100], 2, 4)
     == [Strength { mean: 0, deviation: 3 }, Strength { mean: 100, deviation: 1 }]
 }
 

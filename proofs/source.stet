@@ -121,12 +121,12 @@ proof fn measurements_read_back(given: Source, block: Block, header: Header, byt
     prove every channel in 0..header.channels {
       every slice in 0..header.slices() {
         format.measurement_in(bytes, header, channel, slice)
-          .is_of(given.between(channel, header.part_start(slice), header.part_start(slice + 1)))
+          .is_of(given.between(channel, header.grain_start(slice), header.grain_start(slice + 1)))
       }
     } by {
       measurement_reads_back(block, header, length, bytes, channel, slice)
       prove model.slice(block.samples_of(channel), slice, length)
-        == given.between(channel, header.part_start(slice), header.part_start(slice + 1))
+        == given.between(channel, header.grain_start(slice), header.grain_start(slice + 1))
     }
   }
 }

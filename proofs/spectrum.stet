@@ -2,13 +2,13 @@ part of recording
 
 // Cutting a tally in two
 
-proof fn parts_join(block: Block, channel: Int, start: Int, middle: Int, end: Int) {
+proof fn grains_join(block: Block, channel: Int, start: Int, middle: Int, end: Int) {
   require start <= middle <= end
-  claim block.parts_tally(channel, start, end)
-    == block.parts_tally(channel, start, middle).plus(block.parts_tally(channel, middle, end))
+  claim block.grains_tally(channel, start, end)
+    == block.grains_tally(channel, start, middle).plus(block.grains_tally(channel, middle, end))
   decreases end - middle
 
-  if middle < end { parts_join(block, channel, start, middle, end - 1) }
+  if middle < end { grains_join(block, channel, start, middle, end - 1) }
 }
 
 proof fn block_bands_join(block: Block, start: Int, middle: Int, end: Int, period: Span) {
@@ -34,12 +34,12 @@ proof fn block_periods_join(block: Block, start: Int, end: Int, period: Span, in
   if start < end {
     block_periods_join(block, start, end - 1, period, instant)
     header = block.header
-    parts_join(
+    grains_join(
       block,
       end - 1,
-      header.parts_before(period.start),
-      header.parts_before(instant),
-      header.parts_before(period.end),
+      header.grains_before(period.start),
+      header.grains_before(instant),
+      header.grains_before(period.end),
     )
   }
 }
@@ -82,7 +82,7 @@ proof fn blocks_join(blocks: [Block], middle: Int, band: Span, period: Span) {
 // Empty tallies
 
 proof fn block_adds_nothing(block: Block, start: Int, end: Int, period: Span) {
-  require block.header.parts_before(period.start) == block.header.parts_before(period.end)
+  require block.header.grains_before(period.start) == block.header.grains_before(period.end)
   claim block.tally(start, end, period) == tally.nothing()
   decreases end - start
 
@@ -105,7 +105,7 @@ proof fn blocks_add_nothing(blocks: [Block], band: Span, period: Span) {
 
 proof fn estimates(block: Block, channel: Int, start: Int, end: Int) {
   require block.header.slice_instants is none, start <= end
-  claim block.parts_tally(channel, start, end)
+  claim block.grains_tally(channel, start, end)
     == if block.label(channel) is some(label) {
       tally.of_unpacked(
         decode.values(block.history(channel)[label_size..], label.scale, start, end)
@@ -138,21 +138,23 @@ proof fn slices_are_true(block: Block, given: Source, channel: Int, start: Int, 
   require given.is_measured_in(block.bytes, header), 0 <= channel < header.channels
   require header.slice_instants is not none, 0 <= start <= end <= header.slices()
 
-  claim block.parts_tally(channel, start, end)
-    == tally.of_originals(given.between(channel, header.part_start(start), header.part_start(end)))
+  claim block.grains_tally(channel, start, end) == tally.of_originals(
+    given.between(channel, header.grain_start(start), header.grain_start(end))
+  )
 
   decreases end - start
 
   if start < end {
     slices_are_true(block, given, channel, start, end - 1)
-    before = given.between(channel, header.part_start(start), header.part_start(end - 1))
-    last = given.between(channel, header.part_start(end - 1), header.part_start(end))
-    prove header.part_start(start) <= header.part_start(end - 1) < header.part_start(end)
-    prove given.between(channel, header.part_start(start), header.part_start(end)) == before + last
+    before = given.between(channel, header.grain_start(start), header.grain_start(end - 1))
+    last = given.between(channel, header.grain_start(end - 1), header.grain_start(end))
+    prove header.grain_start(start) <= header.grain_start(end - 1) < header.grain_start(end)
+    prove given.between(channel, header.grain_start(start), header.grain_start(end))
+      == before + last
     tally.samples_join(before, last)
     found = format.measurement_in(block.bytes, header, channel, end - 1)
     measurement.true_is_possible(found, last)
-    prove block.part_tally(channel, end - 1) == tally.of_originals(last)
+    prove block.grain_tally(channel, end - 1) == tally.of_originals(last)
   }
 }
 
@@ -175,9 +177,9 @@ proof fn block_is_true(block: Block, given: Source, start: Int, end: Int, period
 
   if start < end {
     block_is_true(block, given, start, end - 1, period)
-    (from, to) = (header.parts_before(period.start), header.parts_before(period.end))
-    prove header.part_start(from) == source.boundary(header, period.start)
-      and header.part_start(to) == source.boundary(header, period.end)
+    (from, to) = (header.grains_before(period.start), header.grains_before(period.end))
+    prove header.grain_start(from) == source.boundary(header, period.start)
+      and header.grain_start(to) == source.boundary(header, period.end)
     if header.slice_instants is none {
       estimates(block, end - 1, from, to)
     } else {

@@ -261,7 +261,7 @@ fn stored_value(history: [u8], bits: Int, at: Int) -> Int {
   value_of(code, Ladder { bits, low, step })
 }
 
-// The cells of each row in turn. `band` and `period` each have a start, an end and a part's size.
+// The cells of each row in turn. `band` and `period` each have a start, an end and a bin's size.
 pub fn spectrum(all: [Counted], band: [Int; 3], period: [Int; 3]) -> List<Totals?> {
   rows = (band[1] - band[0] + band[2] - 1) / band[2]
   columns = (period[1] - period[0] + period[2] - 1) / period[2]
