@@ -161,6 +161,7 @@ inline fn whole_squares(earlier: HalfSums, latest: HalfSums, k: Size) -> u64 {
   (u64(high_squares) << 16) + u64(low_squares)
 }
 
+// Undoes the zipping, so that each lane's value is in its own place again.
 inline fn in_order<T: Plain>(front: [T; half], back: [T; half]) -> [T; lanes] {
   claim every k in 0..lanes {
     identical(result[k], if k % 8 < 4 { front[k / 8 * 4 + k % 4] } else { back[k / 8 * 4 + k % 4] })
@@ -187,20 +188,18 @@ pub simd fn of_sums(earlier: Sums, latest: Sums, instants: InstantCount) -> Stre
   proof joined_sums(earlier, latest)
   (front_means, front_deviations) = of_half(earlier.front, latest.front, instants)
   (back_means, back_deviations) = of_half(earlier.back, latest.back, instants)
-  var means: Row = [0; lanes], deviations: Words = [0; lanes]
-  for k in 0..lanes {
-    invariant every lane in 0..k {
-      Strength { mean: means[lane], deviation: deviations[lane] }
-        == model.strength_of(column(rows, lane))
-    }
-
-    from = k / 8 * 4 + k % 4
-    means[k] = if k % 8 < 4 { front_means[from] } else { back_means[from] }
-    deviations[k] = if k % 8 < 4 { front_deviations[from] } else { back_deviations[from] }
-    proof joined_lane(earlier, latest, k)
+  strengths = Strengths {
+    means: in_order(front_means, back_means),
+    deviations: in_order(front_deviations, back_deviations),
   }
 
-  Strengths { means, deviations }
+  prove every lane in 0..lanes {
+    strengths.of_lane(lane) == model.strength_of(column(rows, lane))
+  } by {
+    joined_lane(earlier, latest, lane)
+  }
+
+  strengths
 }
 
 inline fn of_half(
