@@ -8,7 +8,7 @@ must not panic
 part proofs/gather
 
 import ./strength { Sums }
-import ./strips { ChannelCount, Row, lanes, row_at }
+import ./strips { ChannelCount, Row, Rows, lanes, row_at, tallest_tile }
 
 // How many instants of a strip are added up in registers before the next strip's turn.
 const instants_per_pass = 16
@@ -64,6 +64,16 @@ pub fn Gathered.clear(edit self) {
 
   @sums = Sums.new()
   @count = 0
+}
+
+// All that was gathered for one strip of a block.
+pub data WholeStrip { earlier: read Gathered, latest: read Gathered }
+  where earlier.rows().size % tallest_tile == 0
+
+pub inline fn WholeStrip.rows(self) -> Rows {
+  claim result.all() == @earlier.sums.added + @latest.sums.added
+
+  Rows { earlier: @earlier.rows(), latest: @latest.rows() }
 }
 
 // Adds a run's first strips to these.

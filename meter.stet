@@ -4,7 +4,7 @@ must not panic
 
 part proofs/meter
 
-import ./gather { Gathered }
+import ./gather { WholeStrip }
 import ./measurement { Measurement }
 import ./model
 import ./strength { Sums, Totals }
@@ -49,42 +49,37 @@ inline fn add_rows(rows: [Row], edit sums: Sums, edit extremes: Extremes) {
   }
 }
 
-inline fn measure_slice(
-  earlier: Gathered,
-  latest: Gathered,
-  start: Size,
-  end: Size,
-) -> (Totals, Extremes) {
-  spec rows = earlier.sums.added + latest.sums.added
+inline fn measure_slice(strip: WholeStrip, start: Size, end: Size) -> (Totals, Extremes) {
+  spec all = strip.rows().all()
 
-  proved require start < end <= rows.size <= 0xffff
-  claim result.0.are_of(rows[start..end]) and result.1.are_of(rows[start..end])
+  proved require start < end <= all.size <= 0xffff
+  claim result.0.are_of(all[start..end]) and result.1.are_of(all[start..end])
 
-  split = earlier.rows().size
+  rows = strip.rows()
   var extremes = Extremes {}
 
   // The whole block was added up as it was gathered.
-  if end - start == split + latest.rows().size {
-    extremes.add_all(earlier.rows(), proof_only([]))
-    extremes.add_all(latest.rows(), earlier.sums.added)
-    return (strength.totals(earlier.sums, latest.sums), extremes)
+  if end - start == rows.earlier.size + rows.latest.size {
+    extremes.add_all(rows.earlier, proof_only([]))
+    extremes.add_all(rows.latest, proof_only(rows.earlier))
+    return (strength.totals(strip.earlier.sums, strip.latest.sums), extremes)
   }
 
+  (earlier, latest) = rows.between(start, end)
   var sums = Sums.new()
-  add_rows(earlier.rows()[min(start, split)..min(end, split)], edit sums, edit extremes)
-  add_rows(latest.rows()[max(start - split, 0)..max(end - split, 0)], edit sums, edit extremes)
+  add_rows(earlier, edit sums, edit extremes)
+  add_rows(latest, edit sums, edit extremes)
   (strength.totals(sums, Sums.new()), extremes)
 }
 
 // Adds the measurements of a strip's first `width` frequencies to `output`.
 pub simd fn measure_strip(
-  earlier: Gathered,
-  latest: Gathered,
+  strip: WholeStrip,
   slice_instants: InstantCount,
   width: Size,
   edit output: List<u8>,
 ) {
-  spec rows = earlier.sums.added + latest.sums.added
+  spec rows = strip.rows().all()
   spec each_size = rows.size.ceil_div(slice_instants) * measurement.size
 
   proved require width <= lanes, rows.size <= 0xffff
@@ -94,7 +89,7 @@ pub simd fn measure_strip(
       == model.measurements(column(rows, lane), slice_instants)
   }
 
-  instants = earlier.rows().size + latest.rows().size
+  instants = strip.earlier.rows().size + strip.latest.rows().size
   slices = instants.ceil_div(slice_instants)
   offset = output.size
   output.grow_by(width * slices * measurement.size, 0)
@@ -106,7 +101,7 @@ pub simd fn measure_strip(
 
     start = slice * slice_instants
     end = min(start + slice_instants, instants)
-    (totals, extremes) = measure_slice(earlier, latest, start, end)
+    (totals, extremes) = measure_slice(strip, start, end)
     write_slice(totals, extremes, width, slices, slice, edit bytes, proof_only(rows[start..end]))
     prove every lane in 0..width {
       every done in 0..slice + 1 { has_slice(bytes, rows, slice_instants, slices, lane, done) }

@@ -7,7 +7,7 @@ part proofs/section
 import ./encode
 import ./format { Header }
 import ./gain { Background, Percent }
-import ./gather { Gathered, Run }
+import ./gather { Gathered, Run, WholeStrip }
 import ./meter
 import ./model { Block }
 import ./scale { Scale }
@@ -238,13 +238,13 @@ pub fn Section.write(
     }
 
     if header.slice_instants is some(slice_instants) {
-      (earlier, latest) = (@earlier[index], @latest[index - group_start])
+      strip = WholeStrip { earlier: @earlier[index], latest: @latest[index - group_start] }
       spec before = @measurements
-      meter.measure_strip(earlier, latest, slice_instants, width, edit @measurements)
+      meter.measure_strip(strip, slice_instants, width, edit @measurements)
       proof measures_more(
         @measurements,
         before,
-        earlier.sums.added + latest.sums.added,
+        strip.rows().all(),
         block,
         slice_instants,
         @first_channel,
@@ -554,10 +554,10 @@ fn strengths_of_part(rows: Rows, start: Size, length: InstantCount) -> Strengths
     result.of_lane(lane) == model.strength_of(column(rows.all(), lane)[start..start + length])
   }
 
-  split = rows.earlier.size
+  (earlier_rows, latest_rows) = rows.between(start, start + length)
   var earlier = Sums.new(), latest = Sums.new()
-  earlier.add_all(rows.earlier[min(start, split)..min(start + length, split)])
-  latest.add_all(rows.latest[max(start - split, 0)..max(start + length - split, 0)])
+  earlier.add_all(earlier_rows)
+  latest.add_all(latest_rows)
 
   strength.of_sums(earlier, latest, length)
 }

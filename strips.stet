@@ -25,6 +25,18 @@ pub data Rows { earlier: [Row], latest: [Row] } where earlier.size % tallest_til
 
 pub spec fn Rows.all(self) -> [Row] { @earlier + @latest }
 
+// The earlier and the latest rows among those from number `start` up to `end`.
+pub inline fn Rows.between(self, start: Size, end: Size) -> ([Row], [Row]) {
+  proved require start <= end <= @all().size
+  claim result.0 + result.1 == @all()[start..end]
+
+  split = @earlier.size
+  (
+    @earlier[min(start, split)..min(end, split)],
+    @latest[max(start - split, 0)..max(end - split, 0)],
+  )
+}
+
 // One lane's samples.
 pub spec fn column(rows: [Row], lane: Int) -> [i16] {
   claim result.size == rows.size
