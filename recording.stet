@@ -92,6 +92,26 @@ fn Block.history_bytes(self, channel: Size) -> [u8] {
   @bytes[header_size + channel * size..][..size]
 }
 
+// Adds one frequency's samples, from number `start` up to `end`, to a list, and returns their
+// label.
+inline fn Block.read(self, channel: Size, start: Size, end: Size, edit samples: List<i16>) -> Label
+    fails Damaged {
+  proved require channel < @header.channels, start <= end <= @header.instants
+  claim succeeds == (@label(channel) is not none)
+  claim if succeeds {
+    @label(channel) == result
+      and result.clipped <= @header.instants
+      and samples
+        == old samples + decode.values(@history(channel)[label_size..], result.scale, start, end)
+  }
+
+  bytes = @history_bytes(channel)
+  prove @label(channel) == format.read_label(bytes[..label_size], @header)
+  label = format.read_label(bytes[..label_size], @header) else fail :bad_scale(@offset)
+  decode.read_values(bytes[label_size..], start, end - start, label.scale, edit samples)
+  label
+}
+
 // Asks for a history's first kilobyte. The processor fetches the rest by itself as that's read.
 fn Block.prefetch_history(self, channel: Int) {
   if not (0 <= channel < @header.channels) { return }
@@ -435,18 +455,12 @@ fn History.read(edit self, blocks: [Block], channel: Size, period: Span) fails D
 
     // A history lies in many places, which are fetched ahead in the order that they'll be read.
     blocks[(at + 2) % blocks.size].prefetch_history(channel + (at + 2) / blocks.size)
-    bytes = block.history_bytes(channel)
-    prove block.label(channel) == format.read_label(bytes[..label_size], block.header)
-    label = format.read_label(bytes[..label_size], block.header) else fail :bad_scale(block.offset)
     whole = Span { start: block.start(), end: block.end() }
+    (start, end) = (max(period.start, whole.start), min(period.end, whole.end))
+    spec before = @samples
+    label = block.read(channel, start - whole.start, end - whole.start, edit @samples)
     @stretches.push(Stretch { period: whole, scale: label.scale, clipped: label.clipped })
     @clipped += label.clipped
-
-    start = max(period.start, whole.start)
-    count = min(period.end, whole.end) - start
-    codes = bytes[label_size..]
-    spec before = @samples
-    decode.read_values(codes, start - whole.start, count, label.scale, edit @samples)
     prove block.is_read_into(@samples, channel, period)
     prove every done in 0..at { blocks[done].is_read_into(@samples, channel, period) } by {
       stays_read(blocks[done], before, @samples, channel, period)

@@ -261,10 +261,8 @@ fn Block.estimate(self, channel: Size, start: Size, end: Size, edit unpacked: Li
   }
 
   proof estimates(self, channel, start, end)
-  bytes = @history_bytes(channel)
-  label = format.read_label(bytes[..label_size], @header) else fail :bad_scale(@offset)
   unpacked.clear()
-  decode.read_values(bytes[label_size..], start, end - start, label.scale, edit unpacked)
+  _ = @read(channel, start, end, edit unpacked)
   cell.estimated(unpacked)
 }
 
