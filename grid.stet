@@ -2,7 +2,7 @@
 
 must not panic
 
-import ./recording { Span }
+import ./spans { Span }
 
 pub const most_cells = 1 << 24
 

@@ -6,8 +6,9 @@ import ./cell { Cell }
 import ./format { Damaged, Header }
 import ./grid { BadGrid }
 import ./packer { Options, Packer, Refused }
-import ./recording { History, Recording, Span, Spectrum, Unavailable }
+import ./recording { History, Recording, Spectrum, Unavailable }
 import ./source { Source }
+import ./spans { Span }
 import ./strips { ChannelCount }
 
 // A push takes this many instants, or as many as are left.
@@ -154,7 +155,7 @@ spec fn is_true_cell(
   row: Span,
   column: Span,
 ) -> Bool {
-  cell.tally_of(found) == given.tally(headers, row.start, row.end, column.start, column.end)
+  cell.tally_of(found) == given.tally(headers, row, column)
 }
 
 // Opens and unpacks some bytes that store the `whole` period of a source.

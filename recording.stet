@@ -14,10 +14,8 @@ import ./measurement
 import ./model
 import ./scale { Scale }
 import ./source { Source }
+import ./spans { Span }
 import ./tally { Tally }
-
-// The frequencies or instants from `start` up to, but not including, `end`.
-pub data Span { start: Int, end: Int }
 
 // What one block says about one frequency. A block doesn't record which samples it clipped, so
 // `period` and `clipped` are the whole block's, even if only part of it was asked for.

@@ -8,6 +8,7 @@ import ./gain { Percent }
 import ./measurement
 import ./model { Block, Stream }
 import ./scale { Depth, Scale }
+import ./spans { Span }
 import ./strips { ChannelCount, InstantCount }
 import ./tally { Tally }
 
@@ -68,37 +69,21 @@ pub spec fn Source.is_measured_in(self, block: [u8], header: Header) -> Bool {
   }
 }
 
-// The totals of the original samples of the frequencies from `start` up to `end`, in the slices of
-// these blocks that begin at the instants from `from` up to `to`.
-pub spec fn Source.tally(
-  self,
-  headers: [Header],
-  start: Int,
-  end: Int,
-  from: Int,
-  to: Int,
-) -> Tally {
+// The totals of a band's original samples, in the slices of these blocks that begin in a period.
+pub spec fn Source.tally(self, headers: [Header], band: Span, period: Span) -> Tally {
   claim not result.is_damaged
 
   last = headers.last() else return tally.nothing()
-  @tally(headers[..headers.size - 1], start, end, from, to)
-    .plus(@block_tally(last, start, end, from, to))
+  @tally(headers[..headers.size - 1], band, period).plus(@block_tally(last, band, period))
 }
 
-pub spec fn Source.block_tally(
-  self,
-  header: Header,
-  start: Int,
-  end: Int,
-  from: Int,
-  to: Int,
-) -> Tally {
+pub spec fn Source.block_tally(self, header: Header, band: Span, period: Span) -> Tally {
   claim not result.is_damaged and result.estimated == 0
-  decreases end - start
+  decreases band.end - band.start
 
-  if end <= start { return tally.nothing() }
-  last = @between(end - 1, boundary(header, from), boundary(header, to))
-  @block_tally(header, start, end - 1, from, to).plus(tally.of_originals(last))
+  if band.end <= band.start { return tally.nothing() }
+  last = @between(band.end - 1, boundary(header, period.start), boundary(header, period.end))
+  @block_tally(header, Span { ..band, end: band.end - 1 }, period).plus(tally.of_originals(last))
 }
 
 // The first instant, at or after this one, at which one of a block's slices begins, or else the

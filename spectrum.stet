@@ -83,7 +83,7 @@ internal proof fn unestimated_is_true(opened: Recording, given: Source, band: Sp
   require 0 <= band.start <= band.end <= opened.channels, period.start <= period.end
   require found.estimated == 0 and not found.is_damaged
 
-  claim found == given.tally(opened.headers(), band.start, band.end, period.start, period.end)
+  claim found == given.tally(opened.headers(), band, period)
 
   blocks_are_true(opened.blocks, given, band, period)
 }

@@ -11,6 +11,7 @@ import ./grid
 import ./packer
 import ./recording
 import ./scale
+import ./spans
 import ./strips
 
 // Writing
@@ -20,7 +21,7 @@ pub type Refused = packer.Refused
 
 // Reading
 pub type Recording = recording.Recording
-pub type Span = recording.Span
+pub type Span = spans.Span
 pub type History = recording.History
 pub type Stretch = recording.Stretch
 pub type Spectrum = recording.Spectrum

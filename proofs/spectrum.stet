@@ -163,35 +163,34 @@ spec fn is_honest(found: Tally, truth: Tally) -> Bool {
   found.estimated >= 0 and (found == truth or found.estimated > 0 or found.is_damaged)
 }
 
-proof fn block_is_true(block: Block, given: Source, start: Int, end: Int, period: Span) {
+proof fn block_is_true(block: Block, given: Source, band: Span, period: Span) {
   spec header = block.header
-  spec found = block.tally(start, end, period)
-  spec truth = given.block_tally(header, start, end, period.start, period.end)
+  spec found = block.tally(band.start, band.end, period)
+  spec truth = given.block_tally(header, band, period)
 
-  require given.is_measured_in(block.bytes, header), 0 <= start <= end <= header.channels
+  require given.is_measured_in(block.bytes, header), 0 <= band.start <= band.end <= header.channels
   require period.start <= period.end
 
   claim is_honest(found, truth) and if header.slice_instants is not none { found == truth }
 
-  decreases end - start
+  decreases band.end - band.start
 
-  if start < end {
-    block_is_true(block, given, start, end - 1, period)
+  if band.start < band.end {
+    block_is_true(block, given, Span { ..band, end: band.end - 1 }, period)
     (from, to) = (header.grains_before(period.start), header.grains_before(period.end))
     prove header.grain_start(from) == source.boundary(header, period.start)
       and header.grain_start(to) == source.boundary(header, period.end)
     if header.slice_instants is none {
-      estimates(block, end - 1, from, to)
+      estimates(block, band.end - 1, from, to)
     } else {
-      slices_are_true(block, given, end - 1, from, to)
+      slices_are_true(block, given, band.end - 1, from, to)
     }
   }
 }
 
 proof fn blocks_are_true(blocks: [Block], given: Source, band: Span, period: Span) {
   spec found = tally_of(blocks, band, period)
-  spec truth =
-    given.tally(blocks.map(block => block.header), band.start, band.end, period.start, period.end)
+  spec truth = given.tally(blocks.map(block => block.header), band, period)
 
   require 0 <= band.start <= band.end, period.start <= period.end
   require every block in blocks {
@@ -205,7 +204,7 @@ proof fn blocks_are_true(blocks: [Block], given: Source, band: Span, period: Spa
 
   if blocks.last() is some(last) {
     blocks_are_true(blocks[..blocks.size - 1], given, band, period)
-    block_is_true(last, given, band.start, band.end, period)
+    block_is_true(last, given, band, period)
   }
 }
 
@@ -218,8 +217,7 @@ internal proof fn stored_tally_is_true(
 ) {
   require opened.stores(given, whole.start, whole.end), given.slice_instants is not none
   require 0 <= band.start <= band.end <= given.channels, period.start <= period.end
-  claim opened.tally(band, period)
-    == given.tally(opened.headers(), band.start, band.end, period.start, period.end)
+  claim opened.tally(band, period) == given.tally(opened.headers(), band, period)
   claim not opened.tally(band, period).is_damaged
 
   blocks_are_true(opened.blocks, given, band, period)
