@@ -1,9 +1,10 @@
-// Finds a band and a period in a series of blocks, and unpacks it or adds it up.
+// Finds a band and a period in a series of blocks, and unpacks it or adds it up. The terms that
+// its claims use are in recording_terms.stet.
 
 // No bytes, band or period can crash a reader.
 must not panic
 
-part spectrum, proofs/recording, proofs/spectrum
+part spectrum, recording_terms, end_to_end, proofs/recording, proofs/spectrum, proofs/end_to_end
 
 import parallel
 import ./cell { Cell }
@@ -25,34 +26,6 @@ pub data Stretch { period: Span, scale: Scale, clipped: u16 }
 // period touches. `clipped` is the total of the stretches' counts.
 pub data History { channel: Int, samples: List<i16>, stretches: List<Stretch>, clipped: Int }
 
-// Whether this is all that a reader was promised of one of a receiver's frequencies.
-internal spec fn History.is_true_to(self, given: Source, channel: Int, period: Span) -> Bool {
-  opaque
-
-  @channel == channel
-    and @samples.size == period.end - period.start
-    and @clipped == @stretches.sum(stretch => stretch.clipped)
-    and (every stretch in @stretches { stretch.counts_truly(given, channel) })
-    and every at, sample in @samples {
-      any stretch in @stretches {
-        stretch.explains(sample, given.sample(channel, period.start + at), period.start + at)
-      }
-    }
-}
-
-spec fn Stretch.counts_truly(self, given: Source, channel: Int) -> Bool {
-  @clipped == model.clipped(@scale, given.between(channel, @period.start, @period.end))
-    and 100 * @clipped <= given.limit * (@period.end - @period.start)
-}
-
-spec fn Stretch.explains(self, sample: i16, original: i16, instant: Int) -> Bool {
-  opaque
-
-  @period.start <= instant < @period.end
-    and sample == @scale.value_of(@scale.code_of(original))
-    and (@scale.clips(original) or (sample - original).abs() <= @scale.step / 2)
-}
-
 // `missing` has the first instant of the period that no block holds.
 pub type Unavailable = no_such_band | backward_period | missing(Int)
 
@@ -71,52 +44,6 @@ type Block { header: Header, offset: Size, bytes: [u8] } where bytes.size == hea
 fn Block.start(self) -> Int { @header.first_instant }
 fn Block.end(self) -> Int { @header.end_instant() }
 
-spec fn Block.holds(self, instant: Int) -> Bool { @start() <= instant < @end() }
-
-spec fn Block.touches(self, period: Span) -> Bool {
-  max(@start(), period.start) < min(@end(), period.end)
-}
-
-spec fn Block.history(self, channel: Int) -> [u8] { format.history_in(@bytes, @header, channel) }
-
-spec fn Block.label(self, channel: Int) -> Label? { format.label_in(@history(channel), @header) }
-
-fn Block.history_bytes(self, channel: Size) -> [u8] {
-  proved require channel < @header.channels
-  claim result.size == @header.history_size()
-  claim result == @history(channel)
-
-  size = @header.history_size()
-  @bytes[header_size + channel * size..][..size]
-}
-
-// Adds one frequency's samples, from number `start` up to `end`, to a list, and returns their
-// label.
-inline fn Block.read(self, channel: Size, start: Size, end: Size, edit samples: List<i16>) -> Label
-    fails Damaged {
-  proved require channel < @header.channels, start <= end <= @header.instants
-  claim succeeds == (@label(channel) is not none)
-  claim if succeeds {
-    @label(channel) == result
-      and result.clipped <= @header.instants
-      and samples
-        == old samples + decode.values(@history(channel)[label_size..], result.scale, start, end)
-  }
-
-  bytes = @history_bytes(channel)
-  prove @label(channel) == format.read_label(bytes[..label_size], @header)
-  label = format.read_label(bytes[..label_size], @header) else fail :bad_scale(@offset)
-  decode.read_values(bytes[label_size..], start, end - start, label.scale, edit samples)
-  label
-}
-
-// Asks for a history's first kilobyte. The processor fetches the rest by itself as that's read.
-fn Block.prefetch_history(self, channel: Int) {
-  if not (0 <= channel < @header.channels) { return }
-  size = @header.history_size()
-  for offset in 0..min(size, 1024) by 64 { @bytes.prefetch(header_size + channel * size + offset) }
-}
-
 // An index of blocks, which borrows their bytes. An instant or a frequency's number never means two
 // different things in it.
 pub type Recording { channels: Size, blocks: List<Block> }
@@ -126,34 +53,6 @@ pub type Recording { channels: Size, blocks: List<Block> }
   }
 
   claim every at, block in @blocks { block.offset == offset_after(@blocks, at) }
-
-// Whether these blocks are the bytes' own, end to end, with none left out.
-spec fn tiles(blocks: [Block], bytes: [u8], end: Int) -> Bool {
-  end == offset_after(blocks, blocks.size) and every at, block in blocks {
-    block.offset == offset_after(blocks, at) and block.is_in(bytes)
-  }
-}
-
-spec fn offset_after(blocks: [Block], count: Int) -> Int {
-  if blocks.get(count - 1) is some(last) { last.offset + last.bytes.size } else { 0 }
-}
-
-spec fn Block.is_in(self, bytes: [u8]) -> Bool {
-  opaque
-
-  @offset + @bytes.size <= bytes.size
-    and @bytes == bytes[@offset..@offset + @bytes.size]
-    and format.header_of(bytes[@offset..]) == @header
-}
-
-// Whether its blocks have each of a receiver's instants from `start` up to `end`.
-internal spec fn Recording.stores(self, given: Source, start: Int, end: Int) -> Bool {
-  opaque
-
-  (every block in @blocks {
-    block.header.channels == given.channels and given.is_in_block(block.bytes, block.header)
-  }) and every instant in start..end { is_held(@blocks, instant) }
-}
 
 // Takes any whole blocks that have the same number of frequencies, in order and with no overlap.
 // There may be gaps, so one block is enough. Only their headers are read here, unless the bytes end
@@ -229,67 +128,6 @@ pub fn Recording.period(self) -> Span {
 
   first = @blocks.first() else return Span { start: 0, end: 0 }
   Span { start: first.start(), end: @blocks[@blocks.size - 1].end() }
-}
-
-spec fn Recording.touching(self, period: Span) -> [Block] {
-  opaque
-
-  @blocks.filter(block => block.touches(period))
-}
-
-spec fn Recording.holds(self, period: Span) -> Bool {
-  opaque
-
-  every instant in period.start..period.end { is_held(@blocks, instant) }
-}
-
-spec fn is_held(blocks: [Block], instant: Int) -> Bool {
-  any block in blocks { block.holds(instant) }
-}
-
-// Whether each of these blocks has a possible label for a frequency.
-spec fn is_sound(blocks: [Block], channel: Int) -> Bool {
-  opaque
-
-  every block in blocks { block.label(channel) is not none }
-}
-
-spec fn History.is_read_from(self, blocks: [Block], channel: Int, period: Span) -> Bool {
-  opaque
-
-  claim if result {
-    @channel == channel and @samples.size == period.end - period.start
-  }
-
-  @channel == channel
-    and @samples.size == period.end - period.start
-    and @clipped == @stretches.sum(stretch => stretch.clipped)
-    and @stretches.size == blocks.size
-    and every at, block in blocks {
-      block.stretch(channel) == @stretches[at] and block.is_read_into(@samples, channel, period)
-    }
-}
-
-spec fn Block.stretch(self, channel: Int) -> Stretch? {
-  label = try @label(channel)
-  Stretch {
-    period: Span { start: @start(), end: @end() },
-    scale: label.scale,
-    clipped: label.clipped,
-  }
-}
-
-// Whether the block's part of a period's samples is what its codes stand for.
-spec fn Block.is_read_into(self, samples: [i16], channel: Int, period: Span) -> Bool {
-  opaque
-
-  label = @label(channel) else return false
-  codes = @history(channel)[label_size..]
-  start = max(@start(), period.start)
-  end = min(@end(), period.end)
-  start <= end <= period.start + samples.size
-    and samples[start - period.start..end - period.start]
-      == decode.values(codes, label.scale, start - @start(), end - @start())
 }
 
 // Returns a history for each frequency of the band. It reads no other frequency's bytes.
@@ -376,17 +214,6 @@ fn is_worth_sharing(width: Size, length: Int) -> Bool {
   i128(width) * i128(length) >= if length >= 8192 { 1 << 17 } else { 1 << 20 }
 }
 
-// Whether these blocks hold all of a period, with no gap or overlap, and each holds some of it.
-spec fn covers(blocks: [Block], period: Span) -> Bool {
-  if blocks.size == 0 { return period.start == period.end }
-  blocks[0].start() <= period.start < blocks[0].end()
-    and blocks[blocks.size - 1].start() < period.end <= blocks[blocks.size - 1].end()
-    and period.start < period.end
-    and (every at in 1..blocks.size {
-      blocks[at].start() == blocks[at - 1].end() and period.start < blocks[at].start() < period.end
-    })
-}
-
 fn Recording.blocks_of(self, period: Span) -> [Block] fails Unavailable {
   proved require period.start <= period.end
   claim succeeds == @holds(period)
@@ -464,4 +291,40 @@ fn History.read(edit self, blocks: [Block], channel: Size, period: Span) fails D
       stays_read(blocks[done], before, @samples, channel, period)
     }
   }
+}
+
+// Adds one frequency's samples, from number `start` up to `end`, to a list, and returns their
+// label.
+inline fn Block.read(self, channel: Size, start: Size, end: Size, edit samples: List<i16>) -> Label
+    fails Damaged {
+  proved require channel < @header.channels, start <= end <= @header.instants
+  claim succeeds == (@label(channel) is not none)
+  claim if succeeds {
+    @label(channel) == result
+      and result.clipped <= @header.instants
+      and samples
+        == old samples + decode.values(@history(channel)[label_size..], result.scale, start, end)
+  }
+
+  bytes = @history_bytes(channel)
+  prove @label(channel) == format.read_label(bytes[..label_size], @header)
+  label = format.read_label(bytes[..label_size], @header) else fail :bad_scale(@offset)
+  decode.read_values(bytes[label_size..], start, end - start, label.scale, edit samples)
+  label
+}
+
+fn Block.history_bytes(self, channel: Size) -> [u8] {
+  proved require channel < @header.channels
+  claim result.size == @header.history_size()
+  claim result == @history(channel)
+
+  size = @header.history_size()
+  @bytes[header_size + channel * size..][..size]
+}
+
+// Asks for a history's first kilobyte. The processor fetches the rest by itself as that's read.
+fn Block.prefetch_history(self, channel: Int) {
+  if not (0 <= channel < @header.channels) { return }
+  size = @header.history_size()
+  for offset in 0..min(size, 1024) by 64 { @bytes.prefetch(header_size + channel * size + offset) }
 }

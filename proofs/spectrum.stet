@@ -207,26 +207,3 @@ proof fn blocks_are_true(blocks: [Block], given: Source, band: Span, period: Spa
     block_is_true(last, given, band, period)
   }
 }
-
-internal proof fn stored_tally_is_true(
-  opened: Recording,
-  given: Source,
-  whole: Span,
-  band: Span,
-  period: Span,
-) {
-  require opened.stores(given, whole.start, whole.end), given.slice_instants is not none
-  require 0 <= band.start <= band.end <= given.channels, period.start <= period.end
-  claim opened.tally(band, period) == given.tally(opened.headers(), band, period)
-  claim not opened.tally(band, period).is_damaged
-
-  blocks_are_true(opened.blocks, given, band, period)
-}
-
-internal proof fn stored_headers(opened: Recording, given: Source, whole: Span) {
-  require opened.stores(given, whole.start, whole.end)
-  claim every header in opened.headers() { header.slice_instants == given.slice_instants }
-  claim every instant in whole.start..whole.end {
-    any header in opened.headers() { header.first_instant <= instant < header.end_instant() }
-  }
-}
