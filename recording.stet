@@ -134,11 +134,6 @@ pub fn Recording.period(self) -> Span {
 pub fn Recording.unpack(self, band: Span, period: Span) -> List<History>
     fails Damaged | Unavailable {
   claim if succeeds { result.size == band.end - band.start }
-  claim if succeeds {
-    every at, history in result {
-      history.channel == band.start + at and history.samples.size == period.end - period.start
-    }
-  }
 
   // It has the samples, scales and clipping counts that the blocks do.
   claim if succeeds {

@@ -17,13 +17,6 @@ pub proof fn bands_join(block: Block, depth: Depth, start: Int, middle: Int, end
   prove range_list(start, end) == range_list(start, middle) + range_list(middle, end)
 }
 
-pub proof fn one_more_history(block: Block, depth: Depth, start: Int, end: Int) {
-  require start <= end
-  claim block.histories(depth, start, end + 1)
-    == block.histories(depth, start, end)
-      + history(block.scale_at(depth, end), block.samples_of(end))
-}
-
 pub proof fn pieces_make_histories(
   bytes: [u8],
   block: Block,
@@ -40,10 +33,13 @@ pub proof fn pieces_make_histories(
 
   claim bytes[..width * size] == block.histories(depth, first, first + width)
 
-  if width > 0 {
-    pieces_make_histories(bytes, block, depth, first, width - 1, size)
-    one_more_history(block, depth, first, first + width - 1)
-  }
+  pieces_join(
+    bytes,
+    first,
+    width,
+    size,
+    channel => history(block.scale_at(depth, channel), block.samples_of(channel)),
+  )
 }
 
 proof fn clips_fewer(wide: Scale, narrow: Scale, samples: [i16]) {

@@ -38,10 +38,11 @@ proof fn histories_are_pieces(block: Block, depth: Depth, count: Int, size: Int)
       == model.history(block.scale_at(depth, channel), block.samples_of(channel))
   }
 
-  if count > 0 {
-    histories_are_pieces(block, depth, count - 1, size)
-    model.one_more_history(block, depth, 0, count - 1)
-  }
+  model.pieces_split(
+    count,
+    size,
+    channel => model.history(block.scale_at(depth, channel), block.samples_of(channel)),
+  )
 }
 
 proof fn slices_read_back(samples: [i16], length: InstantCount) {
