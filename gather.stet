@@ -45,18 +45,20 @@ pub fn Run.skip(self, channels: Size) -> Run {
   if @instants == 0 { self } else { Run { ..self, samples: @samples[channels..] } }
 }
 
-// The first `count` rows of `room` are in use. The rest are left from earlier blocks.
-pub type Gathered { pub readonly sums: Sums = Sums.new(), room: List<Row> = [], count: Size = 0 }
-  claim @count <= @room.size and @room[..@count] == @sums.added
+// The first `count` rows of `buffer` are in use. The rest are left from earlier blocks.
+pub type Gathered { pub readonly sums: Sums = Sums.new(), buffer: List<Row> = [], count: Size = 0 }
+  claim @count <= @buffer.size and @buffer[..@count] == @sums.added
 
 pub fn Gathered.new() -> Gathered { Gathered {} }
 
-pub fn Gathered.reserve(edit self, instants: Size) { @room.reserve_exact(instants - @room.size) }
+pub fn Gathered.reserve(edit self, instants: Size) {
+  @buffer.reserve_exact(instants - @buffer.size)
+}
 
 pub fn Gathered.rows(self) -> [Row] {
   claim result == @sums.added
 
-  @room[..@count]
+  @buffer[..@count]
 }
 
 pub fn Gathered.clear(edit self) {
@@ -93,7 +95,7 @@ pub simd fn add_run(run: Run, edit all_strips: [Gathered]) {
       }
     }
 
-    strip.room.grow_to(strip.count + run.instants, [0; lanes])
+    strip.buffer.grow_to(strip.count + run.instants, [0; lanes])
   }
 
   stride = run.channels
@@ -123,11 +125,11 @@ pub simd fn add_run(run: Run, edit all_strips: [Gathered]) {
 }
 
 inline fn Gathered.add_pass(edit self, source: [i16], stride: ChannelCount, count: Size) {
-  proved require (count - 1) * stride < source.size, @count + count <= @room.size
-  claim @room.size == old @room.size
+  proved require (count - 1) * stride < source.size, @count + count <= @buffer.size
+  claim @buffer.size == old @buffer.size
     and @sums.added == old @sums.added + spaced_rows(source, stride, count)
 
-  edit target = @room[@count..][..count]
+  edit target = @buffer[@count..][..count]
   if count == instants_per_pass and (instants_per_pass - 1) * stride + lanes <= source.size {
     copy_pass(source, stride, edit target, edit @sums)
   } else {

@@ -4,6 +4,7 @@ must not panic
 
 part proofs/section
 
+import ./budget
 import ./encode
 import ./format { Header }
 import ./gain { Background, Percent }
@@ -13,14 +14,6 @@ import ./model { Block }
 import ./scale { Scale }
 import ./strength { Strengths, Sums }
 import ./strips { ChannelCount, InstantCount, Row, Rows, column, lanes, tallest_tile }
-
-// A block's last run is gathered and packed a group of strips at a time, so that it stays in a
-// core's own cache in between. This many rows take 512 KB.
-const rows_per_group = 8192
-
-// Each place in a group keeps room for the longest run that reaches it, so wider groups of shorter
-// runs would add to a packer's memory.
-const widest_group = 32
 
 type Backgrounds = [Background; lanes]
 type QuietLevels = [i16?; lanes]
@@ -135,8 +128,8 @@ pub fn Section.keep(edit self, run: Run, kept: Size, past: ProofOnly<Block>) {
   claim @has_band_of(old self) and @is_at(past.with_samples(run.samples))
 
   if kept == 0 { @begin_block(past) }
-  room = room_for(kept + run.instants, @block_instants)
-  for edit strip in @earlier { strip.reserve(room) }
+  reserved = budget.earlier_rows(kept + run.instants, @block_instants)
+  for edit strip in @earlier { strip.reserve(reserved) }
 
   spec before = @earlier
   gather.add_run(run.skip(@first_channel), edit @earlier)
@@ -145,17 +138,6 @@ pub fn Section.keep(edit self, run: Run, kept: Size, past: ProofOnly<Block>) {
   } by {
     strip_grows(before[index].sums.added, past, kept, run, @first_channel + index * lanes)
   }
-}
-
-// How many instants a strip makes room for, once it has to keep this many. Lists that grow together
-// leave behind memory that none of them fits in. So they grow sixteenfold, and end at just the most
-// that a block keeps. A default block gets all of that at once.
-fn room_for(instants: Size, block_instants: InstantCount) -> Size {
-  proved require instants >= 1
-
-  var room: Size = (block_instants - 1).round_down(tallest_tile)
-  while room / 16 >= instants { room /= 16 }
-  room
 }
 
 // Writes the histories of the block that `run` ends, and measures it. Call it for two bits first.
@@ -255,9 +237,8 @@ pub fn Section.write(
   }
 }
 
-// Strips go at least in pairs, since memory is fetched two rows' width at a time.
 fn Section.group_size(self, run: Run) -> Size {
-  min((rows_per_group / max(run.instants, 1)).clamp(2, widest_group), @earlier.size)
+  min(budget.strips_per_group(run.instants), @earlier.size)
 }
 
 fn Section.gather_group(edit self, run: Run, start: Size, end: Size) {
@@ -271,9 +252,7 @@ fn Section.gather_group(edit self, run: Run, start: Size, end: Size) {
   edit group = @latest[..end - start]
   for place, edit strip in group {
     strip.clear()
-
-    // A list that grew with each longer run would leave its earlier memory behind.
-    strip.reserve(min(rows_per_group / (place + 1), @block_instants))
+    strip.reserve(budget.latest_rows(place, @block_instants))
   }
 
   gather.add_run(run.skip(@first_channel + start * lanes), edit group)

@@ -103,24 +103,28 @@ pub spec fn Writer.has_instants_for(self, size: Int) -> Bool {
 }
 
 // How many more samples the block holds.
-fn Writer.room(self) -> Size { (@block_instants - @kept) * @channels }
+fn Writer.samples_left(self) -> Size { (@block_instants - @kept) * @channels }
 
 // Whether this many samples end the block, or are whole tiles that don't.
 spec fn Writer.is_run(self, size: Int) -> Bool {
-  size == @room() or (0 < size < @room() and size % (tallest_tile * @channels) == 0)
+  size == @samples_left() or (0 < size < @samples_left() and size % (tallest_tile * @channels) == 0)
 }
 
 pub fn Writer.least_run(self) -> Size {
-  claim 1 <= result <= @room() and @is_run(result) and result % @channels == 0
+  claim 1 <= result <= @samples_left() and @is_run(result) and result % @channels == 0
 
-  min(tallest_tile * @channels, @room())
+  min(tallest_tile * @channels, @samples_left())
 }
 
 pub fn Writer.longest_run(self, available: Size) -> RunSize {
   proved require available >= @least_run()
   claim result <= available and @is_run(result) and result % @channels == 0
 
-  if available >= @room() { @room() } else { available.round_down(tallest_tile * @channels) }
+  if available >= @samples_left() {
+    @samples_left()
+  } else {
+    available.round_down(tallest_tile * @channels)
+  }
 }
 
 // `later` is the samples that will follow these.
@@ -136,7 +140,7 @@ pub fn Writer.add_run(
     == (old self).stream(old output).with_samples(samples + later).drained()
 
   spec all = @stream(output).with_samples(samples + later)
-  if samples.size == @room() {
+  if samples.size == @samples_left() {
     spec size = @past.samples.size + samples.size
     prove all.block.samples[..size] == @past.samples + samples
       and all.block.samples[size..] == later
@@ -148,7 +152,7 @@ pub fn Writer.add_run(
 
 fn Writer.keep(edit self, samples: [i16]) {
   proved require @is_run(samples.size)
-    and samples.size < @room()
+    and samples.size < @samples_left()
     and @has_instants_for(samples.size)
   claim @stream([]) == (old self).stream([]).with_samples(samples)
   claim (@end_instant() - (old self).end_instant()) * @channels == samples.size
@@ -174,7 +178,7 @@ fn Writer.keep(edit self, samples: [i16]) {
 pub fn Writer.end_block(edit self, samples: [i16], edit output: List<u8>) {
   spec all = (old self).stream(old output).with_samples(samples)
 
-  proved require samples.size % @channels == 0 and samples.size <= @room()
+  proved require samples.size % @channels == 0 and samples.size <= @samples_left()
   proved require @kept + samples.size > 0 and @has_instants_for(samples.size)
   claim @stream(output) == all.stored(all.block.samples.size)
   claim (@end_instant() - (old self).end_instant()) * @channels == samples.size

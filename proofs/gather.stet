@@ -8,11 +8,11 @@ spec fn spaced_rows(source: [i16], stride: Int, count: Int) -> [Row] {
 spec fn Gathered.has_taken(self, before: Gathered, run: Run, index: Int, instants: Int) -> Bool {
   opaque
 
-  claim if result { @count + run.instants - instants <= @room.size }
+  claim if result { @count + run.instants - instants <= @buffer.size }
 
   0 <= instants <= run.instants
     and @sums.added == before.sums.added + run.rows(index * lanes)[..instants]
-    and @count + run.instants - instants <= @room.size
+    and @count + run.instants - instants <= @buffer.size
 }
 
 proof fn takes_pass(
@@ -27,7 +27,7 @@ proof fn takes_pass(
   spec from = start * run.channels + index * lanes
 
   require middle.has_taken(before, run, index, start), 0 <= count <= run.instants - start
-  require 0 <= from <= run.samples.size, after.room.size == middle.room.size
+  require 0 <= from <= run.samples.size, after.buffer.size == middle.buffer.size
   require after.sums.added
     == middle.sums.added + spaced_rows(run.samples[from..], run.channels, count)
 

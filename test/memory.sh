@@ -16,7 +16,7 @@ tmp/memory 1024 1 1024
 tmp/memory 1024 500 1024
 tmp/memory 1024 1 3000
 
-# Longer blocks, whose room is made in two steps.
+# Longer blocks, whose rows are reserved in two steps.
 tmp/memory 4096 100 100
 tmp/memory 4096 2500 2500
 tmp/memory 4096 1 4096

@@ -1,5 +1,6 @@
 // Packs noise in blocks of 128 MiB of samples, and checks the most memory that the packer held. A
-// process has only one peak, so each run tries one way of pushing.
+// process has only one peak, so each run tries one way of pushing. budget.stet has the sizes that
+// keep it within the limit.
 
 import random
 import sunpack { Options, Packer }
