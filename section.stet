@@ -4,10 +4,10 @@ must not panic
 
 part proofs/section
 
+import ./attempts { Attempt }
 import ./budget
 import ./encode
-import ./format { Header }
-import ./gain { Background, Percent }
+import ./gain { Background }
 import ./gather { Gathered, Run, WholeStrip }
 import ./meter
 import ./model { Block }
@@ -65,6 +65,10 @@ pub spec fn Section.has_tried(self, past: Block, run: Run) -> Bool {
   opaque
 
   @has_begun(past) and if @group_size(run) == @earlier.size { @has_group(run, 0, @earlier.size) }
+}
+
+pub spec fn Section.is_ready_for(self, attempt: Attempt, past: Block, run: Run) -> Bool {
+  if attempt.header.depth is :two { @is_at(past) } else { @has_tried(past, run) }
 }
 
 pub spec fn Section.has_measured(self, block: Block, slice_instants: InstantCount?) -> Bool {
@@ -145,28 +149,28 @@ pub fn Section.keep(edit self, run: Run, kept: Size, past: ProofOnly<Block>) {
 // four.
 pub fn Section.write(
   edit self,
-  header: Header,
-  is_flushed: Bool,
-  limit: Percent,
+  attempt: Attempt,
   run: Run,
   edit histories: [u8],
   past: ProofOnly<Block>,
 ) {
   spec block = past.with_samples(run.samples)
 
-  proved require if header.depth is :two { @is_at(past) } else { @has_tried(past, run) }
-  proved require follows(run, past, header.instants - run.instants) and limit == past.limit
-  proved require is_flushed == (header.instants < past.capacity)
-  proved require @end() <= past.channels and histories.size == @width * header.history_size()
+  proved require @is_ready_for(attempt, past, run)
+  proved require follows(run, past, attempt.header.instants - run.instants)
+    and attempt.is_for(block)
+  proved require @end() <= past.channels
+    and histories.size == @width * attempt.header.history_size()
   claim @has_band_of(old self) and @has_tried(past, run)
-  claim @is_over_limit == (header.depth is :two and block.has_burst(@first_channel, @end()))
+  claim @is_over_limit == (attempt.header.depth is :two and block.has_burst(@first_channel, @end()))
   claim if not @is_over_limit {
-    histories == block.histories(header.depth, @first_channel, @end()) and @is_at(block.next())
+    histories == block.histories(attempt.header.depth, @first_channel, @end())
+      and @is_at(block.next())
   }
 
-  claim if not @is_over_limit { @has_measured(block, header.slice_instants) }
+  claim if not @is_over_limit { @has_measured(block, attempt.header.slice_instants) }
 
-  if header.depth is :two and header.instants == run.instants { @begin_block(past) }
+  if attempt.header.depth is :two and attempt.header.instants == run.instants { @begin_block(past) }
   prove @has_begun(past)
   @is_over_limit = false
   @next_baselines.clear()
@@ -174,9 +178,9 @@ pub fn Section.write(
 
   group_size = @group_size(run)
   @latest.grow_to(group_size, Gathered.new())
-  is_gathered = header.depth is :four and group_size == @earlier.size
+  is_gathered = attempt.header.depth is :four and group_size == @earlier.size
   var group_start: Size = 0, group_end: Size = if is_gathered { group_size } else { 0 }
-  spec size = header.history_size()
+  spec size = attempt.header.history_size()
   for index in 0..@earlier.size {
     spec done = min(index * lanes, @width)
 
@@ -188,11 +192,12 @@ pub fn Section.write(
 
     invariant @next_baselines.size == index
       and are_shares(@next_baselines, block.next(), @first_channel, @end())
-    invariant header.depth is :four or not block.has_burst(@first_channel, @first_channel + done)
+    invariant attempt.header.depth is :four
+      or not block.has_burst(@first_channel, @first_channel + done)
     invariant histories[..done * size]
-      == block.histories(header.depth, @first_channel, @first_channel + done)
+      == block.histories(attempt.header.depth, @first_channel, @first_channel + done)
     invariant @measurements
-      == block.measurements(header.slice_instants, @first_channel, @first_channel + done)
+      == block.measurements(attempt.header.slice_instants, @first_channel, @first_channel + done)
 
     if index == group_end {
       (group_start, group_end) = (index, min(index + group_size, @earlier.size))
@@ -201,25 +206,24 @@ pub fn Section.write(
 
     if @earlier.get(index + 1) is some(next) { encode.prefetch_start(next.rows()) }
     spec first = @first_channel + index * lanes
-    proof strip_grows(@earlier[index].sums.added, past, header.instants - run.instants, run, first)
+    proof strip_grows(
+      @earlier[index].sums.added,
+      past,
+      attempt.header.instants - run.instants,
+      run,
+      first,
+    )
     prove @latest[index - group_start].sums.added == run.rows(first)
     width = min(lanes, @width - index * lanes)
-    proof model.bands_join(block, header.depth, @first_channel, first, first + width)
-    edit own = histories[index * lanes * header.history_size()..][..width * header.history_size()]
-    if not @write_strip(
-      header,
-      is_flushed,
-      limit,
-      index,
-      index - group_start,
-      edit own,
-      proof_only(block),
-    ) {
+    proof model.bands_join(block, attempt.header.depth, @first_channel, first, first + width)
+    edit own = histories[index * lanes * attempt.header.history_size()..][..width
+      * attempt.header.history_size()]
+    if not @write_strip(attempt, index, index - group_start, edit own, proof_only(block)) {
       @is_over_limit = true
       return
     }
 
-    if header.slice_instants is some(slice_instants) {
+    if attempt.header.slice_instants is some(slice_instants) {
       strip = WholeStrip { earlier: @earlier[index], latest: @latest[index - group_start] }
       spec before = @measurements
       meter.measure_strip(strip, slice_instants, width, edit @measurements)
@@ -261,9 +265,7 @@ fn Section.gather_group(edit self, run: Run, start: Size, end: Size) {
 // Returns false if it's at two bits, and one of the strip's frequencies exceeds the limit.
 fn Section.write_strip(
   edit self,
-  header: Header,
-  is_flushed: Bool,
-  limit: Percent,
+  attempt: Attempt,
   index: Size,
   place_in_group: Size,
   edit histories: [u8],
@@ -282,9 +284,8 @@ fn Section.write_strip(
     first,
   )
   proved require @are_baselines(@baselines, block) and @has_marks(block.marked)
-  proved require header.instants == block.instants() and limit == block.limit
-  proved require is_flushed == (header.instants < block.capacity)
-  proved require histories.size == (end - first) * header.history_size()
+  proved require attempt.is_for(block)
+  proved require histories.size == (end - first) * attempt.header.history_size()
   claim identical(self, Section { ..old self, next_baselines: @next_baselines })
   claim @next_baselines.last() is some(last)
     and @next_baselines == old @next_baselines + [last]
@@ -292,15 +293,18 @@ fn Section.write_strip(
       is_share(last, block.next_backgrounds(), block.next_quiet_levels(), first, @end())
     }
 
-  claim histories == block.histories(header.depth, first, end)
-  claim result == (header.depth is :four or not block.has_burst(first, end))
+  claim histories == block.histories(attempt.header.depth, first, end)
+  claim result == (attempt.header.depth is :four or not block.has_burst(first, end))
 
   earlier = @earlier[index]
   latest = @latest[place_in_group]
   rows = Rows { earlier: earlier.rows(), latest: latest.rows() }
-  strengths = strength.of_sums(earlier.sums, latest.sums, header.instants)
+  strengths = strength.of_sums(earlier.sums, latest.sums, attempt.header.instants)
   var baselines = if @baselines.is_empty() {
-    Baselines { backgrounds: first_backgrounds(rows, header.instants), quiet_levels: [none; lanes] }
+    Baselines {
+      backgrounds: first_backgrounds(rows, attempt.header.instants),
+      quiet_levels: [none; lanes],
+    }
   } else {
     @baselines[index]
   }
@@ -319,63 +323,46 @@ fn Section.write_strip(
     baselines.quiet_levels[lane] == block.earlier_quiet_level(first + lane)
   }
 
-  var scales =
-    two_bit_scales(strengths, width, header.instants, is_flushed, edit baselines.backgrounds)
+  var scales = two_bit_scales(strengths, width, attempt, edit baselines.backgrounds)
   prove every lane in 0..width {
     is_marked(@marks, index, lane) == block.marked.has(first + lane)
   }
 
   if @marks.get(index) is some(marks) {
-    rescale_marked(edit scales, marks, rows, strengths, header.instants, limit)
+    rescale_marked(edit scales, marks, rows, strengths, attempt)
   }
 
   prove every lane in 0..width { scales[lane] == block.two_bit_scale(first + lane) }
 
   // A two-bit block is only kept if nothing bursts.
-  bursting = if header.depth is :four {
-    deepen(
-      edit scales,
-      rows,
-      strengths,
-      baselines.quiet_levels,
-      header.instants,
-      limit,
-      block,
-      proof_only(first),
-    )
+  bursting = if attempt.header.depth is :four {
+    deepen(edit scales, rows, strengths, baselines.quiet_levels, attempt, block, proof_only(first))
   } else {
     [false; lanes]
   }
 
-  move_quiet_levels(
-    edit baselines.quiet_levels,
-    strengths.means,
-    bursting,
-    header.instants,
-    is_flushed,
-  )
+  move_quiet_levels(edit baselines.quiet_levels, strengths.means, bursting, attempt)
   @next_baselines.push(baselines)
-  clipped = encode.write_strip(header, scales, rows, edit histories)
+  clipped = encode.write_strip(attempt.header, scales, rows, edit histories)
   proof model.pieces_make_histories(
     histories,
     block,
-    header.depth,
+    attempt.header.depth,
     first,
     width,
-    header.history_size(),
+    attempt.header.history_size(),
   )
-  if header.depth is :four { return true }
+  if attempt.header.depth is :four { return true }
   most_clipped = clipped[..width].max() else never
   proof most_clipped_decides(block, first, clipped[..width], most_clipped)
-  not gain.exceeds_limit(most_clipped, header.instants, limit)
+  not attempt.exceeds_limit(most_clipped)
 }
 
 // It also moves the backgrounds on to the next block's.
 inline fn two_bit_scales(
   strengths: Strengths,
   width: Size,
-  instants: InstantCount,
-  is_flushed: Bool,
+  attempt: Attempt,
   edit backgrounds: Backgrounds,
 ) -> List<Scale> {
   require width <= lanes
@@ -384,16 +371,20 @@ inline fn two_bit_scales(
       and backgrounds[lane] == gain.next_background(
         (old backgrounds)[lane],
         strengths.of_lane(lane),
-        instants,
-        is_flushed,
+        attempt.header.instants,
+        attempt.is_flushed,
       )
   }
 
   scales =
     List.filled_by(width, lane => gain.two_bit_scale(strengths.of_lane(lane), backgrounds[lane]))
   for lane in 0..width {
-    backgrounds[lane] =
-      gain.next_background(backgrounds[lane], strengths.of_lane(lane), instants, is_flushed)
+    backgrounds[lane] = gain.next_background(
+      backgrounds[lane],
+      strengths.of_lane(lane),
+      attempt.header.instants,
+      attempt.is_flushed,
+    )
   }
 
   scales
@@ -405,10 +396,9 @@ fn rescale_marked(
   marks: Marks,
   rows: Rows,
   strengths: Strengths,
-  instants: InstantCount,
-  limit: Percent,
+  attempt: Attempt,
 ) {
-  proved require scales.size <= lanes and rows.all().size == instants
+  proved require scales.size <= lanes and rows.all().size == attempt.header.instants
   proved require every lane in 0..scales.size {
     strengths.of_lane(lane) == model.strength_of(column(rows.all(), lane))
   }
@@ -416,7 +406,7 @@ fn rescale_marked(
   claim every lane, chosen in scales {
     chosen
       == if marks[lane] {
-        model.marked_scale(column(rows.all(), lane), limit)
+        model.marked_scale(column(rows.all(), lane), attempt.limit)
       } else {
         (old scales)[lane]
       }
@@ -428,7 +418,7 @@ fn rescale_marked(
 
   found = encode.survey(scales, rows)
   for lane, edit chosen in scales {
-    if marks[lane] and gain.exceeds_limit(found.clipped[lane], instants, limit) {
+    if marks[lane] and attempt.exceeds_limit(found.clipped[lane]) {
       chosen = gain.widened_scale(strengths.means[lane], found.least[lane], found.greatest[lane])
     }
   }
@@ -440,15 +430,13 @@ inline fn deepen(
   rows: Rows,
   strengths: Strengths,
   quiet_levels: QuietLevels,
-  instants: InstantCount,
-  limit: Percent,
+  attempt: Attempt,
   block: ProofOnly<Block>,
   first: ProofOnly<Int>,
 ) -> [Bool; lanes] {
   proved require scales.size <= lanes
-    and rows.all().size == instants
-    and instants == block.instants()
-    and limit == block.limit
+    and rows.all().size == attempt.header.instants
+    and attempt.is_for(block)
   proved require every lane, chosen in scales {
     chosen == block.two_bit_scale(first + lane)
       and column(rows.all(), lane) == block.samples_of(first + lane)
@@ -464,7 +452,7 @@ inline fn deepen(
   for lane, edit chosen in scales {
     prove chosen == block.two_bit_scale(first + lane)
       and found.describes(lane, chosen, block.samples_of(first + lane))
-    bursting[lane] = gain.exceeds_limit(found.clipped[lane], instants, limit)
+    bursting[lane] = attempt.exceeds_limit(found.clipped[lane])
     chosen = if bursting[lane] {
       quiet_level = quiet_levels[lane] else strengths.means[lane]
       gain.burst_scale(quiet_level, found.least[lane], found.greatest[lane])
@@ -483,22 +471,26 @@ inline fn move_quiet_levels(
   edit levels: QuietLevels,
   means: Row,
   bursting: [Bool; lanes],
-  instants: InstantCount,
-  is_flushed: Bool,
+  attempt: Attempt,
 ) {
   claim every lane in 0..lanes {
     levels[lane] == gain.next_quiet_level(
       (old levels)[lane],
       means[lane],
       bursting[lane],
-      instants,
-      is_flushed,
+      attempt.header.instants,
+      attempt.is_flushed,
     )
   }
 
   for lane in 0..lanes {
-    levels[lane] =
-      gain.next_quiet_level(levels[lane], means[lane], bursting[lane], instants, is_flushed)
+    levels[lane] = gain.next_quiet_level(
+      levels[lane],
+      means[lane],
+      bursting[lane],
+      attempt.header.instants,
+      attempt.is_flushed,
+    )
   }
 }
 

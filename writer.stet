@@ -3,6 +3,7 @@
 must not panic
 
 import parallel
+import ./attempts { Attempt }
 import ./format { Header, Instant, header_size }
 import ./gain { Percent }
 import ./gather { Run }
@@ -187,7 +188,7 @@ pub fn Writer.end_block(edit self, samples: [i16], edit output: List<u8>) {
   start = output.size
   instants: InstantCount = @kept + run.instants
   prove all.block.instants() == instants and @next_instant + instants <= 1 << 62
-  var header = Header {
+  header = Header {
     first_instant: @next_instant,
     channels: @channels,
     instants,
@@ -195,30 +196,24 @@ pub fn Writer.end_block(edit self, samples: [i16], edit output: List<u8>) {
     slice_instants: @slice_instants,
   }
 
-  is_flushed = instants < @block_instants
-  output.grow_to(start + header.histories_end(), 0)
-  if not write_block(
-    edit @sections,
-    @section_width,
-    header,
-    is_flushed,
-    @limit,
-    run,
-    edit output[start..],
-    @past,
-  ) {
-    header.depth = :four
-    output.grow_to(start + header.histories_end(), 0)
-    _ = write_block(
-      edit @sections,
-      @section_width,
-      header,
-      is_flushed,
-      @limit,
-      run,
-      edit output[start..],
-      @past,
-    )
+  // Two bits are tried first, and four always do.
+  var attempt = Attempt { header, is_flushed: instants < @block_instants, limit: @limit }
+  loop {
+    invariant attempt.is_for(all.block)
+      and attempt.header == Header { ..header, depth: attempt.header.depth }
+    invariant attempt.header.depth is :two or all.block.depth() is :four
+    invariant (old output).is_prefix_of(output)
+      and output.size <= start + attempt.header.histories_end()
+    invariant divide(@sections, @channels, @section_width)
+      and every each in @sections { each.is_ready_for(attempt, @past, run) }
+    decreases 4 - attempt.header.depth.bits
+
+    output.grow_to(start + attempt.header.histories_end(), 0)
+    if write_block(edit @sections, @section_width, attempt, run, edit output[start..], @past) {
+      break
+    }
+
+    attempt.header.depth = :four
   }
 
   add_measurements(
@@ -259,23 +254,19 @@ fn add_measurements(
 fn write_block(
   edit sections: [Section],
   section_width: SectionWidth,
-  header: Header,
-  is_flushed: Bool,
-  limit: Percent,
+  attempt: Attempt,
   run: Run,
   edit bytes: [u8],
   past: ProofOnly<Block>,
 ) -> Bool {
   spec block = past.with_samples(run.samples)
+  spec header = attempt.header
 
   proved require divide(sections, header.channels, section_width)
     and bytes.size == header.histories_end()
-  proved require header.channels == past.channels and limit == past.limit
-  proved require is_flushed == (header.instants < past.capacity)
+  proved require header.channels == past.channels and attempt.is_for(block)
   proved require section.follows(run, past, header.instants - run.instants)
-  proved require every each in sections {
-    if header.depth is :two { each.is_at(past) } else { each.has_tried(past, run) }
-  }
+  proved require every each in sections { each.is_ready_for(attempt, past, run) }
 
   claim divide(sections, header.channels, section_width)
     and every each in sections { each.has_tried(past, run) }
@@ -290,8 +281,8 @@ fn write_block(
     bytes == header.bytes() + block.histories(header.depth, 0, header.channels)
   }
 
-  format.write_header(header, edit bytes[..header_size])
-  size = header.history_size()
+  format.write_header(attempt.header, edit bytes[..header_size])
+  size = attempt.header.history_size()
   share = section_width * size
   edit histories = bytes[header_size..]
   parallel.each_index(sections.size, at => {
@@ -321,7 +312,7 @@ fn write_block(
       and done == at * section_width
     prove at * share == done * size and min(at * share + share, histories.size) == end * size
     proof model.bands_join(block, header.depth, 0, done, end)
-    sections[at].write(header, is_flushed, limit, run, edit histories.chunk_up_to(at, share), past)
+    sections[at].write(attempt, run, edit histories.chunk_up_to(at, share), past)
   })
 
   sections.all(each => not each.is_over_limit)
