@@ -5,6 +5,7 @@ must not panic
 part proofs/section
 
 import ./attempts { Attempt }
+import ./baseline { Baselines, QuietLevels }
 import ./budget
 import ./encode
 import ./gain { Background }
@@ -12,15 +13,10 @@ import ./gather { Gathered, Run, WholeStrip }
 import ./meter
 import ./model { Block }
 import ./scale { Scale }
-import ./strength { Strengths, Sums }
+import ./strength { Strengths }
 import ./strips { ChannelCount, InstantCount, Row, Rows, column, lanes, tallest_tile }
 
-type Backgrounds = [Background; lanes]
-type QuietLevels = [i16?; lanes]
 type Marks = [Bool; lanes]
-
-// What a strip's frequencies have lately been like. One that has always burst has no quiet level.
-type Baselines { backgrounds: Backgrounds, quiet_levels: QuietLevels }
 
 pub type Section {
   pub readonly first_channel: Size,
@@ -300,15 +296,7 @@ fn Section.write_strip(
   latest = @latest[place_in_group]
   rows = Rows { earlier: earlier.rows(), latest: latest.rows() }
   strengths = strength.of_sums(earlier.sums, latest.sums, attempt.header.instants)
-  var baselines = if @baselines.is_empty() {
-    Baselines {
-      backgrounds: first_backgrounds(rows, attempt.header.instants),
-      quiet_levels: [none; lanes],
-    }
-  } else {
-    @baselines[index]
-  }
-
+  baselines = @baselines.get(index) else Baselines.first(rows, attempt.header.instants)
   width = min(lanes, @width - index * lanes)
   prove every lane in 0..width { column(rows.all(), lane) == block.samples_of(first + lane) }
   prove every lane in 0..width {
@@ -323,7 +311,10 @@ fn Section.write_strip(
     baselines.quiet_levels[lane] == block.earlier_quiet_level(first + lane)
   }
 
-  var scales = two_bit_scales(strengths, width, attempt, edit baselines.backgrounds)
+  var scales = List.filled_by(
+    width,
+    lane => gain.two_bit_scale(strengths.of_lane(lane), baselines.backgrounds[lane]),
+  )
   prove every lane in 0..width {
     is_marked(@marks, index, lane) == block.marked.has(first + lane)
   }
@@ -341,8 +332,7 @@ fn Section.write_strip(
     [false; lanes]
   }
 
-  move_quiet_levels(edit baselines.quiet_levels, strengths.means, bursting, attempt)
-  @next_baselines.push(baselines)
+  @next_baselines.push(baselines.next(attempt, strengths, bursting, width))
   clipped = encode.write_strip(attempt.header, scales, rows, edit histories)
   proof model.pieces_make_histories(
     histories,
@@ -356,38 +346,6 @@ fn Section.write_strip(
   most_clipped = clipped[..width].max() else never
   proof most_clipped_decides(block, first, clipped[..width], most_clipped)
   not attempt.exceeds_limit(most_clipped)
-}
-
-// It also moves the backgrounds on to the next block's.
-inline fn two_bit_scales(
-  strengths: Strengths,
-  width: Size,
-  attempt: Attempt,
-  edit backgrounds: Backgrounds,
-) -> List<Scale> {
-  require width <= lanes
-  claim result.size == width and every lane in 0..width {
-    result[lane] == gain.two_bit_scale(strengths.of_lane(lane), (old backgrounds)[lane])
-      and backgrounds[lane] == gain.next_background(
-        (old backgrounds)[lane],
-        strengths.of_lane(lane),
-        attempt.header.instants,
-        attempt.is_flushed,
-      )
-  }
-
-  scales =
-    List.filled_by(width, lane => gain.two_bit_scale(strengths.of_lane(lane), backgrounds[lane]))
-  for lane in 0..width {
-    backgrounds[lane] = gain.next_background(
-      backgrounds[lane],
-      strengths.of_lane(lane),
-      attempt.header.instants,
-      attempt.is_flushed,
-    )
-  }
-
-  scales
 }
 
 // Replaces the two-bit scales of a strip's marked frequencies with ones that are within the limit.
@@ -464,71 +422,4 @@ inline fn deepen(
   }
 
   bursting
-}
-
-// Moves a strip's quiet levels on to the next block's.
-inline fn move_quiet_levels(
-  edit levels: QuietLevels,
-  means: Row,
-  bursting: [Bool; lanes],
-  attempt: Attempt,
-) {
-  claim every lane in 0..lanes {
-    levels[lane] == gain.next_quiet_level(
-      (old levels)[lane],
-      means[lane],
-      bursting[lane],
-      attempt.header.instants,
-      attempt.is_flushed,
-    )
-  }
-
-  for lane in 0..lanes {
-    levels[lane] = gain.next_quiet_level(
-      levels[lane],
-      means[lane],
-      bursting[lane],
-      attempt.header.instants,
-      attempt.is_flushed,
-    )
-  }
-}
-
-// The first block has no past, and may itself hold a burst. So each frequency's background starts
-// at twice the deviation of that block's quietest eighth.
-fn first_backgrounds(rows: Rows, instants: InstantCount) -> Backgrounds {
-  proved require rows.all().size == instants
-  claim every lane in 0..lanes {
-    result[lane] == model.first_background(column(rows.all(), lane))
-  }
-
-  length = max(instants / 8, 1)
-  var backgrounds: Backgrounds = [u16.max_value(); lanes]
-  for part in 0..instants / length {
-    invariant every lane in 0..lanes {
-      backgrounds[lane] == model.quietest(column(rows.all(), lane), length, part)
-    }
-
-    strengths = strengths_of_part(rows, part * length, length)
-    for lane in 0..lanes {
-      doubled = max(strengths.deviations[lane].saturating_mul(2), 1)
-      backgrounds[lane] = min(backgrounds[lane], doubled)
-    }
-  }
-
-  backgrounds
-}
-
-fn strengths_of_part(rows: Rows, start: Size, length: InstantCount) -> Strengths {
-  proved require start + length <= rows.all().size
-  claim every lane in 0..lanes {
-    result.of_lane(lane) == model.strength_of(column(rows.all(), lane)[start..start + length])
-  }
-
-  (earlier_rows, latest_rows) = rows.between(start, start + length)
-  var earlier = Sums.new(), latest = Sums.new()
-  earlier.add_all(earlier_rows)
-  latest.add_all(latest_rows)
-
-  strength.of_sums(earlier, latest, length)
 }
