@@ -5,18 +5,16 @@ must not panic
 part proofs/section
 
 import ./attempts { Attempt }
-import ./baseline { Baselines, QuietLevels }
+import ./baseline { Baselines }
 import ./budget
+import ./choice { Choice, Marks, Signals }
 import ./encode
 import ./gain { Background }
 import ./gather { Gathered, Run, WholeStrip }
 import ./meter
 import ./model { Block }
-import ./scale { Scale }
-import ./strength { Strengths }
-import ./strips { ChannelCount, InstantCount, Row, Rows, column, lanes, tallest_tile }
-
-type Marks = [Bool; lanes]
+import ./strength
+import ./strips { ChannelCount, InstantCount, Row, column, lanes, tallest_tile }
 
 pub type Section {
   pub readonly first_channel: Size,
@@ -292,17 +290,13 @@ fn Section.write_strip(
   claim histories == block.histories(attempt.header.depth, first, end)
   claim result == (attempt.header.depth is :four or not block.has_burst(first, end))
 
-  earlier = @earlier[index]
-  latest = @latest[place_in_group]
-  rows = Rows { earlier: earlier.rows(), latest: latest.rows() }
-  strengths = strength.of_sums(earlier.sums, latest.sums, attempt.header.instants)
-  baselines = @baselines.get(index) else Baselines.first(rows, attempt.header.instants)
-  width = min(lanes, @width - index * lanes)
+  header = attempt.header
+  strip = WholeStrip { earlier: @earlier[index], latest: @latest[place_in_group] }
+  (rows, width) = (strip.rows(), min(lanes, @width - index * lanes))
+  strengths = strength.of_sums(strip.earlier.sums, strip.latest.sums, header.instants)
+  baselines = @baselines.get(index) else Baselines.first(rows, header.instants)
+  signals = Signals { width, rows, strengths, baselines, marks: @marks.get(index) }
   prove every lane in 0..width { column(rows.all(), lane) == block.samples_of(first + lane) }
-  prove every lane in 0..width {
-    strengths.of_lane(lane) == model.strength_of(block.samples_of(first + lane))
-  }
-
   prove every lane in 0..width {
     baselines.backgrounds[lane] == block.background(first + lane)
   }
@@ -311,115 +305,23 @@ fn Section.write_strip(
     baselines.quiet_levels[lane] == block.earlier_quiet_level(first + lane)
   }
 
-  var scales = List.filled_by(
-    width,
-    lane => gain.two_bit_scale(strengths.of_lane(lane), baselines.backgrounds[lane]),
-  )
   prove every lane in 0..width {
     is_marked(@marks, index, lane) == block.marked.has(first + lane)
   }
 
-  if @marks.get(index) is some(marks) {
-    rescale_marked(edit scales, marks, rows, strengths, attempt)
-  }
-
-  prove every lane in 0..width { scales[lane] == block.two_bit_scale(first + lane) }
-
-  // A two-bit block is only kept if nothing bursts.
-  bursting = if attempt.header.depth is :four {
-    deepen(edit scales, rows, strengths, baselines.quiet_levels, attempt, block, proof_only(first))
-  } else {
-    [false; lanes]
-  }
-
+  Choice { scales, bursting } = signals.choose(attempt, block, proof_only(first))
   @next_baselines.push(baselines.next(attempt, strengths, bursting, width))
-  clipped = encode.write_strip(attempt.header, scales, rows, edit histories)
+  clipped = encode.write_strip(header, scales, rows, edit histories)
   proof model.pieces_make_histories(
     histories,
     block,
-    attempt.header.depth,
+    header.depth,
     first,
     width,
-    attempt.header.history_size(),
+    header.history_size(),
   )
-  if attempt.header.depth is :four { return true }
+  if header.depth is :four { return true }
   most_clipped = clipped[..width].max() else never
   proof most_clipped_decides(block, first, clipped[..width], most_clipped)
   not attempt.exceeds_limit(most_clipped)
-}
-
-// Replaces the two-bit scales of a strip's marked frequencies with ones that are within the limit.
-fn rescale_marked(
-  edit scales: [Scale],
-  marks: Marks,
-  rows: Rows,
-  strengths: Strengths,
-  attempt: Attempt,
-) {
-  proved require scales.size <= lanes and rows.all().size == attempt.header.instants
-  proved require every lane in 0..scales.size {
-    strengths.of_lane(lane) == model.strength_of(column(rows.all(), lane))
-  }
-
-  claim every lane, chosen in scales {
-    chosen
-      == if marks[lane] {
-        model.marked_scale(column(rows.all(), lane), attempt.limit)
-      } else {
-        (old scales)[lane]
-      }
-  }
-
-  for lane, edit chosen in scales {
-    if marks[lane] { chosen = gain.marked_scale(strengths.of_lane(lane)) }
-  }
-
-  found = encode.survey(scales, rows)
-  for lane, edit chosen in scales {
-    if marks[lane] and attempt.exceeds_limit(found.clipped[lane]) {
-      chosen = gain.widened_scale(strengths.means[lane], found.least[lane], found.greatest[lane])
-    }
-  }
-}
-
-// Replaces a strip's two-bit scales with four-bit ones, and returns which lanes exceeded the limit.
-inline fn deepen(
-  edit scales: [Scale],
-  rows: Rows,
-  strengths: Strengths,
-  quiet_levels: QuietLevels,
-  attempt: Attempt,
-  block: ProofOnly<Block>,
-  first: ProofOnly<Int>,
-) -> [Bool; lanes] {
-  proved require scales.size <= lanes
-    and rows.all().size == attempt.header.instants
-    and attempt.is_for(block)
-  proved require every lane, chosen in scales {
-    chosen == block.two_bit_scale(first + lane)
-      and column(rows.all(), lane) == block.samples_of(first + lane)
-      and strengths.of_lane(lane) == model.strength_of(block.samples_of(first + lane))
-      and quiet_levels[lane] == block.earlier_quiet_level(first + lane)
-  }
-
-  claim every lane, chosen in scales { chosen == block.scale_at(:four, first + lane) }
-  claim every lane in 0..scales.size { result[lane] == block.is_bursting(first + lane) }
-
-  found = encode.survey(scales, rows)
-  var bursting = [false; lanes]
-  for lane, edit chosen in scales {
-    prove chosen == block.two_bit_scale(first + lane)
-      and found.describes(lane, chosen, block.samples_of(first + lane))
-    bursting[lane] = attempt.exceeds_limit(found.clipped[lane])
-    chosen = if bursting[lane] {
-      quiet_level = quiet_levels[lane] else strengths.means[lane]
-      gain.burst_scale(quiet_level, found.least[lane], found.greatest[lane])
-    } else {
-      gain.calm_scale(chosen)
-    }
-
-    prove chosen == block.scale_at(:four, first + lane)
-  }
-
-  bursting
 }
