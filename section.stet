@@ -11,6 +11,7 @@ import ./choice { Choice, Marks, Signals }
 import ./encode
 import ./gain { Background }
 import ./gather { Gathered, Run, WholeStrip }
+import ./group { Group }
 import ./meter
 import ./model { Block }
 import ./strength
@@ -29,7 +30,7 @@ pub type Section {
   // Each strip's instants from before the run that ends the block.
   earlier: List<Gathered> = [],
   // One group's share of that run.
-  latest: List<Gathered> = [],
+  latest: Group,
   // Each strip's baselines for this block. The first block has none.
   baselines: List<Baselines> = [],
   next_baselines: List<Baselines> = [],
@@ -58,7 +59,7 @@ pub spec fn Section.is_at(self, past: Block) -> Bool {
 pub spec fn Section.has_tried(self, past: Block, run: Run) -> Bool {
   opaque
 
-  @has_begun(past) and if @group_size(run) == @earlier.size { @has_group(run, 0, @earlier.size) }
+  @has_begun(past) and @latest.is_of(run, @first_channel)
 }
 
 pub spec fn Section.is_ready_for(self, attempt: Attempt, past: Block, run: Run) -> Bool {
@@ -107,7 +108,7 @@ pub fn Section.new(
     }
   }
 
-  Section { first_channel, width, block_instants, marks }
+  Section { first_channel, width, block_instants, marks, latest: Group.new(block_instants) }
 }
 
 fn Section.begin_block(edit self, past: ProofOnly<Block>) {
@@ -164,119 +165,83 @@ pub fn Section.write(
 
   claim if not @is_over_limit { @has_measured(block, attempt.header.slice_instants) }
 
-  if attempt.header.depth is :two and attempt.header.instants == run.instants { @begin_block(past) }
-  prove @has_begun(past)
-  @is_over_limit = false
-  @next_baselines.clear()
-  @measurements.clear()
-
-  group_size = @group_size(run)
-  @latest.grow_to(group_size, Gathered.new())
-  is_gathered = attempt.header.depth is :four and group_size == @earlier.size
-  var group_start: Size = 0, group_end: Size = if is_gathered { group_size } else { 0 }
-  spec size = attempt.header.history_size()
+  header = attempt.header
+  size = header.history_size()
+  @begin_attempt(attempt, run, past)
   for index in 0..@earlier.size {
     spec done = min(index * lanes, @width)
+    spec first = @first_channel + done
 
-    invariant group_start <= index <= group_end and @latest.size >= group_size
-    invariant @has_group(run, group_start, group_end)
-    invariant if group_size == @earlier.size {
-      group_start == 0 and (group_end == 0 or group_end == group_size)
-    }
-
+    invariant @latest.is_of(run, @first_channel)
     invariant @next_baselines.size == index
       and are_shares(@next_baselines, block.next(), @first_channel, @end())
-    invariant attempt.header.depth is :four
-      or not block.has_burst(@first_channel, @first_channel + done)
-    invariant histories[..done * size]
-      == block.histories(attempt.header.depth, @first_channel, @first_channel + done)
-    invariant @measurements
-      == block.measurements(attempt.header.slice_instants, @first_channel, @first_channel + done)
+    invariant header.depth is :four or not block.has_burst(@first_channel, first)
+    invariant histories[..done * size] == block.histories(header.depth, @first_channel, first)
+    invariant @measurements == block.measurements(header.slice_instants, @first_channel, first)
 
-    if index == group_end {
-      (group_start, group_end) = (index, min(index + group_size, @earlier.size))
-      @gather_group(run, group_start, group_end)
-    }
-
-    if @earlier.get(index + 1) is some(next) { encode.prefetch_start(next.rows()) }
-    spec first = @first_channel + index * lanes
-    proof strip_grows(
-      @earlier[index].sums.added,
-      past,
-      attempt.header.instants - run.instants,
-      run,
-      first,
-    )
-    prove @latest[index - group_start].sums.added == run.rows(first)
-    width = min(lanes, @width - index * lanes)
-    proof model.bands_join(block, attempt.header.depth, @first_channel, first, first + width)
-    edit own = histories[index * lanes * attempt.header.history_size()..][..width
-      * attempt.header.history_size()]
-    if not @write_strip(attempt, index, index - group_start, edit own, proof_only(block)) {
+    width = @strip_width(index)
+    proof strip_grows(@earlier[index].sums.added, past, header.instants - run.instants, run, first)
+    proof model.bands_join(block, header.depth, @first_channel, first, first + width)
+    @fetch_strip(index, run)
+    edit own = histories[index * lanes * size..][..width * size]
+    if not @write_strip(index, attempt, edit own, proof_only(block)) {
       @is_over_limit = true
       return
     }
 
-    if attempt.header.slice_instants is some(slice_instants) {
-      strip = WholeStrip { earlier: @earlier[index], latest: @latest[index - group_start] }
-      spec before = @measurements
-      meter.measure_strip(strip, slice_instants, width, edit @measurements)
-      proof measures_more(
-        @measurements,
-        before,
-        strip.rows().all(),
-        block,
-        slice_instants,
-        @first_channel,
-        first,
-        width,
-      )
-    }
+    if header.slice_instants is some(length) { @measure_strip(index, length, proof_only(block)) }
   }
 }
 
-fn Section.group_size(self, run: Run) -> Size {
-  min(budget.strips_per_group(run.instants), @earlier.size)
+// A second attempt can use the group that the first one left.
+fn Section.begin_attempt(edit self, attempt: Attempt, run: Run, past: ProofOnly<Block>) {
+  proved require @is_ready_for(attempt, past, run)
+  proved require follows(run, past, attempt.header.instants - run.instants)
+  claim @has_band_of(old self) and @has_begun(past) and @latest.is_of(run, @first_channel)
+  claim not @is_over_limit and @next_baselines.is_empty() and @measurements.is_empty()
+
+  if attempt.header.depth is :two {
+    if attempt.header.instants == run.instants { @begin_block(past) }
+    @latest.clear()
+  }
+
+  @is_over_limit = false
+  @next_baselines.clear()
+  @measurements.clear()
 }
 
-fn Section.gather_group(edit self, run: Run, start: Size, end: Size) {
-  proved require start < end <= @earlier.size
-    and end - start <= @latest.size
+// How many of a strip's lanes have frequencies.
+fn Section.strip_width(self, index: Size) -> Size {
+  proved require index < @earlier.size
+
+  min(lanes, @width - index * lanes)
+}
+
+// Gathers a strip's share of the run, and asks for the next strip's earlier rows.
+inline fn Section.fetch_strip(edit self, index: Size, run: Run) {
+  proved require index < @earlier.size
     and run.reaches(@end() - 1)
+    and @latest.is_of(run, @first_channel)
   claim identical(self, Section { ..old self, latest: @latest })
-    and @latest.size == old @latest.size
-  claim @has_group(run, start, end)
+  claim @latest.is_of(run, @first_channel) and @latest.holds(index)
 
-  edit group = @latest[..end - start]
-  for place, edit strip in group {
-    strip.clear()
-    strip.reserve(budget.latest_rows(place, @block_instants))
-  }
-
-  gather.add_run(run.skip(@first_channel + start * lanes), edit group)
+  @latest.move_to(index, @earlier.size, run, @first_channel)
+  if @earlier.get(index + 1) is some(next) { encode.prefetch_start(next.rows()) }
 }
 
-// Returns false if it's at two bits, and one of the strip's frequencies exceeds the limit.
+// Writes a strip's histories, and notes its baselines for the next block. Returns false if it's at
+// two bits, and one of the strip's frequencies exceeds the limit.
 fn Section.write_strip(
   edit self,
-  attempt: Attempt,
   index: Size,
-  place_in_group: Size,
+  attempt: Attempt,
   edit histories: [u8],
   block: ProofOnly<Block>,
 ) -> Bool {
   spec first = old @first_channel + index * lanes
   spec end = min(first + lanes, (old self).end())
 
-  proved require index < @earlier.size
-    and place_in_group < @latest.size
-    and @end() <= block.channels
-  proved require @earlier[index].sums.added.size % tallest_tile == 0
-  proved require is_strip(
-    @earlier[index].sums.added + @latest[place_in_group].sums.added,
-    block,
-    first,
-  )
+  proved require @has_fetched(index, block)
   proved require @are_baselines(@baselines, block) and @has_marks(block.marked)
   proved require attempt.is_for(block)
   proved require histories.size == (end - first) * attempt.header.history_size()
@@ -291,8 +256,8 @@ fn Section.write_strip(
   claim result == (attempt.header.depth is :four or not block.has_burst(first, end))
 
   header = attempt.header
-  strip = WholeStrip { earlier: @earlier[index], latest: @latest[place_in_group] }
-  (rows, width) = (strip.rows(), min(lanes, @width - index * lanes))
+  strip = WholeStrip { earlier: @earlier[index], latest: @latest.strip(index) }
+  (rows, width) = (strip.rows(), @strip_width(index))
   strengths = strength.of_sums(strip.earlier.sums, strip.latest.sums, header.instants)
   baselines = @baselines.get(index) else Baselines.first(rows, header.instants)
   signals = Signals { width, rows, strengths, baselines, marks: @marks.get(index) }
@@ -324,4 +289,33 @@ fn Section.write_strip(
   most_clipped = clipped[..width].max() else never
   proof most_clipped_decides(block, first, clipped[..width], most_clipped)
   not attempt.exceeds_limit(most_clipped)
+}
+
+inline fn Section.measure_strip(
+  edit self,
+  index: Size,
+  slice_instants: InstantCount,
+  block: ProofOnly<Block>,
+) {
+  spec first = old @first_channel + index * lanes
+
+  proved require @has_fetched(index, block)
+  proved require @measurements == block.measurements(slice_instants, @first_channel, first)
+  claim identical(self, Section { ..old self, measurements: @measurements })
+  claim @measurements
+    == block.measurements(slice_instants, @first_channel, min(first + lanes, @end()))
+
+  strip = WholeStrip { earlier: @earlier[index], latest: @latest.strip(index) }
+  width = @strip_width(index)
+  meter.measure_strip(strip, slice_instants, width, edit @measurements)
+  proof measures_more(
+    @measurements,
+    old @measurements,
+    strip.rows().all(),
+    block,
+    slice_instants,
+    @first_channel,
+    first,
+    width,
+  )
 }

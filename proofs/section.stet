@@ -63,11 +63,17 @@ spec fn Section.has_begun(self, past: Block) -> Bool {
     }
 }
 
-// Whether `latest` has a run's rows for the strips from `start` up to `end`.
-spec fn Section.has_group(self, run: Run, start: Int, end: Int) -> Bool {
-  end - start <= @latest.size and every place in 0..end - start {
-    @latest[place].sums.added == run.rows(@first_channel + (start + place) * lanes)
-  }
+// Whether it has all of a block's rows for one strip.
+spec fn Section.has_fetched(self, index: Size, block: Block) -> Bool {
+  index < @earlier.size
+    and @latest.holds(index)
+    and @end() <= block.channels
+    and @earlier[index].sums.added.size % tallest_tile == 0
+    and is_strip(
+      @earlier[index].sums.added + @latest.strip(index).sums.added,
+      block,
+      @first_channel + index * lanes,
+    )
 }
 
 proof fn strip_grows(rows: [Row], past: Block, kept: Int, run: Run, first: Int) {
