@@ -276,9 +276,10 @@ fn History.read(edit self, blocks: [Block], channel: Size, period: Span) fails D
     // A history lies in many places, which are fetched ahead in the order that they'll be read.
     blocks[(at + 2) % blocks.size].prefetch_history(channel + (at + 2) / blocks.size)
     whole = Span { start: block.start(), end: block.end() }
-    (start, end) = (max(period.start, whole.start), min(period.end, whole.end))
+    start = max(period.start, whole.start)
+    count = min(period.end, whole.end) - start
     spec before = @samples
-    label = block.read(channel, start - whole.start, end - whole.start, edit @samples)
+    label = block.read(channel, start - whole.start, count, edit @samples)
     @stretches.push(Stretch { period: whole, scale: label.scale, clipped: label.clipped })
     @clipped += label.clipped
     prove block.is_read_into(@samples, channel, period)
@@ -288,28 +289,34 @@ fn History.read(edit self, blocks: [Block], channel: Size, period: Span) fails D
   }
 }
 
-// Adds one frequency's samples, from number `start` up to `end`, to a list, and returns their
-// label.
-inline fn Block.read(self, channel: Size, start: Size, end: Size, edit samples: List<i16>) -> Label
-    fails Damaged {
-  proved require channel < @header.channels, start <= end <= @header.instants
+// Adds `count` of one frequency's samples, from number `start` on, and returns their label.
+inline fn Block.read(
+  self,
+  channel: Size,
+  start: Size,
+  count: Size,
+  edit samples: List<i16>,
+) -> Label fails Damaged {
+  // Unlike a `proved require`, this lets a build drop the guards below.
+  require channel < @header.channels, start + count <= @header.instants
   claim succeeds == (@label(channel) is not none)
   claim if succeeds {
     @label(channel) == result
       and result.clipped <= @header.instants
       and samples
-        == old samples + decode.values(@history(channel)[label_size..], result.scale, start, end)
+        == old samples
+          + decode.values(@history(channel)[label_size..], result.scale, start, start + count)
   }
 
   bytes = @history_bytes(channel)
   prove @label(channel) == format.read_label(bytes[..label_size], @header)
   label = format.read_label(bytes[..label_size], @header) else fail :bad_scale(@offset)
-  decode.read_values(bytes[label_size..], start, end - start, label.scale, edit samples)
+  decode.read_values(bytes[label_size..], start, count, label.scale, edit samples)
   label
 }
 
 fn Block.history_bytes(self, channel: Size) -> [u8] {
-  proved require channel < @header.channels
+  require channel < @header.channels
   claim result.size == @header.history_size()
   claim result == @history(channel)
 

@@ -213,7 +213,7 @@ fn Recording.add_up(self, band: Span, period: Span, edit unpacked: List<i16>) ->
 fn Block.add_up(self, band: Span, period: Span, edit unpacked: List<i16>) -> Cell? fails Damaged {
   spec expected = @tally(band.start, band.end, period)
 
-  proved require 0 <= band.start <= band.end <= @header.channels, period.start <= period.end
+  require 0 <= band.start <= band.end <= @header.channels, period.start <= period.end
   claim fails == expected.is_damaged
   claim if succeeds {
     cell.tally_of(result) == expected and expected.count <= 4 * @bytes.size
@@ -252,7 +252,7 @@ fn Block.estimate(self, channel: Size, start: Size, end: Size, edit unpacked: Li
     fails Damaged {
   spec expected = @grains_tally(channel, start, end)
 
-  proved require @header.slice_instants is none,
+  require @header.slice_instants is none,
     channel < @header.channels,
     start < end <= @header.instants
   claim fails == expected.is_damaged
@@ -262,7 +262,7 @@ fn Block.estimate(self, channel: Size, start: Size, end: Size, edit unpacked: Li
 
   proof estimates(self, channel, start, end)
   unpacked.clear()
-  _ = @read(channel, start, end, edit unpacked)
+  _ = @read(channel, start, end - start, edit unpacked)
   cell.estimated(unpacked)
 }
 
