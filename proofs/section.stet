@@ -68,6 +68,7 @@ spec fn Section.has_fetched(self, index: Size, block: Block) -> Bool {
   index < @earlier.size
     and @latest.holds(index)
     and @end() <= block.channels
+    and block.instants() <= 0xffff
     and @earlier[index].sums.added.size % tallest_tile == 0
     and is_strip(
       @earlier[index].sums.added + @latest.strip(index).sums.added,
