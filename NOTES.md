@@ -23,32 +23,42 @@
 
 ## Other rules
 - A sample is a signed 16-bit number: a voltage, or a power that's been offset to fit.
-- A marked frequency never exceeds the limit, so rule 6 doesn't cover it: the quiet between its
-  keyings can read up to half a step out, at either depth.
+- A burst's step is (greatest sample − least + 1) / 15, rounded up. Its lowest level holds the least
+  sample, and one level is centered on the quiet level. The block's other frequencies, marked or not,
+  get 3/8 of their two-bit steps, rounded up.
+- A marked frequency's two-bit step is its full deviation in that block, with no background. If that
+  would exceed the limit, it's widened to the least that holds every sample around the same middle.
+  So rule 6 never covers it, and the quiet between its keyings can read up to half a step out.
 - A burst that's short enough to stay within the limit keeps two bits, and is stored clipped. By
   default that's under about 6% of a block, or 10% for a very strong one, and twice that across a
   block's end. 50 instants at 40 times the noise keep 0.1% of their power when they're unpacked.
 - Spikes and short bursts count as signal strength, so a series of them can keep a later, long burst
   at two bits. With a full-scale spike in every block, noise of deviation 100 settles at two bits
   with a step of about 1,030, and reads at over 25 times its power.
-- Scales narrow at once when a signal fades, so one that returns is a burst. After a silent block,
-  or a first one of very few instants, blocks take four bits until the backgrounds have doubled
-  their way back, which is nine blocks for noise of deviation 500. A silent block also sets the
-  quiet level, to 0.
-- A code comes back as the middle of its level, rounded up, so an even step reads half a unit high.
+- Scales narrow at once when a signal fades, so one that returns is a burst. After a silent block, or
+  a first one of very few instants, blocks take four bits until the backgrounds have doubled their
+  way back, which is nine blocks for noise of deviation 500. A silent block also sets the quiet
+  level, to 0.
+- A mean is rounded down, and a deviation up. A code comes back as the middle of its level, rounded
+  up, so an even step reads half a unit high.
 - A step is at least 1, and every scale but a burst's is moved or narrowed to stay within a 16-bit
   sample's range.
 - The first block has no past, so its two-bit steps are at most twice the deviation of its quietest
   eighth. A signal that's strong throughout that block isn't a burst.
 - A block of under 1,024 instants only lowers a background to its deviation plus a margin, which
   grows from 3% to double at 64 instants. So a weak burst just after a fade may keep two bits.
-- A block that's flushed at 32 instants or fewer leaves the backgrounds as they were. A packer that's
-  always flushed that soon never adapts, and may use four bits throughout.
+- A block that's flushed at 32 instants or fewer leaves the backgrounds and quiet levels as they
+  were. A packer that's always flushed that soon never adapts, and may use four bits throughout.
+- A header whose block would hold an instant from 2^62 on is impossible.
+- After a cut, a whole block is a possible header and all the bytes that it describes, whatever its
+  instants and frequencies. A block that's out of place is reported as that, even if it's also cut.
 - A scale is damaged if its step is 0, or if it has two bits and leaves the 16-bit range. A four-bit
   one is also damaged if its step is over 4,370, or coarser than a burst from its start up to 32,767
   would get.
-- An empty period gives empty histories, wherever it lies.
+- An empty period gives empty histories, wherever it lies. In a spectrum, an empty band has no rows,
+  and an empty period no columns.
 - A header tells the slice length that the packer was given, even if its block is shorter than that.
+  It's none if the block isn't measured, and each sample then counts in its own instant's column.
 - A spectrum is refused for the first of these that applies: a bad band, a backward period, a row or
   column size under 1, and too many cells, rows or columns. The last two apply even if the band or
   period is empty.
