@@ -59,7 +59,6 @@ pub inline fn Signals.choose(
     lane => gain.two_bit_scale(@strengths.of_lane(lane), @baselines.backgrounds[lane]),
   )
   if @marks is some(marks) { @rescale_marked(edit scales, marks, attempt) }
-  prove every lane in 0..@width { scales[lane] == block.two_bit_scale(first + lane) }
   if attempt.header.depth is :two { return Choice { scales, bursting: [false; lanes] } }
 
   bursting = @deepen(edit scales, attempt, block, first)

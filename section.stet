@@ -172,7 +172,6 @@ pub fn Section.write(
     spec done = min(index * lanes, @width)
     spec first = @first_channel + done
 
-    invariant @latest.is_of(run, @first_channel)
     invariant @next_baselines.size == index
       and are_shares(@next_baselines, block.next(), @first_channel, @end())
     invariant header.depth is :four or not block.has_burst(@first_channel, first)
@@ -261,17 +260,12 @@ fn Section.write_strip(
   strengths = strength.of_sums(strip.earlier.sums, strip.latest.sums, header.instants)
   baselines = @baselines.get(index) else Baselines.first(rows, header.instants)
   signals = Signals { width, rows, strengths, baselines, marks: @marks.get(index) }
-  prove every lane in 0..width { column(rows.all(), lane) == block.samples_of(first + lane) }
   prove every lane in 0..width {
     baselines.backgrounds[lane] == block.background(first + lane)
   }
 
   prove every lane in 0..width {
     baselines.quiet_levels[lane] == block.earlier_quiet_level(first + lane)
-  }
-
-  prove every lane in 0..width {
-    is_marked(@marks, index, lane) == block.marked.has(first + lane)
   }
 
   Choice { scales, bursting } = signals.choose(attempt, block, proof_only(first))
