@@ -30,7 +30,7 @@ pub fn strips_per_group(run_instants: Size) -> Size {
 // The rows to reserve for the strip at a place in a group, counting from 0. Only a group of at
 // least `place + 1` strips uses that place, and they share `rows_per_group`. So the quotient is the
 // longest run that gets there, except in a pair of very long ones. A whole block for every place
-// would take nearly twice the memory.
+// would nearly double a group's memory.
 pub fn latest_rows(place: Size, block_instants: InstantCount) -> Size {
   min(rows_per_group / (place + 1), block_instants)
 }

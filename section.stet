@@ -1,4 +1,8 @@
 // Packs a band of neighboring frequencies, a strip at a time, and remembers their baselines.
+//
+// When a block ends, each strip in turn has its latest rows gathered (group.stet), its scales
+// chosen (choice.stet), its baselines moved on (baseline.stet), its histories written (encode.stet)
+// and any slices measured (meter.stet).
 
 must not panic
 

@@ -196,7 +196,7 @@ pub fn Writer.end_block(edit self, samples: [i16], edit output: List<u8>) {
     slice_instants: @slice_instants,
   }
 
-  // Two bits are tried first, and four always do.
+  // Two bits are tried first, and an attempt at four always succeeds.
   var attempt = Attempt { header, is_flushed: instants < @block_instants, limit: @limit }
   loop {
     invariant attempt.is_for(all.block)
