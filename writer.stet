@@ -8,6 +8,7 @@ import ./format { Header, Instant, header_size }
 import ./gain { Percent }
 import ./gather { Run }
 import ./model { Block, Stream }
+import ./scale { Depth }
 import ./section { Section }
 import ./strips { ChannelCount, InstantCount, lanes, tallest_tile }
 
@@ -188,32 +189,30 @@ pub fn Writer.end_block(edit self, samples: [i16], edit output: List<u8>) {
   start = output.size
   instants: InstantCount = @kept + run.instants
   prove all.block.instants() == instants and @next_instant + instants <= 1 << 62
-  header = Header {
-    first_instant: @next_instant,
-    channels: @channels,
-    instants,
-    depth: :two,
-    slice_instants: @slice_instants,
-  }
 
-  // Two bits are tried first, and an attempt at four always succeeds.
-  var attempt = Attempt { header, is_flushed: instants < @block_instants, limit: @limit }
-  loop {
-    invariant attempt.is_for(all.block)
-      and attempt.header == Header { ..header, depth: attempt.header.depth }
-    invariant attempt.header.depth is :two or all.block.depth() is :four
+  // An attempt at four bits always succeeds.
+  for tried, depth in [Depth.two, :four] {
+    invariant tried == 0 or (tried == 1 and all.block.depth() is :four)
     invariant (old output).is_prefix_of(output)
-      and output.size <= start + attempt.header.histories_end()
-    invariant divide(@sections, @channels, @section_width)
-      and every each in @sections { each.is_ready_for(attempt, @past, run) }
-    decreases 4 - attempt.header.depth.bits
+      and output.size
+        <= start + header_size + @channels * (format.label_size + (2 * instants + 7) / 8)
+    invariant divide(@sections, @channels, @section_width) and every each in @sections {
+      if tried == 0 { each.is_at(@past) } else { each.has_tried(@past, run) }
+    }
 
-    output.grow_to(start + attempt.header.histories_end(), 0)
+    header = Header {
+      first_instant: @next_instant,
+      channels: @channels,
+      instants,
+      depth,
+      slice_instants: @slice_instants,
+    }
+
+    attempt = Attempt { header, is_flushed: instants < @block_instants, limit: @limit }
+    output.grow_to(start + header.histories_end(), 0)
     if write_block(edit @sections, @section_width, attempt, run, edit output[start..], @past) {
       break
     }
-
-    attempt.header.depth = :four
   }
 
   add_measurements(
